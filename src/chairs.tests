@@ -6,7 +6,7 @@ with scenarios
 
 test "two chairs can't have the same name" {
   play(() => {
-    owner = signed_in("admin")
+    owner = signed_in("owner")
     _ = owner.send(Server.chairs.add("Window"))
     expect owner.send(Server.chairs.add(" window")) fails e
       and e.message == "There's already a chair with that name."

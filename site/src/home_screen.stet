@@ -3,8 +3,8 @@ import ../../src/account
 import ./layout { Layout }
 
 view HomeScreen() at "/" in Layout {
-  live name = await Server.account.my_name()
+  live me = await Server.account.me()
 
-  <h1><a href="/account">{@name}</a></h1>
+  <h1><a href="/account">{@me.name}</a></h1>
   <button on.click={Server.sign_out("/")}>"Sign out"</button>
 }
