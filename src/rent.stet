@@ -1,0 +1,78 @@
+// Works out the rent for one chair in one week. Nothing here knows about people, dates or the
+// store.
+import ../share/money { Amount, Money, Percent }
+
+// The shop takes `percent` of a chair's takings, until it has had `ceiling` in a week.
+pub data Terms { percent: Percent, ceiling: Amount }
+
+// What one barber took in one chair, over up to seven days.
+pub type WeekTakings = Money where 0 <= it <= 7_000_000
+
+// One barber's part of a chair's rent.
+pub data Share {
+  takings: WeekTakings,
+  ceiling: Amount,  // The most that they can owe, after what the guests ahead of them owe.
+  rent: Amount,
+  left_to_take: Money,  // How much more they must take before the rest is theirs.
+}
+
+pub data ChairRent { guests: List<Share>, regular: Share }
+
+// The guests pay first, in the order given, and the regular barber's ceiling is what they leave.
+pub fn for_chair(terms: Terms, guests: [WeekTakings], regular: WeekTakings) -> ChairRent {
+  spec from_guests = result.guests.sum(share => share.rent)
+
+  // The shop never bills more than the ceiling. No bill is below zero, since it's an Amount.
+  claim from_guests + result.regular.rent <= terms.ceiling
+
+  // Lending costs neither side anything. The shop still gets its cut, up to the ceiling.
+  claim result.regular.rent <= min(cut(terms.percent, regular), terms.ceiling)
+  claim from_guests + result.regular.rent
+    == min(guests.sum(it => cut(terms.percent, it)) + cut(terms.percent, regular), terms.ceiling)
+
+  claim result.regular == share_of(terms.percent, regular, terms.ceiling - from_guests)
+  claim result.guests.size == guests.size
+  claim every i in 0..guests.size {
+    result.guests[i] == share_of(terms.percent, guests[i], result.guests[i].ceiling)
+      and result.guests[i].ceiling == terms.ceiling - result.guests[..i].sum(share => share.rent)
+  }
+
+  var shares = List<Share>(), ceiling = terms.ceiling
+  for takings in guests {
+    share = share_of(terms.percent, takings, ceiling)
+    ceiling -= share.rent
+    shares.push(share)
+  }
+
+  ChairRent { guests: shares, regular: share_of(terms.percent, regular, ceiling) }
+}
+
+fn share_of(percent: Percent, takings: WeekTakings, ceiling: Amount) -> Share {
+  claim result.takings == takings and result.ceiling == ceiling
+  claim result.rent == min(cut(percent, takings), ceiling)
+
+  // Taking `left_to_take` more reaches the ceiling, and a cent less doesn't.
+  spec target = takings.units + result.left_to_take.units
+  claim result.left_to_take >= 0 and (result.left_to_take == 0) == (result.rent == ceiling)
+  claim target * percent >= ceiling.units * 100
+  claim result.left_to_take == 0 or (target - 1) * percent < ceiling.units * 100
+
+  Share {
+    takings,
+    ceiling,
+    rent: min(cut(percent, takings), ceiling),
+    left_to_take: max(takings_to_reach(percent, ceiling) - takings, 0),
+  }
+}
+
+// The shop's percentage of the takings. A fraction of a cent stays with the barber.
+fn cut(percent: Percent, takings: WeekTakings) -> Money {
+  claim result.units * 100 <= takings.units * percent < (result.units + 1) * 100
+
+  Money.units(takings.units * percent / 100)
+}
+
+// The least that a barber can take for the shop's cut to reach `ceiling`.
+pub fn takings_to_reach(percent: Percent, ceiling: Amount) -> Money {
+  Money.units((ceiling.units * 100 + percent - 1) / percent)
+}
