@@ -9,7 +9,9 @@ import ./people { invited }
 // what's only for the owner.
 test "each route keeps users apart" with scenarios {
   set_time_limit(5m)
-  access_test.run(play, set_up_users, [:shared("/_calls/reset/*")])
+  access_test.run(play, set_up_users, [
+    :shared("/_calls/reset/*"), :shared("/_calls/shop/name"), :shared("/_calls/shop/overview"),
+  ])
 }
 
 test "only the owner can tell what a barber's email address is" with scenarios {
@@ -34,7 +36,10 @@ fn set_up_users(name: Str) -> Customer {
   Customer {
     people: [barber],
     staff: [copy owner],
-    staff_only: ["/_calls/people/*", "/_calls/chairs/*"],
+    staff_only: [
+      "/_calls/people/*", "/_calls/chairs/*", "/_calls/shop/set_details", "/_calls/shop/set_terms",
+      "/_calls/shop/time_zones",
+    ],
     refused: [(signed_out, "/_calls/account/me")],
     leavers: [(leaver, owner.new_call(Server.people.set_disabled(leaver_id, true)))],
   }

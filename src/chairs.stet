@@ -4,7 +4,7 @@ import unicode
 import server/backend { Staff, Tx }
 import ./state { State }
 
-pub type ChairName = state.ChairName
+pub type ChairName = state.ShortName
 
 // Returns the new chair's id.
 export mutation add(_: Staff, edit db: State, edit tx: Tx, name: ChairName) -> Text {

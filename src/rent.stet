@@ -1,9 +1,12 @@
 // Works out the rent for one chair in one week. Nothing here knows about people, dates or the
 // store.
+import json { Json }
 import ../share/money { Amount, Money, Percent }
 
 // The shop takes `percent` of a chair's takings, until it has had `ceiling` in a week.
 pub data Terms { percent: Percent, ceiling: Amount }
+
+pub Terms is Json
 
 // What one barber took in one chair, over up to seven days.
 pub type WeekTakings = Money where 0 <= it <= 7_000_000

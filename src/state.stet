@@ -1,23 +1,32 @@
-// What the server saves, and the rules that it follows. Rows are held in memory, and each change is
-// synced to a log on disk before the reply is sent.
+// What the server saves. rules.stet has the rules that every change has to follow.
+part rules
+
+import time { Date }
+import tzdata
 import server/members
 import server/saved_state
 import server/store
+import ../share/money { Currency }
+import ./rent { Terms }
 import ./roles { Role }
+import ./schedule { Schedule }
 
 // A form shows the message that follows each `where`.
 pub type UserName = Text
   where not it.is_blank() and it.char_count() <= 100, "Enter a name of up to 100 characters."
 
-pub type ChairName = Text
+pub type ShortName = Text
   where not it.is_blank() and it.char_count() <= 30, "Enter a name of up to 30 characters."
 
-pub data Chair { name: ChairName }
+pub data Shop { name: ShortName, currency: Currency, time_zone: Text }
+
+pub data Chair { name: ShortName }
 
 pub type State {
-  // By user id. Show these to others, and not email addresses.
-  pub names: store.Table<Text, UserName> = store.Table(),
-  pub chairs: store.Table<Text, Chair> = store.Table(),  // by id
+  pub shop: Shop = Shop { name: "Chair Rent", currency: :dollars, time_zone: "UTC" },
+  pub terms: Schedule<Terms> = Schedule {},
+  pub names: store.Table<Text, UserName> = store.Table(),  // by user id
+  pub chairs: store.Table<Text, Chair> = store.Table(),    // by id
 }
 
 pub State is store.Tables
@@ -34,24 +43,9 @@ pub const store_options: saved_state.Options = saved_state.Options {
   },
 }
 
-pub State is saved_state.Stored {
-  keeps_members = true
-  keeps_jobs = true
-  staff_role = Role.owner.rank()  // The lowest rank for an export that takes `Staff`.
-
-  // This runs after every change, whichever mutation, job or sign-up made it. If a rule is broken,
-  // nothing is saved. To add a rule, copy one of these, and test it in state.tests.
-  fn rules(before: State, after: State, edit tx: saved_state.Tx) {
-    // A new table won't compile until it's listed here. Give it a rule, or write `name: _`.
-    State { names, chairs } = after
-
-    only_own_name = names.all_changes(before.names, (member_id, _, _) => member_id == tx.user_id)
-    tx.guard_rule(
-      "only the owner can set someone else's name",
-      only_own_name or roles.is_owner(tx.role),
-    )
-
-    same_chairs = chairs.all_changes(before.chairs, (_, _, _) => false)
-    tx.guard_rule("only the owner can change the chairs", same_chairs or roles.is_owner(tx.role))
-  }
+pub fn Shop.today(self, now: Moment) -> Date {
+  local = tzdata.load(@time_zone) else panic("only a known time zone is saved")
+  local.to_local(now).date
 }
+
+pub fn Shop.this_week(self, now: Moment) -> Date { @today(now).monday() }

@@ -1,23 +1,41 @@
-// These tests break each rule in `State.rules` on purpose. The mutations never do, so nothing else
-// would notice if a rule were weakened or removed. The same works for a rule that you add.
+// These tests break each rule in rules.stet on purpose. The mutations never do, so nothing else
+// would notice if one were weakened or removed.
+import ./scenes { march }
 
-// Returns whether the rules let `user_id` make this edit.
-fn is_allowed(user_id: Str, role: Int = 0, make_edit: fn(edit State)) -> Bool {
-  before = State {}
-  var after = copy before, tx = saved_state.fake_tx(user_id, Moment.epoch(), role)
+const last_week = march(1)
+const this_week = march(8)
+const today = march(10)
+const cheaper = Terms { percent: 30, ceiling: 100 }
+
+fn sample_state() -> State {
+  var sample = State {}
+  sample.terms.set_from(last_week, Terms { percent: 30, ceiling: 200 })
+  sample
+}
+
+// Returns the name of the rule that `user_id` would break by this edit, or "" if there's none.
+fn broken_by(user_id: Str, before: State = sample_state(), make_edit: fn(edit State)) -> Text {
+  role = if user_id == "owner" { Role.owner } else { Role.barber }
+  var after = copy before, tx = saved_state.fake_tx(user_id, today.start_of_day(), role.rank())
   make_edit(edit after)
   saved_state.run_rules(before, after, edit tx)
-  tx.broken_rule is none  // It's an Error, whose text() is the rule's message, or else its name.
+  if tx.broken_rule is some(rule) { "{rule.text()}" } else { "" }
 }
 
 test "only the owner can set someone else's name" {
-  expect is_allowed("ann", current => current.names.put("ann", "Ann"))
-  expect not is_allowed("bo", current => current.names.put("ann", "Ann"))
-  expect is_allowed("bo", Role.owner.rank(), current => current.names.put("ann", "Ann"))
+  expect broken_by(each("ann", "owner"), db => db.names.put("ann", "Ann")) == ""
+  expect broken_by("bo", db => db.names.put("ann", "Ann"))
+    == "only the owner can set someone else's name"
 }
 
-test "only the owner can change the chairs" {
-  chair = Chair { name: "Window" }
-  expect is_allowed("bo", Role.owner.rank(), current => current.chairs.put("1", chair))
-  expect not is_allowed("ann", current => current.chairs.put("1", chair))
+test "only the owner sets up the shop" {
+  (user_id, rule) = each(("owner", ""), ("ann", "only the owner sets up the shop"))
+  expect broken_by(user_id, db => db.chairs.put("back", Chair { name: "Back" })) == rule
+  expect broken_by(user_id, db => db.terms.set_from(this_week, cheaper)) == rule
+  expect broken_by(user_id, db => { db.shop.currency = :euros }) == rule
+}
+
+test "the terms of a week that's over never change" {
+  expect broken_by("owner", db => db.terms.set_from(last_week, cheaper))
+    == "the terms of a week that's over never change"
 }

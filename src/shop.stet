@@ -1,0 +1,66 @@
+// The shop's details, and the terms on which it rents out its chairs.
+import calls { Edit, Seen }
+import time { Date }
+import tzdata
+import server/backend { Now, Staff, User }
+import ../share/money { Amount, Currency, Percent }
+import ../share/weeks
+import ./rent { Terms }
+import ./state { Shop, ShortName, State }
+
+pub data Details { name: ShortName, currency: Currency, time_zone: Text }
+
+fn Details.new(shop: Shop) -> Details {
+  Details { name: shop.name, currency: shop.currency, time_zone: shop.time_zone }
+}
+
+// The terms that can still be changed. Each is none until the owner first sets them.
+pub data Plan { this_week: Terms?, next_week: Terms? }
+
+pub data Overview { details: Details, today: Date, plan: Plan }
+
+export query name(_: User?, db: State) -> Text by anyone { db.shop.name }
+
+export query overview(_: User, db: State, now: Now) -> Overview {
+  Overview { details: Details(db.shop), today: db.shop.today(now), plan: plan_of(db, now) }
+}
+
+fn plan_of(db: State, now: Moment) -> Plan {
+  week = db.shop.this_week(now)
+  Plan { this_week: db.terms.at(week), next_week: db.terms.at(weeks.next(week)) }
+}
+
+export query time_zones(_: Staff) -> List<Text> { tzdata.names() }
+
+export mutation set_details(_: Staff, edit db: State, change: Edit<Details>) -> Details {
+  details = change.over(Details(db.shop))
+  if tzdata.load(details.time_zone) is none {
+    fail calls.invalid("Choose a time zone from the list.", field: "time_zone")
+  }
+
+  db.shop = Shop { name: details.name, currency: details.currency, time_zone: details.time_zone }
+  details
+}
+
+export mutation set_terms(
+  _: Staff,
+  edit db: State,
+  now: Now,
+  seen: Seen<Plan>,
+  percent: Percent,
+  ceiling: Amount,
+  week: Date,
+) {
+  check_start(db, now, week)
+  seen.check_unchanged(plan_of(db, now))
+  db.terms.set_from(week, Terms { percent, ceiling })
+}
+
+// The page sends the week's date, so a form that was left open over Sunday night can't change a
+// different week from the one that it showed.
+pub fn check_start(db: State, now: Moment, week: Date) {
+  this_week = db.shop.this_week(now)
+  if week != this_week and week != weeks.next(this_week) {
+    fail calls.invalid("A change can only start this week or next.", field: "week")
+  }
+}

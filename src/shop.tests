@@ -1,0 +1,47 @@
+import server/scenarios { wait }
+import ./account { signed_in }
+import ./main { play }
+import ./people { invited }
+import ./scenes { march }
+
+with scenarios
+
+test "terms that start next week leave this week's alone" {
+  play(() => {
+    owner = signed_in("owner")
+    scenes.set_terms(owner, 30, 200, march(1))
+    scenes.set_terms(owner, 40, 250, march(8))
+    (first, second) = (Terms { percent: 30, ceiling: 200 }, Terms { percent: 40, ceiling: 250 })
+    expect owner.send(Server.shop.overview()).plan == Plan { this_week: first, next_week: second }
+    wait(168h)
+    expect owner.send(Server.shop.overview()).plan == Plan { this_week: second, next_week: second }
+    for week in [march(1), march(9), march(22)] {
+      expect scenes.set_terms(owner, 10, 50, week) fails e
+        and e.message == "A change can only start this week or next."
+    }
+  })
+}
+
+test "terms can't be set by a barber, or from a screen that's out of date" {
+  play(() => {
+    (owner, (ann, _)) = (signed_in("owner"), invited("ann"))
+    expect scenes.set_terms(ann, 1, 0, march(1)) fails e and e.kind is :forbidden
+    seen = Seen.of(owner.send(Server.shop.overview()).plan)
+    scenes.set_terms(owner, 30, 200, march(8))
+    late = Server.shop.set_terms(seen, 20, 90, march(1))
+    expect owner.send(late) fails e and e.code == "changed_elsewhere"
+  })
+}
+
+test "today is the date in the shop's time zone, which has to be a real one" {
+  play(() => {
+    owner = signed_in("owner")
+    details = owner.send(Server.shop.overview()).details
+    nowhere = Edit.of(details, Details { ..details, time_zone: "Mars/Olympus" })
+    expect owner.send(Server.shop.set_details(nowhere)) fails e
+      and e.message == "Choose a time zone from the list."
+    hawaii = Edit.of(details, Details { ..details, time_zone: "Pacific/Honolulu" })
+    _ = owner.send(Server.shop.set_details(hawaii))
+    expect "{owner.send(Server.shop.overview()).today}" == "2027-02-28"
+  })
+}
