@@ -1,3 +1,4 @@
+import test_tabs { css }
 import server/scenarios { wait }
 import ./account { signed_in }
 import ./main { play }
@@ -43,5 +44,38 @@ test "today is the date in the shop's time zone, which has to be a real one" {
     hawaii = Edit.of(details, Details { ..details, time_zone: "Pacific/Honolulu" })
     _ = owner.send(Server.shop.set_details(hawaii))
     expect "{owner.send(Server.shop.overview()).today}" == "2027-02-28"
+  })
+}
+
+test "the owner sets the terms, and is told of a mistake" with test_tabs {
+  play(() => {
+    tab = signed_in("owner").open_tab("/setup")
+    tab.type("Shop's cut (%)", "130")
+    tab.type("Weekly ceiling ($)", "200")
+    tab.click("Save terms")
+    expect tab.is_visible("Enter a whole percentage from 1 to 100.")
+    tab.type("Shop's cut (%)", "30")
+    tab.click("Save terms")
+
+    // Once there are terms, a change starts next week unless the owner says otherwise.
+    tab.type("Weekly ceiling ($)", "1250.5")
+    tab.click("Save terms")
+    expect tab.texts(css(".sums dd"))
+      == ["30% of takings, up to $200.00 a chair", "30% of takings, up to $1,250.50 a chair"]
+  })
+}
+
+test "the owner names the shop, and picks its currency and time zone" with test_tabs {
+  play(() => {
+    owner = signed_in("owner")
+    tab = owner.open_tab("/setup")
+    tab.type("Shop's name", "Sharp & Sons")
+    tab.type("Currency", "Pounds (£)")
+    tab.type("Time zone", "isle of")
+    tab.click("Europe/Isle_of_Man")
+    tab.click("Save details")
+    expect owner.send(Server.shop.overview()).details
+      == Details { name: "Sharp & Sons", currency: :pounds, time_zone: "Europe/Isle_of_Man" }
+    expect tab.is_visible("Weekly ceiling (£)")
   })
 }

@@ -2,9 +2,9 @@
 import editing { Draft }
 import widgets/toasts
 import ../../src/account { Me }
-import ./layout { Field, Layout }
+import ./layout { Field, Shell }
 
-view AccountScreen() at "/account" in Layout {
+view AccountScreen() at "/account" in Shell {
   live me = await Server.account.me()
 
   <title>"Your account"</title>

@@ -1,10 +1,4 @@
 // The first screen.
-import ../../src/account
-import ./layout { Layout }
+import ./layout { Shell }
 
-view HomeScreen() at "/" in Layout {
-  live me = await Server.account.me()
-
-  <h1><a href="/account">{@me.name}</a></h1>
-  <button on.click={Server.sign_out("/")}>"Sign out"</button>
-}
+view HomeScreen() at "/" in Shell { <h1>"Welcome"</h1> }

@@ -3,7 +3,7 @@ import ../../src/account
 import ./layout { Field }
 
 pub view SignInForm() {
-  <div class="card stack sign-in">
+  <div class="card stack">
     <h2>"Welcome back"</h2>
     <form on.submit={await Server.account.sign_in(form)}>
       <Field label="Email" name="email" type="email" required autocomplete="username"/>

@@ -1,0 +1,112 @@
+// The forms for the shop's terms and its details.
+import calls
+import editing { Draft }
+import text_search
+import time { Date }
+import widgets/combobox { Combobox }
+import widgets/toasts
+import ../../share/money { Currency }
+import ../../share/weeks
+import ../../src/rent { Terms }
+import ../../src/shop { Details, Overview }
+import ./dates
+import ./layout { Field }
+
+pub view TermsForm(overview: Overview) {
+  live decision = calls.deciding_on(overview.plan)
+  live currency = overview.details.currency
+  live latest = overview.plan.next_week
+
+  <form
+    class="card"
+    on.submit={
+      await Server.shop.set_terms(@decision.seen, form)
+      form.reset()
+      toasts.show("The terms have been saved.", kind: :success)
+    }
+  >
+    <dl class="sums">
+      <div><dt>"This week"</dt><dd>{describe_terms(overview.plan.this_week, @currency)}</dd></div>
+      <div><dt>"From next week"</dt><dd>{describe_terms(@latest, @currency)}</dd></div>
+    </dl>
+    <div class="pair">
+      <Field
+        label="Shop's cut (%)"
+        name="percent"
+        inputmode="numeric"
+        value={@latest?.percent}
+        required
+      />
+      <Field
+        label="Weekly ceiling ({@currency.symbol})"
+        name="ceiling"
+        inputmode="decimal"
+        value={@latest?.ceiling}
+        required
+      />
+    </div>
+    <StartField today={overview.today} is_urgent={overview.plan.this_week is none}/>
+    <small class="muted">"Terms that start this week also cover the days already worked."</small>
+    <button class="primary">"Save terms"</button>
+  </form>
+}
+
+pub fn describe_terms(terms: Terms?, currency: Currency) -> Text {
+  Terms { percent, ceiling } = terms else return "No terms set"
+  "{percent}% of takings, up to {currency.show(ceiling)} a chair"
+}
+
+// Asks which week a change starts in. It suggests next week, unless the change `is_urgent`.
+pub view StartField(today: Date, is_urgent: Bool) {
+  live this_week = today.monday()
+  live next_week = weeks.next(@this_week)
+
+  <div>
+    <label>
+      "Starting"
+      <select name="week" value={if is_urgent { @this_week } else { @next_week }}>
+        <option value={@this_week}>"This week, from {dates.short(@this_week)}"</option>
+        <option value={@next_week}>"Next week, from {dates.short(@next_week)}"</option>
+      </select>
+    </label>
+  </div>
+}
+
+pub view DetailsForm(details: Details, time_zones: List<Text>) {
+  var draft = Draft.of(details)
+  live typed_zone = @draft.time_zone.text()
+  live matches =
+    time_zones.filter(zone => text_search.contains(zone, @typed_zone.replace(" ", "_")))
+
+  <form
+    class="card"
+    edits={edit @draft}
+    key="details"
+    on.submit={
+      await Server.shop.set_details(form)
+      toasts.show("The shop's details have been saved.", kind: :success)
+    }
+  >
+    <Field label="Shop's name" value={edit @draft.name} required/>
+    <label>
+      "Currency"
+      <select value={edit @draft.currency}>
+        for currency in Currency.all { <option value={currency.name}>{currency.label}</option> }
+      </select>
+    </label>
+    <label>
+      "Time zone"
+      <Combobox
+        text={@typed_zone}
+        options={@matches[..min(@matches.size, 20)]}
+        form-part={edit @draft.time_zone}
+        on.input={@draft.time_zone.set(value)}
+        on.pick={@draft.time_zone.set(value)}
+      >
+        view row(zone) { {zone} }
+      </Combobox>
+    </label>
+    <small class="muted">"Type the nearest large city. Each day ends at midnight there."</small>
+    <button>"Save details"</button>
+  </form>
+}
