@@ -10,6 +10,11 @@ pub data Me { id: Text, name: UserName, is_owner: Bool }
 
 pub fn name_of(db: State, user_id: Str) -> UserName { db.names.get(user_id) else "Someone" }
 
+// Someone as their colleagues see them.
+pub data Barber { id: Text, name: Text }
+
+pub fn Barber.new(db: State, id: Str) -> Barber { Barber { id, name: name_of(db, id) } }
+
 export query me(user: User, db: State) -> Me {
   Me { id: user.id, name: name_of(db, user.id), is_owner: roles.is_owner(user.role) }
 }

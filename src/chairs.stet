@@ -1,23 +1,107 @@
-// The shop's chairs.
-import calls
+// The shop's chairs, and whose they are.
+import calls { Edit, Seen }
+import time { Date }
 import unicode
-import server/backend { Staff, Tx }
-import ./state { State }
+import server/backend { Now, Staff, Tx }
+import ../share/weeks
+import ./account { Barber }
+import ./shop
+import ./state { Chair, State }
 
 pub type ChairName = state.ShortName
+
+// A chair, and its regular barber in the weeks that can still be changed.
+pub data ChairPlan {
+  key id: Text,
+  name: ChairName,
+  this_week: Barber?,
+  next_week: Barber?,
+  may_remove: Bool,
+}
+
+export query list(_: Staff, db: State, now: Now) -> List<ChairPlan> {
+  week = db.shop.this_week(now)
+  db.chairs.all().keys().map(id => plan_of(db, id, week))
+}
+
+fn plan_of(db: State, id: Str, week: Date) -> ChairPlan {
+  chair = find(db, id)
+  ChairPlan {
+    id,
+    name: chair.name,
+    this_week: chair.regulars.at(week).map(barber_id => Barber(db, barber_id)),
+    next_week: chair.regulars.at(weeks.next(week)).map(barber_id => Barber(db, barber_id)),
+    may_remove: chair.is_unused(),
+  }
+}
+
+pub fn find(db: State, id: Str) -> Chair {
+  db.chairs.get(id) else fail calls.not_found("There's no such chair.")
+}
 
 // Returns the new chair's id.
 export mutation add(_: Staff, edit db: State, edit tx: Tx, name: ChairName) -> Text {
   id = tx.new_id()
   check_name_is_free(db, id, name)
-  db.chairs.insert(id, state.Chair { name })
+  db.chairs.insert(id, Chair { name })
   id
+}
+
+export mutation rename(_: Staff, edit db: State, id: Text, name: Edit<ChairName>) -> ChairName {
+  var chair = find(db, id)
+  chair.name = name.over(chair.name)
+  check_name_is_free(db, id, chair.name)
+  db.chairs.put(id, chair)
+  chair.name
 }
 
 fn check_name_is_free(db: State, id: Str, name: Str) {
   for row in db.chairs.all() {
     if row.key() != id and unicode.name_key(row.value().name) == unicode.name_key(name) {
       fail calls.invalid("There's already a chair with that name.", field: "name")
+    }
+  }
+}
+
+export mutation remove(_: Staff, edit db: State, id: Text) {
+  if not find(db, id).is_unused() {
+    fail calls.invalid("This chair has been given to a barber. Leave it empty instead.")
+  }
+
+  db.chairs.remove(id)
+}
+
+// Gives the chair to a barber from `week` on, or with no barber, leaves it empty.
+export mutation assign(
+  _: Staff,
+  edit db: State,
+  edit tx: Tx,
+  seen: Seen<ChairPlan>,
+  barber_id: Text?,
+  week: Date,
+) {
+  id = seen.value.id
+  shop.check_start(db, tx.now, week)
+  seen.check_unchanged(plan_of(db, id, db.shop.this_week(tx.now)))
+  if barber_id is some(newcomer) {
+    if tx.members.get(newcomer)?.disabled != false {
+      fail calls.invalid("That barber is no longer at the shop.", field: "barber_id")
+    }
+
+    check_has_no_other_chair(db, newcomer, id, week)
+  }
+
+  var chair = find(db, id)
+  chair.regulars.set_from(week, barber_id)
+  db.chairs.put(id, chair)
+}
+
+fn check_has_no_other_chair(db: State, barber_id: Str, chair_id: Str, week: Date) {
+  for row in db.chairs.all() {
+    other = row.value()
+    if row.key() != chair_id and other.regulars.has_from(week, Text(barber_id)) {
+      name = account.name_of(db, barber_id)
+      fail calls.invalid("{name} has {other.name}. Empty that chair first.", field: "barber_id")
     }
   }
 }

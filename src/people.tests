@@ -16,8 +16,7 @@ pub fn invited(name: Str, role: Role = :barber) -> (TestClient, Text) {
 
 fn id_of(staff: TestClient, name: Str) -> Text {
   everyone = staff.send(Server.people.list())
-  copy (everyone.first_where(it => it.email.lower_ascii() == "{name.lower_ascii()}@example.com")
-    else panic("not listed")).id
+  copy (everyone.first_where(it => it.email == "{name}@example.com") else panic("not listed")).id
 }
 
 test "the owner invites a partner, makes them a barber, and disables them"

@@ -22,7 +22,30 @@ pub State is saved_state.Stored {
     kept_shop = tx.keeps_rule("only the owner sets up the shop", is_owner or is_shop_unchanged)
     proved require kept_shop
 
-    keeps_past_terms = terms.before(this_week) == before.terms.before(this_week)
+    keeps_past_terms = terms.agrees_before(this_week, before.terms)
     tx.guard_rule("the terms of a week that's over never change", keeps_past_terms)
+
+    keeps_past_regulars = chairs.all_changes(before.chairs, (_, old_chair, new_chair) => {
+      old_regulars = old_chair?.regulars else Schedule<Text> {}
+      old_regulars.agrees_before(this_week, new_chair?.regulars else Schedule<Text> {})
+    })
+
+    tx.guard_rule("who had a chair in a week that's over never changes", keeps_past_regulars)
   }
+
+  // These also hold of all the rows that a new release starts with.
+  fn invariants(before: State, after: State, edit checks: saved_state.Checks) {
+    one_chair_each =
+      after.chairs.all_changes(before.chairs, (id, _, _) => not after.shares_a_regular(id))
+    checks.guard_rule("a barber has at most one regular chair", one_chair_each)
+  }
+}
+
+fn State.shares_a_regular(self, chair_id: Str) -> Bool {
+  regulars = @chairs.get(chair_id)?.regulars else return false
+  for other in @chairs.all() {
+    if other.key() != chair_id and regulars.overlaps(other.value().regulars) { return true }
+  }
+
+  false
 }

@@ -3,6 +3,9 @@ import calls { Seen }
 import time { Date }
 import server/scenarios { TestClient }
 import ../share/money { Amount, Percent }
+import ./account { signed_in }
+import ./chairs
+import ./people { invited }
 import ./shop
 
 pub fn march(day: Int) -> Date { Date.of(2027, 3, day) else panic("that's a day in March") }
@@ -10,4 +13,33 @@ pub fn march(day: Int) -> Date { Date.of(2027, 3, day) else panic("that's a day 
 pub fn set_terms(owner: TestClient, percent: Percent, ceiling: Amount, week: Date) {
   seen = Seen.of(owner.send(Server.shop.overview()).plan)
   owner.send(Server.shop.set_terms(seen, percent, ceiling, week))
+}
+
+// The people in a scene, and the ids of the chairs.
+pub data Cast {
+  owner: TestClient,
+  ann: TestClient,
+  bo: TestClient,
+  cy: TestClient,
+  window: Text,
+  door: Text,
+}
+
+// The rent is 30%, up to $200. Ann has Window, Bo has Door, and Cy has no chair.
+pub fn open_shop() -> Cast {
+  owner = signed_in("owner")
+  ((ann, ann_id), (bo, bo_id), (cy, _)) = (invited("Ann"), invited("Bo"), invited("Cy"))
+  (window, door) = (owner.send(Server.chairs.add("Window")), owner.send(Server.chairs.add("Door")))
+  set_terms(owner, 30, 200, march(1))
+  assign(owner, window, ann_id, march(1))
+  assign(owner, door, bo_id, march(1))
+  Cast { owner, ann, bo, cy, window, door }
+}
+
+pub fn id_of(person: TestClient) -> Text { person.send(Server.account.me()).id }
+
+pub fn assign(owner: TestClient, chair_id: Str, barber_id: Text?, week: Date) {
+  plans = owner.send(Server.chairs.list())
+  plan = plans.first_where(it => it.id == chair_id) else panic("the chair isn't listed")
+  owner.send(Server.chairs.assign(Seen.of(plan), barber_id, week))
 }

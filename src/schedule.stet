@@ -13,15 +13,25 @@ pub fn Schedule.at<T: Copy + Owned>(self, week: Date) -> T? {
 
 // Replaces any change that was planned for `week` or later.
 pub fn Schedule.set_from<T: Copy + Owned>(edit self, week: Date, take value: T?) {
-  @changes = @before(week)
+  @changes.retain(change => change.week < week)
   @changes.push(Change { week, value })
 }
 
-pub fn Schedule.before<T: Copy + Owned>(self, week: Date) -> List<Change<T>> {
-  @changes.filter(change => change.week < week)
+// Returns whether the two have the same value in every week before `week`.
+pub fn Schedule.agrees_before<T: Copy + Owned + Equal>(
+  self,
+  week: Date,
+  other: Schedule<T>,
+) -> Bool {
+  (@changes + other.changes).all(it => it.week >= week or @at(it.week) == other.at(it.week))
 }
 
 // Returns whether it has this value in `week`, or in any later one.
 pub fn Schedule.has_from<T: Copy + Owned + Equal>(self, week: Date, value: T) -> Bool {
   @at(week) == value or @changes.any(change => change.week > week and change.value == value)
+}
+
+// Returns whether the two ever have the same value. That would begin in a week when one changes.
+pub fn Schedule.overlaps<T: Copy + Owned + Equal>(self, other: Schedule<T>) -> Bool {
+  (@changes + other.changes).any(it => @at(it.week) is some(value) and other.at(it.week) == value)
 }

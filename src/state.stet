@@ -20,7 +20,10 @@ pub type ShortName = Text
 
 pub data Shop { name: ShortName, currency: Currency, time_zone: Text }
 
-pub data Chair { name: ShortName }
+// `regulars` has the user id of its regular barber in each week.
+pub data Chair { name: ShortName, regulars: Schedule<Text> = Schedule {} }
+
+pub fn Chair.is_unused(self) -> Bool { @regulars.changes.all(change => change.value is none) }
 
 pub type State {
   pub shop: Shop = Shop { name: "Chair Rent", currency: :dollars, time_zone: "UTC" },
@@ -49,3 +52,12 @@ pub fn Shop.today(self, now: Moment) -> Date {
 }
 
 pub fn Shop.this_week(self, now: Moment) -> Date { @today(now).monday() }
+
+// Returns the id of the chair that's this barber's own in `week`.
+pub fn State.regular_chair(self, barber_id: Str, week: Date) -> Text? {
+  @chairs.all().keys().first_where(chair_id => @regular_of(chair_id, week) == barber_id)
+}
+
+pub fn State.regular_of(self, chair_id: Str, week: Date) -> Text? {
+  (try @chairs.get(chair_id)).regulars.at(week)
+}

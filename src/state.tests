@@ -7,10 +7,19 @@ const this_week = march(8)
 const today = march(10)
 const cheaper = Terms { percent: 30, ceiling: 100 }
 
+// Ann has had the window chair since last week, and Bo the one by the door.
 fn sample_state() -> State {
   var sample = State {}
   sample.terms.set_from(last_week, Terms { percent: 30, ceiling: 200 })
+  give_chair(edit sample, "window", "ann", last_week)
+  give_chair(edit sample, "door", "bo", last_week)
   sample
+}
+
+fn give_chair(edit db: State, chair_id: Str, barber_id: Text?, week: Date) {
+  var chair = db.chairs.get(chair_id) else Chair { name: "A chair" }
+  chair.regulars.set_from(week, barber_id)
+  db.chairs.put(chair_id, chair)
 }
 
 // Returns the name of the rule that `user_id` would break by this edit, or "" if there's none.
@@ -38,4 +47,17 @@ test "only the owner sets up the shop" {
 test "the terms of a week that's over never change" {
   expect broken_by("owner", db => db.terms.set_from(last_week, cheaper))
     == "the terms of a week that's over never change"
+}
+
+test "who had a chair in a week that's over never changes" {
+  rule = "who had a chair in a week that's over never changes"
+  expect broken_by("owner", db => give_chair(edit db, "window", "cy", this_week)) == ""
+  expect broken_by("owner", db => give_chair(edit db, "window", "cy", last_week)) == rule
+  expect broken_by("owner", db => db.chairs.remove("door")) == rule
+}
+
+test "a barber has at most one regular chair" {
+  (chair_id, week) = (each("door", "back"), each(this_week, march(15)))
+  expect broken_by("owner", db => give_chair(edit db, chair_id, "ann", week))
+    == "a barber has at most one regular chair"
 }
