@@ -4,13 +4,18 @@ import server/two_worlds
 import ./account { signed_in }
 import ./main { play }
 import ./people { invited }
+import ./scenes { march }
+import ./chairs
+import ./lending
 
 // This finds each export by itself. It fails if a barber can see or change what's another's, or use
 // what's only for the owner.
 test "each route keeps users apart" with scenarios {
   set_time_limit(5m)
-  access_test.run(play, set_up_users, [
-    :shared("/_calls/reset/*"), :shared("/_calls/shop/name"), :shared("/_calls/shop/overview"),
+  access_test.run(play_with_terms, set_up_users, [
+    :shared("/_calls/reset/*"), :shared("/_calls/lending/upcoming"),
+    :shared("/_calls/lending/borrow"), :shared("/_calls/shop/name"),
+    :shared("/_calls/shop/overview"),
   ])
 }
 
@@ -27,14 +32,26 @@ test "only the owner can tell what a barber's email address is" with scenarios {
   })
 }
 
+fn play_with_terms(scene: fn()) {
+  play(() => {
+    scenes.set_terms(signed_in("owner"), 30, 200, march(1))
+    scene()
+  })
+}
+
 // This is called for each of two barbers, on one server.
 fn set_up_users(name: Str) -> Customer {
-  (owner, (barber, _)) = (signed_in("owner"), invited(name))
+  (owner, (barber, barber_id)) = (signed_in("owner"), invited(name))
+  (guest, _) = invited("guest-{name}")
   (signed_out, _) = invited("old-{name}")
   expect signed_out.post("/_calls/sign_out", "").status() == 204
   (leaver, leaver_id) = invited("left-{name}", :owner)
+  chair_id = owner.send(Server.chairs.add(name))
+  scenes.assign(owner, chair_id, barber_id, march(1))
+  barber.send(Server.lending.offer(chair_id, march(2), ""))
+  scenes.lend(barber, chair_id, march(3), guest)
   Customer {
-    people: [barber],
+    people: [barber, guest],
     staff: [copy owner],
     staff_only: [
       "/_calls/people/*", "/_calls/chairs/*", "/_calls/shop/set_details", "/_calls/shop/set_terms",

@@ -5,6 +5,7 @@ import unicode
 import server/backend { Now, Staff, Tx }
 import ../share/weeks
 import ./account { Barber }
+import ./lending
 import ./shop
 import ./state { Chair, State }
 
@@ -35,7 +36,11 @@ fn plan_of(db: State, id: Str, week: Date) -> ChairPlan {
   }
 }
 
-pub fn find(db: State, id: Str) -> Chair {
+pub fn name_of(db: State, id: Str) -> Text {
+  db.chairs.get(id)?.name else panic("a chair that has been used is never removed")
+}
+
+fn find(db: State, id: Str) -> Chair {
   db.chairs.get(id) else fail calls.not_found("There's no such chair.")
 }
 
@@ -91,6 +96,7 @@ export mutation assign(
     check_has_no_other_chair(db, newcomer, id, week)
   }
 
+  lending.hand_over(edit db, tx.now, id, week, barber_id)
   var chair = find(db, id)
   chair.regulars.set_from(week, barber_id)
   db.chairs.put(id, chair)

@@ -4,6 +4,7 @@ import server/http
 import ./account
 import ./account_mail
 import ./chairs
+import ./lending
 import ./people
 import ./reset
 import ./shop
@@ -20,6 +21,7 @@ pub fn config() -> http.Config {
 pub fn add(edit router: backend.Router) {
   account.add_routes(edit router)
   chairs.add_routes(edit router)
+  lending.add_routes(edit router)
   people.add_routes(edit router)
   reset.add_routes(edit router)
   shop.add_routes(edit router)

@@ -9,7 +9,7 @@ pub State is saved_state.Stored {
 
   fn rules(before: State, after: State, edit tx: saved_state.Tx) {
     // A new table won't compile until it's listed here.
-    State { shop, terms, names, chairs } = after
+    State { shop, terms, names, chairs, loans } = after
     is_owner = roles.is_owner(tx.role)
     this_week = before.shop.this_week(tx.now)
 
@@ -31,6 +31,32 @@ pub State is saved_state.Stored {
     })
 
     tx.guard_rule("who had a chair in a week that's over never changes", keeps_past_regulars)
+
+    only_regulars_offer = loans.all_changes(before.loans, ((day, chair_id), old_loan, new_loan) => {
+      lender_id = new_loan?.lender_id else return true
+      old_loan?.lender_id == lender_id
+        or (lender_id == tx.user_id and before.regular_of(chair_id, day.monday()) == lender_id)
+    })
+
+    kept_offers = tx.keeps_rule("only a chair's regular barber can offer it", only_regulars_offer)
+    proved require kept_offers
+
+    one_guest = loans.all_changes(before.loans, (_, old_loan, new_loan) => {
+      match (old_loan?.guest_id, new_loan?.guest_id) {
+        (none, some(guest_id)) => old_loan is not none and guest_id == tx.user_id
+        (some(guest_id), none) => guest_id == tx.user_id or is_owner
+        (old_guest, new_guest) => old_guest == new_guest
+      }
+    })
+
+    kept_guests = tx.keeps_rule("a lent day belongs to the one guest who took it", one_guest)
+    proved require kept_guests
+
+    only_own_offers = loans.all_changes(before.loans, (_, old_loan, new_loan) => {
+      new_loan is not none or old_loan?.lender_id == tx.user_id or is_owner
+    })
+
+    tx.guard_rule("only its lender or the owner can withdraw an offer", only_own_offers)
   }
 
   // These also hold of all the rows that a new release starts with.

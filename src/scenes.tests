@@ -5,6 +5,7 @@ import server/scenarios { TestClient }
 import ../share/money { Amount, Percent }
 import ./account { signed_in }
 import ./chairs
+import ./lending
 import ./people { invited }
 import ./shop
 
@@ -42,4 +43,9 @@ pub fn assign(owner: TestClient, chair_id: Str, barber_id: Text?, week: Date) {
   plans = owner.send(Server.chairs.list())
   plan = plans.first_where(it => it.id == chair_id) else panic("the chair isn't listed")
   owner.send(Server.chairs.assign(Seen.of(plan), barber_id, week))
+}
+
+pub fn lend(lender: TestClient, chair_id: Str, day: Date, guest: TestClient) {
+  lender.send(Server.lending.offer(chair_id, day, ""))
+  guest.send(Server.lending.borrow(chair_id, day))
 }

@@ -18,6 +18,8 @@ pub type UserName = Text
 pub type ShortName = Text
   where not it.is_blank() and it.char_count() <= 30, "Enter a name of up to 30 characters."
 
+pub type Note = Text where it.char_count() <= 140, "Keep the note to 140 characters."
+
 pub data Shop { name: ShortName, currency: Currency, time_zone: Text }
 
 // `regulars` has the user id of its regular barber in each week.
@@ -25,11 +27,28 @@ pub data Chair { name: ShortName, regulars: Schedule<Text> = Schedule {} }
 
 pub fn Chair.is_unused(self) -> Bool { @regulars.changes.all(change => change.value is none) }
 
+// A day, and a chair's id.
+pub type ChairDay = (Date, Text)
+
+// A day that a barber has offered. It has no guest until one takes it.
+pub data Loan { lender_id: Text, guest_id: Text? = none, note: Note = "" }
+  where guest_id != lender_id
+
+// The key is unique, so a guest can't borrow two chairs on the same day.
+pub data LoanIndexes { guest: store.Index<(Date, Text)> }
+
+pub LoanIndexes is store.Indexes<ChairDay, Loan> {
+  fn add_keys(edit self, key: ChairDay, loan: Loan) {
+    if loan.guest_id is some(guest_id) { @guest.add_unique((key.0, guest_id)) }
+  }
+}
+
 pub type State {
   pub shop: Shop = Shop { name: "Chair Rent", currency: :dollars, time_zone: "UTC" },
   pub terms: Schedule<Terms> = Schedule {},
   pub names: store.Table<Text, UserName> = store.Table(),  // by user id
   pub chairs: store.Table<Text, Chair> = store.Table(),    // by id
+  pub loans: store.Table<ChairDay, Loan, store.InMemory, LoanIndexes> = store.Table(),
 }
 
 pub State is store.Tables
@@ -60,4 +79,9 @@ pub fn State.regular_chair(self, barber_id: Str, week: Date) -> Text? {
 
 pub fn State.regular_of(self, chair_id: Str, week: Date) -> Text? {
   (try @chairs.get(chair_id)).regulars.at(week)
+}
+
+pub fn State.borrowed_chair(self, barber_id: Str, day: Date) -> Text? {
+  ((_, chair_id), _) = try @loans.find(it => it.guest, (day, barber_id))
+  chair_id
 }

@@ -7,13 +7,20 @@ const this_week = march(8)
 const today = march(10)
 const cheaper = Terms { percent: 30, ceiling: 100 }
 
-// Ann has had the window chair since last week, and Bo the one by the door.
+// Ann has had the window chair since last week, and Bo the one by the door. Cy has borrowed
+// Ann's chair for the 9th, and it's on offer for the 11th.
 fn sample_state() -> State {
   var sample = State {}
   sample.terms.set_from(last_week, Terms { percent: 30, ceiling: 200 })
   give_chair(edit sample, "window", "ann", last_week)
   give_chair(edit sample, "door", "bo", last_week)
+  lend(edit sample, 9, "ann", "cy")
+  lend(edit sample, 11, "ann", none)
   sample
+}
+
+fn lend(edit db: State, day: Int, lender_id: Str, guest_id: Text?) {
+  db.loans.put((march(day), "window"), Loan { lender_id, guest_id })
 }
 
 fn give_chair(edit db: State, chair_id: Str, barber_id: Text?, week: Date) {
@@ -60,4 +67,26 @@ test "a barber has at most one regular chair" {
   (chair_id, week) = (each("door", "back"), each(this_week, march(15)))
   expect broken_by("owner", db => give_chair(edit db, chair_id, "ann", week))
     == "a barber has at most one regular chair"
+}
+
+test "only a chair's regular barber can offer it" {
+  expect broken_by("ann", db => lend(edit db, 12, "ann", none)) == ""
+  (user_id, lender_id) = (each("bo", "owner"), each("ann", "bo", "owner"))
+  expect broken_by(user_id, db => lend(edit db, 12, lender_id, none))
+    == "only a chair's regular barber can offer it"
+}
+
+test "a lent day belongs to the one guest who took it" {
+  rule = "a lent day belongs to the one guest who took it"
+  expect broken_by("bo", db => lend(edit db, 11, "ann", "bo")) == ""
+  expect broken_by(each("cy", "owner"), db => lend(edit db, 9, "ann", none)) == ""
+  expect broken_by(each("bo", "owner"), db => lend(edit db, 9, "ann", "bo")) == rule
+  expect broken_by("ann", db => lend(edit db, 11, "ann", "bo")) == rule
+  expect broken_by("ann", db => db.loans.remove((march(9), "window"))) == rule
+}
+
+test "only its lender or the owner can withdraw an offer" {
+  expect broken_by(each("ann", "owner"), db => db.loans.remove((march(11), "window"))) == ""
+  expect broken_by("bo", db => db.loans.remove((march(11), "window")))
+    == "only its lender or the owner can withdraw an offer"
 }

@@ -1,0 +1,40 @@
+// Who may see and do what. Exports ask these functions, and don't test the user themselves. Those
+// that are only for the owner take `Staff` instead.
+import calls
+import time { Date }
+import server/backend { Tx }
+import ./roles
+import ./state { Loan, State }
+
+// ## Lent days
+
+pub fn check_may_offer(db: State, tx: Tx, chair_id: Str, day: Date) {
+  if db.regular_of(chair_id, day.monday()) != tx.user_id {
+    fail calls.forbidden("Only a chair's regular barber can offer it.")
+  }
+}
+
+pub type LoanAction = borrow | give_back | withdraw
+
+// Returns why this user may not do `action`, or none if they may. The list of lent days asks this
+// too, so that the page offers only what the server would allow.
+pub fn loan_refusal(user_id: Str, rank: Int, loan: Loan, action: LoanAction) -> Text? {
+  (is_lender, is_guest) = (loan.lender_id == user_id, loan.guest_id == user_id)
+  is_owner = roles.is_owner(rank)
+  match action {
+    :borrow if is_lender => "That's your own chair. Withdraw the offer instead."
+    :give_back if not (is_guest or is_owner) => "Only its guest can give a day back."
+    :withdraw if not (is_lender or is_owner) => "Only its lender can withdraw an offer."
+    else => none
+  }
+}
+
+// Returns the loan, if the user may do `action` to it.
+pub fn loan_for(db: State, tx: Tx, chair_id: Str, day: Date, action: LoanAction) -> Loan {
+  saved = db.loans.get((day, chair_id)) else fail calls.not_found("That day is no longer on offer.")
+  if loan_refusal(tx.user_id, tx.role, saved, action) is some(reason) {
+    fail calls.forbidden(reason)
+  }
+
+  saved
+}

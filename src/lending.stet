@@ -1,0 +1,117 @@
+// Lending a chair for a day, and borrowing one.
+import calls { Seen }
+import time { Date }
+import server/backend { Now, Tx, User }
+import ./access { LoanAction }
+import ./account { Barber }
+import ./chairs
+import ./state { Loan, State }
+
+pub type Note = state.Note
+
+const max_days_ahead = 366
+
+pub data LentDay { chair_id: Text, day: Date, lender: Barber, guest: Barber? }
+
+pub data Listing {
+  lent: LentDay,
+  chair: Text,
+  note: Text,
+  may_borrow: Bool,
+  may_give_back: Bool,
+  may_withdraw: Bool,
+}
+
+fn LentDay.new(db: State, chair_id: Str, day: Date, loan: Loan) -> LentDay {
+  guest = loan.guest_id.map(id => Barber(db, id))
+  LentDay { chair_id, day, lender: Barber(db, loan.lender_id), guest }
+}
+
+// Lists every lent day from today on, soonest first.
+export query upcoming(user: User, db: State, now: Now) -> List<Listing> {
+  db.loans.all().from(db.shop.today(now)).map(row => {
+    (day, chair_id) = row.key()
+    listing(db, user, chair_id, day, row.value())
+  })
+}
+
+fn listing(db: State, user: User, chair_id: Str, day: Date, loan: Loan) -> Listing {
+  allowed = LoanAction.all.filter(it => access.loan_refusal(user.id, user.role, loan, it) is none)
+  is_free = loan.guest_id is none
+  Listing {
+    lent: LentDay(db, chair_id, day, loan),
+    chair: chairs.name_of(db, chair_id),
+    note: loan.note,
+    may_borrow: allowed.has(:borrow) and is_free and why_busy(db, user.id, day) is none,
+    may_give_back: allowed.has(:give_back) and not is_free,
+    may_withdraw: allowed.has(:withdraw) and is_free,
+  }
+}
+
+export mutation offer(edit db: State, edit tx: Tx, chair_id: Text, day: Date, note: Note) {
+  check_is_to_come(db, tx.now, day)
+  if time.days_between(db.shop.today(tx.now), day) > max_days_ahead {
+    fail calls.invalid("Choose a day within the next year.")
+  }
+
+  access.check_may_offer(db, tx, chair_id, day)
+  if db.loans.has((day, chair_id)) { fail calls.invalid("You've already offered that day.") }
+  db.loans.insert((day, chair_id), Loan { lender_id: tx.user_id, note })
+}
+
+export mutation borrow(edit db: State, edit tx: Tx, chair_id: Text, day: Date) {
+  check_is_to_come(db, tx.now, day)
+  loan = access.loan_for(db, tx, chair_id, day, :borrow)
+  if why_busy(db, tx.user_id, day) is some(reason) { fail calls.invalid(reason) }
+  check_is_free(db, loan)
+  db.loans.put((day, chair_id), Loan { ..loan, guest_id: tx.user_id })
+}
+
+// Puts the day on offer again. It takes what was seen, so the owner can't remove a newer guest.
+export mutation give_back(edit db: State, edit tx: Tx, seen: Seen<LentDay>) {
+  LentDay { chair_id, day, .. } = seen.value
+  check_is_to_come(db, tx.now, day)
+  loan = access.loan_for(db, tx, chair_id, day, :give_back)
+  seen.check_unchanged(LentDay(db, chair_id, day, loan))
+  db.loans.put((day, chair_id), Loan { ..loan, guest_id: none })
+}
+
+export mutation withdraw(edit db: State, edit tx: Tx, chair_id: Text, day: Date) {
+  check_is_to_come(db, tx.now, day)
+  check_is_free(db, access.loan_for(db, tx, chair_id, day, :withdraw))
+  db.loans.remove((day, chair_id))
+}
+
+fn check_is_to_come(db: State, now: Moment, day: Date) {
+  if day < db.shop.today(now) { fail calls.invalid("That day has already passed.") }
+}
+
+fn check_is_free(db: State, loan: Loan) {
+  if loan.guest_id is some(guest_id) {
+    fail calls.invalid("{account.name_of(db, guest_id)} has already taken that day.")
+  }
+}
+
+// Returns why this barber can't borrow any chair on `day`, or none if they can.
+fn why_busy(db: State, barber_id: Str, day: Date) -> Text? {
+  if db.borrowed_chair(barber_id, day) is not none {
+    return "You've already borrowed a chair that day."
+  }
+
+  none
+}
+
+// Cancels the days that others had lent in a chair that's `barber_id`'s from `week` on.
+pub fn hand_over(edit db: State, now: Moment, chair_id: Str, week: Date, barber_id: Text?) {
+  today = db.shop.today(now)
+  for key in db.loans.all().from(week).keys() {
+    (day, lent_chair) = key
+    loan = db.loans.get(key) else continue
+    if lent_chair != chair_id or barber_id == loan.lender_id { continue }
+    if loan.guest_id is not none and day <= today {
+      fail calls.invalid("A guest has had this chair this week, so start next week.", field: "week")
+    }
+
+    db.loans.remove(key)
+  }
+}

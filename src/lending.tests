@@ -1,0 +1,133 @@
+import tasks
+import server/scenarios { TestClient, wait }
+import ./main { play }
+import ./scenes { Cast, id_of, lend, march, open_shop }
+
+with scenarios
+
+fn guests(viewer: TestClient) -> List<Text> {
+  listings = viewer.send(Server.lending.upcoming())
+  listings.map(it => "{it.chair} {it.lent.day.day}: {it.lent.guest?.name else "free"}")
+}
+
+fn first_seen(viewer: TestClient) -> Seen<LentDay> {
+  Seen.of(viewer.send(Server.lending.upcoming())[0].lent)
+}
+
+test "only its regular barber can offer a chair, once, and not to themselves" {
+  play(() => {
+    Cast { owner, ann, bo, cy, window, .. } = open_shop()
+    offering = Server.lending.offer(window, march(3), "")
+    for other in [owner, bo, cy] {
+      expect other.send(offering) fails e
+        and e.message == "Only a chair's regular barber can offer it."
+    }
+
+    ann.send(offering)
+    expect ann.send(offering) fails e and e.message == "You've already offered that day."
+    expect ann.send(Server.lending.borrow(window, march(3))) fails e and e.kind is :forbidden
+  })
+}
+
+test "three barbers race for a lent day, and exactly one gets it" {
+  play(() => {
+    Cast { owner, ann, bo, cy, window, .. } = open_shop()
+    ann.send(Server.lending.offer(window, march(3), ""))
+    (racers, names) = ([owner, bo, cy], ["Owner", "Bo", "Cy"])
+    simulate(only: [], () => {
+      replies =
+        tasks.map_index(3, i => racers[i].post_call(Server.lending.borrow(window, march(3))))
+      expect replies.count(reply => reply.status() == 200) == 1
+      winner = replies.find_where(reply => reply.status() == 200) else panic("one has won")
+      expect guests(ann) == ["Window 3: {names[winner]}"]
+    })
+  })
+}
+
+test "a guest keeps their day until they give it back, and has one chair at a time" {
+  play(() => {
+    Cast { ann, bo, cy, window, door, .. } = open_shop()
+    lend(ann, window, march(3), cy)
+    expect ann.send(Server.lending.withdraw(window, march(3))) fails e
+      and e.message == "Cy has already taken that day."
+    expect lend(bo, door, march(3), cy) fails e
+      and e.message == "You've already borrowed a chair that day."
+    cy.send(Server.lending.give_back(first_seen(cy)))
+    cy.send(Server.lending.borrow(door, march(3)))
+    expect guests(ann) == ["Window 3: free", "Door 3: Cy"]
+  })
+}
+
+test "the owner can't remove a guest whom they haven't seen" {
+  play(() => {
+    Cast { owner, ann, bo, cy, window, .. } = open_shop()
+    lend(ann, window, march(3), cy)
+    giving_back = Server.lending.give_back(first_seen(owner))
+    cy.send(giving_back)
+    bo.send(Server.lending.borrow(window, march(3)))
+    expect owner.send(giving_back) fails e and e.code == "changed_elsewhere"
+  })
+}
+
+// Returns whether this person can borrow, withdraw and give back days of Ann's, the last of which
+// Cy has taken. The list has to say the same as the server then does.
+fn can_do(cast: Cast, person: TestClient) -> (Bool, Bool, Bool) {
+  Cast { ann, cy, window, .. } = cast
+  for day in [2, 3] { ann.send(Server.lending.offer(window, march(day), "")) }
+  lend(ann, window, march(4), cy)
+
+  listed = person.send(Server.lending.upcoming())
+  expect not (listed[2].may_borrow or listed[2].may_withdraw or listed[0].may_give_back)
+  done = (
+    not (person.send(Server.lending.borrow(window, march(2))) fails _),
+    not (person.send(Server.lending.withdraw(window, march(3))) fails _),
+    not (person.send(Server.lending.give_back(Seen.of(listed[2].lent))) fails _),
+  )
+  expect done == (listed[0].may_borrow, listed[1].may_withdraw, listed[2].may_give_back)
+  done
+}
+
+test "the list offers each person just what the server allows them" {
+  play(() => {
+    cast = open_shop()
+    match each("owner", "lender", "guest", "other") {
+      "owner" => expect can_do(cast, cast.owner) == (true, true, true)
+      "lender" => expect can_do(cast, cast.ann) == (false, true, false)
+      "guest" => expect can_do(cast, cast.cy) == (true, false, true)
+      else => expect can_do(cast, cast.bo) == (true, false, false)
+    }
+  })
+}
+
+test "nothing can be done about a day that has passed, or that's years away" {
+  play(() => {
+    Cast { ann, cy, window, .. } = open_shop()
+    lend(ann, window, march(1), cy)
+    ann.send(Server.lending.offer(window, march(2), ""))
+    giving_back = Server.lending.give_back(first_seen(cy))
+    wait(72h)
+    passed = "That day has already passed."
+    expect cy.send(giving_back) fails e and e.message == passed
+    expect cy.send(Server.lending.borrow(window, march(2))) fails e and e.message == passed
+    expect ann.send(Server.lending.withdraw(window, march(2))) fails e and e.message == passed
+    expect ann.send(Server.lending.offer(window, march(3), "")) fails e and e.message == passed
+    far_off = Date { year: 9999, month: 12, day: 31 }
+    expect ann.send(Server.lending.offer(window, far_off, "")) fails e
+      and e.message == "Choose a day within the next year."
+    expect guests(ann).is_empty()
+  })
+}
+
+test "when a chair changes hands, the days that its old barber had lent are canceled" {
+  play(() => {
+    Cast { owner, ann, bo, cy, window, door } = open_shop()
+    for day in [1, 7, 8] { lend(ann, window, march(day), bo) }
+    lend(bo, door, march(9), ann)
+    expect scenes.assign(owner, window, id_of(cy), march(1)) fails e
+      and e.message.contains("start next week")
+    scenes.assign(owner, door, id_of(bo), march(8))
+    scenes.assign(owner, window, id_of(cy), march(8))
+    expect guests(ann) == ["Window 1: Bo", "Window 7: Bo", "Door 9: Ann"]
+    expect ann.send(Server.lending.offer(window, march(8), "")) fails e and e.kind is :forbidden
+  })
+}
