@@ -40,6 +40,19 @@ h2 { font-size: 1.3rem }
 .sums dt { color: var(--muted-foreground); font-size: inherit; font-weight: inherit }
 .sums dd { margin: 0; font-variant-numeric: tabular-nums; text-align: end }
 
+.leaf {
+  display: grid;
+  flex: none;
+  width: 2.9rem;
+  overflow: hidden;
+  border: 1px solid var(--border);
+  border-radius: 0.45rem;
+  background: var(--card);
+  text-align: center;
+}
+.leaf > span { background: var(--navy); color: var(--cream); font-size: 0.7rem; text-transform: uppercase }
+.leaf > b { font: 700 1.2rem / 1.45 var(--font-heading) }
+
 /* Signing in */
 .shop-front { display: grid; grid-template-columns: 1fr 1fr; min-height: 100dvh }
 .shop-front > header {

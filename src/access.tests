@@ -1,3 +1,4 @@
+import calls { Seen }
 import server/access_test { Customer }
 import server/scenarios { anonymous }
 import server/two_worlds
@@ -50,6 +51,9 @@ fn set_up_users(name: Str) -> Customer {
   scenes.assign(owner, chair_id, barber_id, march(1))
   barber.send(Server.lending.offer(chair_id, march(2), ""))
   scenes.lend(barber, chair_id, march(3), guest)
+  scenes.lend(barber, chair_id, march(4), guest)
+  borrowed = guest.send(Server.lending.upcoming()).filter(it => it.may_give_back)
+  guest.send(Server.lending.give_back(Seen.of(borrowed[1].lent)))
   Customer {
     people: [barber, guest],
     staff: [copy owner],

@@ -2,6 +2,7 @@
 import calls { Seen }
 import time { Date }
 import server/backend { Now, Tx, User }
+import ../share/weeks
 import ./access { LoanAction }
 import ./account { Barber }
 import ./chairs
@@ -45,6 +46,17 @@ fn listing(db: State, user: User, chair_id: Str, day: Date, loan: Loan) -> Listi
     may_borrow: allowed.has(:borrow) and is_free and why_busy(db, user.id, day) is none,
     may_give_back: allowed.has(:give_back) and not is_free,
     may_withdraw: allowed.has(:withdraw) and is_free,
+  }
+}
+
+// The ids of the chairs that a barber can offer. Chairs change hands no later than next week.
+pub data OwnChairs { this_week: Text? = none, later: Text? = none }
+
+export query own_chairs(user: User, db: State, now: Now) -> OwnChairs {
+  week = db.shop.this_week(now)
+  OwnChairs {
+    this_week: db.regular_chair(user.id, week),
+    later: db.regular_chair(user.id, weeks.next(week)),
   }
 }
 

@@ -1,5 +1,6 @@
 import tasks
-import server/scenarios { TestClient, wait }
+import test_tabs { css }
+import server/scenarios { TestClient, becomes_true, wait }
 import ./main { play }
 import ./scenes { Cast, id_of, lend, march, open_shop }
 
@@ -129,5 +130,47 @@ test "when a chair changes hands, the days that its old barber had lent are canc
     scenes.assign(owner, window, id_of(cy), march(8))
     expect guests(ann) == ["Window 1: Bo", "Window 7: Bo", "Door 9: Ann"]
     expect ann.send(Server.lending.offer(window, march(8), "")) fails e and e.kind is :forbidden
+  })
+}
+
+// ## Through the page
+
+test "a day is offered, taken, given back and withdrawn" with test_tabs {
+  play(() => {
+    cast = open_shop()
+    (ann, cy) = (cast.ann.open_tab("/lending"), cast.cy.open_tab("/lending"))
+    expect cy.is_visible("No chair is on offer just now.") and not cy.is_visible("Offer my chair")
+    ann.type("Day", "2027-03-10")
+    ann.type("Note for your guest (optional)", "Mind the tap")
+    ann.click("Offer my chair")
+
+    wait(5s)
+    cy.click("Take Window on Wednesday, Mar 10")
+    cy.click("Take it")
+    wait(5s)
+    expect ann.texts(css("#taken .parties")) == ["Lent by Ann to Cy · “Mind the tap”"]
+    expect ann.count(css("#offered li")) == 0 and ann.count(css("#taken button")) == 0
+
+    cy.click("Give back Window on Wednesday, Mar 10")
+    cy.click("Give it back")
+    wait(5s)
+    ann.click("Withdraw Window on Wednesday, Mar 10")
+    expect guests(cast.cy).is_empty()
+  })
+}
+
+test "of two guests who both see a day as free, the second is told who has it" with test_tabs {
+  play(() => {
+    cast = open_shop()
+    cast.ann.send(Server.lending.offer(cast.window, march(3), ""))
+    (bo, cy) = (cast.bo.open_tab("/lending"), cast.cy.open_tab("/lending"))
+    bo.click("Take Window on Wednesday, Mar 3")
+    cy.click("Take Window on Wednesday, Mar 3")
+    cy.set_network(:late_request(2s))
+    cy.click("Take it")
+    bo.click("Take it")
+    expect bo.is_visible("The chair is yours for the day.")
+    expect becomes_true(10s, () => cy.has_text(css("body"), "Bo has already taken that day."))
+    expect not cy.is_visible("The chair is yours for the day.")
   })
 }

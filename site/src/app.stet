@@ -5,6 +5,7 @@ import site
 import ./layout { Layout, ShopFront }
 import ./account_screen
 import ./home_screen
+import ./lending_screen
 import ./people_screen
 import ./reset_screens
 import ./setup_screen

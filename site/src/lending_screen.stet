@@ -1,0 +1,129 @@
+// The days that are on offer, and those that have been taken.
+import calls
+import locale
+import time { Date }
+import widgets/dialog
+import widgets/toasts
+import ../../src/lending { Listing, Note, OwnChairs }
+import ../../src/shop
+import ./dates
+import ./layout { Field, Shell }
+
+view LendingScreen() at "/lending" in Shell {
+  live listings = await Server.lending.upcoming()
+  live own_chairs = await Server.lending.own_chairs()
+  live overview = await Server.shop.overview()
+  live offered = @listings.filter(it => it.lent.guest is none)
+  live taken = @listings.filter(it => it.lent.guest is not none)
+
+  <title>"Lent days"</title>
+  <header>
+    <hgroup>
+      <h1>"Lent days"</h1>
+      <p>"A guest pays the usual cut, and it comes off the lender's ceiling."</p>
+    </hgroup>
+  </header>
+  <div class="columns">
+    <section class="wide">
+      <h2>"On offer"</h2>
+      if @offered.is_empty() { <p class="empty">"No chair is on offer just now."</p> }
+      <ListingList id="offered" listings={@offered}/>
+      if not @taken.is_empty() {
+        <h2>"Taken"</h2>
+        <ListingList id="taken" listings={@taken}/>
+      }
+    </section>
+    if @own_chairs != OwnChairs {} {
+      <section>
+        <h2>"Taking a day off?"</h2>
+        <OfferForm own_chairs={@own_chairs} today={@overview.today}/>
+      </section>
+    }
+  </div>
+}
+
+view OfferForm(own_chairs: OwnChairs, today: Date) {
+  fn offer(day: Date, note: Note) {
+    own = if day.monday() == today.monday() { own_chairs.this_week } else { own_chairs.later }
+    chair_id = own else fail calls.invalid("You have no chair that week.", field: "day")
+    await Server.lending.offer(chair_id, day, note)
+  }
+
+  <form
+    class="card"
+    on.submit={
+      await offer(form)
+      form.reset()
+    }
+  >
+    <Field label="Day" name="day" type="date" min={today} required/>
+    <NoteField/>
+    <button class="primary">"Offer my chair"</button>
+  </form>
+}
+
+pub view NoteField() {
+  <Field label="Note for your guest (optional)" name="note" placeholder="Bring your own clippers"/>
+}
+
+view ListingList(listings: List<Listing>, ...ul) {
+  <ul class="list" ...>
+    for listing in listings key "{listing.lent.day} {listing.lent.chair_id}" {
+      <ListingRow listing={listing}/>
+    }
+  </ul>
+}
+
+view ListingRow(listing: Listing) {
+  live lent = listing.lent
+  live decision = calls.deciding_on(@lent)
+  live subject = "{listing.chair} on {dates.long(@lent.day)}"
+
+  action borrow() {
+    skip if running
+
+    detail = "Your rent for the day counts toward {@lent.lender.name}'s ceiling, and not toward any of your own. They'll see how much it is."
+    question = "Take {@subject}?"
+    if not await dialog.confirm(question, detail: detail, accept: "Take it") { return }
+    await Server.lending.borrow(@lent.chair_id, @lent.day)
+    toasts.show("The chair is yours for the day.", kind: :success)
+  }
+
+  action give_back() {
+    skip if running
+
+    question = "Put {@subject} back on offer?"
+    if await dialog.confirm(question, accept: "Give it back") {
+      await Server.lending.give_back(@decision.seen)
+    }
+  }
+
+  <li tabindex="-1">
+    <dates.Leaf day={@lent.day} top={locale.date(@lent.day, :short_month)}/>
+    <div>
+      <strong>{@subject}</strong>
+      <small class="parties">
+        "Lent by {@lent.lender.name}"
+        if @lent.guest is some(guest) { " to {guest.name}" }
+        if not listing.note.is_blank() { " · “{listing.note}”" }
+      </small>
+    </div>
+    if listing.may_withdraw {
+      <button
+        class="ghost"
+        aria-label="Withdraw {@subject}"
+        on.click={await Server.lending.withdraw(@lent.chair_id, @lent.day)}
+      >
+        "Withdraw"
+      </button>
+    }
+    if listing.may_give_back {
+      <button class="ghost" aria-label="Give back {@subject}" on.click={give_back()}>
+        "Give back"
+      </button>
+    }
+    if listing.may_borrow {
+      <button aria-label="Take {@subject}" on.click={borrow()}>"Take"</button>
+    }
+  </li>
+}
