@@ -2,8 +2,10 @@
 // that are only for the owner take `Staff` instead.
 import calls
 import time { Date }
-import server/backend { Tx }
-import ./roles
+import server/backend { Tx, User }
+import server/private_rows
+import ../share/money { Amount }
+import ./roles { Role }
 import ./state { Loan, State }
 
 // ## Lent days
@@ -38,3 +40,24 @@ pub fn loan_for(db: State, tx: Tx, chair_id: Str, day: Date, action: LoanAction)
 
   saved
 }
+
+// ## Takings
+
+pub fn check_has_chair(db: State, tx: Tx, chair_id: Str, day: Date) {
+  if db.chair_for(tx.user_id, day) != chair_id {
+    fail calls.forbidden("You don't have that chair on that day.")
+  }
+}
+
+// Returns none if nothing has been entered, or if the user may not see it.
+pub fn takings(db: State, user: User, chair_id: Str, day: Date) -> Amount? {
+  claim if result is not none and user.role < Role.owner.rank() {
+    db.takings.row((day, chair_id))?.owner == user.id
+  }
+
+  stored = try db.takings.get((day, chair_id))
+  if not may_see(user, stored.owner) { return none }
+  stored.read(private_rows.read_as(stored.owner))
+}
+
+fn may_see(user: User, barber_id: Str) -> Bool { user.id == barber_id or roles.is_owner(user.role) }

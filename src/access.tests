@@ -54,6 +54,7 @@ fn set_up_users(name: Str) -> Customer {
   scenes.lend(barber, chair_id, march(4), guest)
   borrowed = guest.send(Server.lending.upcoming()).filter(it => it.may_give_back)
   guest.send(Server.lending.give_back(Seen.of(borrowed[1].lent)))
+  scenes.took(barber, chair_id, march(1), 500)
   Customer {
     people: [barber, guest],
     staff: [copy owner],

@@ -96,10 +96,25 @@ export mutation assign(
     check_has_no_other_chair(db, newcomer, id, week)
   }
 
-  lending.hand_over(edit db, tx.now, id, week, barber_id)
+  if db.regular_of(id, week) != barber_id and has_been_worked(db, tx.now, id, week) {
+    fail calls.invalid(
+      "This chair has been worked in this week, so start next week.",
+      field: "week",
+    )
+  }
+
+  lending.hand_over(edit db, id, week, barber_id)
   var chair = find(db, id)
   chair.regulars.set_from(week, barber_id)
   db.chairs.put(id, chair)
+}
+
+// A guest's day counts as soon as it comes, since they may not have entered their takings yet.
+fn has_been_worked(db: State, now: Moment, id: Str, week: Date) -> Bool {
+  today = db.shop.today(now)
+  weeks.days(week).any(day => {
+    db.takings.has((day, id)) or (day <= today and db.loans.get((day, id))?.guest_id is not none)
+  })
 }
 
 fn check_has_no_other_chair(db: State, barber_id: Str, chair_id: Str, week: Date) {

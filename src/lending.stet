@@ -11,6 +11,7 @@ import ./state { Loan, State }
 pub type Note = state.Note
 
 const max_days_ahead = 366
+const already_worked = "You've already entered takings for that day."
 
 pub data LentDay { chair_id: Text, day: Date, lender: Barber, guest: Barber? }
 
@@ -44,7 +45,7 @@ fn listing(db: State, user: User, chair_id: Str, day: Date, loan: Loan) -> Listi
     chair: chairs.name_of(db, chair_id),
     note: loan.note,
     may_borrow: allowed.has(:borrow) and is_free and why_busy(db, user.id, day) is none,
-    may_give_back: allowed.has(:give_back) and not is_free,
+    may_give_back: allowed.has(:give_back) and not is_free and not db.takings.has((day, chair_id)),
     may_withdraw: allowed.has(:withdraw) and is_free,
   }
 }
@@ -68,6 +69,7 @@ export mutation offer(edit db: State, edit tx: Tx, chair_id: Text, day: Date, no
 
   access.check_may_offer(db, tx, chair_id, day)
   if db.loans.has((day, chair_id)) { fail calls.invalid("You've already offered that day.") }
+  if db.takings.has((day, chair_id)) { fail calls.invalid(already_worked) }
   db.loans.insert((day, chair_id), Loan { lender_id: tx.user_id, note })
 }
 
@@ -85,6 +87,10 @@ export mutation give_back(edit db: State, edit tx: Tx, seen: Seen<LentDay>) {
   check_is_to_come(db, tx.now, day)
   loan = access.loan_for(db, tx, chair_id, day, :give_back)
   seen.check_unchanged(LentDay(db, chair_id, day, loan))
+  if db.takings.has((day, chair_id)) {
+    fail calls.invalid("That day has takings, so it can't be given back.")
+  }
+
   db.loans.put((day, chair_id), Loan { ..loan, guest_id: none })
 }
 
@@ -110,20 +116,14 @@ fn why_busy(db: State, barber_id: Str, day: Date) -> Text? {
     return "You've already borrowed a chair that day."
   }
 
-  none
+  if db.takings.count_by(it => it.barber, (day, barber_id)) > 0 { already_worked } else { none }
 }
 
 // Cancels the days that others had lent in a chair that's `barber_id`'s from `week` on.
-pub fn hand_over(edit db: State, now: Moment, chair_id: Str, week: Date, barber_id: Text?) {
-  today = db.shop.today(now)
-  for key in db.loans.all().from(week).keys() {
-    (day, lent_chair) = key
-    loan = db.loans.get(key) else continue
-    if lent_chair != chair_id or barber_id == loan.lender_id { continue }
-    if loan.guest_id is not none and day <= today {
-      fail calls.invalid("A guest has had this chair this week, so start next week.", field: "week")
+pub fn hand_over(edit db: State, chair_id: Str, week: Date, barber_id: Text?) {
+  for (day, lent_chair) in db.loans.all().from(week).keys() {
+    if lent_chair == chair_id and db.loans.get((day, chair_id))?.lender_id != barber_id {
+      db.loans.remove((day, chair_id))
     }
-
-    db.loans.remove(key)
   }
 }

@@ -9,9 +9,10 @@ pub State is saved_state.Stored {
 
   fn rules(before: State, after: State, edit tx: saved_state.Tx) {
     // A new table won't compile until it's listed here.
-    State { shop, terms, names, chairs, loans } = after
+    State { shop, terms, names, chairs, loans, takings } = after
     is_owner = roles.is_owner(tx.role)
-    this_week = before.shop.this_week(tx.now)
+    today = before.shop.today(tx.now)
+    this_week = today.monday()
 
     only_own_name = names.all_changes(before.names, (id, _, _) => id == tx.user_id)
     tx.guard_rule("only the owner can set someone else's name", is_owner or only_own_name)
@@ -57,6 +58,13 @@ pub State is saved_state.Stored {
     })
 
     tx.guard_rule("only its lender or the owner can withdraw an offer", only_own_offers)
+
+    only_own_takings = takings.all_old_rows(before.takings, row => row.owner == tx.user_id)
+      and takings.all_new_values(before.takings, row => row.owner, id => id == tx.user_id)
+    tx.guard_rule("only a barber can enter or change their takings", only_own_takings)
+
+    none_early = takings.all_changes(before.takings, ((day, _), _, _) => day <= today)
+    tx.guard_rule("takings aren't entered for a day that hasn't come", none_early)
   }
 
   // These also hold of all the rows that a new release starts with.
@@ -64,7 +72,23 @@ pub State is saved_state.Stored {
     one_chair_each =
       after.chairs.all_changes(before.chairs, (id, _, _) => not after.shares_a_regular(id))
     checks.guard_rule("a barber has at most one regular chair", one_chair_each)
+
+    // A change to any of these three tables could leave takings with the wrong barber.
+    rightly_seated = after.takings.all_changes(
+      before.takings,
+      (key, _, _) => after.takings_fit(key),
+    )
+      and after.loans.all_changes(before.loans, (key, _, _) => after.takings_fit(key))
+      and (after.chairs.all_changes(before.chairs, (_, _, _) => false)
+        or after.takings.all().keys().all(key => after.takings_fit(key)))
+    checks.guard_rule("a day's takings belong to whoever had the chair", rightly_seated)
   }
+}
+
+fn State.takings_fit(self, key: ChairDay) -> Bool {
+  (day, chair_id) = key
+  row = @takings.get(key) else return true
+  @barber_in(chair_id, day) == row.owner
 }
 
 fn State.shares_a_regular(self, chair_id: Str) -> Bool {

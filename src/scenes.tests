@@ -1,5 +1,5 @@
 // What the scenes share. Each starts on Monday, March 1, 2027, just after 09:00 UTC.
-import calls { Seen }
+import calls { Edit, Seen }
 import time { Date }
 import server/scenarios { TestClient }
 import ../share/money { Amount, Percent }
@@ -8,6 +8,7 @@ import ./chairs
 import ./lending
 import ./people { invited }
 import ./shop
+import ./takings
 
 pub fn march(day: Int) -> Date { Date.of(2027, 3, day) else panic("that's a day in March") }
 
@@ -48,4 +49,8 @@ pub fn assign(owner: TestClient, chair_id: Str, barber_id: Text?, week: Date) {
 pub fn lend(lender: TestClient, chair_id: Str, day: Date, guest: TestClient) {
   lender.send(Server.lending.offer(chair_id, day, ""))
   guest.send(Server.lending.borrow(chair_id, day))
+}
+
+pub fn took(barber: TestClient, chair_id: Str, day: Date, amount: Amount?, was: Amount? = none) {
+  _ = barber.send(Server.takings.enter(chair_id, day, Edit.of(was, amount)))
 }

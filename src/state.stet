@@ -4,9 +4,10 @@ part rules
 import time { Date }
 import tzdata
 import server/members
+import server/private_rows { Private }
 import server/saved_state
 import server/store
-import ../share/money { Currency }
+import ../share/money { Amount, Currency }
 import ./rent { Terms }
 import ./roles { Role }
 import ./schedule { Schedule }
@@ -43,12 +44,25 @@ pub LoanIndexes is store.Indexes<ChairDay, Loan> {
   }
 }
 
+// The key is unique, so a barber can't have takings in two chairs on the same day.
+pub data TakingsIndexes { barber: store.Index<(Date, Text)> }
+
+pub TakingsIndexes is store.Indexes<ChairDay, Private<Amount>> {
+  fn add_keys(edit self, key: ChairDay, takings: Private<Amount>) {
+    @barber.add_unique((key.0, takings.owner))
+  }
+}
+
 pub type State {
   pub shop: Shop = Shop { name: "Chair Rent", currency: :dollars, time_zone: "UTC" },
   pub terms: Schedule<Terms> = Schedule {},
   pub names: store.Table<Text, UserName> = store.Table(),  // by user id
   pub chairs: store.Table<Text, Chair> = store.Table(),    // by id
   pub loans: store.Table<ChairDay, Loan, store.InMemory, LoanIndexes> = store.Table(),
+
+  // Each row is private to the barber who took it.
+  pub takings: store.Table<ChairDay, Private<Amount>, store.InMemory, TakingsIndexes> =
+    store.Table(),
 }
 
 pub State is store.Tables
@@ -84,4 +98,17 @@ pub fn State.regular_of(self, chair_id: Str, week: Date) -> Text? {
 pub fn State.borrowed_chair(self, barber_id: Str, day: Date) -> Text? {
   ((_, chair_id), _) = try @loans.find(it => it.guest, (day, barber_id))
   chair_id
+}
+
+// Returns the id of whoever has this chair on `day`, which is its guest if it has one.
+pub fn State.barber_in(self, chair_id: Str, day: Date) -> Text? {
+  if @loans.get((day, chair_id))?.guest_id is some(guest_id) { return guest_id }
+  @regular_of(chair_id, day.monday())
+}
+
+// Returns the id of the chair that this barber can work in on `day`.
+pub fn State.chair_for(self, barber_id: Str, day: Date) -> Text? {
+  if @borrowed_chair(barber_id, day) is some(chair_id) { return chair_id }
+  own = try @regular_chair(barber_id, day.monday())
+  if @barber_in(own, day) == barber_id { own } else { none }
 }

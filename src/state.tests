@@ -19,6 +19,17 @@ fn sample_state() -> State {
   sample
 }
 
+// Cy has also entered takings for the 9th.
+fn with_takings() -> State {
+  var sample = sample_state()
+  enter(edit sample, 9, "cy", 150)
+  sample
+}
+
+fn enter(edit db: State, day: Int, barber_id: Str, amount: Amount) {
+  db.takings.put((march(day), "window"), Private(barber_id, amount))
+}
+
 fn lend(edit db: State, day: Int, lender_id: Str, guest_id: Text?) {
   db.loans.put((march(day), "window"), Loan { lender_id, guest_id })
 }
@@ -89,4 +100,29 @@ test "only its lender or the owner can withdraw an offer" {
   expect broken_by(each("ann", "owner"), db => db.loans.remove((march(11), "window"))) == ""
   expect broken_by("bo", db => db.loans.remove((march(11), "window")))
     == "only its lender or the owner can withdraw an offer"
+}
+
+test "only a barber can enter or change their takings" {
+  rule = "only a barber can enter or change their takings"
+  expect broken_by("cy", with_takings(), db => enter(edit db, 9, "cy", 10)) == ""
+  user_id = each("bo", "owner")
+  expect broken_by(user_id, with_takings(), db => enter(edit db, 9, "cy", 10)) == rule
+  expect broken_by(user_id, db => enter(edit db, 10, "ann", 10)) == rule
+  expect broken_by(user_id, with_takings(), db => db.takings.remove((march(9), "window"))) == rule
+}
+
+test "takings aren't entered for a day that hasn't come" {
+  expect broken_by("ann", db => enter(edit db, 10, "ann", 10)) == ""
+  expect broken_by("ann", db => enter(edit db, 11, "ann", 10))
+    == "takings aren't entered for a day that hasn't come"
+}
+
+test "a day's takings belong to whoever had the chair" {
+  rule = "a day's takings belong to whoever had the chair"
+  expect broken_by("bo", db => enter(edit db, 10, "bo", 10)) == rule
+  expect broken_by("cy", with_takings(), db => lend(edit db, 9, "ann", none)) == rule
+
+  var worked = sample_state()
+  enter(edit worked, 10, "ann", 10)
+  expect broken_by("owner", worked, db => give_chair(edit db, "window", "di", this_week)) == rule
 }
