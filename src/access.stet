@@ -5,6 +5,8 @@ import time { Date }
 import server/backend { Tx, User }
 import server/private_rows
 import ../share/money { Amount }
+import ../share/weeks
+import ./billing { Charge, Sitting }
 import ./roles { Role }
 import ./state { Loan, State }
 
@@ -41,7 +43,7 @@ pub fn loan_for(db: State, tx: Tx, chair_id: Str, day: Date, action: LoanAction)
   saved
 }
 
-// ## Takings
+// ## Takings and bills
 
 pub fn check_has_chair(db: State, tx: Tx, chair_id: Str, day: Date) {
   if db.chair_for(tx.user_id, day) != chair_id {
@@ -58,6 +60,24 @@ pub fn takings(db: State, user: User, chair_id: Str, day: Date) -> Amount? {
   stored = try db.takings.get((day, chair_id))
   if not may_see(user, stored.owner) { return none }
   stored.read(private_rows.read_as(stored.owner))
+}
+
+// Works out a chair's rent from everyone's takings, and returns just the charges that the user may
+// see. A day with no takings counts as nothing.
+pub fn charges(db: State, user: User, chair_id: Str, week: Date) -> List<Charge> {
+  claim user.role >= Role.owner.rank() or every charge in result { charge.barber_id == user.id }
+
+  terms = db.terms.at(week) else return []
+  regular_id = db.regular_of(chair_id, week) else return []
+  sittings = weeks.days(week).map(day => match db.takings.get((day, chair_id)) {
+    some(row) => Sitting {
+      barber_id: row.owner,
+      takings: row.read(private_rows.read_as(row.owner)) else never,
+    }
+    none => Sitting { barber_id: db.barber_in(chair_id, day) else regular_id, takings: 0 }
+  })
+
+  billing.charges(terms, regular_id, sittings).filter(charge => may_see(user, charge.barber_id))
 }
 
 fn may_see(user: User, barber_id: Str) -> Bool { user.id == barber_id or roles.is_owner(user.role) }

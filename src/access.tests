@@ -1,13 +1,14 @@
-import calls { Seen }
+import calls { Edit, Seen }
 import server/access_test { Customer }
-import server/scenarios { anonymous }
+import server/scenarios { anonymous, wait }
 import server/two_worlds
 import ./account { signed_in }
 import ./main { play }
 import ./people { invited }
-import ./scenes { march }
+import ./scenes { Cast, march }
 import ./chairs
 import ./lending
+import ./takings
 
 // This finds each export by itself. It fails if a barber can see or change what's another's, or use
 // what's only for the owner.
@@ -30,6 +31,26 @@ test "only the owner can tell what a barber's email address is" with scenarios {
       () => owner.post_call(Server.people.invite("Ann", "ann@example.com", :barber)),
       () => owner.post_call(Server.people.invite("Ann", "amy@example.com", :barber)),
     )
+  })
+}
+
+test "nobody else can tell what a barber took in their own chair, not even their guest"
+    with scenarios {
+  set_time_limit(5m)
+  two_worlds.run(play, worlds => {
+    Cast { ann, bo, cy, window, door, .. } = scenes.open_shop()
+    scenes.lend(ann, window, march(2), cy)
+    wait(24h)
+    _ = worlds.secretly_either(
+      owner: ann,
+      outsiders: [copy bo, copy cy, anonymous()],
+      () => ann.post_call(Server.takings.enter(window, march(1), Edit.of(none, 100))),
+      () => ann.post_call(Server.takings.enter(window, march(1), Edit.of(none, 900))),
+    )
+
+    scenes.took(cy, window, march(2), 300)
+    scenes.took(bo, door, march(1), 300)
+    expect scenes.took(cy, window, march(1), 5, was: 100) fails e and e.kind is :forbidden
   })
 }
 

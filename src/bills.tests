@@ -1,0 +1,53 @@
+import server/scenarios { TestClient, wait }
+import ./main { play }
+import ./scenes { Cast, id_of, lend, march, open_shop, took }
+
+with scenarios
+
+fn rents(viewer: TestClient, day: Int) -> List<Text> {
+  listed = viewer.send(Server.bills.for_week(march(day)))
+  listed.map(bill => "{bill.barber} in {bill.chair}: {bill.share.rent}")
+}
+
+test "a guest's rent counts toward the lender's ceiling, and not their own" {
+  play(() => {
+    Cast { owner, ann, bo, cy, window, door } = open_shop()
+    lend(ann, window, march(2), bo)
+    wait(24h)
+    took(ann, window, march(1), 900)
+    took(bo, door, march(1), 700)
+    took(bo, window, march(2), 150)
+    expect rents(owner, 1) == ["Ann in Window: 155.00", "Bo in Window: 45.00", "Bo in Door: 200.00"]
+    expect rents(ann, 1) == ["Ann in Window: 155.00"]
+    expect rents(bo, 7) == ["Bo in Window: 45.00", "Bo in Door: 200.00"]
+    expect rents(cy, 1).is_empty()
+  })
+}
+
+test "guests pay in the order of their first day, whoever booked or entered takings first" {
+  play(() => {
+    Cast { owner, ann, bo, cy, window, .. } = open_shop()
+    lend(ann, window, march(3), bo)
+    for day in [2, 4] { lend(ann, window, march(day), cy) }
+    wait(72h)
+    took(ann, window, march(1), 900)
+    took(bo, window, march(3), 400)
+    for day in [2, 4] { took(cy, window, march(day), 300) }
+    expect rents(owner, 1)[..3]
+      == ["Ann in Window: 0.00", "Cy in Window: 180.00", "Bo in Window: 20.00"]
+  })
+}
+
+test "a week ends on Sunday, and keeps its bills when the terms and the chairs change" {
+  play(() => {
+    Cast { owner, ann, bo, cy, window, door } = open_shop()
+    wait(168h)
+    took(ann, window, march(7), 500)
+    took(ann, window, march(8), 100)
+    took(bo, door, march(6), 10)
+    scenes.set_terms(owner, 50, 80, march(8))
+    scenes.assign(owner, door, id_of(cy), march(8))
+    expect rents(owner, 1) == ["Ann in Window: 150.00", "Bo in Door: 3.00"]
+    expect rents(owner, 8) == ["Ann in Window: 50.00", "Cy in Door: 0.00"]
+  })
+}
