@@ -3,12 +3,12 @@
 import calls
 import time { Date }
 import server/backend { Tx, User }
-import server/private_rows
+import server/private_rows { Private }
 import ../share/money { Amount }
 import ../share/weeks
 import ./billing { Charge, Sitting }
 import ./roles { Role }
-import ./state { Loan, State }
+import ./state { Loan, Payment, Receipts, State }
 
 // ## Lent days
 
@@ -58,8 +58,7 @@ pub fn takings(db: State, user: User, chair_id: Str, day: Date) -> Amount? {
   }
 
   stored = try db.takings.get((day, chair_id))
-  if not may_see(user, stored.owner) { return none }
-  stored.read(private_rows.read_as(stored.owner))
+  if may_see(user, stored.owner) { opened(stored) } else { none }
 }
 
 // Works out a chair's rent from everyone's takings, and returns just the charges that the user may
@@ -69,15 +68,40 @@ pub fn charges(db: State, user: User, chair_id: Str, week: Date) -> List<Charge>
 
   terms = db.terms.at(week) else return []
   regular_id = db.regular_of(chair_id, week) else return []
-  sittings = weeks.days(week).map(day => match db.takings.get((day, chair_id)) {
-    some(row) => Sitting {
-      barber_id: row.owner,
-      takings: row.read(private_rows.read_as(row.owner)) else never,
-    }
+  var sittings = weeks.days(week).map(day => match db.takings.get((day, chair_id)) {
+    some(row) => Sitting { barber_id: row.owner, takings: opened(row) }
     none => Sitting { barber_id: db.barber_in(chair_id, day) else regular_id, takings: 0 }
   })
+
+  // Someone who has paid keeps their bill, even if they no longer have a day in this chair.
+  if db.receipts.get((week, chair_id)) is some(row) {
+    for payment in opened(row).payments {
+      sittings.push(Sitting { barber_id: payment.barber_id, takings: 0 })
+    }
+  }
 
   billing.charges(terms, regular_id, sittings).filter(charge => may_see(user, charge.barber_id))
 }
 
+// Returns just the payments that the user may see.
+pub fn payments(db: State, user: User, chair_id: Str, week: Date) -> List<Payment> {
+  claim user.role >= Role.owner.rank() or every payment in result { payment.barber_id == user.id }
+
+  row = db.receipts.get((week, chair_id)) else return []
+  opened(row).payments.filter(payment => may_see(user, payment.barber_id))
+}
+
+// Returns a chair's receipts, for the owner to change.
+pub fn receipts(db: State, tx: Tx, chair_id: Str, week: Date) -> Receipts {
+  claim succeeds == (tx.role >= Role.owner.rank())
+
+  if not roles.is_owner(tx.role) { fail calls.forbidden("Only the owner records payments.") }
+  opened(db.receipts.get((week, chair_id)) else return Receipts {})
+}
+
 fn may_see(user: User, barber_id: Str) -> Bool { user.id == barber_id or roles.is_owner(user.role) }
+
+// main.stet lists the functions that may call this.
+fn opened<T: Copy + Owned>(row: Private<T>) -> T {
+  row.read(private_rows.read_as(row.owner)) else never
+}

@@ -4,6 +4,7 @@ import server/scenarios { anonymous, wait }
 import server/two_worlds
 import ./account { signed_in }
 import ./main { play }
+import ./payments { paying }
 import ./people { invited }
 import ./scenes { Cast, march }
 import ./chairs
@@ -76,12 +77,14 @@ fn set_up_users(name: Str) -> Customer {
   borrowed = guest.send(Server.lending.upcoming()).filter(it => it.may_give_back)
   guest.send(Server.lending.give_back(Seen.of(borrowed[1].lent)))
   scenes.took(barber, chair_id, march(1), 500)
+  owner.send(paying(barber, 50))
+  scenes.assign(owner, chair_id, none, march(8))
   Customer {
     people: [barber, guest],
     staff: [copy owner],
     staff_only: [
-      "/_calls/people/*", "/_calls/chairs/*", "/_calls/shop/set_details", "/_calls/shop/set_terms",
-      "/_calls/shop/time_zones",
+      "/_calls/people/*", "/_calls/chairs/*", "/_calls/payments/*", "/_calls/shop/set_details",
+      "/_calls/shop/set_terms", "/_calls/shop/time_zones",
     ],
     refused: [(signed_out, "/_calls/account/me")],
     leavers: [(leaver, owner.new_call(Server.people.set_disabled(leaver_id, true)))],

@@ -112,6 +112,7 @@ export mutation assign(
 // A guest's day counts as soon as it comes, since they may not have entered their takings yet.
 fn has_been_worked(db: State, now: Moment, id: Str, week: Date) -> Bool {
   today = db.shop.today(now)
+  if db.receipts.has((week, id)) { return true }
   weeks.days(week).any(day => {
     db.takings.has((day, id)) or (day <= today and db.loans.get((day, id))?.guest_id is not none)
   })

@@ -6,6 +6,7 @@ import ./account_mail
 import ./bills
 import ./chairs
 import ./lending
+import ./payments
 import ./people
 import ./reset
 import ./shop
@@ -25,6 +26,7 @@ pub fn add(edit router: backend.Router) {
   bills.add_routes(edit router)
   chairs.add_routes(edit router)
   lending.add_routes(edit router)
+  payments.add_routes(edit router)
   people.add_routes(edit router)
   reset.add_routes(edit router)
   shop.add_routes(edit router)

@@ -9,7 +9,7 @@ pub State is saved_state.Stored {
 
   fn rules(before: State, after: State, edit tx: saved_state.Tx) {
     // A new table won't compile until it's listed here.
-    State { shop, terms, names, chairs, loans, takings } = after
+    State { shop, terms, names, chairs, loans, takings, receipts } = after
     is_owner = roles.is_owner(tx.role)
     today = before.shop.today(tx.now)
     this_week = today.monday()
@@ -65,6 +65,21 @@ pub State is saved_state.Stored {
 
     none_early = takings.all_changes(before.takings, ((day, _), _, _) => day <= today)
     tx.guard_rule("takings aren't entered for a day that hasn't come", none_early)
+
+    only_owner_collects = receipts.all_changes(before.receipts, (_, _, _) => is_owner)
+    tx.guard_rule("only the owner records payments", only_owner_collects)
+
+    within_ceiling = receipts.all_changes(before.receipts, ((week, _), _, new_row) => {
+      row = new_row else return true
+      row.read(private_rows.read_as(row.owner)) is some(paid)
+        and paid.total() <= after.ceiling(week)
+    })
+
+    tx.guard_rule("the shop never collects more than the ceiling for a chair", within_ceiling)
+
+    keeps_paid_terms = terms == before.terms
+      or receipts.all().keys().all(((week, _)) => terms.at(week) == before.terms.at(week))
+    tx.guard_rule("the terms of a week that has a payment never change", keeps_paid_terms)
   }
 
   // These also hold of all the rows that a new release starts with.

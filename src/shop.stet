@@ -53,6 +53,10 @@ export mutation set_terms(
 ) {
   check_start(db, now, week)
   seen.check_unchanged(plan_of(db, now))
+  if db.receipts.all().from(week).count() > 0 {
+    fail calls.invalid("Rent has already been collected for that week.", field: "week")
+  }
+
   db.terms.set_from(week, Terms { percent, ceiling })
 }
 

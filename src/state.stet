@@ -7,7 +7,7 @@ import server/members
 import server/private_rows { Private }
 import server/saved_state
 import server/store
-import ../share/money { Amount, Currency }
+import ../share/money { Amount, Currency, Money }
 import ./rent { Terms }
 import ./roles { Role }
 import ./schedule { Schedule }
@@ -53,6 +53,14 @@ pub TakingsIndexes is store.Indexes<ChairDay, Private<Amount>> {
   }
 }
 
+// A refund has a negative amount.
+pub data Payment { id: Text, barber_id: Text, amount: Money, day: Date }
+
+// All that has been paid for one chair in one week, oldest first.
+pub data Receipts { payments: List<Payment> = [] }
+
+pub fn Receipts.total(self) -> Money { @payments.sum(payment => payment.amount) }
+
 pub type State {
   pub shop: Shop = Shop { name: "Chair Rent", currency: :dollars, time_zone: "UTC" },
   pub terms: Schedule<Terms> = Schedule {},
@@ -63,6 +71,9 @@ pub type State {
   // Each row is private to the barber who took it.
   pub takings: store.Table<ChairDay, Private<Amount>, store.InMemory, TakingsIndexes> =
     store.Table(),
+
+  // The key has the week's Monday. Several barbers share a row, so it's private to the chair.
+  pub receipts: store.Table<ChairDay, Private<Receipts>> = store.Table(),
 }
 
 pub State is store.Tables
@@ -85,6 +96,9 @@ pub fn Shop.today(self, now: Moment) -> Date {
 }
 
 pub fn Shop.this_week(self, now: Moment) -> Date { @today(now).monday() }
+
+// Nothing can be collected for a week that has no terms.
+pub fn State.ceiling(self, week: Date) -> Amount { @terms.at(week)?.ceiling else 0 }
 
 // Returns the id of the chair that's this barber's own in `week`.
 pub fn State.regular_chair(self, barber_id: Str, week: Date) -> Text? {

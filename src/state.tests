@@ -126,3 +126,26 @@ test "a day's takings belong to whoever had the chair" {
   enter(edit worked, 10, "ann", 10)
   expect broken_by("owner", worked, db => give_chair(edit db, "window", "di", this_week)) == rule
 }
+
+fn collect(edit db: State, amounts: List<Money>) {
+  payments = amounts.map(amount => Payment { id: "", barber_id: "ann", amount, day: today })
+  db.receipts.put((this_week, "window"), Private("window", Receipts { payments }))
+}
+
+test "only the owner records payments" {
+  expect broken_by("ann", db => collect(edit db, [10])) == "only the owner records payments"
+}
+
+test "the shop never collects more than the ceiling for a chair" {
+  expect broken_by("owner", db => collect(edit db, [200, -45, 45])) == ""
+  expect broken_by("owner", db => collect(edit db, [155, 45.01]))
+    == "the shop never collects more than the ceiling for a chair"
+}
+
+test "the terms of a week that has a payment never change" {
+  var paid = sample_state()
+  collect(edit paid, [200])
+  expect broken_by("owner", paid, db => db.terms.set_from(march(15), cheaper)) == ""
+  expect broken_by("owner", paid, db => db.terms.set_from(this_week, cheaper))
+    == "the terms of a week that has a payment never change"
+}

@@ -1,0 +1,107 @@
+import tasks
+import server/scenarios { TestClient, wait }
+import ./bills { Bill }
+import ./main { play }
+import ./scenes { Cast, id_of, lend, march, open_shop, took }
+import ./lending
+
+with scenarios
+
+fn bill_of(barber: TestClient) -> Bill { copy barber.send(Server.bills.for_week(march(1)))[0] }
+
+// The call that records a payment or a refund on this barber's first bill of the first week.
+pub fn paying(barber: TestClient, amount: Amount) -> calls.ExportCall<()> {
+  bill = bill_of(barber)
+  Server.payments.record(Seen.of(Balance { id: bill.id, due: bill.due }), amount)
+}
+
+fn striking(barber: TestClient, position: Int) -> calls.ExportCall<()> {
+  bill = bill_of(barber)
+  Server.payments.strike(bill.id, bill.payments[position].id)
+}
+
+test "only the owner records a payment, and for no more than is due" {
+  play(() => {
+    Cast { owner, ann, window, .. } = open_shop()
+    expect owner.send(paying(ann, 10)) fails e and e.message == "Nothing is due on this bill."
+    took(ann, window, march(1), 500)
+    expect ann.send(paying(ann, 150)) fails e and e.kind is :forbidden
+    expect owner.send(paying(ann, each(0, 150.01))) fails e
+      and e.message.contains("no more than $150.00")
+    owner.send(paying(ann, 100))
+    expect ann.send(striking(ann, 0)) fails e and e.kind is :forbidden
+    expect bill_of(ann).paid == 100 and bill_of(ann).due == 50
+  })
+}
+
+test "a lender who has paid the ceiling is refunded before their guest's rent is collected" {
+  play(() => {
+    Cast { owner, ann, cy, window, .. } = open_shop()
+    took(ann, window, march(1), 900)
+    owner.send(paying(ann, 200))
+    lend(ann, window, march(2), cy)
+    wait(24h)
+    took(cy, window, march(2), 150)
+    expect bill_of(ann).due == -45 and bill_of(cy).due == 45
+
+    expect owner.send(paying(cy, 0.01)) fails e and e.message.contains("over its ceiling")
+    owner.send(paying(ann, 45))
+    owner.send(paying(cy, 45))
+    expect bill_of(ann).paid == 155 and bill_of(cy).paid == 45
+    expect owner.send(striking(ann, 1)) fails e and e.message.contains("over its ceiling")
+    expect owner.send(striking(ann, 0)) fails e
+      and e.message.contains("Strike out the refund first")
+  })
+}
+
+test "a guest who has paid keeps their refund, even if they give the day back" {
+  play(() => {
+    Cast { owner, ann, cy, window, .. } = open_shop()
+    lend(ann, window, march(1), cy)
+    took(cy, window, march(1), 150)
+    owner.send(paying(cy, 45))
+    took(cy, window, march(1), none, was: 150)
+    cy.send(Server.lending.give_back(Seen.of(cy.send(Server.lending.upcoming())[0].lent)))
+    expect bill_of(cy).due == -45
+    expect scenes.assign(owner, window, id_of(cy), march(1)) fails e
+      and e.message.contains("start next week")
+  })
+}
+
+test "a week's terms are fixed while it has a payment" {
+  play(() => {
+    Cast { owner, ann, window, .. } = open_shop()
+    took(ann, window, march(1), 900)
+    owner.send(paying(ann, 200))
+    expect scenes.set_terms(owner, 30, 100, march(1)) fails e
+      and e.message.contains("already been collected")
+    scenes.set_terms(owner, 30, 100, march(8))
+    owner.send(striking(ann, 0))
+    scenes.set_terms(owner, 30, 100, march(1))
+    expect bill_of(ann).due == 100
+  })
+}
+
+test "a payment that's recorded from two tills at once counts once" {
+  play(() => {
+    Cast { owner, ann, window, .. } = open_shop()
+    took(ann, window, march(1), 500)
+    call = paying(ann, 50)
+    simulate(only: [], () => {
+      replies = tasks.map_index(2, _ => owner.post_call(call))
+      expect replies.count(reply => reply.status() == 200) == 1 and bill_of(ann).paid == 50
+    })
+  })
+}
+
+test "a payment is saved once, even if the server crashes or its disk fails" {
+  set_time_limit(2m)
+  play(() => {
+    Cast { owner, ann, window, .. } = open_shop()
+    took(ann, window, march(1), 500)
+    (same_sender, call) = (owner.with_header("idempotency-key", "first"), paying(ann, 50))
+    _ = simulate(() => same_sender.post_call(call))
+    same_sender.send(call)
+    expect bill_of(ann).paid == 50 and bill_of(ann).due == 100
+  })
+}
