@@ -53,6 +53,13 @@ h2 { font-size: 1.3rem }
 .leaf > span { background: var(--navy); color: var(--cream); font-size: 0.7rem; text-transform: uppercase }
 .leaf > b { font: 700 1.2rem / 1.45 var(--font-heading) }
 
+.today .leaf > span { background: var(--red) }
+
+/* A barber's week */
+.till input { height: 3.25rem; font: 700 1.6rem var(--font-heading) }
+.days > li > button { min-width: 4rem }
+.took { font-weight: 600 }
+
 /* Signing in */
 .shop-front { display: grid; grid-template-columns: 1fr 1fr; min-height: 100dvh }
 .shop-front > header {

@@ -5,6 +5,7 @@ import ./account
 import ./account_mail
 import ./bills
 import ./chairs
+import ./diary
 import ./lending
 import ./payments
 import ./people
@@ -25,6 +26,7 @@ pub fn add(edit router: backend.Router) {
   account.add_routes(edit router)
   bills.add_routes(edit router)
   chairs.add_routes(edit router)
+  diary.add_routes(edit router)
   lending.add_routes(edit router)
   payments.add_routes(edit router)
   people.add_routes(edit router)

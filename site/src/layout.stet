@@ -50,6 +50,7 @@ pub view Shell(children: view()) in Layout {
     <header>
       <a class="brand" href="/"><span class="pole"></span>{@name}</a>
       <nav>
+        <NavLink to="week"><Icon name={icons.scissors}/>"My week"</NavLink>
         <NavLink to="lending"><Icon name={icons.handshake}/>"Lent days"</NavLink>
         if @me.is_owner {
           <NavLink to="people"><Icon name={icons.users}/>"People"</NavLink>
