@@ -1,6 +1,7 @@
-import test_tabs { css }
+import test_tabs { BrowserTab, css }
 import server/scenarios { kill, start, wait }
 import ./main { play }
+import ./payments { paying }
 import ./scenes { Cast, lend, march, open_shop, took }
 
 with scenarios
@@ -77,3 +78,46 @@ test "the first and last weeks of the calendar can be opened" {
     expect not open_shop().ann.send(Server.diary.for_week(day)).entries.is_empty()
   })
 }
+
+test "the card follows a barber to the ceiling, and back down as a guest pays toward it"
+    with test_tabs {
+  play(() => {
+    Cast { owner, ann, cy, window, .. } = open_shop()
+    lend(ann, window, march(2), cy)
+    wait(48h)
+    took(ann, window, march(1), 500)
+    tab = ann.open_tab("/week")
+    expect headline(tab) == "You owe | $150.00 | To take before the rest is yours | $166.67"
+    expect tab.texts(css(".legend span")) == ["Rent $150.00 of $200.00"]
+
+    took(cy, window, march(2), 100)
+    wait(5s)
+    expect headline(tab) == "You owe | $150.00 | To take before the rest is yours | $66.67"
+    expect tab.texts(css(".legend span"))
+      == ["Rent $150.00 of $170.00", "Guests cover $30.00 of $200.00"]
+    expect tab.attribute(css(".bar .own"), "style") == "width: 75%;"
+    expect tab.attribute(css(".bar .guests"), "style") == "width: 15%;"
+    expect headline(cy.open_tab("/week"))
+      == "You owe | $30.00 | To take before the rest is yours | $566.67"
+
+    tab.type("Today's takings ($)", "300")
+    tab.click("Save takings")
+    expect headline(tab) == "You owe | $170.00 | You've reached the ceiling | The rest is yours"
+
+    owner.send(paying(ann, 170))
+    took(cy, window, march(2), 150, was: 100)
+    tab.close()
+    wait(168h)
+    last_week = ann.open_tab("/week?day=2027-03-01")
+    expect headline(last_week) == "The shop owes you | $15.00 | You kept | $645.00"
+    expect last_week.is_visible(
+      "You've taken $800.00, and the shop's cut is 30%. You've paid $170.00."
+    )
+  })
+}
+
+test "an owner's own week has none of the barbers' bills" with test_tabs {
+  play(() => { expect headline(open_shop().owner.open_tab("/week")) == "" })
+}
+
+fn headline(tab: BrowserTab) -> Text { tab.texts(css(".headline dt, .headline dd")).join(" | ") }

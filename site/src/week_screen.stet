@@ -2,6 +2,7 @@
 import time { Date }
 import ../../src/diary
 import ../../src/shop
+import ./bill_card { BillCard }
 import ./dates
 import ./layout { Shell }
 import ./week_days { DayRow, TakingsForm }
@@ -13,6 +14,11 @@ view WeekScreen(day: Date? = none) at "/week" in Shell {
 
   <dates.WeekHeader title="My week" screen="week" week={@mine.week} today={@overview.today}/>
   <div class="columns">
+    <div class="stack wide">
+      for bill in @mine.bills {
+        <BillCard bill={bill} currency={@currency} is_over={@mine.week < @overview.today.monday()}/>
+      }
+    </div>
     for entry in @mine.entries if entry.day == @overview.today and entry.may_enter {
       <div class="card stack till">
         <hgroup><h2>"How was today?"</h2><p>{dates.long(entry.day)}</p></hgroup>
