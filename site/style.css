@@ -31,6 +31,8 @@ h2 { font-size: 1.3rem }
   font-size: 0.45rem;
 }
 
+.badge.guest { background: color-mix(in srgb, var(--brass) 30%, transparent); color: var(--foreground) }
+
 /* Two fields side by side. */
 .pair { display: grid; grid-template-columns: 1fr 1fr; gap: 1rem }
 

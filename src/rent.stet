@@ -69,13 +69,13 @@ fn share_of(percent: Percent, takings: WeekTakings, ceiling: Amount) -> Share {
 }
 
 // The shop's percentage of the takings. A fraction of a cent stays with the barber.
-fn cut(percent: Percent, takings: WeekTakings) -> Money {
+pub fn cut(percent: Percent, takings: WeekTakings) -> Money {
   claim result.units * 100 <= takings.units * percent < (result.units + 1) * 100
 
   Money.units(takings.units * percent / 100)
 }
 
 // The least that a barber can take for the shop's cut to reach `ceiling`.
-pub fn takings_to_reach(percent: Percent, ceiling: Amount) -> Money {
+fn takings_to_reach(percent: Percent, ceiling: Amount) -> Money {
   Money.units((ceiling.units * 100 + percent - 1) / percent)
 }

@@ -4,6 +4,7 @@ import server/http
 import ./account
 import ./account_mail
 import ./bills
+import ./books
 import ./chairs
 import ./diary
 import ./lending
@@ -25,6 +26,7 @@ pub fn config() -> http.Config {
 pub fn add(edit router: backend.Router) {
   account.add_routes(edit router)
   bills.add_routes(edit router)
+  books.add_routes(edit router)
   chairs.add_routes(edit router)
   diary.add_routes(edit router)
   lending.add_routes(edit router)

@@ -1,11 +1,12 @@
 // What the scenes share. Each starts on Monday, March 1, 2027, just after 09:00 UTC.
 import calls { Edit, Seen }
 import time { Date }
-import server/scenarios { TestClient }
+import server/scenarios { TestClient, wait }
 import ../share/money { Amount, Percent }
 import ./account { signed_in }
 import ./chairs
 import ./lending
+import ./payments { paying }
 import ./people { invited }
 import ./shop
 import ./takings
@@ -36,6 +37,23 @@ pub fn open_shop() -> Cast {
   assign(owner, window, ann_id, march(1))
   assign(owner, door, bo_id, march(1))
   Cast { owner, ann, bo, cy, window, door }
+}
+
+// The same shop on Monday, March 8. Last week Ann took $900 and paid the whole $200, before Cy
+// entered $150 for a day in her chair. Bo took $400 and has paid. Today Ann has taken $100.
+pub fn busy_shop() -> Cast {
+  cast = open_shop()
+  Cast { owner, ann, bo, cy, window, door } = cast
+  lend(ann, window, march(3), cy)
+  wait(168h)
+  took(ann, window, march(1), 500)
+  took(ann, window, march(2), 400)
+  took(bo, door, march(6), 400)
+  owner.send(paying(ann, 200))
+  owner.send(paying(bo, 120))
+  took(cy, window, march(3), 150)
+  took(ann, window, march(8), 100)
+  cast
 }
 
 pub fn id_of(person: TestClient) -> Text { person.send(Server.account.me()).id }

@@ -4,6 +4,7 @@ import calls { CallError }
 import site
 import ./layout { Layout, ShopFront }
 import ./account_screen
+import ./bills_screen
 import ./home_screen
 import ./lending_screen
 import ./people_screen

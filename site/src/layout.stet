@@ -52,6 +52,7 @@ pub view Shell(children: view()) in Layout {
       <nav>
         <NavLink to="week"><Icon name={icons.scissors}/>"My week"</NavLink>
         <NavLink to="lending"><Icon name={icons.handshake}/>"Lent days"</NavLink>
+        <NavLink to="bills"><Icon name={icons.receipt_text}/>"Bills"</NavLink>
         if @me.is_owner {
           <NavLink to="people"><Icon name={icons.users}/>"People"</NavLink>
           <NavLink to="setup"><Icon name={icons.sliders_horizontal}/>"Setup"</NavLink>

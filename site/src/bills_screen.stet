@@ -1,0 +1,117 @@
+// A barber's bills, or for the owner, everyone's.
+import fields
+import time { Date }
+import widgets/tabs { Panel, Tabs }
+import extra/data_table { DataTable, column }
+import locale
+import ../../share/money { Currency, Money }
+import ../../src/account
+import ../../src/bills { Bill }
+import ../../src/books { Period }
+import ../../src/shop
+import ./layout { Shell }
+
+view BillsScreen(edit period: Period = :recent) at "/bills" in Shell {
+  live listed = await Server.books.list(@period)
+  live overview = await Server.shop.overview()
+  live me = await Server.account.me()
+  live currency = @overview.details.currency
+
+  <title>"Bills"</title>
+  <header><h1>"Bills"</h1></header>
+  <Tabs id="periods" aria-label="Period" items={Period.all} selected={@period} on.select={@period = value}>
+    view label(tab) { {period_label(tab)} }
+  </Tabs>
+  <Panel id="periods" class="stack">
+    <Totals listed={@listed} currency={@currency}/>
+    <BillTable listed={@listed} currency={@currency} shows_barbers={@me.is_owner}/>
+  </Panel>
+}
+
+table period_label(period: Period) -> Str {
+  :unsettled => "To settle"
+  :recent    => "Last 3 months"
+  :ever      => "All time"
+}
+
+// What one barber owes doesn't cancel another's refund, so those are added up apart.
+pub view Totals(listed: List<Bill>, currency: Currency) {
+  live refunds = listed.sum(bill => max(-bill.due, 0))
+
+  <dl class="stats">
+    <div><dt>"Takings"</dt><dd>{currency.show(listed.sum(bill => bill.share.takings))}</dd></div>
+    <div><dt>"Rent"</dt><dd>{currency.show(listed.sum(bill => bill.share.rent))}</dd></div>
+    <div><dt>"Paid"</dt><dd>{currency.show(listed.sum(bill => bill.paid))}</dd></div>
+    <div><dt>"Still owed"</dt><dd>{currency.show(listed.sum(bill => max(bill.due, 0)))}</dd></div>
+    if @refunds > 0 { <div><dt>"To refund"</dt><dd>{currency.show(@refunds)}</dd></div> }
+  </dl>
+}
+
+data Row {
+  week: Date,
+  chair_id: Text,
+  barber_id: Text,
+  barber: Text,
+  chair: Text,
+  is_guest: Bool,
+  takings: Money,
+  rent: Money,
+  due: Money,
+}
+
+Row is fields.Fields
+
+fn Row.new(bill: Bill) -> Row {
+  Row {
+    week: bill.id.week,
+    chair_id: bill.id.chair_id,
+    barber_id: bill.id.barber_id,
+    barber: bill.barber,
+    chair: bill.chair,
+    is_guest: bill.lender is not none,
+    takings: bill.share.takings,
+    rent: bill.share.rent,
+    due: bill.due,
+  }
+}
+
+view BillTable(listed: List<Bill>, currency: Currency, shows_barbers: Bool) {
+  live rows = listed.map(bill => Row(bill))
+  live columns = [
+    column("week", "Week of"),
+    column("barber", "Barber", filter: shows_barbers, hidden: not shows_barbers),
+    column("chair", "Chair", filter: true),
+    column("takings", "Takings"),
+    column("rent", "Rent"),
+    column("due", "Balance"),
+  ]
+  live table = data_table.table(@rows, row => "{row.week} {row.chair_id} {row.barber_id}", @columns)
+
+  <DataTable table={@table} label="Bills" empty="There are no bills here.">
+    view cell(row, field) {
+      match field {
+        "week" => {
+          <a class="row-link" href="/bills/{row.week}/{row.chair_id}/{row.barber_id}">{locale.date(row.week)}</a>
+        }
+        "chair" => {
+          {row.chair}
+          if row.is_guest { " " <span class="badge guest">"Guest"</span> }
+        }
+        "takings" => "{currency.show(row.takings)}"
+        "rent" => "{currency.show(row.rent)}"
+        "due" => <BalanceBadge due={row.due} currency={currency}/>
+        else => "{@table.cell_text(row, field)}"
+      }
+    }
+  </DataTable>
+}
+
+pub view BalanceBadge(due: Money, currency: Currency) {
+  if due > 0 {
+    <span class="badge balance primary">"{currency.show(due)} owed"</span>
+  } else if due < 0 {
+    <span class="badge balance danger">"{currency.show(-due)} to refund"</span>
+  } else {
+    <span class="badge balance success">"Nothing due"</span>
+  }
+}

@@ -1,0 +1,57 @@
+// Bills over many weeks, and the working behind each one.
+import time { Date }
+import server/backend { Now, User }
+import ../share/money { Amount, Money }
+import ../share/weeks
+import ./access
+import ./bills { Bill, BillId }
+import ./rent
+import ./state { ChairDay, State }
+
+pub type Period = unsettled | recent | ever
+
+// Three months, which is how long a bill is recent.
+const recent_days = 91
+
+// Lists the bills that the user may see, newest week first. It leaves out those with nothing on
+// them.
+export query list(user: User, db: State, now: Now, period: Period) -> List<Bill> {
+  today = db.shop.today(now)
+  chair_weeks = worked_weeks(db).filter(((week, _)) => {
+    period is not :recent or time.days_between(week, today) < recent_days
+  })
+
+  found = chair_weeks.flat_map(((week, chair_id)) => bills.for_chair(db, user, chair_id, week))
+  found.filter(bill => match period {
+    :unsettled => bill.due != 0
+    :recent | :ever => bill.share.takings > 0 or not bill.payments.is_empty()
+  })
+}
+
+// Lists each week and chair that has takings or payments.
+fn worked_weeks(db: State) -> List<ChairDay> {
+  var seen = Set<ChairDay>(), found = List<ChairDay>()
+  for (day, chair_id) in db.takings.all().keys() + db.receipts.all().keys() {
+    key = (day.monday(), copy chair_id)
+    if seen.has(key) { continue }
+    seen.add(key)
+    found.push(key)
+  }
+
+  found.sorted_by(((week, chair_id)) => (-week.day_number(), copy chair_id))
+}
+
+pub data DayTakings { key day: Date, amount: Amount }
+
+// `cut` is what the rent would be with no ceiling.
+pub data Statement { bill: Bill, days: List<DayTakings>, cut: Money }
+
+export query statement(user: User, db: State, id: BillId) -> Statement {
+  bill = bills.find(db, user, id)
+  their_days = weeks.days(id.week).filter(day => db.barber_in(id.chair_id, day) == id.barber_id)
+  days = their_days.filter_map(day => {
+    access.takings(db, user, id.chair_id, day).map(amount => DayTakings { day, amount })
+  })
+
+  Statement { cut: rent.cut(bill.terms.percent, bill.share.takings), bill, days }
+}

@@ -1,0 +1,44 @@
+import test_tabs { css }
+import server/scenarios { wait }
+import ./account { signed_in }
+import ./main { play }
+import ./scenes { Cast, busy_shop, march }
+
+with scenarios
+
+test "the owner sees every bill and their totals, and a barber only their own" with test_tabs {
+  play(() => {
+    Cast { owner, bo, .. } = busy_shop()
+    office = owner.open_tab("/bills")
+    expect office.texts(css("tbody td")).chunks(6).map(cells => cells.join(" | ")) == [
+      "Mar 8, 2027 | Ann | Window | $100.00 | $30.00 | $30.00 owed",
+      "Mar 1, 2027 | Ann | Window | $900.00 | $155.00 | $45.00 to refund",
+      "Mar 1, 2027 | Cy | Window Guest | $150.00 | $45.00 | $45.00 owed",
+      "Mar 1, 2027 | Bo | Door | $400.00 | $120.00 | Nothing due",
+    ]
+    expect office.texts(css(".stats dd")) == ["$1,550.00", "$350.00", "$320.00", "$75.00", "$45.00"]
+    office.click("To settle")
+    expect office.texts(css(".balance")) == ["$30.00 owed", "$45.00 to refund", "$45.00 owed"]
+
+    expect bo.open_tab("/bills").texts(css(".stats dd"))
+      == ["$400.00", "$120.00", "$120.00", "$0.00"]
+  })
+}
+
+test "an old bill is no longer recent, but still has to be settled" {
+  play(() => {
+    _ = busy_shop()
+    wait(24h * 84)
+    owner = signed_in("owner")
+    expect Period.all.map(period => owner.send(Server.books.list(period)).size) == [3, 1, 4]
+  })
+}
+
+test "a statement has only its own barber's days, and no other barber can read it" {
+  play(() => {
+    Cast { owner, ann, bo, cy, .. } = busy_shop()
+    reading = Server.books.statement(cy.send(Server.books.list(:ever))[0].id)
+    expect owner.send(reading).days == [DayTakings { day: march(3), amount: 150 }]
+    for other in [ann, bo] { expect other.send(reading) fails e and e.kind is :not_found }
+  })
+}
