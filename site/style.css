@@ -41,6 +41,10 @@ h2 { font-size: 1.3rem }
 .sums > div { display: flex; justify-content: space-between; gap: 1rem }
 .sums dt { color: var(--muted-foreground); font-size: inherit; font-weight: inherit }
 .sums dd { margin: 0; font-variant-numeric: tabular-nums; text-align: end }
+.sums > :is(.subtotal, .total) { padding-top: 0.5rem; border-top: 1px dashed var(--input) }
+.sums > .result { margin-bottom: 0.9rem; font-weight: 600 }
+.sums > .total { font: 700 1.25rem var(--font-heading) }
+.sums > :is(.result, .total) > dt { color: inherit }
 
 .leaf {
   display: grid;

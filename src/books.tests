@@ -42,3 +42,32 @@ test "a statement has only its own barber's days, and no other barber can read i
     for other in [ann, bo] { expect other.send(reading) fails e and e.kind is :not_found }
   })
 }
+
+test "a barber's statement shows the working, and has none of the owner's buttons" with test_tabs {
+  play(() => {
+    tab = busy_shop().ann.open_tab("/bills")
+    tab.click("Mar 1, 2027")
+    expect tab.texts(css(".sums dt, .sums dd")).chunks(2).map(line => line.join(": ")) == [
+      "Monday, Mar 1: $500.00", "Tuesday, Mar 2: $400.00", "Takings: $900.00",
+      "The shop's 30%: $270.00", "The chair's ceiling: $200.00", "Less guests' rent: −$45.00",
+      "Ceiling: $155.00", "Rent, the lower of the two: $155.00",
+    ]
+    expect tab.texts(css(".payment, .balance")) == ["$45.00 to refund", "$200.00 paid"]
+    expect tab.count(css("main button")) == 0
+  })
+}
+
+test "the owner takes a bill in two payments, and strikes one out" with test_tabs {
+  play(() => {
+    tab = busy_shop().owner.open_tab("/bills")
+    tab.click("Mar 8, 2027")
+    tab.type("Amount ($)", "10")
+    tab.click("Record payment")
+    expect tab.value("Amount ($)") == "20.00"
+    tab.click("Record payment")
+    expect tab.texts(css(".payment, .balance")) == ["Nothing due", "$10.00 paid", "$20.00 paid"]
+    tab.click("Strike out $10.00 paid")
+    tab.click("Strike it out")
+    expect tab.texts(css(".payment, .balance")) == ["$10.00 owed", "$20.00 paid"]
+  })
+}

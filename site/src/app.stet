@@ -11,6 +11,7 @@ import ./people_screen
 import ./reset_screens
 import ./setup_screen
 import ./sign_in { SignInForm }
+import ./statement_screen
 import ./week_screen
 
 // The page's settings, which an ordinary app leaves as they are.
