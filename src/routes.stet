@@ -7,6 +7,7 @@ import ./bills
 import ./books
 import ./chairs
 import ./diary
+import ./floor
 import ./lending
 import ./payments
 import ./people
@@ -29,6 +30,7 @@ pub fn add(edit router: backend.Router) {
   books.add_routes(edit router)
   chairs.add_routes(edit router)
   diary.add_routes(edit router)
+  floor.add_routes(edit router)
   lending.add_routes(edit router)
   payments.add_routes(edit router)
   people.add_routes(edit router)

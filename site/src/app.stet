@@ -5,6 +5,7 @@ import site
 import ./layout { Layout, ShopFront }
 import ./account_screen
 import ./bills_screen
+import ./floor_screen
 import ./home_screen
 import ./lending_screen
 import ./people_screen

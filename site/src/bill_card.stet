@@ -15,7 +15,9 @@ pub view BillCard(bill: Bill, currency: Currency, is_over: Bool) {
     </h2>
     <dl class="headline">
       <div>
-        <dt>if bill.due < 0 { "The shop owes you" } else { "You owe" }</dt>
+        <dt>
+          if bill.due < 0 { "The shop owes you" } else { "You owe" }
+        </dt>
         <dd>{currency.show(bill.due.abs())}</dd>
       </div>
       <div>
@@ -31,12 +33,7 @@ pub view BillCard(bill: Bill, currency: Currency, is_over: Bool) {
         }
       </div>
     </dl>
-    <Meter
-      rent={@share.rent}
-      from_guests={bill.terms.ceiling - @share.ceiling}
-      ceiling={bill.terms.ceiling}
-      currency={currency}
-    />
+    <Meter bill={bill} currency={currency}/>
     <p class="summary">
       "You've taken {currency.show(@share.takings)}, and the shop's cut is {bill.terms.percent}%."
       if bill.paid > 0 { " You've paid {currency.show(bill.paid)}." }
@@ -46,7 +43,10 @@ pub view BillCard(bill: Bill, currency: Currency, is_over: Bool) {
 
 // The whole bar is the chair's ceiling. The barber's rent fills it from one end, and the guests'
 // rent shortens it from the other.
-pub view Meter(rent: Money, from_guests: Money, ceiling: Money, currency: Currency) {
+pub view Meter(bill: Bill, currency: Currency) {
+  (rent, ceiling) = (bill.share.rent, bill.terms.ceiling)
+  from_guests = ceiling - bill.share.ceiling
+
   <div class="meter">
     <div class="bar" aria-hidden="true">
       <span class="own" style.width="{percent_of(rent, ceiling)}%"></span>
@@ -55,7 +55,9 @@ pub view Meter(rent: Money, from_guests: Money, ceiling: Money, currency: Curren
     <p class="legend">
       <span>"Rent {currency.show(rent)} of {currency.show(ceiling - from_guests)}"</span>
       if from_guests > 0 {
-        <span class="by-guests">"Guests cover {currency.show(from_guests)} of {currency.show(ceiling)}"</span>
+        <span class="by-guests">
+          "Guests cover {currency.show(from_guests)} of {currency.show(ceiling)}"
+        </span>
       }
     </p>
   </div>

@@ -1,9 +1,9 @@
 // A barber's bills, or for the owner, everyone's.
 import fields
-import time { Date }
-import widgets/tabs { Panel, Tabs }
-import extra/data_table { DataTable, column }
 import locale
+import time { Date }
+import extra/data_table { DataTable, column }
+import widgets/tabs { Panel, Tabs }
 import ../../share/money { Currency, Money }
 import ../../src/account
 import ../../src/bills { Bill }
@@ -19,7 +19,13 @@ view BillsScreen(edit period: Period = :recent) at "/bills" in Shell {
 
   <title>"Bills"</title>
   <header><h1>"Bills"</h1></header>
-  <Tabs id="periods" aria-label="Period" items={Period.all} selected={@period} on.select={@period = value}>
+  <Tabs
+    id="periods"
+    aria-label="Period"
+    items={Period.all}
+    selected={@period}
+    on.select={@period = value}
+  >
     view label(tab) { {period_label(tab)} }
   </Tabs>
   <Panel id="periods" class="stack">
@@ -43,7 +49,9 @@ pub view Totals(listed: List<Bill>, currency: Currency) {
     <div><dt>"Rent"</dt><dd>{currency.show(listed.sum(bill => bill.share.rent))}</dd></div>
     <div><dt>"Paid"</dt><dd>{currency.show(listed.sum(bill => bill.paid))}</dd></div>
     <div><dt>"Still owed"</dt><dd>{currency.show(listed.sum(bill => max(bill.due, 0)))}</dd></div>
-    if @refunds > 0 { <div><dt>"To refund"</dt><dd>{currency.show(@refunds)}</dd></div> }
+    if @refunds > 0 {
+      <div><dt>"To refund"</dt><dd>{currency.show(@refunds)}</dd></div>
+    }
   </dl>
 }
 
@@ -91,7 +99,9 @@ view BillTable(listed: List<Bill>, currency: Currency, shows_barbers: Bool) {
     view cell(row, field) {
       match field {
         "week" => {
-          <a class="row-link" href="/bills/{row.week}/{row.chair_id}/{row.barber_id}">{locale.date(row.week)}</a>
+          <a class="row-link" href="/bills/{row.week}/{row.chair_id}/{row.barber_id}">
+            {locale.date(row.week)}
+          </a>
         }
         "chair" => {
           {row.chair}

@@ -50,6 +50,9 @@ pub view Shell(children: view()) in Layout {
     <header>
       <a class="brand" href="/"><span class="pole"></span>{@name}</a>
       <nav>
+        if @me.is_owner {
+          <NavLink to="floor"><Icon name={icons.armchair}/>"Floor"</NavLink>
+        }
         <NavLink to="week"><Icon name={icons.scissors}/>"My week"</NavLink>
         <NavLink to="lending"><Icon name={icons.handshake}/>"Lent days"</NavLink>
         <NavLink to="bills"><Icon name={icons.receipt_text}/>"Bills"</NavLink>

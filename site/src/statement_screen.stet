@@ -45,7 +45,12 @@ view StatementScreen(
       if @bill.payments.is_empty() { <p class="muted">"Nothing has been paid yet."</p> }
       <ul class="list">
         for payment in @bill.payments {
-          <PaymentRow id={@bill.id} payment={payment} currency={@currency} may_strike={@me.is_owner}/>
+          <PaymentRow
+            id={@bill.id}
+            payment={payment}
+            currency={@currency}
+            may_strike={@me.is_owner}
+          />
         }
       </ul>
       if @me.is_owner and @bill.due != 0 { <PaymentForm bill={@bill} currency={@currency}/> }
@@ -59,9 +64,15 @@ view Working(statement: Statement, currency: Currency) {
   live guests = if statement.bill.lender is none { "guests'" } else { "earlier guests'" }
 
   <dl class="card sums">
-    for it in statement.days { <Line label={dates.long(it.day)} figure={currency.show(it.amount)}/> }
+    for it in statement.days {
+      <Line label={dates.long(it.day)} figure={currency.show(it.amount)}/>
+    }
     <Line class="subtotal" label="Takings" figure={currency.show(@share.takings)}/>
-    <Line class="result" label="The shop's {@terms.percent}%" figure={currency.show(statement.cut)}/>
+    <Line
+      class="result"
+      label="The shop's {@terms.percent}%"
+      figure={currency.show(statement.cut)}
+    />
     if @share.ceiling < @terms.ceiling {
       <Line label="The chair's ceiling" figure={currency.show(@terms.ceiling)}/>
       <Line label="Less {@guests} rent" figure={currency.show(@share.ceiling - @terms.ceiling)}/>
@@ -71,7 +82,7 @@ view Working(statement: Statement, currency: Currency) {
   </dl>
 }
 
-view Line(label: Str, figure: Str, ...div) { <div ...><dt>{label}</dt><dd>{figure}</dd></div> }
+view Line(label: Str, figure: Str, ...div) {<div ...><dt>{label}</dt><dd>{figure}</dd></div>}
 
 view PaymentRow(id: BillId, payment: Payment, currency: Currency, may_strike: Bool) {
   live verb = if payment.amount < 0 { "refunded" } else { "paid" }
@@ -81,7 +92,12 @@ view PaymentRow(id: BillId, payment: Payment, currency: Currency, may_strike: Bo
     skip if running
 
     (question, detail) = ("Strike out {@summary}?", "Do this only if it was recorded by mistake.")
-    if await dialog.confirm(question, detail: detail, accept: "Strike it out", is_destructive: true) {
+    if await dialog.confirm(
+      question,
+      detail: detail,
+      accept: "Strike it out",
+      is_destructive: true,
+    ) {
       await Server.payments.strike(id, payment.id)
     }
   }
@@ -89,7 +105,9 @@ view PaymentRow(id: BillId, payment: Payment, currency: Currency, may_strike: Bo
   <li tabindex="-1">
     <div><strong class="payment">{@summary}</strong> <small>{locale.date(payment.day)}</small></div>
     if may_strike {
-      <button class="ghost" aria-label="Strike out {@summary}" on.click={strike()}>"Strike out"</button>
+      <button class="ghost" aria-label="Strike out {@summary}" on.click={strike()}>
+        "Strike out"
+      </button>
     }
   </li>
 }
@@ -104,7 +122,15 @@ view PaymentForm(bill: Bill, currency: Currency) {
       form.reset()
     }
   >
-    <Field label="Amount ({currency.symbol})" name="amount" inputmode="decimal" value={bill.due.abs()} required/>
-    <button class="primary">if bill.due < 0 { "Record refund" } else { "Record payment" }</button>
+    <Field
+      label="Amount ({currency.symbol})"
+      name="amount"
+      inputmode="decimal"
+      value={bill.due.abs()}
+      required
+    />
+    <button class="primary">
+      if bill.due < 0 { "Record refund" } else { "Record payment" }
+    </button>
   </form>
 }

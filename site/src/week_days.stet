@@ -39,7 +39,9 @@ pub view DayRow(entry: Entry, today: Date, currency: Currency) {
 fn whereabouts(entry: Entry) -> Text {
   var parts = List<Text>()
   if entry.seat is some(seat) {
-    parts.push(if seat.lender is some(name) { "{name}'s guest in {seat.chair}" } else { seat.chair })
+    parts.push(
+      if seat.lender is some(name) { "{name}'s guest in {seat.chair}" } else { seat.chair }
+    )
   }
 
   if entry.offer is :open(_) { parts.push("Your chair is on offer") }
@@ -83,7 +85,12 @@ pub view TakingsForm(label: Str, entry: Entry, currency: Currency, children: vie
       on.save()
     }
   >
-    <Field label="{label} ({currency.symbol})" inputmode="decimal" autocomplete="off" value={edit @draft}/>
+    <Field
+      label="{label} ({currency.symbol})"
+      inputmode="decimal"
+      autocomplete="off"
+      value={edit @draft}
+    />
     children()
   </form>
 }
@@ -98,7 +105,9 @@ view LendButton(chair_id: Text, day: Date) {
     <Dialog aria-label="Lend your chair" on.close={@is_open = false}>
       <form on.submit={await Server.lending.offer(chair_id, day, form)}>
         <h2>"Lend your chair on {dates.long(day)}?"</h2>
-        <p>"The first barber to take it has it for the day, and their rent comes off your ceiling."</p>
+        <p>
+          "The first barber to take it has it for the day, and their rent comes off your ceiling."
+        </p>
         <NoteField/>
         <DialogButtons accept="Offer my chair" on.cancel={@is_open = false}/>
       </form>

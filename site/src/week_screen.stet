@@ -32,7 +32,9 @@ view WeekScreen(day: Date? = none) at "/week" in Shell {
     <section>
       <h2>"Day by day"</h2>
       <ul class="list days">
-        for entry in @mine.entries { <DayRow entry={entry} today={@overview.today} currency={@currency}/> }
+        for entry in @mine.entries {
+          <DayRow entry={entry} today={@overview.today} currency={@currency}/>
+        }
       </ul>
     </section>
   } else {

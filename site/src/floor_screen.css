@@ -1,0 +1,21 @@
+.stations { display: grid; grid-template-columns: repeat(auto-fill, minmax(min(100%, 28rem), 1fr)); gap: 1.25rem }
+.station { align-content: start }
+h3 { font: 700 1.25rem var(--font-heading) }
+
+.slots { display: grid; grid-template-columns: repeat(7, minmax(0, 1fr)); gap: 0.25rem; padding: 0; list-style: none }
+.slots > li {
+  display: grid;
+  align-content: start;
+  margin: 0;
+  padding-block: 0.35rem;
+  border: 1px solid transparent;
+  border-radius: 0.4rem;
+  background: var(--muted);
+  font-size: clamp(0.7rem, 2.5vw, 0.85rem);
+  text-align: center;
+}
+.slots > .lent { border: 1px dashed var(--brass); background: none }
+.slots > .taken { border-style: solid; background: color-mix(in srgb, var(--brass) 22%, transparent) }
+.slots small { overflow: hidden; color: var(--muted-foreground); font-size: 0.85em; text-overflow: ellipsis }
+
+.first-steps ol { display: grid; gap: 0.6rem; padding-inline-start: 1.25rem; list-style: decimal }

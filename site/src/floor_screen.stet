@@ -1,0 +1,118 @@
+// The owner's view of a week, with a card for each chair.
+import avatar { Avatar }
+import calls
+import locale
+import time { Date }
+import ../../share/money { Amount, Currency }
+import ../../src/bills { Bill }
+import ../../src/floor { Slot, Station }
+import ../../src/payments { Balance }
+import ../../src/shop
+import ./bill_card { Meter }
+import ./bills_screen { BalanceBadge, Totals }
+import ./dates
+import ./layout { Shell }
+import ./setup_forms { describe_terms }
+
+view FloorScreen(day: Date? = none) at "/floor" in Shell {
+  live shown = await Server.floor.for_week(day)
+  live overview = await Server.shop.overview()
+  live currency = @overview.details.currency
+  live all_bills = @shown.stations.flat_map(station => station.bills)
+
+  <dates.WeekHeader title="Shop floor" screen="floor" week={@shown.week} today={@overview.today}/>
+  if not @all_bills.is_empty() {
+    <Totals listed={@all_bills} currency={@currency}/>
+    <section>
+      <header>
+        <h2>"Chairs"</h2>
+        <span class="muted">{describe_terms(@shown.terms, @currency)}</span>
+      </header>
+      <div class="stations">
+        for station in @shown.stations { <StationCard station={station} currency={@currency}/> }
+      </div>
+    </section>
+  } else if @shown.week == @overview.today.monday() {
+    <FirstSteps/>
+  } else {
+    <p class="empty">"No chair is rented out in this week."</p>
+  }
+}
+
+view FirstSteps() {
+  <div class="card stack first-steps">
+    <h2>"Three steps to open the shop"</h2>
+    <ol>
+      <li><a href="/setup">"Set the rent"</a> ", and the shop's name and time zone."</li>
+      <li><a href="/people">"Invite your barbers"</a> ", who each get a link by email."</li>
+      <li><a href="/setup">"Add the chairs"</a> ", and give each to its regular barber."</li>
+    </ol>
+  </div>
+}
+
+view StationCard(station: Station, currency: Currency) {
+  <article class="card stack station">
+    <header class="row">
+      <h3>{station.name}</h3>
+      if station.bills.first()?.share.left_to_take == 0 {
+        <span class="badge success end">"Ceiling reached"</span>
+      }
+    </header>
+    if station.bills.first() is some(regular) {
+      <Meter bill={regular} currency={currency}/>
+      <ol class="slots" aria-label="Takings in {station.name}">
+        for slot in station.slots { <SlotTile slot={slot} currency={currency}/> }
+      </ol>
+      <ul class="list">
+        for bill in station.bills { <BillRow bill={bill} currency={currency}/> }
+      </ul>
+    } else {
+      <p class="empty">"Nobody has this chair."</p>
+    }
+  </article>
+}
+
+// A tile has room only for whole amounts. The exact one is on the barber's bill.
+view SlotTile(slot: Slot, currency: Currency) {
+  <li class.lent={slot.is_lent} class.taken={slot.guest is not none}>
+    <small>{locale.date(slot.day, :short_weekday)}</small>
+    <b>
+      if slot.takings is some(amount) {
+        "{currency.symbol}{amount.to_int(:half_up).with_commas()}"
+      } else if slot.guest is not none {
+        "Lent"
+      } else if slot.is_lent {
+        "Free"
+      } else {
+        "–"
+      }
+    </b>
+    if slot.guest is some(name) { <small class="guest-name">{name.cut(' ').0}</small> }
+  </li>
+}
+
+view BillRow(bill: Bill, currency: Currency) {
+  live decision = calls.deciding_on(Balance { id: bill.id, due: bill.due })
+  live verb = if bill.due < 0 { "refunded" } else { "paid" }
+
+  <li tabindex="-1">
+    <Avatar name={bill.barber}/>
+    <div>
+      <a href="/bills/{bill.id.week}/{bill.id.chair_id}/{bill.id.barber_id}">{bill.barber}</a>
+      <small>
+        if bill.lender is none { "Took " } else { "Guest, took " }
+        {currency.show(bill.share.takings)}
+      </small>
+    </div>
+    <BalanceBadge due={bill.due} currency={currency}/>
+    if Amount.of(bill.due.abs()) is some(amount) and amount > 0 {
+      <button
+        class="small"
+        aria-label="Mark {bill.barber} {@verb} for {bill.chair}"
+        on.click={await Server.payments.record(@decision.seen, amount)}
+      >
+        "Mark {@verb}"
+      </button>
+    }
+  </li>
+}

@@ -1,0 +1,42 @@
+// The owner's view of a week, chair by chair.
+import time { Date }
+import server/backend { Now, Staff, User }
+import ../share/money { Amount }
+import ../share/weeks
+import ./access
+import ./account
+import ./bills { Bill }
+import ./chairs
+import ./rent { Terms }
+import ./state { State }
+
+pub data Slot { key day: Date, is_lent: Bool, guest: Text?, takings: Amount? }
+
+// The first bill is the regular barber's. An empty chair has none.
+pub data Station { key id: Text, name: Text, slots: List<Slot>, bills: List<Bill> }
+
+pub data Floor { week: Date, terms: Terms?, stations: List<Station> }
+
+// Gives the week that `day` is in, or else this week.
+export query for_week(staff: Staff, db: State, now: Now, day: Date?) -> Floor {
+  owner = User.of_staff(staff)
+  week = (day else db.shop.today(now)).monday()
+  stations = db.chairs.all().keys().map(id => Station {
+    id,
+    name: chairs.name_of(db, id),
+    slots: weeks.days(week).map(it => slot_for(db, owner, id, it)),
+    bills: bills.for_chair(db, owner, id, week),
+  })
+
+  Floor { week, terms: db.terms.at(week), stations }
+}
+
+fn slot_for(db: State, owner: User, chair_id: Str, day: Date) -> Slot {
+  loan = db.loans.get((day, chair_id))
+  Slot {
+    day,
+    is_lent: loan is not none,
+    guest: (loan?.guest_id).map(id => Text(account.name_of(db, id))),
+    takings: access.takings(db, owner, chair_id, day),
+  }
+}
