@@ -5,6 +5,7 @@
 
 :root {
   --font-heading: "Iowan Old Style", "Palatino Linotype", Georgia, "Liberation Serif", serif;
+  --font-size: 0.9375rem;
   --navy: #14284a;
   --cream: #fbf6ec;
   --red: #c8372d;
@@ -17,8 +18,13 @@
 }
 
 h1 { font-size: 2rem }
-h2 { font-size: 1.3rem }
+h2 { font: 700 1.35rem / 1.25 var(--font-heading) }
 .brand { font-family: var(--font-heading); font-size: 1.25rem }
+main > header > hgroup { flex: 1 1 10rem }
+form.card { max-width: none }
+.list > li { align-items: center; gap: 0.4rem 0.75rem }
+.list small { white-space: normal }
+dialog > h2 + form { margin-top: 1rem }
 
 .pole {
   flex: none;
@@ -31,7 +37,7 @@ h2 { font-size: 1.3rem }
   font-size: 0.45rem;
 }
 
-.badge.guest { background: color-mix(in srgb, var(--brass) 30%, transparent); color: var(--foreground) }
+.badge.guest { margin-inline: 0.25rem; background: color-mix(in srgb, var(--brass) 30%, transparent); color: var(--foreground) }
 
 /* Two fields side by side. */
 .pair { display: grid; grid-template-columns: 1fr 1fr; gap: 1rem }
@@ -63,6 +69,7 @@ h2 { font-size: 1.3rem }
 
 /* A barber's week */
 .till input { height: 3.25rem; font: 700 1.6rem var(--font-heading) }
+.till button { width: 100%; height: 2.75rem }
 .days > li > button { min-width: 4rem }
 .took { font-weight: 600 }
 
@@ -80,6 +87,7 @@ h2 { font-size: 1.3rem }
 }
 .shop-front .pole { font-size: clamp(1.2rem, 3.5vw, 2.75rem) }
 .shop-front > main { place-self: center; width: min(100%, 27rem); padding: 1.5rem }
+.shop-front p { margin: 0 }
 .shop-name { min-height: 1lh; font: 700 clamp(2rem, 4vw, 3rem) / 1.2 var(--font-heading) }
 @media (width < 48rem) {
   .shop-front { grid-template: auto 1fr / 1fr }

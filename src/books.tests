@@ -1,5 +1,5 @@
 import test_tabs { css }
-import server/scenarios { wait }
+import server/scenarios { TestClient, wait }
 import ./account { signed_in }
 import ./main { play }
 import ./scenes { Cast, busy_shop, march }
@@ -70,4 +70,28 @@ test "the owner takes a bill in two payments, and strikes one out" with test_tab
     tab.click("Strike it out")
     expect tab.texts(css(".payment, .balance")) == ["$10.00 owed", "$20.00 paid"]
   })
+}
+
+test "the totals are of the bills that the search finds" with test_tabs {
+  play(() => {
+    tab = busy_shop().owner.open_tab("/bills")
+    tab.type(css("input[type=search]"), "Ann")
+    wait(1s)
+    expect tab.texts(css(".stats dd")) == ["$1,000.00", "$185.00", "$200.00", "$30.00", "$45.00"]
+  })
+}
+
+test "each person is reminded of their own unsettled bills from earlier weeks" with test_tabs {
+  play(() => {
+    Cast { owner, ann, bo, cy, .. } = busy_shop()
+    expect reminder(ann, "/week") == "From earlier weeks, $45.00 is to be refunded."
+    expect reminder(cy, "/week") == "From earlier weeks, $45.00 is still owed."
+    expect reminder(owner, "/floor")
+      == "From earlier weeks, $45.00 is still owed and $45.00 is to be refunded."
+    expect reminder(bo, "/week") == "" and reminder(owner, "/week") == ""
+  })
+}
+
+fn reminder(person: TestClient, address: Str) -> Text {
+  person.open_tab(address).texts(css(".alert")).join("").replace(" See the bills", "")
 }

@@ -6,6 +6,7 @@ import ../share/weeks
 import ./access
 import ./account
 import ./bills { Bill }
+import ./books
 import ./chairs
 import ./state { State }
 
@@ -17,8 +18,8 @@ pub type Offer = unavailable | possible(chair_id: Text) | open(chair_id: Text) |
 
 pub data Entry { key day: Date, seat: Seat?, offer: Offer, takings: Amount?, may_enter: Bool }
 
-// The bill for the barber's own chair comes first.
-pub data Diary { week: Date, entries: List<Entry>, bills: List<Bill> }
+// The bill for the barber's own chair comes first. `unsettled` has their bills from any week.
+pub data Diary { week: Date, entries: List<Entry>, bills: List<Bill>, unsettled: List<Bill> }
 
 // Gives the week that `day` is in, or else this week.
 export query for_week(user: User, db: State, now: Now, day: Date?) -> Diary {
@@ -29,6 +30,7 @@ export query for_week(user: User, db: State, now: Now, day: Date?) -> Diary {
     week,
     entries: weeks.days(week).map(it => entry_for(db, user, it, today)),
     bills: own_bills.sorted_by(bill => bill.lender is not none),
+    unsettled: books.list(user, db, now, :unsettled).filter(bill => bill.id.barber_id == user.id),
   }
 }
 

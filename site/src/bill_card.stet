@@ -1,6 +1,7 @@
 // What a barber owes for a chair, and how near they are to its ceiling.
 import ../../share/money { Currency, Money }
 import ../../src/bills { Bill }
+import ./bill_parts { BillLink }
 
 pub view BillCard(bill: Bill, currency: Currency, is_over: Bool) {
   live share = bill.share
@@ -35,8 +36,12 @@ pub view BillCard(bill: Bill, currency: Currency, is_over: Bool) {
     </dl>
     <Meter bill={bill} currency={currency}/>
     <p class="summary">
-      "You've taken {currency.show(@share.takings)}, and the shop's cut is {bill.terms.percent}%."
-      if bill.paid > 0 { " You've paid {currency.show(bill.paid)}." }
+      <span>
+        "You've taken {currency.show(@share.takings)}, and the shop's cut is {bill.terms.percent}%."
+        if bill.paid > 0 { " You've paid {currency.show(bill.paid)}." }
+      </span>
+      " "
+      <BillLink id={bill.id}>"See the bill"</BillLink>
     </p>
   </article>
 }

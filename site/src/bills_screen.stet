@@ -9,6 +9,7 @@ import ../../src/account
 import ../../src/bills { Bill }
 import ../../src/books { Period }
 import ../../src/shop
+import ./bill_parts { BalanceBadge, Totals }
 import ./layout { Shell }
 
 view BillsScreen(edit period: Period = :recent) at "/bills" in Shell {
@@ -29,7 +30,6 @@ view BillsScreen(edit period: Period = :recent) at "/bills" in Shell {
     view label(tab) { {period_label(tab)} }
   </Tabs>
   <Panel id="periods" class="stack">
-    <Totals listed={@listed} currency={@currency}/>
     <BillTable listed={@listed} currency={@currency} shows_barbers={@me.is_owner}/>
   </Panel>
 }
@@ -40,22 +40,9 @@ table period_label(period: Period) -> Str {
   :ever      => "All time"
 }
 
-// What one barber owes doesn't cancel another's refund, so those are added up apart.
-pub view Totals(listed: List<Bill>, currency: Currency) {
-  live refunds = listed.sum(bill => max(-bill.due, 0))
-
-  <dl class="stats">
-    <div><dt>"Takings"</dt><dd>{currency.show(listed.sum(bill => bill.share.takings))}</dd></div>
-    <div><dt>"Rent"</dt><dd>{currency.show(listed.sum(bill => bill.share.rent))}</dd></div>
-    <div><dt>"Paid"</dt><dd>{currency.show(listed.sum(bill => bill.paid))}</dd></div>
-    <div><dt>"Still owed"</dt><dd>{currency.show(listed.sum(bill => max(bill.due, 0)))}</dd></div>
-    if @refunds > 0 {
-      <div><dt>"To refund"</dt><dd>{currency.show(@refunds)}</dd></div>
-    }
-  </dl>
-}
-
+// A bill, flattened for the table. `position` is its place in the list of bills.
 data Row {
+  position: Int,
   week: Date,
   chair_id: Text,
   barber_id: Text,
@@ -69,8 +56,9 @@ data Row {
 
 Row is fields.Fields
 
-fn Row.new(bill: Bill) -> Row {
+fn Row.new(position: Int, bill: Bill) -> Row {
   Row {
+    position,
     week: bill.id.week,
     chair_id: bill.id.chair_id,
     barber_id: bill.id.barber_id,
@@ -84,7 +72,7 @@ fn Row.new(bill: Bill) -> Row {
 }
 
 view BillTable(listed: List<Bill>, currency: Currency, shows_barbers: Bool) {
-  live rows = listed.map(bill => Row(bill))
+  live rows = List.filled_by(listed.size, i => Row(i, listed[i]))
   live columns = [
     column("week", "Week of"),
     column("barber", "Barber", filter: shows_barbers, hidden: not shows_barbers),
@@ -95,6 +83,10 @@ view BillTable(listed: List<Bill>, currency: Currency, shows_barbers: Bool) {
   ]
   live table = data_table.table(@rows, row => "{row.week} {row.chair_id} {row.barber_id}", @columns)
 
+  // The totals follow the search and the filters.
+  live matching = @table.matching_rows().filter_map(row => listed.get(row.position))
+
+  <Totals listed={@matching} currency={currency}/>
   <DataTable table={@table} label="Bills" empty="There are no bills here.">
     view cell(row, field) {
       match field {
@@ -114,14 +106,4 @@ view BillTable(listed: List<Bill>, currency: Currency, shows_barbers: Bool) {
       }
     }
   </DataTable>
-}
-
-pub view BalanceBadge(due: Money, currency: Currency) {
-  if due > 0 {
-    <span class="badge balance primary">"{currency.show(due)} owed"</span>
-  } else if due < 0 {
-    <span class="badge balance danger">"{currency.show(-due)} to refund"</span>
-  } else {
-    <span class="badge balance success">"Nothing due"</span>
-  }
 }

@@ -11,8 +11,10 @@ pub fn short(day: Date) -> Text { locale.date(day, :month_and_day) }
 pub fn long(day: Date) -> Text { "{locale.date(day, :weekday)}, {short(day)}" }
 
 // A leaf of a tear-off calendar. The text beside it gives the date to a screen reader.
-pub view Leaf(day: Date, top: Str) {
-  <span class="leaf" aria-hidden="true"><span>{top}</span><b>"{day.day}"</b></span>
+pub view Leaf(day: Date) {
+  <span class="leaf" aria-hidden="true">
+    <span>{locale.date(day, :short_month)}</span><b>"{day.day}"</b>
+  </span>
 }
 
 // As in "Mar 1 to Mar 7, 2027".
@@ -23,7 +25,7 @@ pub view WeekHeader(title: Str, screen: Str, week: Date, today: Date) {
   <title>{title}</title>
   <header>
     <hgroup><h1>{title}</h1><p>{week_span(week)}</p></hgroup>
-    <nav class="row weeks" aria-label="Weeks">
+    <nav class="row" aria-label="Weeks">
       if week != today.monday() { <a class="button" href="/{screen}">"Today"</a> }
       <a class="button icon" aria-label="Previous week" href="/{screen}?day={weeks.previous(week)}">
         <Icon name={icons.chevron_left}/>

@@ -1,5 +1,11 @@
 .stations { display: grid; grid-template-columns: repeat(auto-fill, minmax(min(100%, 28rem), 1fr)); gap: 1.25rem }
 .station { align-content: start }
+.station > *, .station > :global(.meter) { margin: 0 }
+.station > .empty { padding-block: 1rem }
+.settle { justify-content: end }
+@media (width < 30rem) {
+  .settle { flex-direction: column; align-items: end; gap: 0.3rem }
+}
 h3 { font: 700 1.25rem var(--font-heading) }
 
 .slots { display: grid; grid-template-columns: repeat(7, minmax(0, 1fr)); gap: 0.25rem; padding: 0; list-style: none }

@@ -5,11 +5,12 @@ import locale
 import time { Date }
 import ../../share/money { Amount, Currency }
 import ../../src/bills { Bill }
+import ../../src/books
 import ../../src/floor { Slot, Station }
 import ../../src/payments { Balance }
 import ../../src/shop
 import ./bill_card { Meter }
-import ./bills_screen { BalanceBadge, Totals }
+import ./bill_parts { BalanceBadge, BillLink, EarlierBills, Totals }
 import ./dates
 import ./layout { Shell }
 import ./setup_forms { describe_terms }
@@ -17,10 +18,12 @@ import ./setup_forms { describe_terms }
 view FloorScreen(day: Date? = none) at "/floor" in Shell {
   live shown = await Server.floor.for_week(day)
   live overview = await Server.shop.overview()
+  live unsettled = await Server.books.list(:unsettled)
   live currency = @overview.details.currency
   live all_bills = @shown.stations.flat_map(station => station.bills)
 
   <dates.WeekHeader title="Shop floor" screen="floor" week={@shown.week} today={@overview.today}/>
+  <EarlierBills unsettled={@unsettled} week={@shown.week} currency={@currency}/>
   if not @all_bills.is_empty() {
     <Totals listed={@all_bills} currency={@currency}/>
     <section>
@@ -98,21 +101,23 @@ view BillRow(bill: Bill, currency: Currency) {
   <li tabindex="-1">
     <Avatar name={bill.barber}/>
     <div>
-      <a href="/bills/{bill.id.week}/{bill.id.chair_id}/{bill.id.barber_id}">{bill.barber}</a>
+      <BillLink id={bill.id}>{bill.barber}</BillLink>
       <small>
         if bill.lender is none { "Took " } else { "Guest, took " }
         {currency.show(bill.share.takings)}
       </small>
     </div>
-    <BalanceBadge due={bill.due} currency={currency}/>
-    if Amount.of(bill.due.abs()) is some(amount) and amount > 0 {
-      <button
-        class="small"
-        aria-label="Mark {bill.barber} {@verb} for {bill.chair}"
-        on.click={await Server.payments.record(@decision.seen, amount)}
-      >
-        "Mark {@verb}"
-      </button>
-    }
+    <span class="row settle">
+      <BalanceBadge due={bill.due} currency={currency}/>
+      if Amount.of(bill.due.abs()) is some(amount) and amount > 0 {
+        <button
+          class="small"
+          aria-label="Mark {bill.barber} {@verb} for {bill.chair}"
+          on.click={await Server.payments.record(@decision.seen, amount)}
+        >
+          "Mark {@verb}"
+        </button>
+      }
+    </span>
   </li>
 }

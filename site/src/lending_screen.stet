@@ -1,6 +1,5 @@
 // The days that are on offer, and those that have been taken.
 import calls
-import locale
 import time { Date }
 import widgets/dialog
 import widgets/toasts
@@ -99,7 +98,7 @@ view ListingRow(listing: Listing) {
   }
 
   <li tabindex="-1">
-    <dates.Leaf day={@lent.day} top={locale.date(@lent.day, :short_month)}/>
+    <dates.Leaf day={@lent.day}/>
     <div>
       <strong>{@subject}</strong>
       <small class="parties">

@@ -65,6 +65,9 @@ view ChairRow(chair: ChairPlan, everyone: List<Person>, today: Date) {
           <h2>"Whose chair is {chair.name}?"</h2>
           <BarberField everyone={everyone} chosen={chair.next_week?.id else ""}/>
           <StartField today={today} is_urgent={chair.this_week is none}/>
+          <small class="muted">
+            "If the chair changes hands, any days lent from then on are canceled."
+          </small>
           <DialogButtons accept="Save" on.cancel={@is_assigning = false}/>
         </form>
       </Dialog>

@@ -106,7 +106,9 @@ pub view DetailsForm(details: Details, time_zones: List<Text>) {
         view row(zone) { {zone} }
       </Combobox>
     </label>
-    <small class="muted">"Type the nearest large city. Each day ends at midnight there."</small>
+    <p class="muted">
+      <small>"Type the nearest large city. Each day ends at midnight there."</small>
+    </p>
     <button>"Save details"</button>
   </form>
 }

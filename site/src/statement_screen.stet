@@ -9,7 +9,7 @@ import ../../src/bills { Bill, BillId, Payment }
 import ../../src/books { Statement }
 import ../../src/payments { Balance }
 import ../../src/shop
-import ./bills_screen { BalanceBadge }
+import ./bill_parts { BalanceBadge }
 import ./dates
 import ./layout { Field, Shell }
 

@@ -16,7 +16,7 @@ pub view DayRow(entry: Entry, today: Date, currency: Currency) {
   live weekday = locale.date(entry.day, :weekday)
 
   <li tabindex="-1" class.today={entry.day == today}>
-    <dates.Leaf day={entry.day} top={locale.date(entry.day, :short_month)}/>
+    <dates.Leaf day={entry.day}/>
     <div><strong>{@weekday}</strong> <small class="whereabouts">{whereabouts(entry)}</small></div>
     if entry.takings is some(amount) { <span class="number took">{currency.show(amount)}</span> }
     match entry.offer {
@@ -64,7 +64,9 @@ view TakingsButton(entry: Entry, currency: Currency) {
     <Dialog aria-label={dates.long(entry.day)} on.close={@is_open = false}>
       <h2>{dates.long(entry.day)}</h2>
       <TakingsForm label="Takings" entry={entry} currency={currency} on.save={@is_open = false}>
-        <small class="muted">"Leave it blank if you didn't work that day."</small>
+        if entry.takings is not none {
+          <small class="muted">"Clear it if you didn't work that day."</small>
+        }
         <DialogButtons accept="Save" on.cancel={@is_open = false}/>
       </TakingsForm>
     </Dialog>
@@ -90,6 +92,7 @@ pub view TakingsForm(label: Str, entry: Entry, currency: Currency, children: vie
       inputmode="decimal"
       autocomplete="off"
       value={edit @draft}
+      required={entry.takings is none}
     />
     children()
   </form>

@@ -3,6 +3,7 @@ import time { Date }
 import ../../src/diary
 import ../../src/shop
 import ./bill_card { BillCard }
+import ./bill_parts { EarlierBills }
 import ./dates
 import ./layout { Shell }
 import ./week_days { DayRow, TakingsForm }
@@ -13,6 +14,7 @@ view WeekScreen(day: Date? = none) at "/week" in Shell {
   live currency = @overview.details.currency
 
   <dates.WeekHeader title="My week" screen="week" week={@mine.week} today={@overview.today}/>
+  <EarlierBills unsettled={@mine.unsettled} week={@mine.week} currency={@currency}/>
   <div class="columns">
     <div class="stack wide">
       for bill in @mine.bills {
