@@ -1,3 +1,4 @@
+import csv
 import test_tabs { css }
 import server/scenarios { TestClient, wait }
 import ./account { signed_in }
@@ -94,4 +95,16 @@ test "each person is reminded of their own unsettled bills from earlier weeks" w
 
 fn reminder(person: TestClient, address: Str) -> Text {
   person.open_tab(address).texts(css(".alert")).join("").replace(" See the bills", "")
+}
+
+test "a barber downloads their bills" with test_tabs {
+  play(() => {
+    tab = busy_shop().ann.open_tab("/bills")
+    tab.click("Download")
+    rows = csv.rows(tab.downloads()[0].text(), ',')
+    expect rows[1..].map(cells => cells.join(",")) == [
+      "2027-03-08,Ann,Window,,100.00,30.00,0.00,30.00",
+      "2027-03-01,Ann,Window,,900.00,155.00,200.00,-45.00",
+    ]
+  })
 }

@@ -1,5 +1,8 @@
 // A barber's bills, or for the owner, everyone's.
+import browser
 import fields
+import icons { Icon }
+import locale
 import locale
 import time { Date }
 import extra/data_table { DataTable, column }
@@ -11,6 +14,7 @@ import ../../src/books { Period }
 import ../../src/shop
 import ./bill_parts { BalanceBadge, Totals }
 import ./layout { Shell }
+import ./spreadsheet
 
 view BillsScreen(edit period: Period = :recent) at "/bills" in Shell {
   live listed = await Server.books.list(@period)
@@ -88,6 +92,12 @@ view BillTable(listed: List<Bill>, currency: Currency, shows_barbers: Bool) {
 
   <Totals listed={@matching} currency={currency}/>
   <DataTable table={@table} label="Bills" empty="There are no bills here.">
+    view buttons() {
+      <button on.click={Files.download(File([spreadsheet.of_bills(@matching)], "bills.csv"))}>
+        <Icon name={icons.download}/>
+        "Download"
+      </button>
+    }
     view cell(row, field) {
       match field {
         "week" => {
