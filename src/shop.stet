@@ -32,13 +32,21 @@ fn plan_of(db: State, now: Moment) -> Plan {
 
 export query time_zones(_: Staff) -> List<Text> { tzdata.names() }
 
-export mutation set_details(_: Staff, edit db: State, change: Edit<Details>) -> Details {
+export mutation set_details(_: Staff, edit db: State, now: Now, change: Edit<Details>) -> Details {
   details = change.over(Details(db.shop))
   if tzdata.load(details.time_zone) is none {
     fail calls.invalid("Choose a time zone from the list.", field: "time_zone")
   }
 
-  db.shop = Shop { name: details.name, currency: details.currency, time_zone: details.time_zone }
+  changed = Shop { name: details.name, currency: details.currency, time_zone: details.time_zone }
+
+  // Otherwise a week that's over, and has been billed, would be open to new terms again.
+  if changed.this_week(now) < db.shop.this_week(now)
+      and db.takings.size() + db.receipts.size() > 0 {
+    fail calls.invalid("It's still last week there. Try again tomorrow.", field: "time_zone")
+  }
+
+  db.shop = changed
   details
 }
 

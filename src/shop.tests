@@ -47,6 +47,18 @@ test "today is the date in the shop's time zone, which has to be a real one" {
   })
 }
 
+test "a new time zone can't bring back a week that's over" {
+  play(() => {
+    owner = scenes.busy_shop().owner
+    details = owner.send(Server.shop.overview()).details
+    hawaii = Edit.of(details, Details { ..details, time_zone: "Pacific/Honolulu" })
+    expect owner.send(Server.shop.set_details(hawaii)) fails e
+      and e.message == "It's still last week there. Try again tomorrow."
+    wait(24h)
+    _ = owner.send(Server.shop.set_details(hawaii))
+  })
+}
+
 test "the owner sets the terms, and is told of a mistake" with test_tabs {
   play(() => {
     tab = signed_in("owner").open_tab("/setup")

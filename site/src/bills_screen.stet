@@ -3,7 +3,6 @@ import browser
 import fields
 import icons { Icon }
 import locale
-import locale
 import time { Date }
 import extra/data_table { DataTable, column }
 import widgets/tabs { Panel, Tabs }
