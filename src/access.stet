@@ -46,7 +46,8 @@ pub fn loan_for(db: State, tx: Tx, chair_id: Str, day: Date, action: LoanAction)
 // ## Takings and bills
 
 pub fn check_has_chair(db: State, tx: Tx, chair_id: Str, day: Date) {
-  if db.chair_for(tx.user_id, day) != chair_id {
+  has_others_takings = db.takings.get((day, chair_id)) is some(row) and row.owner != tx.user_id
+  if db.chair_for(tx.user_id, day) != chair_id or has_others_takings {
     fail calls.forbidden("You don't have that chair on that day.")
   }
 }

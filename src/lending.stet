@@ -6,7 +6,7 @@ import ../share/weeks
 import ./access { LoanAction }
 import ./account { Barber }
 import ./chairs
-import ./state { Loan, State }
+import ./state { ChairDay, Loan, State }
 
 pub type Note = state.Note
 
@@ -122,6 +122,10 @@ fn why_busy(db: State, barber_id: Str, day: Date) -> Text? {
 // Cancels the days that others had lent in a chair that's `barber_id`'s from `week` on.
 pub fn hand_over(edit db: State, chair_id: Str, week: Date, barber_id: Text?) {
   for (day, lent_chair) in db.loans.all().from(week).keys() {
+    invariant every key: ChairDay {
+      db.loans.row(key) is none or identical(db.loans.row(key), (old db).loans.row(key))
+    }
+
     if lent_chair == chair_id and db.loans.get((day, chair_id))?.lender_id != barber_id {
       db.loans.remove((day, chair_id))
     }

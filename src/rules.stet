@@ -14,6 +14,8 @@ pub State is saved_state.Stored {
     today = before.shop.today(tx.now)
     this_week = today.monday()
 
+    // ## The shop
+
     only_own_name = names.all_changes(before.names, (id, _, _) => id == tx.user_id)
     tx.guard_rule("only the owner can set someone else's name", is_owner or only_own_name)
 
@@ -32,6 +34,8 @@ pub State is saved_state.Stored {
     })
 
     tx.guard_rule("who had a chair in a week that's over never changes", keeps_past_regulars)
+
+    // ## Lent days
 
     only_regulars_offer = loans.all_changes(before.loans, ((day, chair_id), old_loan, new_loan) => {
       lender_id = new_loan?.lender_id else return true
@@ -57,17 +61,26 @@ pub State is saved_state.Stored {
       new_loan is not none or old_loan?.lender_id == tx.user_id or is_owner
     })
 
-    tx.guard_rule("only its lender or the owner can withdraw an offer", only_own_offers)
+    kept_only_own_offers =
+      tx.keeps_rule("only its lender or the owner can withdraw an offer", only_own_offers)
+    proved require kept_only_own_offers
+
+    // ## Takings
 
     only_own_takings = takings.all_old_rows(before.takings, row => row.owner == tx.user_id)
       and takings.all_new_values(before.takings, row => row.owner, id => id == tx.user_id)
-    tx.guard_rule("only a barber can enter or change their takings", only_own_takings)
+    kept_only_own_takings =
+      tx.keeps_rule("only a barber can enter or change their takings", only_own_takings)
+    proved require kept_only_own_takings
 
     none_early = takings.all_changes(before.takings, ((day, _), _, _) => day <= today)
     tx.guard_rule("takings aren't entered for a day that hasn't come", none_early)
 
+    // ## Payments
+
     only_owner_collects = receipts.all_changes(before.receipts, (_, _, _) => is_owner)
-    tx.guard_rule("only the owner records payments", only_owner_collects)
+    kept_only_owner_collects = tx.keeps_rule("only the owner records payments", only_owner_collects)
+    proved require kept_only_owner_collects
 
     within_ceiling = receipts.all_changes(before.receipts, ((week, _), _, new_row) => {
       row = new_row else return true
@@ -75,7 +88,9 @@ pub State is saved_state.Stored {
         and paid.total() <= after.ceiling(week)
     })
 
-    tx.guard_rule("the shop never collects more than the ceiling for a chair", within_ceiling)
+    kept_within_ceiling =
+      tx.keeps_rule("the shop never collects more than the ceiling for a chair", within_ceiling)
+    proved require kept_within_ceiling
 
     keeps_paid_terms = terms == before.terms
       or receipts.all().keys().all(((week, _)) => terms.at(week) == before.terms.at(week))

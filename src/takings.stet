@@ -27,9 +27,8 @@ export mutation enter(
     db.takings.put((day, chair_id), Private(tx.user_id, amount))
 
     // They've worked a day that they had offered, so the chair is no longer free.
-    if db.loans.get((day, chair_id)) is some(loan) and loan.guest_id is none {
-      db.loans.remove((day, chair_id))
-    }
+    loan = db.loans.get((day, chair_id))
+    if loan?.lender_id == tx.user_id and loan?.guest_id is none { db.loans.remove((day, chair_id)) }
   } else {
     db.takings.remove((day, chair_id))
   }
