@@ -1,5 +1,6 @@
 import calls { Edit, Seen }
 import server/access_test { Customer }
+import server/request_search
 import server/scenarios { anonymous, wait }
 import server/two_worlds
 import ./account { signed_in }
@@ -7,6 +8,8 @@ import ./main { play }
 import ./payments { paying }
 import ./people { invited }
 import ./scenes { Cast, march }
+import ./bills
+import ./books
 import ./chairs
 import ./lending
 import ./takings
@@ -20,6 +23,12 @@ test "each route keeps users apart" with scenarios {
     :shared("/_calls/lending/borrow"), :shared("/_calls/shop/name"),
     :shared("/_calls/shop/overview"),
   ])
+}
+
+// This sends generated requests, and fails if one gets past a mutation's refusals to break a rule.
+test "no request breaks a rule" (seed: request_search.Seed) with scenarios {
+  set_time_limit(5m)
+  request_search.run(play_with_terms, seed, set_up_users)
 }
 
 test "only the owner can tell what a barber's email address is" with scenarios {
@@ -51,6 +60,11 @@ test "nobody else can tell what a barber took in their own chair, not even their
 
     scenes.took(cy, window, march(2), 300)
     scenes.took(bo, door, march(1), 300)
+    anns_bill = bills.BillId { week: march(1), chair_id: window, barber_id: scenes.id_of(ann) }
+    for outsider in [copy bo, copy cy] {
+      expect outsider.send(Server.books.statement(anns_bill)) fails e and e.kind is :not_found
+    }
+
     expect scenes.took(cy, window, march(1), 5, was: 100) fails e and e.kind is :forbidden
   })
 }
