@@ -21,6 +21,7 @@ h1 { font-size: 2rem }
 h2 { font: 700 1.35rem / 1.25 var(--font-heading) }
 .brand { font-family: var(--font-heading); font-size: 1.25rem }
 main > header > hgroup { flex: 1 1 10rem }
+form > label + small.muted { margin-top: 0 }
 form.card { max-width: none }
 .list > li { align-items: center; gap: 0.4rem 0.75rem }
 .list small { white-space: normal }
@@ -44,7 +45,7 @@ dialog > h2 + form { margin-top: 1rem }
 
 /* Lines of a bill, with the words on one side and the figures on the other. */
 .sums { display: grid; grid-template-columns: 1fr; gap: 0.4rem; margin: 0 }
-.sums > div { display: flex; justify-content: space-between; gap: 1rem }
+.sums > div { display: flex; flex-wrap: wrap; justify-content: space-between; gap: 0 1rem }
 .sums dt { color: var(--muted-foreground); font-size: inherit; font-weight: inherit }
 .sums dd { margin: 0; font-variant-numeric: tabular-nums; text-align: end }
 .sums > :is(.subtotal, .total) { padding-top: 0.5rem; border-top: 1px dashed var(--input) }

@@ -9,7 +9,7 @@
 }
 .bill-card > *, .legend { max-width: none; margin: 0 }
 h2 { color: inherit; font-size: 1.1rem }
-a { color: inherit }
+.summary :global(a) { color: inherit }
 dt, .summary { color: rgb(251 246 236 / 0.78) }
 
 .headline { display: flex; flex-wrap: wrap; justify-content: space-between; gap: 0.75rem 1.5rem; margin: 0 }

@@ -10,9 +10,9 @@ pub fn short(day: Date) -> Text { locale.date(day, :month_and_day) }
 // As in "Wednesday, Mar 3".
 pub fn long(day: Date) -> Text { "{locale.date(day, :weekday)}, {short(day)}" }
 
-// A leaf of a tear-off calendar. The text beside it gives the date to a screen reader.
+// A leaf of a tear-off calendar.
 pub view Leaf(day: Date) {
-  <span class="leaf" aria-hidden="true">
+  <span class="leaf">
     <span>{locale.date(day, :short_month)}</span><b>"{day.day}"</b>
   </span>
 }

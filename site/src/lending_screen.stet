@@ -1,5 +1,6 @@
 // The days that are on offer, and those that have been taken.
 import calls
+import locale
 import time { Date }
 import widgets/dialog
 import widgets/toasts
@@ -100,7 +101,7 @@ view ListingRow(listing: Listing) {
   <li tabindex="-1">
     <dates.Leaf day={@lent.day}/>
     <div>
-      <strong>{@subject}</strong>
+      <strong>"{listing.chair} on {locale.date(@lent.day, :weekday)}"</strong>
       <small class="parties">
         "Lent by {@lent.lender.name}"
         if @lent.guest is some(guest) { " to {guest.name}" }

@@ -106,9 +106,7 @@ pub view DetailsForm(details: Details, time_zones: List<Text>) {
         view row(zone) { {zone} }
       </Combobox>
     </label>
-    <p class="muted">
-      <small>"Type the nearest large city. Each day ends at midnight there."</small>
-    </p>
+    <small class="muted">"Type the nearest large city. Each day ends at midnight there."</small>
     <button>"Save details"</button>
   </form>
 }

@@ -46,7 +46,7 @@ fn whereabouts(entry: Entry) -> Text {
 
   if entry.offer is :open(_) { parts.push("Your chair is on offer") }
   if entry.offer is :taken(guest) { parts.push("{guest} has your chair") }
-  if parts.is_empty() { "No chair" } else { parts.join(" · ") }
+  parts.join(" · ")
 }
 
 view TakingsButton(entry: Entry, currency: Currency) {

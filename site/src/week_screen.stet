@@ -12,6 +12,7 @@ view WeekScreen(day: Date? = none) at "/week" in Shell {
   live mine = await Server.diary.for_week(day)
   live overview = await Server.shop.overview()
   live currency = @overview.details.currency
+  live chair_days = @mine.entries.filter(it => it.seat is not none or it.offer is not :unavailable)
 
   <dates.WeekHeader title="My week" screen="week" week={@mine.week} today={@overview.today}/>
   <EarlierBills unsettled={@mine.unsettled} week={@mine.week} currency={@currency}/>
@@ -30,11 +31,11 @@ view WeekScreen(day: Date? = none) at "/week" in Shell {
       </div>
     }
   </div>
-  if @mine.entries.any(entry => entry.seat is not none or entry.offer is not :unavailable) {
+  if not @chair_days.is_empty() {
     <section>
       <h2>"Day by day"</h2>
       <ul class="list days">
-        for entry in @mine.entries {
+        for entry in @chair_days {
           <DayRow entry={entry} today={@overview.today} currency={@currency}/>
         }
       </ul>
