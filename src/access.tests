@@ -19,7 +19,7 @@ import ./takings
 test "each route keeps users apart" with scenarios {
   set_time_limit(5m)
   access_test.run(play_with_terms, set_up_users, [
-    :shared("/_calls/reset/*"), :shared("/_calls/lending/upcoming"),
+    :shared("/_calls/account/has_owner"), :shared("/_calls/reset/*"), :shared("/_calls/lending/upcoming"),
     :shared("/_calls/lending/borrow"), :shared("/_calls/shop/name"),
     :shared("/_calls/shop/overview"),
   ])
@@ -28,7 +28,7 @@ test "each route keeps users apart" with scenarios {
 // This sends generated requests, and fails if one gets past a mutation's refusals to break a rule.
 test "no request breaks a rule" (seed: request_search.Seed) with scenarios {
   set_time_limit(5m)
-  request_search.run(play_with_terms, seed, set_up_users)
+  request_search.run(play_with_terms, seed, set_up_users, requests: 200)
 }
 
 test "only the owner can tell what a barber's email address is" with scenarios {

@@ -15,6 +15,9 @@ pub data Barber { id: Text, name: Text }
 
 pub fn Barber.new(db: State, id: Str) -> Barber { Barber { id, name: name_of(db, id) } }
 
+// The first owner comes from the server's settings, and nobody can sign in until there is one.
+export query has_owner(_: User?, db: State) -> Bool by anyone { db.names.size() > 0 }
+
 export query me(user: User, db: State) -> Me {
   Me { id: user.id, name: name_of(db, user.id), is_owner: roles.is_owner(user.role) }
 }

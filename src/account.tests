@@ -1,5 +1,5 @@
 // Scenes get their users from `signed_in`, and from `invited` in people.tests.
-import test_tabs { BrowserTab, open_tab }
+import test_tabs { BrowserTab, css, open_tab }
 import server/scenarios {
   Checkpoint, TestClient, anonymous, as_user, becomes_true, checkpoint, last_as_reply,
 }
@@ -48,4 +48,8 @@ test "someone changes the name that the shop sees" with scenarios, test_tabs {
     tab.click("Save name")
     expect owner.send(Server.account.me()).name == "Olga"
   })
+}
+
+test "a server with no settings starts, and says how to add its owner" with scenarios, test_tabs {
+  scenarios.run(main.main, () => { expect open_tab("/").has_text(css(".alert"), "no owner yet") })
 }

@@ -3,6 +3,8 @@ import ../../src/account
 import ./layout { Field }
 
 pub view SignInForm() {
+  live has_owner = Server.account.has_owner()
+
   <div class="card stack">
     <h2>"Welcome back"</h2>
     <form on.submit={await Server.account.sign_in(form)}>
@@ -18,7 +20,13 @@ pub view SignInForm() {
       // This loads a new page, so that SignInAgain doesn't stay over it.
       <a href="/forgot-password" rel="external">"Forgot your password?"</a>
     </form>
-    <small class="muted">"New here? Ask the owner to invite you."</small>
+    if @has_owner == false {
+      <p class="alert warning">
+        "This shop has no owner yet. Start the server with ADMIN_EMAIL and ADMIN_PASSWORD, and sign in with those."
+      </p>
+    } else {
+      <small class="muted">"New here? Ask the owner to invite you."</small>
+    }
   </div>
 }
 
