@@ -29,16 +29,17 @@ People
 - The owner sees everything, and may have a chair too. Only the owner sets the terms, gives out chairs, invites people and records payments.
 
 ## Other rules
-- A week runs from Monday to Sunday, in the shop's time zone.
+- A week runs from Monday to Sunday, in the shop's time zone. Once there are takings, that can't be changed to one where it's still last week.
+- The percentage is a whole number from 1 to 100. No takings can be entered for a week before the first terms.
 - The cut is worked out on a barber's whole week in a chair, and rounded down to the cent.
 - New terms, or a chair's new barber, start this week or next, and replace any change that was planned. Terms that start this week cover all of it.
-- A chair can't change hands this week once it has takings, or a guest's day in it has come. When it changes hands, the days that its old barber had lent from then on are canceled.
+- A chair can't change hands this week once it has takings or a payment, or a guest's day in it has come. When it changes hands, the days that its old barber had lent from then on are canceled.
 - A chair can be removed only if it has never had a barber. Otherwise it's left empty.
 - A day can be offered from today to a year ahead, unless it has takings. One that has passed can't be offered, taken, given back or withdrawn.
 - A lender can withdraw an offer until it's taken. A guest can give a day back until they've entered takings, and it's then on offer again. The owner can do either for them.
 - A barber who enters takings for a day that they'd offered, and that nobody took, withdraws the offer.
 - Takings can be corrected at any time. If the bill was paid, the difference shows as owed or as a refund.
-- The app moves no money. The owner records each payment or refund, of up to what's due, and can strike out one that was a mistake.
+- The app moves no money. The owner records each payment or refund, of up to what's due, and can strike out one that was a mistake, unless a barber would be left with more refunded than they paid, or the chair over its ceiling.
 - If a payment would take a chair over its ceiling, the owner first has to refund whoever has overpaid.
 - An amount is at most 1,000,000. Changing the currency changes the symbol, and converts nothing.
-- Someone who is disabled can't sign in or be given a chair. Their bills, chair and lent days stay until the owner deals with them.
+- Someone who is disabled can't sign in or be given a chair. Their bills, chair and lent days stay until the owner deals with them. An invitation can't be withdrawn while its barber has a chair.
