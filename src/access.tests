@@ -19,9 +19,9 @@ import ./takings
 test "each route keeps users apart" with scenarios {
   set_time_limit(5m)
   access_test.run(play_with_terms, set_up_users, [
-    :shared("/_calls/account/has_owner"), :shared("/_calls/reset/*"), :shared("/_calls/lending/upcoming"),
-    :shared("/_calls/lending/borrow"), :shared("/_calls/shop/name"),
-    :shared("/_calls/shop/overview"),
+    :shared("/_calls/account/has_owner"), :shared("/_calls/reset/*"),
+    :shared("/_calls/lending/upcoming"), :shared("/_calls/lending/borrow"),
+    :shared("/_calls/shop/name"), :shared("/_calls/shop/overview"),
   ])
 }
 

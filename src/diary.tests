@@ -66,6 +66,8 @@ test "each day says where the barber is, and who has their chair" with test_tabs
     ]
     expect tab.count(css(".took")) == 0 and not tab.is_visible("Save takings")
 
+    expect tab.texts(css(".bill-card h2")) == ["Your chair, Window", "As Bo's guest in Door"]
+
     tab.click("Previous week")
     expect tab.is_visible("Feb 22 to Feb 28, 2027")
       and tab.is_visible("You have no chair this week.")

@@ -3,6 +3,7 @@ import server/scenarios { wait }
 import ./account { signed_in }
 import ./main { play }
 import ./scenes { Cast, busy_shop, march, took }
+import ./lending
 
 with scenarios
 
@@ -51,5 +52,14 @@ test "a barber starts on their own week, and can't open the owner's screens" wit
     expect tab.address() == "/week"
     expect tab.texts(css(".shell > header nav a")) == ["My week", "Lent days", "Bills"]
     expect cy.send(Server.floor.for_week(none)) fails e and e.kind is :forbidden
+  })
+}
+
+test "the floor shows which days are on offer, and which have a guest" with test_tabs {
+  play(() => {
+    Cast { owner, ann, cy, window, .. } = scenes.open_shop()
+    ann.send(Server.lending.offer(window, march(2), ""))
+    scenes.lend(ann, window, march(3), cy)
+    expect owner.open_tab("/floor").texts(css(".slots b"))[..4] == ["–", "Free", "Lent", "–"]
   })
 }

@@ -174,3 +174,17 @@ test "of two guests who both see a day as free, the second is told who has it" w
     expect not cy.is_visible("The chair is yours for the day.")
   })
 }
+
+test "a barber who is leaving can offer this week's days, but not next week's" with test_tabs {
+  play(() => {
+    Cast { owner, ann, window, .. } = open_shop()
+    scenes.assign(owner, window, none, march(8))
+    tab = ann.open_tab("/lending")
+    for day in ["2027-03-07", "2027-03-08"] {
+      tab.type("Day", day)
+      tab.click("Offer my chair")
+    }
+
+    expect tab.is_visible("You have no chair that week.") and guests(ann) == ["Window 7: free"]
+  })
+}
