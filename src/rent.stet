@@ -19,6 +19,19 @@ pub data Share {
   left_to_take: Money,  // How much more they must take before the rest is theirs.
 }
 
+// What the brief asks of one barber's share. It's in cents, and calls none of the code below.
+pub spec fn Share.is_at(self, percent: Percent) -> Bool {
+  target = @takings.units + @left_to_take.units
+
+  // The rent is the shop's percentage, rounded down, or the ceiling if that's lower. Taking
+  // `left_to_take` more reaches the ceiling, and a cent less doesn't.
+  @rent.units == min(@takings.units * percent / 100, @ceiling.units)
+    and @left_to_take >= 0
+    and (@left_to_take == 0) == (@rent == @ceiling)
+    and target * percent >= @ceiling.units * 100
+    and (@left_to_take == 0 or (target - 1) * percent < @ceiling.units * 100)
+}
+
 pub data ChairRent { guests: List<Share>, regular: Share }
 
 // The guests pay first, in the order given, and the regular barber's ceiling is what they leave.
@@ -40,6 +53,9 @@ pub fn for_chair(terms: Terms, guests: [WeekTakings], regular: WeekTakings) -> C
       and result.guests[i].ceiling == terms.ceiling - result.guests[..i].sum(share => share.rent)
   }
 
+  claim result.regular.is_at(terms.percent)
+  claim every share in result.guests { share.is_at(terms.percent) }
+
   var shares = List<Share>(), ceiling = terms.ceiling
   for takings in guests {
     share = share_of(terms.percent, takings, ceiling)
@@ -53,12 +69,7 @@ pub fn for_chair(terms: Terms, guests: [WeekTakings], regular: WeekTakings) -> C
 fn share_of(percent: Percent, takings: WeekTakings, ceiling: Amount) -> Share {
   claim result.takings == takings and result.ceiling == ceiling
   claim result.rent == min(cut(percent, takings), ceiling)
-
-  // Taking `left_to_take` more reaches the ceiling, and a cent less doesn't.
-  spec target = takings.units + result.left_to_take.units
-  claim result.left_to_take >= 0 and (result.left_to_take == 0) == (result.rent == ceiling)
-  claim target * percent >= ceiling.units * 100
-  claim result.left_to_take == 0 or (target - 1) * percent < ceiling.units * 100
+  claim result.is_at(percent)
 
   Share {
     takings,
