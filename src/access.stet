@@ -62,13 +62,64 @@ pub fn takings(db: State, user: User, chair_id: Str, day: Date) -> Amount? {
   if may_see(user, stored.owner) { opened(stored) } else { none }
 }
 
-// Works out a chair's rent from everyone's takings, and returns just the charges that the user may
-// see. A day with no takings counts as nothing.
+// Returns just the charges that the user may see. A charge is the same whoever is looking.
 pub fn charges(db: State, user: User, chair_id: Str, week: Date) -> List<Charge> {
   claim user.role >= Role.owner.rank() or every charge in result { charge.barber_id == user.id }
+  claim identical(result, all_charges(db, chair_id, week).filter(charge => {
+    user.role >= Role.owner.rank() or charge.barber_id == user.id
+  }))
+
+  claim result.sum(charge => charge.share.rent) <= db.ceiling(week)
+
+  all_charges(db, chair_id, week).filter(charge => may_see(user, charge.barber_id))
+}
+
+// Works out a chair's rent from everyone's takings.
+fn all_charges(db: State, chair_id: Str, week: Date) -> List<Charge> {
+  claim every charge in result {
+    charge.share.takings == db.taken_by(charge.barber_id, chair_id, week)
+  }
+
+  // The regular barber's ceiling is the week's, less all the guests' rent. A guest's is the week's,
+  // less the rent of the guests ahead.
+  claim result.is_empty() == (db.terms.at(week) is none or db.regular_of(chair_id, week) is none)
+  claim if not result.is_empty() {
+    db.regular_of(chair_id, week) == result[0].barber_id
+      and result[0].share.ceiling == db.ceiling(week) - result[1..].sum(it => it.share.rent)
+  }
+
+  claim every i in 1..result.size {
+    result[i].share.ceiling == db.ceiling(week) - result[1..i].sum(it => it.share.rent)
+  }
+
+  // Everyone who has takings or payments is charged, and only once.
+  claim result.is_empty() or every id: Text {
+    if db.has_dealings(id, chair_id, week) {
+      any charge in result { charge.barber_id == id }
+    }
+  }
+
+  claim every i in 0..result.size {
+    every j in 0..i { result[i].barber_id != result[j].barber_id }
+  }
 
   terms = db.terms.at(week) else return []
   regular_id = db.regular_of(chair_id, week) else return []
+  billing.charges(terms, regular_id, sittings_in(db, chair_id, week, regular_id))
+}
+
+// A day with no takings counts as nothing.
+fn sittings_in(db: State, chair_id: Str, week: Date, regular_id: Str) -> List<Sitting> {
+  claim every id: Text {
+    billing.taken_by(id, result) == db.taken_by(id, chair_id, week)
+  }
+
+  claim every id: Text {
+    if db.has_dealings(id, chair_id, week) {
+      any sitting in result { sitting.barber_id == id }
+    }
+  }
+
   var sittings = weeks.days(week).map(day => match db.takings.get((day, chair_id)) {
     some(row) => Sitting { barber_id: row.owner, takings: opened(row) }
     none => Sitting { barber_id: db.barber_in(chair_id, day) else regular_id, takings: 0 }
@@ -81,12 +132,17 @@ pub fn charges(db: State, user: User, chair_id: Str, week: Date) -> List<Charge>
     }
   }
 
-  billing.charges(terms, regular_id, sittings).filter(charge => may_see(user, charge.barber_id))
+  sittings
 }
 
 // Returns just the payments that the user may see.
 pub fn payments(db: State, user: User, chair_id: Str, week: Date) -> List<Payment> {
   claim user.role >= Role.owner.rank() or every payment in result { payment.barber_id == user.id }
+  claim every id: Text {
+    if user.role >= Role.owner.rank() or id == user.id {
+      result.filter(it => it.barber_id == id).sum(it => it.amount) == db.paid_by(id, chair_id, week)
+    }
+  }
 
   row = db.receipts.get((week, chair_id)) else return []
   opened(row).payments.filter(payment => may_see(user, payment.barber_id))

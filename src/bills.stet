@@ -26,12 +26,36 @@ pub data Bill {
 
 pub data Payment { key id: Text, amount: Money, day: Date }
 
+// The bill agrees with what's saved: its week's terms, and its own barber's takings and payments.
+pub spec fn Bill.agrees_with(self, db: State) -> Bool {
+  BillId { week, chair_id, barber_id } = @id
+  db.terms.at(week) == @terms
+    and @share.takings == db.taken_by(barber_id, chair_id, week)
+    and @share.is_at(@terms.percent)
+    and @share.ceiling <= @terms.ceiling
+    and @paid == db.paid_by(barber_id, chair_id, week)
+    and @due == @share.rent - @paid
+}
+
 // Lists the bills that the user may see for the week that `day` is in, chair by chair.
 export query for_week(user: User, db: State, day: Date) -> List<Bill> {
+  claim succeeds and every bill in result { bill.id.week == day.monday() and bill.agrees_with(db) }
+
   db.chairs.all().keys().flat_map(chair_id => for_chair(db, user, chair_id, day.monday()))
 }
 
 pub fn for_chair(db: State, user: User, chair_id: Str, week: Date) -> List<Bill> {
+  claim result.sum(bill => bill.share.rent) <= db.ceiling(week)
+  claim every bill in result { bill.agrees_with(db) }
+
+  // There's one bill for each charge, so all that access.stet claims of those is true of these.
+  spec charges = access.charges(db, user, chair_id, week)
+  claim result.size == charges.size
+  claim every i, bill in result {
+    bill.id == BillId { week, chair_id, barber_id: charges[i].barber_id }
+      and bill.share == charges[i].share
+  }
+
   terms = db.terms.at(week) else return []
   regular_id = db.regular_of(chair_id, week) else return []
   all_payments = access.payments(db, user, chair_id, week)
@@ -53,6 +77,8 @@ pub fn for_chair(db: State, user: User, chair_id: Str, week: Date) -> List<Bill>
 }
 
 pub fn find(db: State, user: User, id: BillId) -> Bill {
+  claim if succeeds { result.id == id and result.agrees_with(db) }
+
   for_chair(db, user, id.chair_id, id.week.monday()).first_where(bill => bill.id == id)
     else fail calls.not_found("There's no such bill.")
 }

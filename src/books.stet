@@ -16,6 +16,8 @@ const recent_days = 91
 // Lists the bills that the user may see, newest week first. It leaves out those with nothing on
 // them.
 export query list(user: User, db: State, now: Now, period: Period) -> List<Bill> {
+  claim succeeds and every bill in result { bill.agrees_with(db) }
+
   today = db.shop.today(now)
   chair_weeks = worked_weeks(db).filter(((week, _)) => {
     period is not :recent or time.days_between(week, today) < recent_days
@@ -47,6 +49,8 @@ pub data DayTakings { key day: Date, amount: Amount }
 pub data Statement { bill: Bill, days: List<DayTakings>, cut: Money }
 
 export query statement(user: User, db: State, id: BillId) -> Statement {
+  claim if succeeds { result.bill.id == id and result.bill.agrees_with(db) }
+
   bill = bills.find(db, user, id)
   their_days = weeks.days(id.week).filter(day => db.barber_in(id.chair_id, day) == id.barber_id)
   days = their_days.filter_map(day => {

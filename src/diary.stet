@@ -23,6 +23,9 @@ pub data Diary { week: Date, entries: List<Entry>, bills: List<Bill>, unsettled:
 
 // Gives the week that `day` is in, or else this week.
 export query for_week(user: User, db: State, now: Now, day: Date?) -> Diary {
+  claim succeeds and every bill in result.bills { bill.agrees_with(db) }
+  claim succeeds and every bill in result.unsettled { bill.agrees_with(db) }
+
   today = db.shop.today(now)
   week = (day else today).monday()
   own_bills = bills.for_week(user, db, week).filter(bill => bill.id.barber_id == user.id)

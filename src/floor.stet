@@ -19,6 +19,11 @@ pub data Floor { week: Date, terms: Terms?, stations: List<Station> }
 
 // Gives the week that `day` is in, or else this week.
 export query for_week(staff: Staff, db: State, now: Now, day: Date?) -> Floor {
+  claim succeeds and every station in result.stations {
+    station.bills.sum(bill => bill.share.rent) <= db.ceiling(result.week)
+      and every bill in station.bills { bill.agrees_with(db) }
+  }
+
   owner = User.of_staff(staff)
   week = (day else db.shop.today(now)).monday()
   stations = db.chairs.all().keys().map(id => Station {

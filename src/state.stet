@@ -8,6 +8,7 @@ import server/private_rows { Private }
 import server/saved_state
 import server/store
 import ../share/money { Amount, Currency, Money }
+import ../share/weeks
 import ./rent { Terms }
 import ./roles { Role }
 import ./schedule { Schedule }
@@ -125,4 +126,32 @@ pub fn State.chair_for(self, barber_id: Str, day: Date) -> Text? {
   if @borrowed_chair(barber_id, day) is some(chair_id) { return chair_id }
   own = try @regular_chair(barber_id, day.monday())
   if @barber_in(own, day) == barber_id { own } else { none }
+}
+
+// ## What's in the private rows
+// Only claims can call these, so they show nobody anything.
+
+// All that one barber has entered for one chair in one week.
+pub spec fn State.taken_by(self, barber_id: Str, chair_id: Str, week: Date) -> Money {
+  weeks.days(week).sum(day => match @takings.row((day, chair_id)) {
+    some(row) if row.owner == barber_id => row.read(private_rows.read_as(row.owner)) else 0
+    else => 0
+  })
+}
+
+pub spec fn State.payments_in(self, chair_id: Str, week: Date) -> [Payment] {
+  row = @receipts.row((week, chair_id)) else return []
+  receipts = row.read(private_rows.read_as(row.owner)) else return []
+  receipts.payments
+}
+
+// What one barber has paid for one chair in one week, less their refunds.
+pub spec fn State.paid_by(self, barber_id: Str, chair_id: Str, week: Date) -> Money {
+  @payments_in(chair_id, week).sum(it => if it.barber_id == barber_id { it.amount } else { 0 })
+}
+
+// Whether this barber has any takings or payments for one chair in one week.
+pub spec fn State.has_dealings(self, barber_id: Str, chair_id: Str, week: Date) -> Bool {
+  (any day in weeks.days(week) { @takings.row((day, chair_id))?.owner == barber_id })
+    or any payment in @payments_in(chair_id, week) { payment.barber_id == barber_id }
 }
