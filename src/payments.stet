@@ -44,7 +44,7 @@ export mutation strike(_: Staff, edit db: State, edit tx: Tx, id: BillId, paymen
   position = receipts.payments.find_where(it => it.id == payment_id)
     else fail calls.not_found("That has already been struck out.")
   struck = receipts.payments.remove(position)
-  if receipts.payments.filter(it => it.barber_id == struck.barber_id).sum(it => it.amount) < 0 {
+  if receipts.total_from(struck.barber_id) < 0 {
     fail calls.invalid("Some of that was refunded. Strike out the refund first.")
   }
 
@@ -54,6 +54,12 @@ export mutation strike(_: Staff, edit db: State, edit tx: Tx, id: BillId, paymen
 // A chair's bills never add up to more than the ceiling. But one can drop after it has been paid,
 // so the payments could.
 fn save(edit db: State, id: BillId, take receipts: Receipts) {
+  claim if succeeds {
+    identical(db.payments_in(id.chair_id, id.week), (old receipts).payments)
+  }
+
+  claim if succeeds { db.collected(id.chair_id, id.week) <= db.ceiling(id.week) }
+
   key = (id.week, id.chair_id)
   if receipts.total() > db.ceiling(id.week) {
     fail calls.invalid(

@@ -26,14 +26,18 @@ pub State is saved_state.Stored {
     proved require kept_shop
 
     keeps_past_terms = terms.agrees_before(this_week, before.terms)
-    tx.guard_rule("the terms of a week that's over never change", keeps_past_terms)
+    kept_past_terms =
+      tx.keeps_rule("the terms of a week that's over never change", keeps_past_terms)
+    proved require kept_past_terms
 
     keeps_past_regulars = chairs.all_changes(before.chairs, (_, old_chair, new_chair) => {
       old_regulars = old_chair?.regulars else Schedule<Text> {}
       old_regulars.agrees_before(this_week, new_chair?.regulars else Schedule<Text> {})
     })
 
-    tx.guard_rule("who had a chair in a week that's over never changes", keeps_past_regulars)
+    kept_past_regulars =
+      tx.keeps_rule("who had a chair in a week that's over never changes", keeps_past_regulars)
+    proved require kept_past_regulars
 
     // ## Lent days
 
@@ -74,7 +78,8 @@ pub State is saved_state.Stored {
     proved require kept_only_own_takings
 
     none_early = takings.all_changes(before.takings, ((day, _), _, _) => day <= today)
-    tx.guard_rule("takings aren't entered for a day that hasn't come", none_early)
+    kept_none_early = tx.keeps_rule("takings aren't entered for a day that hasn't come", none_early)
+    proved require kept_none_early
 
     // ## Payments
 
@@ -82,19 +87,19 @@ pub State is saved_state.Stored {
     kept_only_owner_collects = tx.keeps_rule("only the owner records payments", only_owner_collects)
     proved require kept_only_owner_collects
 
-    within_ceiling = receipts.all_changes(before.receipts, ((week, _), _, new_row) => {
-      row = new_row else return true
-      row.read(private_rows.read_as(row.owner)) is some(paid)
-        and paid.total() <= after.ceiling(week)
-    })
-
-    kept_within_ceiling =
-      tx.keeps_rule("the shop never collects more than the ceiling for a chair", within_ceiling)
-    proved require kept_within_ceiling
-
     keeps_paid_terms = terms == before.terms
       or receipts.all().keys().all(((week, _)) => terms.at(week) == before.terms.at(week))
-    tx.guard_rule("the terms of a week that has a payment never change", keeps_paid_terms)
+    kept_paid_terms =
+      tx.keeps_rule("the terms of a week that has a payment never change", keeps_paid_terms)
+    proved require kept_paid_terms
+
+    // ## All the rows
+
+    // No mutation can make them invalid. Only the tests that break a rule on purpose skip this.
+    if not tx.skips_proof {
+      proved require if before.is_valid() { after.keeps_ceilings() }
+      proved require if before.is_valid() { after.has_no_excess_refund() }
+    }
   }
 
   // These also hold of all the rows that a new release starts with.
@@ -112,6 +117,23 @@ pub State is saved_state.Stored {
       and (after.chairs.all_changes(before.chairs, (_, _, _) => false)
         or after.takings.all().keys().all(key => after.takings_fit(key)))
     checks.guard_rule("a day's takings belong to whoever had the chair", rightly_seated)
+
+    // A payment could pass the ceiling, or new terms could lower it under what has been paid.
+    within_ceiling = after.receipts.all_changes(
+      before.receipts,
+      (key, _, _) => after.is_within_ceiling(key),
+    )
+      and (after.terms == before.terms or after.receipts.all().keys().all(key => {
+        after.ceiling(key.0) == before.ceiling(key.0) or after.is_within_ceiling(key)
+      }))
+
+    kept_within_ceiling =
+      checks.keeps_rule("the shop never collects more than the ceiling for a chair", within_ceiling)
+    proved require kept_within_ceiling
+
+    refunds_covered =
+      after.receipts.all_changes(before.receipts, (key, _, _) => after.covers_refunds(key))
+    checks.guard_rule("a barber is never refunded more than they paid", refunds_covered)
   }
 }
 

@@ -61,7 +61,7 @@ export mutation set_terms(
 ) {
   check_start(db, now, week)
   seen.check_unchanged(plan_of(db, now))
-  if db.receipts.all().from(week).count() > 0 {
+  if db.receipts.all().keys().any(((paid_week, _)) => paid_week >= week) {
     fail calls.invalid("Rent has already been collected for that week.", field: "week")
   }
 

@@ -1,5 +1,6 @@
 // What the server saves. rules.stet has the rules that every change has to follow.
 part rules
+part validity
 
 import time { Date }
 import tzdata
@@ -62,6 +63,10 @@ pub data Receipts { payments: List<Payment> = [] }
 
 pub fn Receipts.total(self) -> Money { @payments.sum(payment => payment.amount) }
 
+pub fn Receipts.total_from(self, barber_id: Str) -> Money {
+  @payments.sum(it => if it.barber_id == barber_id { it.amount } else { 0 })
+}
+
 pub type State {
   pub shop: Shop = Shop { name: "Chair Rent", currency: :dollars, time_zone: "UTC" },
   pub terms: Schedule<Terms> = Schedule {},
@@ -99,7 +104,12 @@ pub fn Shop.today(self, now: Moment) -> Date {
 pub fn Shop.this_week(self, now: Moment) -> Date { @today(now).monday() }
 
 // Nothing can be collected for a week that has no terms.
-pub fn State.ceiling(self, week: Date) -> Amount { @terms.at(week)?.ceiling else 0 }
+pub fn State.ceiling(self, week: Date) -> Amount {
+  // The mutations and the rules that judge them both ask this, so a slip here would suit them both.
+  claim if @terms.at(week) is some(terms) { result == terms.ceiling } else { result == 0 }
+
+  @terms.at(week)?.ceiling else 0
+}
 
 // Returns the id of the chair that's this barber's own in `week`.
 pub fn State.regular_chair(self, barber_id: Str, week: Date) -> Text? {
@@ -143,6 +153,11 @@ pub spec fn State.payments_in(self, chair_id: Str, week: Date) -> [Payment] {
   row = @receipts.row((week, chair_id)) else return []
   receipts = row.read(private_rows.read_as(row.owner)) else return []
   receipts.payments
+}
+
+// What the shop has had for one chair in one week, less its refunds.
+pub spec fn State.collected(self, chair_id: Str, week: Date) -> Money {
+  @payments_in(chair_id, week).sum(it => it.amount)
 }
 
 // What one barber has paid for one chair in one week, less their refunds.

@@ -142,6 +142,20 @@ test "the shop never collects more than the ceiling for a chair" {
     == "the shop never collects more than the ceiling for a chair"
 }
 
+test "a barber is never refunded more than they paid" {
+  rule = "a barber is never refunded more than they paid"
+  expect broken_by("owner", db => collect(edit db, [45, -45])) == ""
+  expect broken_by("owner", db => collect(edit db, [45, -45.01])) == rule
+
+  // What Ann has paid for the same chair doesn't cover a refund to Cy.
+  payments: List<Payment> = [
+    Payment { id: "1", barber_id: "ann", amount: 100, day: today },
+    Payment { id: "2", barber_id: "cy", amount: -10, day: today },
+  ]
+  row = Private("window", Receipts { payments })
+  expect broken_by("owner", db => db.receipts.put((this_week, "window"), row)) == rule
+}
+
 test "the terms of a week that has a payment never change" {
   var paid = sample_state()
   collect(edit paid, [200])

@@ -1,0 +1,43 @@
+// What's true of all the saved rows. It's proved of a new shop here, and of every change at the end
+// of `State.rules`. `State.invariants` tests it a row at a time, which also covers the rows that
+// another release saved.
+part of state
+
+spec fn State.is_valid(self) -> Bool { @keeps_ceilings() and @has_no_excess_refund() }
+
+pub proof fn new_state_is_valid() { claim State {}.is_valid() }
+
+// ## The shop never collects more than the ceiling for a chair
+
+spec fn State.keeps_ceilings(self) -> Bool {
+  every key: ChairDay { @collected(key.1, key.0) <= @ceiling(key.0) }
+}
+
+fn State.is_within_ceiling(self, key: ChairDay) -> Bool {
+  claim result == (@collected(key.1, key.0) <= @ceiling(key.0))
+
+  (week, _) = key
+  @receipts_at(key).total() <= @ceiling(week)
+}
+
+fn State.receipts_at(self, key: ChairDay) -> Receipts {
+  claim identical(result.payments, @payments_in(key.1, key.0))
+
+  row = @receipts.get(key) else return Receipts {}
+  row.read(private_rows.read_as(row.owner)) else never
+}
+
+// ## A barber is never refunded more than they paid
+
+spec fn State.has_no_excess_refund(self) -> Bool {
+  every key: ChairDay {
+    every barber_id: Text { @paid_by(barber_id, key.1, key.0) >= 0 }
+  }
+}
+
+fn State.covers_refunds(self, key: ChairDay) -> Bool {
+  claim result == every barber_id: Text { @paid_by(barber_id, key.1, key.0) >= 0 }
+
+  receipts = @receipts_at(key)
+  receipts.payments.all(payment => receipts.total_from(payment.barber_id) >= 0)
+}
