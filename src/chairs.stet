@@ -103,14 +103,20 @@ export mutation assign(
     )
   }
 
-  lending.hand_over(edit db, id, week, barber_id)
   var chair = find(db, id)
   chair.regulars.set_from(week, barber_id)
   db.chairs.put(id, chair)
+  lending.hand_over(edit db, id)
 }
 
 // A guest's day counts as soon as it comes, since they may not have entered their takings yet.
 fn has_been_worked(db: State, now: Moment, id: Str, week: Date) -> Bool {
+  claim result or every day: Date {
+    if day.monday() == week and day <= db.shop.today(now) {
+      db.loans.row((day, id))?.guest_id is none
+    }
+  }
+
   today = db.shop.today(now)
   if db.receipts.has((week, id)) { return true }
   weeks.days(week).any(day => {

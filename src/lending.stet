@@ -119,15 +119,31 @@ fn why_busy(db: State, barber_id: Str, day: Date) -> Text? {
   if db.takings.count_by(it => it.barber, (day, barber_id)) > 0 { already_worked } else { none }
 }
 
-// Cancels the days that others had lent in a chair that's `barber_id`'s from `week` on.
-pub fn hand_over(edit db: State, chair_id: Str, week: Date, barber_id: Text?) {
-  for (day, lent_chair) in db.loans.all().from(week).keys() {
-    invariant every key: ChairDay {
-      db.loans.row(key) is none or identical(db.loans.row(key), (old db).loans.row(key))
+// After a chair has changed hands, this cancels the days that are no longer their lender's to lend.
+pub fn hand_over(edit db: State, chair_id: Str) {
+  claim identical(db, State { ..old db, loans: db.loans })
+  claim every key: ChairDay {
+    if key.1 == chair_id and not (old db).loan_fits(key) {
+      db.loans.row(key) is none
+    } else {
+      identical(db.loans.row(key), (old db).loans.row(key))
+    }
+  }
+
+  lapsed = db.loans.all().keys().filter(((day, lent_chair)) => {
+    lent_chair == chair_id
+      and db.loans.get((day, chair_id))?.lender_id != db.regular_of(chair_id, day.monday())
+  })
+
+  for done, key in lapsed {
+    invariant every other: ChairDay {
+      if lapsed[..done].has(other) {
+        db.loans.row(other) is none
+      } else {
+        identical(db.loans.row(other), (old db).loans.row(other))
+      }
     }
 
-    if lent_chair == chair_id and db.loans.get((day, chair_id))?.lender_id != barber_id {
-      db.loans.remove((day, chair_id))
-    }
+    db.loans.remove(key)
   }
 }

@@ -1,6 +1,7 @@
 import tasks
 import test_tabs { css }
 import server/scenarios { TestClient, becomes_true, wait }
+import ./floor
 import ./main { play }
 import ./scenes { Cast, id_of, lend, march, open_shop }
 
@@ -130,6 +131,19 @@ test "when a chair changes hands, the days that its old barber had lent are canc
     scenes.assign(owner, window, id_of(cy), march(8))
     expect guests(ann) == ["Window 1: Bo", "Window 7: Bo", "Door 9: Ann"]
     expect ann.send(Server.lending.offer(window, march(8), "")) fails e and e.kind is :forbidden
+  })
+}
+
+test "an offer for a day that has passed lapses if its lender worked it, or loses the chair" {
+  play(() => {
+    Cast { owner, ann, bo, cy, window, door } = open_shop()
+    ann.send(Server.lending.offer(window, march(1), ""))
+    bo.send(Server.lending.offer(door, march(1), ""))
+    wait(24h)
+    scenes.took(ann, window, march(1), 50)
+    scenes.assign(owner, door, id_of(cy), march(1))
+    stations = owner.send(Server.floor.for_week(none)).stations
+    expect stations.map(it => it.slots[0].is_lent) == [false, false]
   })
 }
 

@@ -69,6 +69,18 @@ pub State is saved_state.Stored {
       tx.keeps_rule("only its lender or the owner can withdraw an offer", only_own_offers)
     proved require kept_only_own_offers
 
+    // An offer that nobody took can still lapse, if its lender enters takings for that day, or if
+    // the chair changes hands in midweek.
+    keeps_past_loans = loans.all_changes(before.loans, ((day, chair_id), old_loan, new_loan) => {
+      if day >= today { return true }
+      offer = old_loan else return false
+      has_lapsed = takings.get((day, chair_id))?.owner == offer.lender_id
+        or after.regular_of(chair_id, day.monday()) != offer.lender_id
+      offer.guest_id is none and new_loan is none and has_lapsed
+    })
+
+    tx.guard_rule("a lent day that has passed stays as it was", keeps_past_loans)
+
     // ## Takings
 
     only_own_takings = takings.all_old_rows(before.takings, row => row.owner == tx.user_id)
@@ -99,6 +111,8 @@ pub State is saved_state.Stored {
     if not tx.skips_proof {
       proved require if before.is_valid() { after.keeps_ceilings() }
       proved require if before.is_valid() { after.has_no_excess_refund() }
+      proved require if before.is_valid() { after.only_regulars_lend() }
+      proved require if before.is_valid() { keeps_past_loans }
     }
   }
 
@@ -117,6 +131,12 @@ pub State is saved_state.Stored {
       and (after.chairs.all_changes(before.chairs, (_, _, _) => false)
         or after.takings.all().keys().all(key => after.takings_fit(key)))
     checks.guard_rule("a day's takings belong to whoever had the chair", rightly_seated)
+
+    // An offer mustn't outlive its barber's time in the chair.
+    lent_by_regulars = after.loans.all_changes(before.loans, (key, _, _) => after.loan_fits(key))
+      and (after.chairs.all_changes(before.chairs, (_, _, _) => false)
+        or after.loans.all().keys().all(key => after.loan_fits(key)))
+    checks.guard_rule("a lent day is its chair's regular barber's", lent_by_regulars)
 
     // A payment could pass the ceiling, or new terms could lower it under what has been paid.
     within_ceiling = after.receipts.all_changes(

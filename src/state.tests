@@ -4,11 +4,11 @@ import ./scenes { march }
 
 const last_week = march(1)
 const this_week = march(8)
-const today = march(10)
+const today = march(9)
 const cheaper = Terms { percent: 30, ceiling: 100 }
 
 // Ann has had the window chair since last week, and Bo the one by the door. Cy has borrowed
-// Ann's chair for the 9th, and it's on offer for the 11th.
+// Ann's chair for today, and it's on offer for the 11th.
 fn sample_state() -> State {
   var sample = State {}
   sample.terms.set_from(last_week, Terms { percent: 30, ceiling: 200 })
@@ -19,7 +19,7 @@ fn sample_state() -> State {
   sample
 }
 
-// Cy has also entered takings for the 9th.
+// Cy has also entered today's takings.
 fn with_takings() -> State {
   var sample = sample_state()
   enter(edit sample, 9, "cy", 150)
@@ -69,7 +69,7 @@ test "the terms of a week that's over never change" {
 
 test "who had a chair in a week that's over never changes" {
   rule = "who had a chair in a week that's over never changes"
-  expect broken_by("owner", db => give_chair(edit db, "window", "cy", this_week)) == ""
+  expect broken_by("owner", db => give_chair(edit db, "door", "cy", this_week)) == ""
   expect broken_by("owner", db => give_chair(edit db, "window", "cy", last_week)) == rule
   expect broken_by("owner", db => db.chairs.remove("door")) == rule
 }
@@ -102,28 +102,68 @@ test "only its lender or the owner can withdraw an offer" {
     == "only its lender or the owner can withdraw an offer"
 }
 
+test "a lent day is its chair's regular barber's" {
+  (newcomer, next_week) = (each(some("di"), none), march(15))
+  expect broken_by("owner", db => give_chair(edit db, "window", newcomer, next_week)) == ""
+
+  var lent = sample_state()
+  lend(edit lent, 15, "ann", each(none, some("cy")))
+  expect broken_by("owner", lent, db => give_chair(edit db, "window", newcomer, next_week))
+    == "a lent day is its chair's regular barber's"
+}
+
+test "a lent day that has passed stays as it was" {
+  rule = "a lent day that has passed stays as it was"
+  var lent = sample_state()
+  lend(edit lent, 7, "ann", "cy")
+  lend(edit lent, 8, "ann", none)
+  expect broken_by("ann", lent, db => lend(edit db, 6, "ann", none)) == rule
+  expect broken_by("bo", lent, db => lend(edit db, 8, "ann", "bo")) == rule
+  expect broken_by("cy", lent, db => lend(edit db, 7, "ann", none)) == rule
+  expect broken_by("owner", lent, db => db.loans.remove((march(each(7, 8)), "window"))) == rule
+}
+
+test "a day that has passed lapses if its lender works it or loses the chair, unless it was taken" {
+  (guest_id, rule) = each((none, ""), (some("cy"), "a lent day that has passed stays as it was"))
+  key: ChairDay = (march(8), "door")
+  var lent = sample_state()
+  lent.loans.put(key, Loan { lender_id: "bo", guest_id })
+  expect rule == broken_by("owner", lent, db => {
+    db.loans.remove(key)
+    give_chair(edit db, "door", "di", this_week)
+  })
+
+  works_it = broken_by("bo", lent, db => {
+    db.loans.remove(key)
+    db.takings.put(key, Private("bo", 10))
+  })
+
+  expect (works_it == "") == (guest_id is none)
+}
+
 test "only a barber can enter or change their takings" {
   rule = "only a barber can enter or change their takings"
   expect broken_by("cy", with_takings(), db => enter(edit db, 9, "cy", 10)) == ""
   user_id = each("bo", "owner")
   expect broken_by(user_id, with_takings(), db => enter(edit db, 9, "cy", 10)) == rule
-  expect broken_by(user_id, db => enter(edit db, 10, "ann", 10)) == rule
+  expect broken_by(user_id, db => enter(edit db, 8, "ann", 10)) == rule
   expect broken_by(user_id, with_takings(), db => db.takings.remove((march(9), "window"))) == rule
 }
 
 test "takings aren't entered for a day that hasn't come" {
-  expect broken_by("ann", db => enter(edit db, 10, "ann", 10)) == ""
-  expect broken_by("ann", db => enter(edit db, 11, "ann", 10))
+  expect broken_by("ann", db => enter(edit db, 8, "ann", 10)) == ""
+  expect broken_by("cy", db => enter(edit db, 9, "cy", 10)) == ""
+  expect broken_by("ann", db => enter(edit db, 10, "ann", 10))
     == "takings aren't entered for a day that hasn't come"
 }
 
 test "a day's takings belong to whoever had the chair" {
   rule = "a day's takings belong to whoever had the chair"
-  expect broken_by("bo", db => enter(edit db, 10, "bo", 10)) == rule
+  expect broken_by("bo", db => enter(edit db, 8, "bo", 10)) == rule
   expect broken_by("cy", with_takings(), db => lend(edit db, 9, "ann", none)) == rule
 
   var worked = sample_state()
-  enter(edit worked, 10, "ann", 10)
+  enter(edit worked, 8, "ann", 10)
   expect broken_by("owner", worked, db => give_chair(edit db, "window", "di", this_week)) == rule
 }
 

@@ -3,7 +3,9 @@
 // another release saved.
 part of state
 
-spec fn State.is_valid(self) -> Bool { @keeps_ceilings() and @has_no_excess_refund() }
+spec fn State.is_valid(self) -> Bool {
+  @keeps_ceilings() and @has_no_excess_refund() and @only_regulars_lend()
+}
 
 pub proof fn new_state_is_valid() { claim State {}.is_valid() }
 
@@ -40,4 +42,20 @@ fn State.covers_refunds(self, key: ChairDay) -> Bool {
 
   receipts = @receipts_at(key)
   receipts.payments.all(payment => receipts.total_from(payment.barber_id) >= 0)
+}
+
+// ## A lent day is its chair's regular barber's
+
+spec fn State.only_regulars_lend(self) -> Bool {
+  every key: ChairDay {
+    if @loans.row(key) is some(loan) {
+      @chairs.row(key.1) is some(chair) and chair.regulars.at(key.0.monday()) == loan.lender_id
+    }
+  }
+}
+
+pub fn State.loan_fits(self, key: ChairDay) -> Bool {
+  (day, chair_id) = key
+  loan = @loans.get(key) else return true
+  @regular_of(chair_id, day.monday()) == loan.lender_id
 }
