@@ -7,7 +7,7 @@ import ../share/weeks
 import ./account { Barber }
 import ./lending
 import ./shop
-import ./state { Chair, State }
+import ./state { Chair, ChairDay, State }
 
 pub type ChairName = state.ShortName
 
@@ -107,6 +107,16 @@ export mutation assign(
   chair.regulars.set_from(week, barber_id)
   db.chairs.put(id, chair)
   lending.hand_over(edit db, id)
+
+  // No guest has lost a day that has passed.
+  spec today = db.shop.today(tx.now)
+  prove if (old db).only_regulars_lend() {
+    every key: ChairDay {
+      if key.0 < today and (old db).loans.row(key)?.guest_id is not none {
+        identical(db.loans.row(key), (old db).loans.row(key))
+      }
+    }
+  }
 }
 
 // A guest's day counts as soon as it comes, since they may not have entered their takings yet.
@@ -117,6 +127,10 @@ fn has_been_worked(db: State, now: Moment, id: Str, week: Date) -> Bool {
     }
   }
 
+  claim result or every day: Date {
+    if day.monday() == week { db.takings.row((day, id)) is none }
+  }
+
   today = db.shop.today(now)
   if db.receipts.has((week, id)) { return true }
   weeks.days(week).any(day => {
@@ -125,6 +139,12 @@ fn has_been_worked(db: State, now: Moment, id: Str, week: Date) -> Bool {
 }
 
 fn check_has_no_other_chair(db: State, barber_id: Str, chair_id: Str, week: Date) {
+  claim fails or every other: Text {
+    every later: Date {
+      if other != chair_id and later >= week { db.regular_of(other, later) != barber_id }
+    }
+  }
+
   for row in db.chairs.all() {
     other = row.value()
     if row.key() != chair_id and other.regulars.has_from(week, Text(barber_id)) {

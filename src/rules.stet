@@ -39,6 +39,13 @@ pub State is saved_state.Stored {
       tx.keeps_rule("who had a chair in a week that's over never changes", keeps_past_regulars)
     proved require kept_past_regulars
 
+    // Otherwise a new time zone would get around the last two rules.
+    stays_over = shop == before.shop
+      or takings.size() + receipts.size() == 0
+      or shop.this_week(tx.now) >= this_week
+    kept_over = tx.keeps_rule("once there are takings, a week that's over stays over", stays_over)
+    proved require kept_over
+
     // ## Lent days
 
     only_regulars_offer = loans.all_changes(before.loans, ((day, chair_id), old_loan, new_loan) => {
@@ -80,6 +87,9 @@ pub State is saved_state.Stored {
     })
 
     tx.guard_rule("a lent day that has passed stays as it was", keeps_past_loans)
+    if not tx.skips_proof {
+      proved require if before.only_regulars_lend() { keeps_past_loans }
+    }
 
     // ## Takings
 
@@ -112,7 +122,7 @@ pub State is saved_state.Stored {
       proved require if before.is_valid() { after.keeps_ceilings() }
       proved require if before.is_valid() { after.has_no_excess_refund() }
       proved require if before.is_valid() { after.only_regulars_lend() }
-      proved require if before.is_valid() { keeps_past_loans }
+      proved require if before.is_valid() { after.has_one_chair_each() }
     }
   }
 
@@ -157,17 +167,10 @@ pub State is saved_state.Stored {
   }
 }
 
+// A day that's still on offer has no takings, or they'd be the wrong barber's once it was taken.
 fn State.takings_fit(self, key: ChairDay) -> Bool {
   (day, chair_id) = key
   row = @takings.get(key) else return true
-  @barber_in(chair_id, day) == row.owner
-}
-
-fn State.shares_a_regular(self, chair_id: Str) -> Bool {
-  regulars = @chairs.get(chair_id)?.regulars else return false
-  for other in @chairs.all() {
-    if other.key() != chair_id and regulars.overlaps(other.value().regulars) { return true }
-  }
-
-  false
+  if @loans.get(key) is some(loan) { return loan.guest_id == row.owner }
+  @regular_of(chair_id, day.monday()) == row.owner
 }

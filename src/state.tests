@@ -41,9 +41,14 @@ fn give_chair(edit db: State, chair_id: Str, barber_id: Text?, week: Date) {
 }
 
 // Returns the name of the rule that `user_id` would break by this edit, or "" if there's none.
-fn broken_by(user_id: Str, before: State = sample_state(), make_edit: fn(edit State)) -> Text {
+fn broken_by(
+  user_id: Str,
+  before: State = sample_state(),
+  day: Date = today,
+  make_edit: fn(edit State),
+) -> Text {
   role = if user_id == "owner" { Role.owner } else { Role.barber }
-  var after = copy before, tx = saved_state.fake_tx(user_id, today.start_of_day(), role.rank())
+  var after = copy before, tx = saved_state.fake_tx(user_id, day.start_of_day(), role.rank())
   make_edit(edit after)
   saved_state.run_rules(before, after, edit tx)
   if tx.broken_rule is some(rule) { "{rule.text()}" } else { "" }
@@ -72,6 +77,17 @@ test "who had a chair in a week that's over never changes" {
   expect broken_by("owner", db => give_chair(edit db, "door", "cy", this_week)) == ""
   expect broken_by("owner", db => give_chair(edit db, "window", "cy", last_week)) == rule
   expect broken_by("owner", db => db.chairs.remove("door")) == rule
+}
+
+test "once there are takings, a week that's over stays over" {
+  var worked = sample_state(), paid = sample_state()
+  enter(edit worked, 7, "ann", 10)
+  collect(edit paid, [10])
+  rule = "once there are takings, a week that's over stays over"
+  (before, expected) = each((sample_state(), ""), (worked, rule), (paid, rule))
+  expect expected
+    == broken_by("owner", before, day: this_week, db => { db.shop.time_zone = "America/Chicago" })
+  expect broken_by("owner", before, db => { db.shop.time_zone = "America/Chicago" }) == ""
 }
 
 test "a barber has at most one regular chair" {
@@ -165,6 +181,10 @@ test "a day's takings belong to whoever had the chair" {
   var worked = sample_state()
   enter(edit worked, 8, "ann", 10)
   expect broken_by("owner", worked, db => give_chair(edit db, "window", "di", this_week)) == rule
+
+  var offered = sample_state()
+  lend(edit offered, 8, "ann", none)
+  expect broken_by("ann", offered, db => enter(edit db, 8, "ann", 10)) == rule
 }
 
 fn collect(edit db: State, amounts: List<Money>) {

@@ -4,7 +4,7 @@
 part of state
 
 spec fn State.is_valid(self) -> Bool {
-  @keeps_ceilings() and @has_no_excess_refund() and @only_regulars_lend()
+  @keeps_ceilings() and @has_no_excess_refund() and @only_regulars_lend() and @has_one_chair_each()
 }
 
 pub proof fn new_state_is_valid() { claim State {}.is_valid() }
@@ -46,7 +46,7 @@ fn State.covers_refunds(self, key: ChairDay) -> Bool {
 
 // ## A lent day is its chair's regular barber's
 
-spec fn State.only_regulars_lend(self) -> Bool {
+pub spec fn State.only_regulars_lend(self) -> Bool {
   every key: ChairDay {
     if @loans.row(key) is some(loan) {
       @chairs.row(key.1) is some(chair) and chair.regulars.at(key.0.monday()) == loan.lender_id
@@ -58,4 +58,27 @@ pub fn State.loan_fits(self, key: ChairDay) -> Bool {
   (day, chair_id) = key
   loan = @loans.get(key) else return true
   @regular_of(chair_id, day.monday()) == loan.lender_id
+}
+
+// ## A barber has at most one regular chair
+
+spec fn State.has_one_chair_each(self) -> Bool {
+  every week: Date {
+    every one: Text {
+      every other: Text {
+        one == other
+          or @regular_of(one, week) is none
+          or @regular_of(one, week) != @regular_of(other, week)
+      }
+    }
+  }
+}
+
+fn State.shares_a_regular(self, chair_id: Str) -> Bool {
+  regulars = @chairs.get(chair_id)?.regulars else return false
+  for other in @chairs.all() {
+    if other.key() != chair_id and regulars.overlaps(other.value().regulars) { return true }
+  }
+
+  false
 }
