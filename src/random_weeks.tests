@@ -1,0 +1,247 @@
+// Plays random weeks on both the server and the plain model. request_search can't guess the dates
+// that the main mutations need, so this draws sensible calls.
+import calls { Seen }
+import random { Rng }
+import time { Date }
+import server/scenarios { TestClient, wait }
+import ../share/money { Amount, Money }
+import ./account { Barber }
+import ./bills { Bill, BillId }
+import ./books
+import ./chairs
+import ./floor
+import ./lending { LentDay }
+import ./main { play }
+import ./payments { Balance }
+import ./plain_shop {
+  Account, Action, Chair, Person, PlainBill, PlainShop, Reason, Slot, days_of, week_count, week_of,
+}
+import ./scenes { Cast, id_of, march, open_shop, took }
+
+const seed_count = 8
+const last_day = 15
+const calls_a_day = 30
+
+test "in two weeks of anything, the server accepts, refuses and bills as the plain model does"
+    with scenarios {
+  set_time_limit(5m)
+  drawn = draw_calls(each(0..seed_count))
+  play(() => {
+    shop = RealShop()
+    var model = PlainShop {}
+    for today in 1..=last_day {
+      model.today = today
+      for call in drawn.filter(it => it.day == today) {
+        shop.expect_same_reply(model, call)
+        if call.objections.is_empty() { model.apply(call.who, call.action) }
+        for week in 0..week_count { shop.expect_same_floor(model, week) }
+      }
+
+      wait(24h)
+    }
+
+    expect model.payments.sum(it => it.cents) > 0
+  })
+}
+
+// Otherwise the test above could stop trying a rule, and still pass.
+test "those weeks have each kind of call accepted, and refused for each of its reasons alone" {
+  set_time_limit(2m)
+  drawn = List.filled_by(seed_count, seed => seed).flat_map(draw_calls)
+  outcomes = Set.of(drawn.map(call => (call.kind, copy call.objections)))
+  for kind in Kind.all {
+    expect outcomes.has((kind, []))
+    sample = drawn.first_where(it => it.kind == kind) else panic("one has been accepted")
+    for reason in sample.reasons { expect outcomes.has((kind, [reason])) }
+  }
+}
+
+// ## Drawing calls
+
+type Kind = set_terms | assign | offer | borrow | give_back | withdraw | enter | record | strike
+
+// What builds up a week comes more often than what undoes it.
+const kinds: List<Kind> =
+  Kind.all + [Kind.offer, :offer, :borrow, :borrow, :enter, :enter, :enter, :record, :record]
+
+// `reasons` has all that could refuse this kind of call, and `objections` has those that apply.
+data Call {
+  day: Int,
+  kind: Kind,
+  who: Person,
+  action: Action,
+  reasons: List<Reason>,
+  objections: List<Reason>,
+}
+
+fn draw_calls(seed: Int) -> List<Call> {
+  var model = PlainShop {}, rng = random.new(seed), drawn = List<Call>()
+  for today in 1..=last_day {
+    model.today = today
+    for _ in 0..calls_a_day {
+      call = choose_call(model, drawn, edit rng)
+      if call.objections.is_empty() { model.apply(call.who, call.action) }
+      drawn.push(call)
+    }
+  }
+
+  drawn
+}
+
+// Most blind calls are wrong in several ways, which tests little. So this draws many. It prefers
+// one that just a single rule forbids, if that rule has seldom been tried, and then one that's
+// valid.
+fn choose_call(model: PlainShop, earlier: [Call], edit rng: Rng) -> Call {
+  kind = pick(kinds.filter(it => it is not :strike or not model.payments.is_empty()), edit rng)
+  tried = earlier.filter(it => it.kind == kind).map(it => copy it.objections)
+  candidates = List.filled_by(40, _ => draw_call(kind, model, edit rng))
+  candidates.first_where(
+    it => it.objections.size == 1 and tried.count(old_one => old_one == it.objections) < 3
+  )
+    else candidates.first_where(it => it.objections.is_empty())
+    else candidates[0]
+}
+
+fn draw_call(kind: Kind, model: PlainShop, edit rng: Rng) -> Call {
+  (who, action) = (pick(Person.all, edit rng), draw_action(kind, model, edit rng))
+  checks = model.checks(who, action)
+  objections = checks.filter(it => it.1).map(it => it.0)
+  Call { day: model.today, kind, who, action, reasons: checks.map(it => it.0), objections }
+}
+
+fn draw_action(kind: Kind, model: PlainShop, edit rng: Rng) -> Action {
+  (chair, barber) = (pick(Chair.all, edit rng), pick(Person.all, edit rng))
+  day = max(1, model.today + pick([-7, -2, -1, 0, 0, 0, 1, 2, 7], edit rng))
+  week = rng.below(week_count)
+  is_blank = rng.below(5) == 0
+  match kind {
+    :set_terms => :set_terms(week, 1 + rng.below(100), rng.below(30_000))
+    :assign => :assign(week, chair, if is_blank { none } else { barber })
+    :offer => :offer(day, chair)
+    :borrow => :borrow(day, chair)
+    :give_back => :give_back(day, chair)
+    :withdraw => :withdraw(day, chair)
+    :enter => :enter(day, chair, if is_blank { none } else { rng.below(60_000) })
+    :record => {
+      payer = Account { week: week_of(day), chair, barber }
+      due = (model.find_bill(payer)?.due else 0).abs()
+      :record(payer, pick([0, 1, due / 2, due, due, due, due + 1], edit rng))
+    }
+    :strike => :strike(rng.below(model.payments.size))
+  }
+}
+
+fn pick<T: Copy + Owned>(choices: [T], edit rng: Rng) -> T { choices[rng.below(choices.size)] }
+
+// ## Making them
+
+// The lists are in the order of Person's and Chair's cases.
+type RealShop { clients: List<TestClient>, user_ids: List<Text>, chair_ids: List<Text> }
+
+fn RealShop.new() -> RealShop {
+  Cast { owner, ann, bo, cy, window, door } = open_shop()
+  clients: List<TestClient> = [owner, ann, bo, cy]
+  RealShop { user_ids: clients.map(id_of), clients, chair_ids: [window, door] }
+}
+
+fn RealShop.client(self, person: Person) -> read TestClient { @clients[Int(person)] }
+fn RealShop.chair_id(self, chair: Chair) -> Text { @chair_ids[Int(chair)] }
+
+fn RealShop.barber(self, person: Person) -> Barber {
+  Barber { id: @user_ids[Int(person)], name: person.label }
+}
+
+fn RealShop.bill_id(self, of: Account) -> BillId {
+  BillId { week: monday(of.week), chair_id: @chair_id(of.chair), barber_id: @barber(of.barber).id }
+}
+
+fn RealShop.lent_day(self, model: PlainShop, day: Int, chair: Chair) -> LentDay {
+  LentDay {
+    chair_id: @chair_id(chair),
+    day: march(day),
+    lender: @barber(model.regular(week_of(day), chair) else :owner),
+    guest: model.slot(day, chair).guest.map(it => @barber(it)),
+  }
+}
+
+fn monday(week: Int) -> Date { march(7 * week + 1) }
+fn amount(cents: Int) -> Amount { Money.units(cents) }
+
+fn RealShop.send(self, model: PlainShop, who: Person, action: Action) {
+  caller = @client(who)
+  match action {
+    :set_terms(week, percent, ceiling) =>
+      scenes.set_terms(caller, percent, amount(ceiling), monday(week))
+    :assign(week, chair, barber) => {
+      seen = Seen.of(@client(:owner).send(Server.chairs.list())[Int(chair)])
+      caller.send(Server.chairs.assign(seen, barber.map(it => @barber(it).id), monday(week)))
+    }
+    :offer(day, chair) => caller.send(Server.lending.offer(@chair_id(chair), march(day), ""))
+    :borrow(day, chair) => caller.send(Server.lending.borrow(@chair_id(chair), march(day)))
+    :give_back(day, chair) =>
+      caller.send(Server.lending.give_back(Seen.of(@lent_day(model, day, chair))))
+    :withdraw(day, chair) => caller.send(Server.lending.withdraw(@chair_id(chair), march(day)))
+    :enter(day, chair, cents) => {
+      was = model.slot(day, chair).takings.map(amount)
+      took(caller, @chair_id(chair), march(day), cents.map(amount), was: was)
+    }
+    :record(payer, cents) => {
+      due = Money.units(model.find_bill(payer)?.due else 0)
+      caller.send(
+        Server.payments.record(Seen.of(Balance { id: @bill_id(payer), due }), amount(cents))
+      )
+    }
+    :strike(position) => {
+      payer = model.payments[position].account
+      bill = @client(:owner).send(Server.books.statement(@bill_id(payer))).bill
+      earlier = model.payments[..position].count(it => it.account == payer)
+      caller.send(Server.payments.strike(bill.id, bill.payments[earlier].id))
+    }
+  }
+}
+
+// ## Comparing
+
+fn RealShop.expect_same_reply(self, model: PlainShop, call: Call) {
+  Call { who, action, objections, .. } = call
+  if objections.is_empty() {
+    expect @send(model, who, action) succeeds
+  } else {
+    expect @send(model, who, action) fails e
+      and objections.any(it => e.kind == it.kind and e.message.contains(it.words))
+  }
+}
+
+fn RealShop.plain(self, bill: Bill) -> PlainBill {
+  chair = Chair.all[@chair_ids.find(bill.id.chair_id) else panic("the chair is one of ours")]
+  barber = Person.all[@user_ids.find(bill.id.barber_id) else panic("the barber is one of ours")]
+  PlainBill {
+    account: Account { week: week_of(bill.id.week.day), chair, barber },
+    takings: bill.share.takings.units,
+    ceiling: bill.share.ceiling.units,
+    rent: bill.share.rent.units,
+    left_to_take: bill.share.left_to_take.units,
+    payments: bill.payments.map(it => it.amount.units),
+    due: bill.due.units,
+  }
+}
+
+fn RealShop.expect_same_floor(self, model: PlainShop, week: Int) {
+  stations = @client(:owner).send(Server.floor.for_week(monday(week))).stations
+  for chair in Chair.all {
+    station = stations[Int(chair)]
+    expect station.bills.map(it => @plain(it)) == model.bills(week, chair)
+    slots = station.slots.map(it => Slot {
+      is_lent: it.is_lent,
+      guest: Person.all.first_where(person => it.guest == person.label),
+      takings: it.takings?.units,
+    })
+
+    expect slots == days_of(week).map(day => model.slot(day, chair))
+
+    // These have to hold even if the model is as wrong as the server.
+    expect station.bills.sum(it => it.share.rent.units) <= model.ceilings[week]
+    expect station.bills.sum(it => it.paid.units) <= model.ceilings[week]
+    expect station.bills.all(it => it.paid >= 0)
+  }
+}
