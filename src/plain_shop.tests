@@ -214,6 +214,10 @@ pub fn PlainShop.checks(self, who: Person, action: Action) -> List<(Reason, Bool
   }
 }
 
+pub fn PlainShop.allows(self, who: Person, action: Action) -> Bool {
+  not @checks(who, action).any(it => it.1)
+}
+
 fn PlainShop.was_worked(self, week: Int, chair: Chair) -> Bool {
   not @receipts(week, chair).is_empty() or days_of(week).any(day => {
     slot = @slot(day, chair)

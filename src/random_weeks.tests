@@ -9,6 +9,7 @@ import ./account { Barber }
 import ./bills { Bill, BillId }
 import ./books
 import ./chairs
+import ./diary
 import ./floor
 import ./lending { LentDay }
 import ./main { play }
@@ -35,6 +36,12 @@ test "in two weeks of anything, the server accepts, refuses and bills as the pla
         shop.expect_same_reply(model, call)
         if call.objections.is_empty() { model.apply(call.who, call.action) }
         for week in 0..week_count { shop.expect_same_floor(model, week) }
+      }
+
+      for person in Person.all {
+        shop.expect_same_books(model, person)
+        shop.expect_same_diary(model, person)
+        shop.expect_same_offers(model, person)
       }
 
       wait(24h)
@@ -244,4 +251,70 @@ fn RealShop.expect_same_floor(self, model: PlainShop, week: Int) {
     expect station.bills.sum(it => it.paid.units) <= model.ceilings[week]
     expect station.bills.all(it => it.paid >= 0)
   }
+}
+
+// The owner sees everyone's bills, and a barber just their own.
+fn RealShop.expect_same_books(self, model: PlainShop, person: Person) {
+  viewer = @client(person)
+  var visible = List<PlainBill>()
+  for week in reverse 0..week_count {
+    expected = Chair.all
+      .flat_map(chair => model.bills(week, chair))
+      .filter(it => person is :owner or it.account.barber == person)
+    expect viewer.send(Server.bills.for_week(monday(week))).map(it => @plain(it)) == expected
+    visible += expected
+  }
+
+  unsettled = viewer.send(Server.books.list(:unsettled))
+  expect unsettled.map(it => @plain(it)) == visible.filter(it => it.due != 0)
+  listed = viewer.send(Server.books.list(:ever))
+  expect listed.map(it => @plain(it))
+    == visible.filter(it => it.takings > 0 or not it.payments.is_empty())
+  for bill in listed {
+    statement = viewer.send(Server.books.statement(bill.id))
+    expect statement.bill == bill
+      and statement.days.sum(it => it.amount.units) == bill.share.takings.units
+    expect statement.cut.units == bill.share.takings.units * bill.terms.percent / 100
+  }
+}
+
+fn RealShop.expect_same_diary(self, model: PlainShop, person: Person) {
+  shown = @client(person).send(Server.diary.for_week(none))
+  week = week_of(model.today)
+  own_first = Chair.all.sorted_by(chair => model.regular(week, chair) != person)
+  expect shown.bills.map(it => @plain(it))
+    == own_first.filter_map(chair => model.find_bill(Account { week, chair, barber: person }))
+
+  expect shown.entries.map(it => Int(it.day.day)) == days_of(week)
+  for entry in shown.entries {
+    day = Int(entry.day.day)
+    seat = model.seat(person, day)
+    expect entry.seat?.chair_id == seat.map(chair => @chair_id(chair))
+    expect entry.takings?.units
+      == if seat is some(chair) { model.slot(day, chair).takings } else { none }
+    expect entry.may_enter == Chair.all.any(chair => model.allows(person, :enter(day, chair, 0)))
+    expect (entry.offer is :possible(_))
+      == Chair.all.any(chair => model.allows(person, :offer(day, chair)))
+  }
+}
+
+// The list has every lent day that's to come, with a button for just what would be accepted.
+fn RealShop.expect_same_offers(self, model: PlainShop, person: Person) {
+  var expected = List<(LentDay, Bool, Bool, Bool)>()
+  for day in model.today..=7 * week_count {
+    for chair in Chair.all.filter(it => model.slot(day, it).is_lent) {
+      expected.push(
+        (
+          @lent_day(model, day, chair),
+          model.allows(person, :borrow(day, chair)),
+          model.allows(person, :give_back(day, chair)) and model.slot(day, chair).guest is not none,
+          model.allows(person, :withdraw(day, chair)),
+        )
+      )
+    }
+  }
+
+  listed = @client(person).send(Server.lending.upcoming())
+  expect listed.map(it => (copy it.lent, it.may_borrow, it.may_give_back, it.may_withdraw))
+    == expected
 }
