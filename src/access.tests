@@ -48,7 +48,8 @@ test "nobody else can tell what a barber took in their own chair, not even their
     with scenarios {
   set_time_limit(5m)
   two_worlds.run(play, worlds => {
-    Cast { ann, bo, cy, window, door, .. } = scenes.open_shop()
+    cast = scenes.open_shop()
+    Cast { ann, bo, cy, window, door, .. } = cast
     scenes.lend(ann, window, march(2), cy)
     wait(24h)
     _ = worlds.secretly_either(
@@ -60,13 +61,53 @@ test "nobody else can tell what a barber took in their own chair, not even their
 
     scenes.took(cy, window, march(2), 300)
     scenes.took(bo, door, march(1), 300)
-    anns_bill = bills.BillId { week: march(1), chair_id: window, barber_id: scenes.id_of(ann) }
-    for outsider in [copy bo, copy cy] {
-      expect outsider.send(Server.books.statement(anns_bill)) fails e and e.kind is :not_found
-    }
-
+    pry_into_anns_week(cast)
     expect scenes.took(cy, window, march(1), 5, was: 100) fails e and e.kind is :forbidden
   })
+}
+
+test "nobody else can tell what a barber has paid, not even their guest" with scenarios {
+  set_time_limit(5m)
+  two_worlds.run(play, worlds => {
+    cast = scenes.open_shop()
+    Cast { owner, ann, bo, cy, window, .. } = cast
+    scenes.lend(ann, window, march(2), cy)
+    wait(24h)
+    scenes.took(ann, window, march(1), 900)
+    scenes.took(cy, window, march(2), 150)
+    (a_little, in_full) = (paying(ann, 10), paying(ann, 155))
+    _ = worlds.secretly_either(
+      owner: ann,
+      outsiders: [copy bo, copy cy],
+      () => owner.post_call(a_little),
+      () => owner.post_call(in_full),
+    )
+
+    owner.send(paying(cy, 45))
+    pry_into_anns_week(cast)
+  })
+}
+
+// Bo and Cy make the calls whose arguments two_worlds can't find by itself.
+fn pry_into_anns_week(cast: Cast) {
+  Cast { ann, bo, cy, window, .. } = cast
+  anns_bill = bills.BillId { week: march(1), chair_id: window, barber_id: scenes.id_of(ann) }
+  for outsider in [copy bo, copy cy] {
+    expect outsider.send(Server.books.statement(anns_bill)) fails e and e.kind is :not_found
+    for bill in outsider.send(Server.bills.for_week(march(1))) {
+      expect outsider.send(Server.books.statement(bill.id)).bill == bill
+    }
+
+    seen = Seen.of(outsider.send(Server.lending.upcoming())[0].lent)
+    expect outsider.send(Server.lending.give_back(seen)) fails _
+    expect outsider.send(Server.lending.withdraw(window, march(2))) fails e and e.kind is :forbidden
+
+    scenes.lend(ann, window, march(3), outsider)
+    outsider.send(
+      Server.lending.give_back(Seen.of(outsider.send(Server.lending.upcoming())[1].lent))
+    )
+    ann.send(Server.lending.withdraw(window, march(3)))
+  }
 }
 
 fn play_with_terms(scene: fn()) {

@@ -66,6 +66,20 @@ pub fn for_chair(terms: Terms, guests: [WeekTakings], regular: WeekTakings) -> C
   ChairRent { guests: shares, regular: share_of(terms.percent, regular, ceiling) }
 }
 
+pub proof fn guests_learn_nothing_of_the_lender(
+  terms: Terms,
+  guests: [WeekTakings],
+  one: WeekTakings,
+  other: WeekTakings,
+) {
+  claim for_chair(terms, guests, one).guests == for_chair(terms, guests, other).guests
+
+  (first, second) = (for_chair(terms, guests, one).guests, for_chair(terms, guests, other).guests)
+  prove every n in 0..=guests.size {
+    first[..n].sum(it => it.rent) == second[..n].sum(it => it.rent)
+  }
+}
+
 fn share_of(percent: Percent, takings: WeekTakings, ceiling: Amount) -> Share {
   claim result.takings == takings and result.ceiling == ceiling
   claim result.rent == min(cut(percent, takings), ceiling)
