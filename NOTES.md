@@ -6,6 +6,7 @@ The brief is silent on these. Each has the answer that the app gives today.
 - **Does a guest pay if the lender has already reached the ceiling?** Yes. The guest pays their cut, and the lender's bill drops by as much. If the lender has paid already, the shop owes them the difference.
 - **What if guests alone would pass the ceiling?** They pay in the order of their first day in that chair that week, until the ceiling is reached. The lender then pays nothing.
 - **May a barber who has a chair borrow another?** Yes. That day's rent counts toward the lender's ceiling, and not their own. A barber may also have no chair, and only ever be a guest.
+- **Does an offer that nobody took stay on record once its day has passed?** Only until its lender enters takings for that day, or the chair changes hands that same week. A day that a guest took always stays.
 - **Are takings private?** Yes, to their barber and the owner. But a ceiling drops by the guests' rent, so a lender, or a later guest in the same chair, can work out what the guests took together.
 
 ## Rules that always hold
@@ -13,13 +14,15 @@ Rent
 - The shop never bills or collects more than the ceiling for one chair in a week.
 - A guest's rent lowers the lender's ceiling by as much, and the lender's bill no further than zero.
 - Nobody is billed more than the shop's percentage of what they took.
+- A barber is never refunded more than they paid on a bill.
 - The percentage and the ceiling never change for a week that's over, or for which rent has been collected.
 
 Chairs
 - A chair has at most one regular barber in a week, and a barber has at most one regular chair.
 - Who had a chair in a week that's over never changes.
-- Only a chair's regular barber can offer it.
+- Only a chair's regular barber can offer it, and an offer never outlives their time in the chair.
 - Only one guest can take a lent day, and never the lender.
+- A lent day that has passed stays as it was, unless it's an offer that lapses (see the open questions).
 - A day's takings belong to whoever had the chair that day, and a barber works in one chair a day.
 
 People
@@ -37,7 +40,7 @@ People
 - A chair can be removed only if it has never had a barber. Otherwise it's left empty.
 - A day can be offered from today to a year ahead, unless it has takings. One that has passed can't be offered, taken, given back or withdrawn.
 - A lender can withdraw an offer until it's taken. A guest can give a day back until they've entered takings, and it's then on offer again. The owner can do either for them.
-- A barber who enters takings for a day that they'd offered, and that nobody took, withdraws the offer.
+- A barber who enters takings in their own chair for a day that they'd offered, and that nobody took, withdraws the offer.
 - Takings can be corrected at any time. If the bill was paid, the difference shows as owed or as a refund.
 - The app moves no money. The owner records each payment or refund, of up to what's due, and can strike out one that was a mistake, unless a barber would be left with more refunded than they paid, or the chair over its ceiling.
 - If a payment would take a chair over its ceiling, the owner first has to refund whoever has overpaid.

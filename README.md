@@ -7,30 +7,56 @@ A web app for one barbershop. Barbers pay the shop a cut of their takings, up to
 Open http://127.0.0.1:8080, sign in with those, and follow the three steps on the screen. Until mail is set up, each invitation's link is printed in the terminal.
 
 ## What's proved
-For every mutation, including any that's added later (src/rules.stet):
-- Recording or striking out a payment never leaves more collected for a chair's week than its ceiling.
-- Only a chair's regular barber can offer it, and only they or the owner can withdraw the offer.
+For every mutation, including any that's added later (src/rules.stet and src/validity.stet). None may skip these proofs.
+- No more is ever collected for a chair's week than its ceiling, whether it's the payments or the terms that change.
+- A barber is never refunded more than they paid on a bill.
+- The terms of a week that's over or has a payment never change, and nor does who had a chair in a week that's over. Once there are takings, a new time zone can't bring back a week that's over.
+- A barber has at most one regular chair in any week.
+- Only a chair's regular barber can offer it, and only they or the owner can withdraw the offer. It never outlives their time in the chair.
 - A lent day is taken only while it's free, by the guest themselves. Only that guest or the owner can free it again.
-- Only a barber can enter or change their own takings. Only the owner changes the terms, the chairs and the payments.
+- A lent day that has passed stays as it was. The exception is an offer that nobody took, which goes if its lender enters takings for that day or loses the chair for that week.
+- Only a barber can enter or change their own takings, and never for a day that hasn't come. Only the owner changes the terms, the chairs and the payments.
 
-For the functions that work out a chair's week (src/rent.stet and src/billing.stet):
-- Its bills never add up to more than the ceiling, and none is below zero.
-- Each is the shop's percentage of the takings, or the barber's ceiling if that's lower. The lender's ceiling is the chair's, less the guests' rent.
+For each bill that the server sends, in a barber's week, the floor, a list or a statement (`Bill.agrees_with` in src/bills.stet):
+- It has its week's terms, and all that its own barber entered for that chair in that week.
+- Its rent is the shop's percentage of that, rounded down, or the barber's ceiling if that's lower. That ceiling is never over the week's, or below zero.
 - Taking the amount that's left to take reaches that ceiling, and a cent less doesn't.
+- What's paid is that barber's payments less their refunds, and what's due is the rent less that.
 
-The functions in src/access.stet give a barber only their own takings, bills and payments, and nothing else but the rules can look inside those rows.
+For a chair's bills in a week, taken together (`bills.for_chair` and `access.charges`):
+- They never add up to more than that week's ceiling.
+- The lender's ceiling is the week's, less the guests' rent. A guest's is the week's, less the rent of the guests ahead. A barber and the owner get the same figures.
+- If the week has terms and the chair a regular barber, everyone with takings or payments there has exactly one bill.
+
+The functions in src/access.stet give a barber only their own takings, bills and payments, and nothing else but the rules can look inside those rows. In src/rent.stet, a guest's share doesn't depend on what the lender took.
+
+### Where the proofs stop
+- They trust Stet's store and sign-in, the clock, and `Shop.today`, which finds the shop's date. They say nothing of a call that panics.
+- They say that a mutation breaks no rule. They don't say that it accepts a valid request, or saves what was asked.
+- Some start from valid data, which a new shop is proved to have. Data that another release saved is checked when the server starts.
+- They end at the server's reply, and cover nothing on the page or in the spreadsheet.
+
+## What's only checked at run time
+The rules above about mutations are also checked on every change. These are checked, but not proved:
+- A day's takings belong to whoever had the chair, and a day that's still on offer has none.
+- Nobody borrows two chairs on one day, or has takings in two.
+- Only the owner can set someone else's name.
 
 ## What's only tested
-- Finding the shop's date, a week's terms, a chair's regular barber and each barber's takings for a week. The proofs rely on these.
-- What has been paid and is still due on a bill, and all that the page shows.
-- The other rules in src/rules.stet, which are checked on every change. One keeps the terms of a week that has a payment from changing, so that a ceiling can't be lowered under what has been collected.
-- That the mutations accept what they should, and cope with races, stale screens, lost replies and crashes.
-- That no reply lets another barber work out what someone took in their own chair.
+src/random_weeks.tests plays 3,600 calls on both the server and a plain model of NOTES.md (src/plain_shop.tests). It covers:
+- That a valid call about the terms, a chair's barber, a lent day, takings or a payment is accepted and does what it should, and that any other is refused for a true reason.
+- That guests pay in the order of their first day, and that a barber works in one chair a day.
+- Which bills each list has, a statement's days, a barber's week and the list of lent days.
+
+Other tests cover:
+- Finding the shop's date, the accounts, adding and removing chairs, and all that the page shows.
+- Races, stale screens, lost replies and crashes.
+- That no reply lets another barber work out what someone took in their own chair, or what they've paid.
 
 `stet prove` and `stet test` run these. The tests need Node 22.15 or later.
 
 ## The code
-Start at src/state.stet, src/rules.stet and src/rent.stet. The other files in src/ export what the screens in site/src/ call, and share/ has what both sides use. Run `stet accept` after changing a saved type.
+Start at src/state.stet, src/rules.stet, src/validity.stet and src/rent.stet. The other files in src/ export what the screens in site/src/ call, and share/ has what both sides use. Run `stet accept` after changing a saved type.
 
 The page uses Stet's look, data table, dialogs, menus, tabs, toasts, combobox, avatars and icons. A week's days, the lent days, the chairs and the people are plain lists and not data tables, since each is a few rows of buttons with no columns to compare. The rent meter is drawn by hand, as Stet has no charts.
 
