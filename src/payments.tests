@@ -1,4 +1,5 @@
 import tasks
+import test_tabs { css }
 import server/scenarios { TestClient, wait }
 import ./bills { Bill }
 import ./main { play }
@@ -91,6 +92,29 @@ test "a payment that's recorded from two tills at once counts once" {
       replies = tasks.map_index(2, _ => owner.post_call(call))
       expect replies.count(reply => reply.status() == 200) == 1 and bill_of(ann).paid == 50
     })
+  })
+}
+
+test "a payment that arrives late counts once, even if the same amount has fallen due again"
+    with test_tabs {
+  play(() => {
+    Cast { owner, ann, window, .. } = open_shop()
+    wait(24h)
+    took(ann, window, march(1), 100)
+    (address, button) = each(
+      (Text("/floor"), "Mark Ann paid for Window"),
+      ("/bills/2027-03-01/{window}/{id_of(ann)}", "Record payment"),
+    )
+    phone = owner.open_tab(address)
+    phone.set_network(:late_request(20s))
+    phone.click(button)
+
+    // Nothing seems to happen, so the owner records it at the till.
+    owner.send(paying(ann, 30))
+    took(ann, window, march(2), 100)
+    wait(45s)
+    expect bill_of(ann).paid == 30 and bill_of(ann).due == 30
+    expect phone.has_text(css("body"), "has changed since")
   })
 }
 
