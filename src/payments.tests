@@ -1,3 +1,4 @@
+import random
 import tasks
 import test_tabs { css }
 import server/scenarios { TestClient, wait }
@@ -115,6 +116,39 @@ test "a payment that arrives late counts once, even if the same amount has falle
     wait(45s)
     expect bill_of(ann).paid == 30 and bill_of(ann).due == 30
     expect phone.has_text(css("body"), "has changed since")
+  })
+}
+
+// Takings move in steps of $100, so that the same amount is often due again.
+test "a press on an old screen is saved just when its bill has the same payments and balance" {
+  set_time_limit(2m)
+  var rng = random.new(each(0..4))
+  play(() => {
+    Cast { owner, ann, window, .. } = open_shop()
+    var takings: Amount? = none, screens = List<(Bill, calls.ExportCall<()>)>()
+    for _ in 0..20 {
+      bill = bill_of(ann)
+      match rng.below(5) {
+        0 | 1 if bill.due != 0 => owner.send(paying(ann, bill.due.abs()))
+        2 if not bill.payments.is_empty() => owner.send(striking(ann, bill.payments.size - 1))
+        else => {
+          corrected: Amount = Money.units(10_000 * rng.below(4))
+          took(ann, window, march(1), corrected, was: takings)
+          takings = corrected
+        }
+      }
+
+      current = bill_of(ann)
+      if current.due != 0 { screens.push((current, paying(ann, 1))) }
+      for (shown, press) in screens {
+        if shown.payments == current.payments and shown.due == current.due {
+          owner.send(press)
+          owner.send(striking(ann, current.payments.size))
+        } else {
+          expect owner.send(press) fails e and e.code == "changed_elsewhere"
+        }
+      }
+    }
   })
 }
 
