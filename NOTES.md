@@ -43,6 +43,7 @@ People
 - A barber who enters takings in their own chair for a day that they'd offered, and that nobody took, withdraws the offer.
 - Takings can be corrected at any time. If the bill was paid, the difference shows as owed or as a refund.
 - The app moves no money. The owner records each payment or refund, of up to what's due, and can strike out one that was a mistake, unless a barber would be left with more refunded than they paid, or the chair over its ceiling.
+- A payment or a refund isn't recorded if the bill's balance or its payments have changed since the owner saw it.
 - If a payment would take a chair over its ceiling, the owner first has to refund whoever has overpaid.
 - An amount is at most 1,000,000. Changing the currency changes the symbol, and converts nothing.
 - Someone who is disabled can't sign in or be given a chair. Their bills, chair and lent days stay until the owner deals with them. An invitation can't be withdrawn while its barber has a chair.

@@ -7,8 +7,9 @@ import ./access
 import ./bills { BillId }
 import ./state { Payment, Receipts, State }
 
-// A bill as the owner saw it. `due` is negative if the shop owes a refund.
-pub data Balance { id: BillId, due: Money }
+// A bill as the owner saw it. `due` is negative if the shop owes a refund. The same amount can fall
+// due again, so it takes the payments to tell whether this one has already been recorded.
+pub data Balance { id: BillId, due: Money, payments: List<bills.Payment> }
 
 // Records a payment toward what's due, or a refund of what has been overpaid.
 export mutation record(
@@ -20,7 +21,7 @@ export mutation record(
 ) {
   id = seen.value.id
   bill = bills.find(db, User.of_staff(staff), id)
-  seen.check_unchanged(Balance { id, due: bill.due })
+  seen.check_unchanged(Balance { id, due: bill.due, payments: bill.payments })
   if bill.due == 0 { fail calls.invalid("Nothing is due on this bill.") }
   if amount == 0 or amount > bill.due.abs() {
     most = db.shop.currency.show(bill.due.abs())

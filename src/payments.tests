@@ -14,7 +14,8 @@ fn bill_of(barber: TestClient) -> Bill { copy barber.send(Server.bills.for_week(
 // The call that records a payment or a refund on this barber's first bill of the first week.
 pub fn paying(barber: TestClient, amount: Amount) -> calls.ExportCall<()> {
   bill = bill_of(barber)
-  Server.payments.record(Seen.of(Balance { id: bill.id, due: bill.due }), amount)
+  seen = Seen.of(Balance { id: bill.id, due: bill.due, payments: bill.payments })
+  Server.payments.record(seen, amount)
 }
 
 fn striking(barber: TestClient, position: Int) -> calls.ExportCall<()> {

@@ -193,10 +193,11 @@ fn RealShop.send(self, model: PlainShop, who: Person, action: Action) {
       took(caller, @chair_id(chair), march(day), cents.map(amount), was: was)
     }
     :record(payer, cents) => {
-      due = Money.units(model.find_bill(payer)?.due else 0)
-      caller.send(
-        Server.payments.record(Seen.of(Balance { id: @bill_id(payer), due }), amount(cents))
-      )
+      (id, due) = (@bill_id(payer), Money.units(model.find_bill(payer)?.due else 0))
+      listed = @client(:owner).send(Server.bills.for_week(id.week))
+      shown = listed.filter(it => it.id == id).flat_map(it => copy it.payments)
+      seen = Seen.of(Balance { id, due, payments: shown })
+      caller.send(Server.payments.record(seen, amount(cents)))
     }
     :strike(position) => {
       payer = model.payments[position].account

@@ -95,7 +95,7 @@ view SlotTile(slot: Slot, currency: Currency) {
 }
 
 view BillRow(bill: Bill, currency: Currency) {
-  live decision = calls.deciding_on(Balance { id: bill.id, due: bill.due })
+  live decision = calls.deciding_on(Balance { id: bill.id, due: bill.due, payments: bill.payments })
   live verb = if bill.due < 0 { "refunded" } else { "paid" }
 
   <li tabindex="-1">

@@ -113,7 +113,7 @@ view PaymentRow(id: BillId, payment: Payment, currency: Currency, may_strike: Bo
 }
 
 view PaymentForm(bill: Bill, currency: Currency) {
-  live decision = calls.deciding_on(Balance { id: bill.id, due: bill.due })
+  live decision = calls.deciding_on(Balance { id: bill.id, due: bill.due, payments: bill.payments })
 
   <form
     class="card"
