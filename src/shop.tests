@@ -3,7 +3,8 @@ import server/scenarios { wait }
 import ./account { signed_in }
 import ./main { play }
 import ./people { invited }
-import ./scenes { march }
+import ./scenes { Cast, march }
+import ./lending
 
 with scenarios
 
@@ -56,6 +57,27 @@ test "a new time zone can't bring back a week that's over" {
       and e.message == "It's still last week there. Try again tomorrow."
     wait(24h)
     _ = owner.send(Server.shop.set_details(hawaii))
+  })
+}
+
+test "a new time zone can't bring back a guest's day that has passed" {
+  play(() => {
+    Cast { owner, ann, cy, window, .. } = scenes.open_shop()
+    scenes.lend(ann, window, march(2), cy)
+    giving_back = Server.lending.give_back(Seen.of(cy.send(Server.lending.upcoming())[0].lent))
+
+    // It's Wednesday morning, and still Tuesday in Hawaii.
+    wait(48h)
+    details = owner.send(Server.shop.overview()).details
+    hawaii = Edit.of(details, Details { ..details, time_zone: "Pacific/Honolulu" })
+    expect owner.send(Server.shop.set_details(hawaii)) fails e
+      and e.message == "A lent day that has passed isn't over there yet. Try again later."
+    expect cy.send(giving_back) fails e and e.message == "That day has already passed."
+
+    // The date can go back to a day that wasn't lent.
+    wait(24h)
+    _ = owner.send(Server.shop.set_details(hawaii))
+    expect owner.send(Server.shop.overview()).today == march(3)
   })
 }
 
