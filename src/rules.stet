@@ -91,6 +91,12 @@ pub State is saved_state.Stored {
       proved require if before.only_regulars_lend() { keeps_past_loans }
     }
 
+    // Otherwise a new time zone would get around that rule.
+    stays_past = shop == before.shop
+      or loans.all().keys().all(((day, _)) => day >= today or day < shop.today(tx.now))
+    kept_past = tx.keeps_rule("a lent day that has passed never comes back", stays_past)
+    proved require kept_past
+
     // ## Takings
 
     only_own_takings = takings.all_old_rows(before.takings, row => row.owner == tx.user_id)

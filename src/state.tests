@@ -139,6 +139,16 @@ test "a lent day that has passed stays as it was" {
   expect broken_by("owner", lent, db => db.loans.remove((march(each(7, 8)), "window"))) == rule
 }
 
+test "a lent day that has passed never comes back" {
+  rule = "a lent day that has passed never comes back"
+
+  // Each day has just begun, so it's the day before in Chicago. The 9th and the 11th are lent.
+  (day, expected) = each((9, ""), (10, rule), (11, ""), (12, rule), (13, ""))
+  expect broken_by("owner", day: march(day), db => { db.shop.time_zone = "America/Chicago" })
+    == expected
+  expect broken_by("owner", day: march(day), db => { db.shop.time_zone = "Asia/Tokyo" }) == ""
+}
+
 test "a day that has passed lapses if its lender works it or loses the chair, unless it was taken" {
   (guest_id, rule) = each((none, ""), (some("cy"), "a lent day that has passed stays as it was"))
   key: ChairDay = (march(8), "door")
