@@ -32,7 +32,7 @@ People
 - The owner sees everything, and may have a chair too. Only the owner sets the terms, gives out chairs, invites people and records payments.
 
 ## Other rules
-- A week runs from Monday to Sunday, in the shop's time zone. Once there are takings, that can't be changed to one where it's still last week.
+- A week runs from Monday to Sunday, in the shop's time zone. That can't be changed to one where a lent day that has passed isn't over, or, once there are takings or payments, to one where it's still last week.
 - The percentage is a whole number from 1 to 100. No takings can be entered for a week before the first terms.
 - The cut is worked out on a barber's whole week in a chair, and rounded down to the cent.
 - New terms, or a chair's new barber, start this week or next, and replace any change that was planned. Terms that start this week cover all of it.

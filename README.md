@@ -14,7 +14,7 @@ For every mutation, including any that's added later (src/rules.stet and src/val
 - A barber has at most one regular chair in any week.
 - Only a chair's regular barber can offer it, and only they or the owner can withdraw the offer. It never outlives their time in the chair.
 - A lent day is taken only while it's free, by the guest themselves. Only that guest or the owner can free it again.
-- A lent day that has passed stays as it was. The exception is an offer that nobody took, which goes if its lender enters takings for that day or loses the chair for that week.
+- A lent day that has passed stays as it was, and a new time zone can't bring it back. The exception is an offer that nobody took, which goes if its lender enters takings for that day or loses the chair for that week.
 - Only a barber can enter or change their own takings, and never for a day that hasn't come. Only the owner changes the terms, the chairs and the payments.
 
 For each bill that the server sends, in a barber's week, the floor, a list or a statement (`Bill.agrees_with` in src/bills.stet):

@@ -46,6 +46,15 @@ export mutation set_details(_: Staff, edit db: State, now: Now, change: Edit<Det
     fail calls.invalid("It's still last week there. Try again tomorrow.", field: "time_zone")
   }
 
+  // And a guest's day could be given back after they had worked it.
+  (today, new_today) = (db.shop.today(now), changed.today(now))
+  if db.loans.all().keys().any(((day, _)) => new_today <= day < today) {
+    fail calls.invalid(
+      "A lent day that has passed isn't over there yet. Try again later.",
+      field: "time_zone",
+    )
+  }
+
   db.shop = changed
   details
 }
