@@ -78,6 +78,7 @@ pub fn for_chair(db: State, user: User, chair_id: Str, week: Date) -> List<Bill>
 
 pub fn find(db: State, user: User, id: BillId) -> Bill {
   claim if succeeds { result.id == id and result.agrees_with(db) }
+  claim if succeeds { id.week == id.week.monday() }
 
   for_chair(db, user, id.chair_id, id.week.monday()).first_where(bill => bill.id == id)
     else fail calls.not_found("There's no such bill.")

@@ -57,6 +57,18 @@ test "a lender who has paid the ceiling is refunded before their guest's rent is
   })
 }
 
+test "a week's ceiling can't be collected again under another of its days" {
+  play(() => {
+    Cast { owner, ann, window, .. } = open_shop()
+    wait(24h)
+    took(ann, window, march(2), 900)
+    owner.send(paying(ann, 200))
+    id = BillId { ..bill_of(ann).id, week: march(2) }
+    again = Server.payments.record(Seen.of(Balance { id, due: 200, payments: [] }), 200)
+    expect owner.send(again) fails e and e.message == "There's no such bill."
+  })
+}
+
 test "a guest who has paid keeps their refund, even if they give the day back" {
   play(() => {
     Cast { owner, ann, cy, window, .. } = open_shop()

@@ -115,6 +115,14 @@ pub State is saved_state.Stored {
     kept_only_owner_collects = tx.keeps_rule("only the owner records payments", only_owner_collects)
     proved require kept_only_owner_collects
 
+    // The ceiling bounds one row, so a week mustn't get a second row under another of its days.
+    by_mondays = receipts.all_changes(before.receipts, ((week, _), old_row, _) => {
+      old_row is not none or week == week.monday()
+    })
+
+    kept_by_mondays = tx.keeps_rule("a week's payments are kept under its Monday", by_mondays)
+    proved require kept_by_mondays
+
     keeps_paid_terms = terms == before.terms
       or receipts.all().keys().all(((week, _)) => terms.at(week) == before.terms.at(week))
     kept_paid_terms =

@@ -206,6 +206,13 @@ test "only the owner records payments" {
   expect broken_by("ann", db => collect(edit db, [10])) == "only the owner records payments"
 }
 
+test "a week's payments are kept under its Monday" {
+  (day, rule) = each((this_week, ""), (today, "a week's payments are kept under its Monday"))
+  payment = Payment { id: "1", barber_id: "ann", amount: 10, day: today }
+  row = Private("window", Receipts { payments: [payment] })
+  expect broken_by("owner", db => db.receipts.put((day, "window"), row)) == rule
+}
+
 test "the shop never collects more than the ceiling for a chair" {
   expect broken_by("owner", db => collect(edit db, [200, -45, 45])) == ""
   expect broken_by("owner", db => collect(edit db, [155, 45.01]))
