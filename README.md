@@ -8,7 +8,7 @@ Open http://127.0.0.1:8080, sign in with those, and follow the three steps on th
 
 ## What's proved
 For every mutation, including any that's added later (src/rules.stet and src/validity.stet). None may skip these proofs.
-- No more is ever collected for a chair's week than its ceiling, whether it's the payments or the terms that change.
+- The payments on record for a chair's week, less its refunds, never pass its ceiling, whether it's the payments or the terms that change.
 - A barber is never refunded more than they paid on a bill.
 - The terms of a week that's over or has a payment never change, and nor does who had a chair in a week that's over. Once there are takings, a new time zone can't bring back a week that's over.
 - A barber has at most one regular chair in any week.
@@ -31,8 +31,8 @@ For a chair's bills in a week, taken together (`bills.for_chair` and `access.cha
 The functions in src/access.stet give a barber only their own takings, bills and payments, and nothing else but the rules can look inside those rows. In src/rent.stet, a guest's share doesn't depend on what the lender took.
 
 ### Where the proofs stop
-- They trust Stet's store and sign-in, the clock, and `Shop.today`, which finds the shop's date. They say nothing of a call that panics.
-- They say that a mutation breaks no rule. They don't say that it accepts a valid request, or saves what was asked.
+- They trust Stet's store and sign-in, and that the clock never goes back. They also trust the code that finds the shop's date, a chair's regular barber and a role's rank (`Shop.today`, `State.regular_of` and `Role.rank`). They say nothing of a call that panics.
+- They say that a mutation breaks no rule. They don't say that it accepts a valid request, or saves what was asked. So it's only tested that a payment is for no more than is due, and is recorded once.
 - Some start from valid data, which a new shop is proved to have. Data that another release saved is checked when the server starts.
 - They end at the server's reply, and cover nothing on the page or in the spreadsheet.
 
@@ -50,7 +50,7 @@ src/random_weeks.tests plays 3,600 calls on both the server and a plain model of
 
 Other tests cover:
 - Finding the shop's date, the accounts, adding and removing chairs, and all that the page shows.
-- Races, stale screens, lost replies and crashes.
+- Races, stale screens, lost replies and crashes. A payment from an old screen is tried against each later state of its bill.
 - That no reply lets another barber work out what someone took in their own chair, or what they've paid.
 
 `stet prove` and `stet test` run these. The tests need Node 22.15 or later.
