@@ -3,19 +3,11 @@
 ## Open questions
 The brief is silent on these. Each has the answer that the app gives today.
 
-- **Does a guest pay if the lender has already reached the ceiling?** Yes. The guest pays their cut, and the lender's bill drops by as much. If the lender has paid already, the shop owes them the difference.
-- **What if guests alone would pass the ceiling?** They pay in the order of their first day in that chair that week, until the ceiling is reached. The lender then pays nothing.
-- **May a barber who has a chair borrow another?** Yes. That day's rent counts toward the lender's ceiling, and not their own. A barber may also have no chair, and only ever be a guest.
-- **Does an offer that nobody took stay on record once its day has passed?** Only until its lender enters takings for that day, or the chair changes hands that same week. A day that a guest took always stays.
 - **Are takings private?** Yes, to their barber and the owner. But a ceiling drops by the guests' rent, so a lender, or a later guest in the same chair, can work out what the guests took together, which with one guest is that guest's own takings. Any barber can look, by taking a later day that's on offer and giving it back. The alternative is to show a guest no ceiling until their day has come.
 - **May the owner raise the rent for days already worked?** Yes, until the week is over or has a payment. A barber who was told "The rest is yours" can then owe more. The alternative is that a rise has to start next week.
-- **Who has the days already worked, if a chair changes hands in midweek?** Its new barber, so the old one can't enter takings that they hadn't yet, and pays no rent on them. The alternative is that a chair with a barber only changes hands from next week.
 - **What if a guest doesn't turn up, and the lender works that day?** The guest or the owner has to give the day back before midnight. After that the lender can't enter its takings. The alternative is to let the owner free a past day that has none.
 - **May a guest give back today?** Yes, if it has no takings, which they can clear. So a guest can work a day and leave no lent day on record. The alternative is that only the owner frees a day once it has come.
-- **May a barber change takings that have been paid for?** Yes, however old, and the earlier figure isn't shown anywhere. The shop may then owe a refund. The alternative is to close a week once it's settled.
-- **Should a guest be told when their day is canceled, or its offer has changed?** They aren't. A day just leaves their list if its chair changes hands. If an offer is replaced while their press on Take is on its way, they get the new one, with its own note and lender.
 - **May two people have the same name?** Yes, and anyone can change theirs. The floor and the bills then can't tell them apart. The alternative is to refuse a name that's in use, as for chairs.
-- **Is a week over before the shop has any takings or payments?** Not for good. A new time zone can bring it back for some hours, so that a new shop can correct its zone, and its terms and chairs can then be changed.
 
 ## Rules that always hold
 Rent
@@ -30,7 +22,7 @@ Chairs
 - Who had a chair in a week that's over never changes. Once there are takings or payments, a week that's over stays over.
 - Only a chair's regular barber can offer it, and an offer never outlives their time in the chair.
 - Only one guest can take a lent day, and never the lender.
-- A lent day that has passed stays as it was, unless it's an offer that lapses (see the open questions).
+- A lent day that has passed stays as it was, unless it's an offer that lapses (see below).
 - A day's takings belong to whoever had the chair that day, and a barber works in one chair a day.
 
 People
@@ -55,3 +47,14 @@ People
 - If a payment would take a chair over its ceiling, the owner first has to refund whoever has overpaid.
 - An amount is at most 1,000,000. Changing the currency changes the symbol, and converts nothing.
 - Someone who is disabled can't sign in or be given a chair. Their bills, chair and lent days stay until the owner deals with them. An invitation can't be withdrawn while its barber has a chair.
+
+### Settled by the owner
+The brief is silent on these, and the owner has decided them.
+- A guest pays their cut even if the lender has already reached the ceiling, and the lender's bill drops by as much. If the lender has paid already, the shop owes them the difference.
+- If guests alone would pass the ceiling, they pay in the order of their first day in that chair that week, until it's reached. The lender then pays nothing.
+- A barber who has a chair may borrow another. That day's rent counts toward the lender's ceiling, and not their own. A barber may also have no chair, and only ever be a guest.
+- An offer that nobody took stays on record after its day, but lapses if its lender enters takings for that day, or the chair changes hands that same week.
+- If a chair changes hands in midweek, its new barber has the whole week. The old one can't enter takings that they hadn't yet, and pays no rent on them. The owner is warned of that, with the barber's name, before giving away or emptying a chair from this week.
+- A barber may change takings that have been paid for, however old, and the earlier figure isn't shown anywhere.
+- A guest isn't told when their day is canceled, or its offer has changed. A day just leaves their list if its chair changes hands. If an offer is replaced while their press on Take is on its way, they get the new one, with its own note and lender.
+- Until the shop has takings or payments, a new time zone can bring back a week that's over for some hours, so that a new shop can correct its zone. That week's terms and chairs can then be changed.
