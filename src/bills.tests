@@ -1,4 +1,7 @@
 import server/scenarios { TestClient, wait }
+import ../share/money { Amount }
+import ./books
+import ./diary
 import ./main { play }
 import ./scenes { Cast, id_of, lend, march, open_shop, took }
 
@@ -49,5 +52,28 @@ test "a week ends on Sunday, and keeps its bills when the terms and the chairs c
     scenes.assign(owner, door, id_of(cy), march(8))
     expect rents(owner, 1) == ["Ann in Window: 150.00", "Bo in Door: 3.00"]
     expect rents(owner, 8) == ["Ann in Window: 50.00", "Cy in Door: 0.00"]
+  })
+}
+
+test "a guest has no bill to read until their day has come" {
+  play(() => {
+    Cast { owner, ann, bo, cy, window, .. } = open_shop()
+    (takings, ceiling, left_to_take): (Amount, Amount, Money) =
+      each((400, 80, 266.67), (100, 170, 566.67))
+    lend(ann, window, march(1), cy)
+    took(cy, window, march(1), takings)
+    lend(ann, window, march(5), bo)
+
+    week = bo.send(Server.diary.for_week(none))
+    expect week.entries[4].seat?.chair == "Window" and week.bills.map(it => it.chair) == ["Door"]
+    expect rents(bo, 1) == ["Bo in Door: 0.00"]
+    id = BillId { week: march(1), chair_id: window, barber_id: id_of(bo) }
+    expect bo.send(Server.books.statement(id)) fails e and e.message == "There's no such bill."
+    expect ann.send(Server.bills.for_week(march(1)))[0].share.ceiling == ceiling
+    expect owner.send(Server.books.statement(id)).bill.share.ceiling == ceiling
+
+    wait(96h)
+    share = bo.send(Server.books.statement(id)).bill.share
+    expect share.ceiling == ceiling and share.left_to_take == left_to_take
   })
 }
