@@ -66,6 +66,27 @@ test "nobody else can tell what a barber took in their own chair, not even their
   })
 }
 
+test "a barber who has booked days to come can't tell what a guest took in that chair"
+    with scenarios {
+  set_time_limit(5m)
+  two_worlds.run(play, worlds => {
+    Cast { ann, bo, cy, window, .. } = scenes.open_shop()
+    scenes.lend(ann, window, march(1), cy)
+    for day in [3, 7, 8] { scenes.lend(ann, window, march(day), bo) }
+    wait(24h)
+    _ = worlds.secretly_either(
+      owner: cy,
+      outsiders: [copy bo],
+      () => cy.post_call(Server.takings.enter(window, march(1), Edit.of(none, 100))),
+      () => cy.post_call(Server.takings.enter(window, march(1), Edit.of(none, 400))),
+    )
+
+    id = bills.BillId { week: march(1), chair_id: window, barber_id: scenes.id_of(bo) }
+    _ = bo.post_call(Server.books.statement(id))
+    _ = bo.post_call(Server.lending.give_back(Seen.of(bo.send(Server.lending.upcoming())[1].lent)))
+  })
+}
+
 test "nobody else can tell what a barber has paid, not even their guest" with scenarios {
   set_time_limit(5m)
   two_worlds.run(play, worlds => {

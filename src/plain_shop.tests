@@ -135,6 +135,16 @@ pub fn PlainShop.find_bill(self, account: Account) -> PlainBill? {
   @bills(account.week, account.chair).first_where(it => it.account == account)
 }
 
+// The owner sees every bill, and a barber their own. A guest waits for their day, or a payment.
+pub fn PlainShop.shows(self, viewer: Person, bill: PlainBill) -> Bool {
+  Account { week, chair, barber } = bill.account
+  if viewer is :owner { return true }
+  if viewer != barber { return false }
+  @regular(week, chair) == barber
+    or days_of(week).any(day => day <= @today and @slot(day, chair).guest == barber)
+    or not bill.payments.is_empty()
+}
+
 fn PlainShop.receipts(self, week: Int, chair: Chair) -> List<Paid> {
   @payments.filter(it => it.account.week == week and it.account.chair == chair)
 }

@@ -254,15 +254,18 @@ fn RealShop.expect_same_floor(self, model: PlainShop, week: Int) {
   }
 }
 
-// The owner sees everyone's bills, and a barber just their own.
 fn RealShop.expect_same_books(self, model: PlainShop, person: Person) {
   viewer = @client(person)
   var visible = List<PlainBill>()
   for week in reverse 0..week_count {
-    expected = Chair.all
-      .flat_map(chair => model.bills(week, chair))
-      .filter(it => person is :owner or it.account.barber == person)
+    all = Chair.all.flat_map(chair => model.bills(week, chair))
+    expected = all.filter(it => model.shows(person, it))
     expect viewer.send(Server.bills.for_week(monday(week))).map(it => @plain(it)) == expected
+    for hidden in all.filter(it => not expected.has(it)) {
+      reading = Server.books.statement(@bill_id(hidden.account))
+      expect viewer.send(reading) fails e and e.message == "There's no such bill."
+    }
+
     visible += expected
   }
 
@@ -283,8 +286,8 @@ fn RealShop.expect_same_diary(self, model: PlainShop, person: Person) {
   shown = @client(person).send(Server.diary.for_week(none))
   week = week_of(model.today)
   own_first = Chair.all.sorted_by(chair => model.regular(week, chair) != person)
-  expect shown.bills.map(it => @plain(it))
-    == own_first.filter_map(chair => model.find_bill(Account { week, chair, barber: person }))
+  own = own_first.filter_map(chair => model.find_bill(Account { week, chair, barber: person }))
+  expect shown.bills.map(it => @plain(it)) == own.filter(it => model.shows(person, it))
 
   expect shown.entries.map(it => Int(it.day.day)) == days_of(week)
   for entry in shown.entries {
