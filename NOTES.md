@@ -3,7 +3,6 @@
 ## Open questions
 The brief is silent on these. Each has the answer that the app gives today.
 
-- **Are takings private?** Yes, to their barber and the owner. But a ceiling drops by the guests' rent, so a lender, or a later guest in the same chair, can work out what the guests took together, which with one guest is that guest's own takings. Any barber can look, by taking a later day that's on offer and giving it back. The alternative is to show a guest no ceiling until their day has come.
 - **May the owner raise the rent for days already worked?** Yes, until the week is over or has a payment. A barber who was told "The rest is yours" can then owe more. The alternative is that a rise has to start next week.
 - **What if a guest doesn't turn up, and the lender works that day?** The guest or the owner has to give the day back before midnight. After that the lender can't enter its takings. The alternative is to let the owner free a past day that has none.
 - **May a guest give back today?** Yes, if it has no takings, which they can clear. So a guest can work a day and leave no lent day on record. The alternative is that only the owner frees a day once it has come.
@@ -28,6 +27,7 @@ Chairs
 People
 - A visitor sees only the shop's name and the sign-in form. Nobody joins without the owner's invitation.
 - A barber sees their own takings, bills and payments, and nobody else's. They see the terms, and every lent day that's still to come.
+- Booking a day that hasn't come tells a barber nothing about anyone's takings.
 - Only a barber can enter or change their own takings, and never for a day that hasn't come.
 - The owner sees everything, and may have a chair too. Only the owner sets the terms, gives out chairs, invites people and records payments.
 
@@ -40,6 +40,7 @@ People
 - A chair can be removed only if it has never had a barber. Otherwise it's left empty.
 - A day can be offered from today to a year ahead, unless it has takings. One that has passed can't be offered, taken, given back or withdrawn.
 - A lender can withdraw an offer until it's taken. A guest can give a day back until they've entered takings, and it's then on offer again. The owner can do either for them.
+- A guest sees their bill for a chair's week only once one of their days there has come, or they have a payment on it. Until then they see their booked day and the terms.
 - A barber who enters takings in their own chair for a day that they'd offered, and that nobody took, withdraws the offer.
 - Takings can be corrected at any time. If the bill was paid, the difference shows as owed or as a refund.
 - The app moves no money. The owner records each payment or refund, of up to what's due, and can strike out one that was a mistake, unless a barber would be left with more refunded than they paid, or the chair over its ceiling.

@@ -1,6 +1,8 @@
 # Chair Rent
 
-A web app for one barbershop. Barbers pay the shop a cut of their takings, up to a weekly ceiling for each chair. They enter each day's takings, and see what they owe and how much more they must take before the rest is theirs. On a day off they can lend their chair, and the guest's rent comes off their ceiling. The owner sets the terms, gives out the chairs, and records who has paid. NOTES.md has the rules, and the questions that the brief left open.
+A web app for one barbershop. Barbers pay the shop a cut of their takings, up to a weekly ceiling for each chair. They enter each day's takings, and see what they owe and how much more they must take before the rest is theirs. On a day off they can lend their chair, and the guest's rent comes off their ceiling. The owner sets the terms, gives out the chairs, and records who has paid. NOTES.md has the rules.
+
+Takings are private to their barber and the owner, with one exception that the owner accepts. A ceiling drops by the guests' rent, so a lender, or a guest whose day has come or who has a payment on that bill, can work that rent out. With one other guest, that gives away what they took.
 
     ADMIN_EMAIL=you@example.com ADMIN_PASSWORD=choose-a-password stet run
 

@@ -63,15 +63,30 @@ pub fn takings(db: State, user: User, chair_id: Str, day: Date) -> Amount? {
 }
 
 // Returns just the charges that the user may see. A charge is the same whoever is looking.
-pub fn charges(db: State, user: User, chair_id: Str, week: Date) -> List<Charge> {
+pub fn charges(db: State, user: User, chair_id: Str, week: Date, today: Date) -> List<Charge> {
   claim user.role >= Role.owner.rank() or every charge in result { charge.barber_id == user.id }
   claim identical(result, all_charges(db, chair_id, week).filter(charge => {
-    user.role >= Role.owner.rank() or charge.barber_id == user.id
+    user.role >= Role.owner.rank()
+      or (charge.barber_id == user.id and db.has_bill_by(today, user.id, chair_id, week))
   }))
 
   claim result.sum(charge => charge.share.rent) <= db.ceiling(week)
 
-  all_charges(db, chair_id, week).filter(charge => may_see(user, charge.barber_id))
+  all_charges(db, chair_id, week).filter(charge => {
+    roles.is_owner(user.role)
+      or (charge.barber_id == user.id and not has_only_booked(db, user, chair_id, week, today))
+  })
+}
+
+// A guest's ceiling gives away the other guests' takings, and anyone can book a day and give it
+// back. So a booking alone doesn't earn a look at the bill.
+fn has_only_booked(db: State, user: User, chair_id: Str, week: Date, today: Date) -> Bool {
+  claim result != db.has_bill_by(today, user.id, chair_id, week)
+
+  db.regular_of(chair_id, week) != user.id
+    and not weeks.days(week)
+      .any(day => day <= today and db.loans.get((day, chair_id))?.guest_id == user.id)
+    and not payments(db, user, chair_id, week).any(payment => payment.barber_id == user.id)
 }
 
 // Works out a chair's rent from everyone's takings.

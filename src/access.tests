@@ -83,6 +83,7 @@ test "a barber who has booked days to come can't tell what a guest took in that 
 
     id = bills.BillId { week: march(1), chair_id: window, barber_id: scenes.id_of(bo) }
     _ = bo.post_call(Server.books.statement(id))
+    _ = bo.post_call(Server.lending.withdraw(window, march(3)))
     _ = bo.post_call(Server.lending.give_back(Seen.of(bo.send(Server.lending.upcoming())[1].lent)))
   })
 }

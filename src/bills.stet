@@ -1,13 +1,14 @@
 // Bills. Each is for one barber in one chair in one week, and is worked out whenever it's shown.
 import calls
 import time { Date }
-import server/backend { User }
+import server/backend { Now, User }
 import ../share/money { Money }
 import ./access
 import ./account
 import ./billing { Charge }
 import ./chairs
 import ./rent { Share, Terms }
+import ./roles { Role }
 import ./state { State }
 
 pub data BillId { week: Date, chair_id: Text, barber_id: Text }
@@ -37,19 +38,27 @@ pub spec fn Bill.agrees_with(self, db: State) -> Bool {
     and @due == @share.rent - @paid
 }
 
-// Lists the bills that the user may see for the week that `day` is in, chair by chair.
-export query for_week(user: User, db: State, day: Date) -> List<Bill> {
-  claim succeeds and every bill in result { bill.id.week == day.monday() and bill.agrees_with(db) }
-
-  db.chairs.all().keys().flat_map(chair_id => for_chair(db, user, chair_id, day.monday()))
+pub spec fn Bill.may_be_shown_to(self, user: User, db: State, today: Date) -> Bool {
+  user.role >= Role.owner.rank()
+    or (@id.barber_id == user.id and db.has_bill_by(today, user.id, @id.chair_id, @id.week))
 }
 
-pub fn for_chair(db: State, user: User, chair_id: Str, week: Date) -> List<Bill> {
+// Lists the bills that the user may see for the week that `day` is in, chair by chair.
+export query for_week(user: User, db: State, now: Now, day: Date) -> List<Bill> {
+  claim succeeds and every bill in result { bill.id.week == day.monday() and bill.agrees_with(db) }
+  claim succeeds and every bill in result { bill.may_be_shown_to(user, db, db.shop.today(now)) }
+
+  today = db.shop.today(now)
+  db.chairs.all().keys().flat_map(chair_id => for_chair(db, user, chair_id, day.monday(), today))
+}
+
+pub fn for_chair(db: State, user: User, chair_id: Str, week: Date, today: Date) -> List<Bill> {
   claim result.sum(bill => bill.share.rent) <= db.ceiling(week)
   claim every bill in result { bill.agrees_with(db) }
+  claim every bill in result { bill.may_be_shown_to(user, db, today) }
 
   // There's one bill for each charge, so all that access.stet claims of those is true of these.
-  spec charges = access.charges(db, user, chair_id, week)
+  spec charges = access.charges(db, user, chair_id, week, today)
   claim result.size == charges.size
   claim every i, bill in result {
     bill.id == BillId { week, chair_id, barber_id: charges[i].barber_id }
@@ -59,7 +68,7 @@ pub fn for_chair(db: State, user: User, chair_id: Str, week: Date) -> List<Bill>
   terms = db.terms.at(week) else return []
   regular_id = db.regular_of(chair_id, week) else return []
   all_payments = access.payments(db, user, chair_id, week)
-  access.charges(db, user, chair_id, week).map((Charge { barber_id, share }) => {
+  access.charges(db, user, chair_id, week, today).map((Charge { barber_id, share }) => {
     payments = all_payments.filter(it => it.barber_id == barber_id)
     paid = payments.sum(it => it.amount)
     Bill {
@@ -76,10 +85,11 @@ pub fn for_chair(db: State, user: User, chair_id: Str, week: Date) -> List<Bill>
   })
 }
 
-pub fn find(db: State, user: User, id: BillId) -> Bill {
+pub fn find(db: State, user: User, id: BillId, today: Date) -> Bill {
   claim if succeeds { result.id == id and result.agrees_with(db) }
   claim if succeeds { id.week == id.week.monday() }
+  claim if succeeds { result.may_be_shown_to(user, db, today) }
 
-  for_chair(db, user, id.chair_id, id.week.monday()).first_where(bill => bill.id == id)
+  for_chair(db, user, id.chair_id, id.week.monday(), today).first_where(bill => bill.id == id)
     else fail calls.not_found("There's no such bill.")
 }

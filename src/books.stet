@@ -17,13 +17,15 @@ const recent_days = 91
 // them.
 export query list(user: User, db: State, now: Now, period: Period) -> List<Bill> {
   claim succeeds and every bill in result { bill.agrees_with(db) }
+  claim succeeds and every bill in result { bill.may_be_shown_to(user, db, db.shop.today(now)) }
 
   today = db.shop.today(now)
   chair_weeks = worked_weeks(db).filter(((week, _)) => {
     period is not :recent or time.days_between(week, today) < recent_days
   })
 
-  found = chair_weeks.flat_map(((week, chair_id)) => bills.for_chair(db, user, chair_id, week))
+  found =
+    chair_weeks.flat_map(((week, chair_id)) => bills.for_chair(db, user, chair_id, week, today))
   found.filter(bill => match period {
     :unsettled => bill.due != 0
     :recent | :ever => bill.share.takings > 0 or not bill.payments.is_empty()
@@ -48,10 +50,11 @@ pub data DayTakings { key day: Date, amount: Amount }
 // `cut` is what the rent would be with no ceiling.
 pub data Statement { bill: Bill, days: List<DayTakings>, cut: Money }
 
-export query statement(user: User, db: State, id: BillId) -> Statement {
+export query statement(user: User, db: State, now: Now, id: BillId) -> Statement {
   claim if succeeds { result.bill.id == id and result.bill.agrees_with(db) }
+  claim if succeeds { result.bill.may_be_shown_to(user, db, db.shop.today(now)) }
 
-  bill = bills.find(db, user, id)
+  bill = bills.find(db, user, id, db.shop.today(now))
   their_days = weeks.days(id.week).filter(day => db.barber_in(id.chair_id, day) == id.barber_id)
   days = their_days.filter_map(day => {
     access.takings(db, user, id.chair_id, day).map(amount => DayTakings { day, amount })

@@ -8,6 +8,7 @@ import ./account
 import ./bills { Bill }
 import ./books
 import ./chairs
+import ./rent { Terms }
 import ./state { State }
 
 // The chair that the barber has on some day. It has a lender if they've borrowed it.
@@ -19,18 +20,29 @@ pub type Offer = unavailable | possible(chair_id: Text) | open(chair_id: Text) |
 pub data Entry { key day: Date, seat: Seat?, offer: Offer, takings: Amount?, may_enter: Bool }
 
 // The bill for the barber's own chair comes first. `unsettled` has their bills from any week.
-pub data Diary { week: Date, entries: List<Entry>, bills: List<Bill>, unsettled: List<Bill> }
+pub data Diary {
+  week: Date,
+  terms: Terms?,
+  entries: List<Entry>,
+  bills: List<Bill>,
+  unsettled: List<Bill>,
+}
 
 // Gives the week that `day` is in, or else this week.
 export query for_week(user: User, db: State, now: Now, day: Date?) -> Diary {
   claim succeeds and every bill in result.bills { bill.agrees_with(db) }
   claim succeeds and every bill in result.unsettled { bill.agrees_with(db) }
+  claim succeeds
+    and every bill in result.bills { bill.may_be_shown_to(user, db, db.shop.today(now)) }
+  claim succeeds
+    and every bill in result.unsettled { bill.may_be_shown_to(user, db, db.shop.today(now)) }
 
   today = db.shop.today(now)
   week = (day else today).monday()
-  own_bills = bills.for_week(user, db, week).filter(bill => bill.id.barber_id == user.id)
+  own_bills = bills.for_week(user, db, now, week).filter(bill => bill.id.barber_id == user.id)
   Diary {
     week,
+    terms: db.terms.at(week),
     entries: weeks.days(week).map(it => entry_for(db, user, it, today)),
     bills: own_bills.sorted_by(bill => bill.lender is not none),
     unsettled: books.list(user, db, now, :unsettled).filter(bill => bill.id.barber_id == user.id),

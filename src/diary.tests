@@ -66,11 +66,37 @@ test "each day says where the barber is, and who has their chair" with test_tabs
     ]
     expect tab.count(css(".took")) == 0 and not tab.is_visible("Save takings")
 
-    expect tab.texts(css(".bill-card h2")) == ["Your chair, Window", "As Bo's guest in Door"]
+    expect tab.texts(css(".bill-card h2, .booking h2")) == ["Your chair, Window", "Booked in Door"]
 
     tab.click("Previous week")
     expect tab.is_visible("Feb 22 to Feb 28, 2027")
       and tab.is_visible("You have no chair this week.")
+  })
+}
+
+test "a guest reads the terms until their day has come, and then their bill" with test_tabs {
+  play(() => {
+    Cast { ann, bo, cy, window, .. } = open_shop()
+    lend(ann, window, march(1), cy)
+    took(cy, window, march(1), 400)
+    lend(ann, window, march(5), bo)
+    monday = bo.open_tab("/week")
+    expect monday.texts(css(".bill-card h2")) == ["Your chair, Door"]
+    expect monday.texts(css(".whereabouts"))[4] == "Ann's guest in Window"
+    expect monday.texts(css(".booking > *")) == [
+      "Booked in Window",
+      "The rent is 30% of takings, up to $200.00 a chair.",
+      "You'll see your bill once your first day there has come.",
+    ]
+    monday.close()
+
+    wait(96h)
+    friday = bo.open_tab("/week")
+    expect friday.texts(css(".bill-card h2, .booking h2"))
+      == ["Your chair, Door", "As Ann's guest in Window"]
+    expect friday.texts(css(".headline dd"))[2..] == ["$0.00", "$266.67"]
+    expect friday.texts(css(".legend span"))[1..]
+      == ["Rent $0.00 of $80.00", "Guests cover $120.00 of $200.00"]
   })
 }
 

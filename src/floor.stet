@@ -25,12 +25,13 @@ export query for_week(staff: Staff, db: State, now: Now, day: Date?) -> Floor {
   }
 
   owner = User.of_staff(staff)
-  week = (day else db.shop.today(now)).monday()
+  today = db.shop.today(now)
+  week = (day else today).monday()
   stations = db.chairs.all().keys().map(id => Station {
     id,
     name: chairs.name_of(db, id),
     slots: weeks.days(week).map(it => slot_for(db, owner, id, it)),
-    bills: bills.for_chair(db, owner, id, week),
+    bills: bills.for_chair(db, owner, id, week, today),
   })
 
   Floor { week, terms: db.terms.at(week), stations }

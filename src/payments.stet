@@ -20,7 +20,8 @@ export mutation record(
   amount: Amount,
 ) {
   id = seen.value.id
-  bill = bills.find(db, User.of_staff(staff), id)
+  today = db.shop.today(tx.now)
+  bill = bills.find(db, User.of_staff(staff), id, today)
   seen.check_unchanged(Balance { id, due: bill.due, payments: bill.payments })
   if bill.due == 0 { fail calls.invalid("Nothing is due on this bill.") }
   if amount == 0 or amount > bill.due.abs() {
@@ -33,7 +34,7 @@ export mutation record(
     id: tx.new_id(),
     barber_id: id.barber_id,
     amount: if bill.due < 0 { -amount } else { amount },
-    day: db.shop.today(tx.now),
+    day: today,
   })
 
   save(edit db, id, receipts)

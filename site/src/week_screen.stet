@@ -1,11 +1,13 @@
 // A barber's own week: what they owe, and what they took each day.
 import time { Date }
-import ../../src/diary
+import ../../share/money { Currency }
+import ../../src/diary { Diary }
 import ../../src/shop
 import ./bill_card { BillCard }
 import ./bill_parts { EarlierBills }
 import ./dates
 import ./layout { Shell }
+import ./setup_forms { describe_terms }
 import ./week_days { DayRow, TakingsForm }
 
 view WeekScreen(day: Date? = none) at "/week" in Shell {
@@ -21,6 +23,7 @@ view WeekScreen(day: Date? = none) at "/week" in Shell {
       for bill in @mine.bills {
         <BillCard bill={bill} currency={@currency} is_over={@mine.week < @overview.today.monday()}/>
       }
+      <BillsToCome mine={@mine} currency={@currency}/>
     </div>
     for entry in @mine.entries if entry.day == @overview.today and entry.may_enter {
       <div class="card stack till">
@@ -44,6 +47,22 @@ view WeekScreen(day: Date? = none) at "/week" in Shell {
     <div class="empty">
       <p>"You have no chair this week."</p>
       <a href="/lending">"See which days are on offer"</a>
+    </div>
+  }
+}
+
+// A guest has no bill until their day has come, so this is where they read the terms.
+view BillsToCome(mine: Diary, currency: Currency) {
+  if mine.terms is none { return }
+
+  seats = mine.entries.filter_map(entry => entry.seat)
+  unbilled = seats.filter(seat => not mine.bills.any(bill => bill.id.chair_id == seat.chair_id))
+
+  for chair in Set.of(unbilled.map(seat => seat.chair)) {
+    <div class="card stack booking">
+      <h2>"Booked in {chair}"</h2>
+      <p>"The rent is {describe_terms(mine.terms, currency)}."</p>
+      <p class="muted">"You'll see your bill once your first day there has come."</p>
     </div>
   }
 }
