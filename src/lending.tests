@@ -3,7 +3,7 @@ import test_tabs { css }
 import server/scenarios { TestClient, becomes_true, wait }
 import ./floor
 import ./main { play }
-import ./scenes { Cast, id_of, lend, march, open_shop }
+import ./scenes { Cast, id_of, lend, march, open_shop, took }
 
 with scenarios
 
@@ -57,6 +57,24 @@ test "a guest keeps their day until they give it back, and has one chair at a ti
     cy.send(Server.lending.give_back(first_seen(cy)))
     cy.send(Server.lending.borrow(door, march(3)))
     expect guests(ann) == ["Window 3: free", "Door 3: Cy"]
+  })
+}
+
+test "a guest can give back tomorrow, but only the owner can free today" {
+  play(() => {
+    Cast { owner, ann, bo, cy, window, .. } = open_shop()
+    for day in [1, 2] { lend(ann, window, march(day), cy) }
+    took(cy, window, march(1), 400)
+    took(cy, window, march(1), none, was: 400)
+    listed = cy.send(Server.lending.upcoming())
+    cy.send(Server.lending.give_back(Seen.of(listed[1].lent)))
+    expect cy.send(Server.lending.give_back(Seen.of(listed[0].lent))) fails e
+      and e.message == "That day has come, so ask the owner to free it."
+    expect listed.map(it => it.may_give_back) == [false, true]
+
+    owner.send(Server.lending.give_back(first_seen(owner)))
+    bo.send(Server.lending.borrow(window, march(1)))
+    expect guests(ann) == ["Window 1: Bo", "Window 2: free"]
   })
 }
 

@@ -81,6 +81,22 @@ test "a new time zone can't bring back a guest's day that has passed" {
   })
 }
 
+test "a new time zone can't put a guest's day back in the future once it has come" {
+  play(() => {
+    Cast { owner, ann, cy, window, .. } = scenes.open_shop()
+    scenes.lend(ann, window, march(2), cy)
+
+    // It's Tuesday morning, and still Monday in Hawaii.
+    wait(24h)
+    details = owner.send(Server.shop.overview()).details
+    hawaii = Edit.of(details, Details { ..details, time_zone: "Pacific/Honolulu" })
+    expect owner.send(Server.shop.set_details(hawaii)) fails e
+      and e.message == "A guest's day that has come hasn't begun there yet. Try again later."
+    wait(1h)
+    _ = owner.send(Server.shop.set_details(hawaii))
+  })
+}
+
 test "the owner sets the terms, and is told of a mistake" with test_tabs {
   play(() => {
     tab = signed_in("owner").open_tab("/setup")
