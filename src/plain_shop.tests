@@ -42,6 +42,7 @@ pub table Reason   | kind: CallErrorKind | words: Str {
   already_a_guest  | :invalid            | "already borrowed"
   already_taken    | :invalid            | "already taken"
   not_guest        | :forbidden          | "Only its guest"
+  day_has_come     | :forbidden          | "ask the owner"
   has_takings      | :invalid            | "can't be given back"
   not_lender       | :forbidden          | "Only its lender"
   not_seated       | :forbidden          | "don't have that chair"
@@ -194,6 +195,7 @@ pub fn PlainShop.checks(self, who: Person, action: Action) -> List<(Reason, Bool
       (:day_has_passed, day < @today),
       (:not_offered, not @slot(day, chair).is_lent),
       (:not_guest, is_barber and @slot(day, chair).guest != who),
+      (:day_has_come, is_barber and day <= @today),
       (:has_takings, @slot(day, chair).takings is not none),
     ]
     :withdraw(day, chair) => [

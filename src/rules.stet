@@ -76,6 +76,27 @@ pub State is saved_state.Stored {
       tx.keeps_rule("only its lender or the owner can withdraw an offer", only_own_offers)
     proved require kept_only_own_offers
 
+    only_owner_frees = loans.all_changes(before.loans, (key, old_loan, new_loan) => {
+      guest_id = old_loan?.guest_id else return true
+      key.0 > today or new_loan?.guest_id == guest_id or (is_owner and not before.takings.has(key))
+    })
+
+    tx.guard_rule(
+      "only the owner frees a guest's day that has come, and never while it has takings",
+      only_owner_frees,
+    )
+    if not tx.skips_proof {
+      proved require if before.only_regulars_lend() { only_owner_frees }
+    }
+
+    // Otherwise a new time zone would get around that rule.
+    stays_come = shop == before.shop or loans.all().keys().all(key => {
+      key.0 > today or key.0 <= shop.today(tx.now) or loans.get(key)?.guest_id is none
+    })
+
+    kept_come = tx.keeps_rule("a guest's day that has come is never to come again", stays_come)
+    proved require kept_come
+
     // An offer that nobody took can still lapse, if its lender enters takings for that day, or if
     // the chair changes hands in midweek.
     keeps_past_loans = loans.all_changes(before.loans, ((day, chair_id), old_loan, new_loan) => {

@@ -173,7 +173,13 @@ pub spec fn State.has_dealings(self, barber_id: Str, chair_id: Str, week: Date) 
 
 // Whether this barber may see their bill for one chair in one week. They have to be its regular
 // barber, or have a day in it that has come, or a payment on the bill.
-pub spec fn State.has_bill_by(self, today: Date, barber_id: Str, chair_id: Str, week: Date) -> Bool {
+pub spec fn State.has_bill_by(
+  self,
+  today: Date,
+  barber_id: Str,
+  chair_id: Str,
+  week: Date,
+) -> Bool {
   @regular_of(chair_id, week) == barber_id
     or (any day in weeks.days(week) {
       day <= today and @loans.row((day, chair_id))?.guest_id == barber_id

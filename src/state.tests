@@ -87,7 +87,8 @@ test "once there are takings, a week that's over stays over" {
   (before, expected) = each((sample_state(), ""), (worked, rule), (paid, rule))
   expect expected
     == broken_by("owner", before, day: this_week, db => { db.shop.time_zone = "America/Chicago" })
-  expect broken_by("owner", before, db => { db.shop.time_zone = "America/Chicago" }) == ""
+  expect ""
+    == broken_by("owner", before, day: march(11), db => { db.shop.time_zone = "America/Chicago" })
 }
 
 test "a barber has at most one regular chair" {
@@ -106,7 +107,7 @@ test "only a chair's regular barber can offer it" {
 test "a lent day belongs to the one guest who took it" {
   rule = "a lent day belongs to the one guest who took it"
   expect broken_by("bo", db => lend(edit db, 11, "ann", "bo")) == ""
-  expect broken_by(each("cy", "owner"), db => lend(edit db, 9, "ann", none)) == ""
+  expect broken_by(each("cy", "owner"), day: march(8), db => lend(edit db, 9, "ann", none)) == ""
   expect broken_by(each("bo", "owner"), db => lend(edit db, 9, "ann", "bo")) == rule
   expect broken_by("ann", db => lend(edit db, 11, "ann", "bo")) == rule
   expect broken_by("ann", db => db.loans.remove((march(9), "window"))) == rule
@@ -116,6 +117,27 @@ test "only its lender or the owner can withdraw an offer" {
   expect broken_by(each("ann", "owner"), db => db.loans.remove((march(11), "window"))) == ""
   expect broken_by("bo", db => db.loans.remove((march(11), "window")))
     == "only its lender or the owner can withdraw an offer"
+}
+
+const only_owner_frees =
+  "only the owner frees a guest's day that has come, and never while it has takings"
+
+test "only the owner frees a guest's day that has come, and never while it has takings" {
+  expect broken_by("owner", db => lend(edit db, 9, "ann", none)) == ""
+  expect broken_by("cy", day: march(each(9, 10)), db => lend(edit db, 9, "ann", none))
+    == only_owner_frees
+
+  var worked = sample_state()
+  enter(edit worked, 9, "cy", each(0, 150))
+  expect broken_by("owner", worked, db => lend(edit db, 9, "ann", none)) == only_owner_frees
+  expect broken_by("owner", worked, db => db.loans.remove((march(9), "window"))) == only_owner_frees
+}
+
+test "a guest's day that has come is never to come again" {
+  // Each day has just begun, so it's the day before in Chicago. Nobody has taken the 11th.
+  (day, rule) = each((8, ""), (9, "a guest's day that has come is never to come again"), (11, ""))
+  expect broken_by("owner", day: march(day), db => { db.shop.time_zone = "America/Chicago" })
+    == rule
 }
 
 test "a lent day is its chair's regular barber's" {
@@ -135,7 +157,7 @@ test "a lent day that has passed stays as it was" {
   lend(edit lent, 8, "ann", none)
   expect broken_by("ann", lent, db => lend(edit db, 6, "ann", none)) == rule
   expect broken_by("bo", lent, db => lend(edit db, 8, "ann", "bo")) == rule
-  expect broken_by("cy", lent, db => lend(edit db, 7, "ann", none)) == rule
+  expect broken_by("cy", lent, db => lend(edit db, 7, "ann", none)) == only_owner_frees
   expect broken_by("owner", lent, db => db.loans.remove((march(each(7, 8)), "window"))) == rule
 }
 
@@ -143,7 +165,7 @@ test "a lent day that has passed never comes back" {
   rule = "a lent day that has passed never comes back"
 
   // Each day has just begun, so it's the day before in Chicago. The 9th and the 11th are lent.
-  (day, expected) = each((9, ""), (10, rule), (11, ""), (12, rule), (13, ""))
+  (day, expected) = each((10, rule), (11, ""), (12, rule), (13, ""))
   expect broken_by("owner", day: march(day), db => { db.shop.time_zone = "America/Chicago" })
     == expected
   expect broken_by("owner", day: march(day), db => { db.shop.time_zone = "Asia/Tokyo" }) == ""
@@ -186,7 +208,7 @@ test "takings aren't entered for a day that hasn't come" {
 test "a day's takings belong to whoever had the chair" {
   rule = "a day's takings belong to whoever had the chair"
   expect broken_by("bo", db => enter(edit db, 8, "bo", 10)) == rule
-  expect broken_by("cy", with_takings(), db => lend(edit db, 9, "ann", none)) == rule
+  expect broken_by("cy", with_takings(), day: march(8), db => lend(edit db, 9, "ann", none)) == rule
 
   var worked = sample_state()
   enter(edit worked, 8, "ann", 10)
