@@ -5,7 +5,6 @@ The brief is silent on these. Each has the answer that the app gives today.
 
 - **May the owner raise the rent for days already worked?** Yes, until the week is over or has a payment. A barber who was told "The rest is yours" can then owe more. The alternative is that a rise has to start next week.
 - **What if a guest doesn't turn up, and the lender works that day?** The guest or the owner has to give the day back before midnight. After that the lender can't enter its takings. The alternative is to let the owner free a past day that has none.
-- **May a guest give back today?** Yes, if it has no takings, which they can clear. So a guest can work a day and leave no lent day on record. The alternative is that only the owner frees a day once it has come.
 - **May two people have the same name?** Yes, and anyone can change theirs. The floor and the bills then can't tell them apart. The alternative is to refuse a name that's in use, as for chairs.
 
 ## Rules that always hold
@@ -21,6 +20,7 @@ Chairs
 - Who had a chair in a week that's over never changes. Once there are takings or payments, a week that's over stays over.
 - Only a chair's regular barber can offer it, and an offer never outlives their time in the chair.
 - Only one guest can take a lent day, and never the lender.
+- Once a guest's day has come, only the owner can free it, and never while it has takings.
 - A lent day that has passed stays as it was, unless it's an offer that lapses (see below).
 - A day's takings belong to whoever had the chair that day, and a barber works in one chair a day.
 
@@ -32,14 +32,14 @@ People
 - The owner sees everything, and may have a chair too. Only the owner sets the terms, gives out chairs, invites people and records payments.
 
 ## Other rules
-- A week runs from Monday to Sunday, in the shop's time zone. That can't be changed to one where a lent day that has passed isn't over, or, once there are takings or payments, to one where it's still last week.
+- A week runs from Monday to Sunday, in the shop's time zone. That can't be changed to one where a lent day that has passed isn't over, or a guest's day that has come hasn't begun, or, once there are takings or payments, to one where it's still last week.
 - The percentage is a whole number from 1 to 100. No takings can be entered for a week before the first terms.
 - The cut is worked out on a barber's whole week in a chair, and rounded down to the cent.
 - New terms, or a chair's new barber, start this week or next, and replace any change that was planned. Terms that start this week cover all of it.
 - A chair can't change hands this week once it has takings or a payment, or a guest's day in it has come. When it changes hands, the days that its old barber had lent from then on are canceled.
 - A chair can be removed only if it has never had a barber. Otherwise it's left empty.
 - A day can be offered from today to a year ahead, unless it has takings. One that has passed can't be offered, taken, given back or withdrawn.
-- A lender can withdraw an offer until it's taken. A guest can give a day back until they've entered takings, and it's then on offer again. The owner can do either for them.
+- A lender can withdraw an offer until it's taken. A guest can give a day back until it has come, and it's then on offer again. The owner can do either for them. A guest is warned of this before taking a day, and once it has come is told to ask the owner.
 - A guest sees their bill for a chair's week only once one of their days there has come, or they have a payment on it. Until then they see their booked day and the terms.
 - A barber who enters takings in their own chair for a day that they'd offered, and that nobody took, withdraws the offer.
 - Takings can be corrected at any time. If the bill was paid, the difference shows as owed or as a refund.

@@ -22,11 +22,12 @@ pub type LoanAction = borrow | give_back | withdraw
 
 // Returns why this user may not do `action`, or none if they may. The list of lent days asks this
 // too, so that the page offers only what the server would allow.
-pub fn loan_refusal(user_id: Str, rank: Int, loan: Loan, action: LoanAction) -> Text? {
+pub fn loan_refusal(user_id: Str, rank: Int, loan: Loan, has_come: Bool, action: LoanAction) -> Text? {
   (is_lender, is_guest) = (loan.lender_id == user_id, loan.guest_id == user_id)
   is_owner = roles.is_owner(rank)
   match action {
     :borrow if is_lender => "That's your own chair. Withdraw the offer instead."
+    :give_back if has_come and not is_owner => "That day has come, so ask the owner to free it."
     :give_back if not (is_guest or is_owner) => "Only its guest can give a day back."
     :withdraw if not (is_lender or is_owner) => "Only its lender can withdraw an offer."
     else => none
@@ -36,7 +37,8 @@ pub fn loan_refusal(user_id: Str, rank: Int, loan: Loan, action: LoanAction) -> 
 // Returns the loan, if the user may do `action` to it.
 pub fn loan_for(db: State, tx: Tx, chair_id: Str, day: Date, action: LoanAction) -> Loan {
   saved = db.loans.get((day, chair_id)) else fail calls.not_found("That day is no longer on offer.")
-  if loan_refusal(tx.user_id, tx.role, saved, action) is some(reason) {
+  has_come = day <= db.shop.today(tx.now)
+  if loan_refusal(tx.user_id, tx.role, saved, has_come, action) is some(reason) {
     fail calls.forbidden(reason)
   }
 

@@ -22,6 +22,7 @@ pub data Listing {
   may_borrow: Bool,
   may_give_back: Bool,
   may_withdraw: Bool,
+  must_ask_owner: Bool,  // The day is the user's, but no longer theirs to give back.
 }
 
 fn LentDay.new(db: State, chair_id: Str, day: Date, loan: Loan) -> LentDay {
@@ -31,14 +32,17 @@ fn LentDay.new(db: State, chair_id: Str, day: Date, loan: Loan) -> LentDay {
 
 // Lists every lent day from today on, soonest first.
 export query upcoming(user: User, db: State, now: Now) -> List<Listing> {
-  db.loans.all().from(db.shop.today(now)).map(row => {
+  today = db.shop.today(now)
+  db.loans.all().from(today).map(row => {
     (day, chair_id) = row.key()
-    listing(db, user, chair_id, day, row.value())
+    listing(db, user, chair_id, day, row.value(), today)
   })
 }
 
-fn listing(db: State, user: User, chair_id: Str, day: Date, loan: Loan) -> Listing {
-  allowed = LoanAction.all.filter(it => access.loan_refusal(user.id, user.role, loan, it) is none)
+fn listing(db: State, user: User, chair_id: Str, day: Date, loan: Loan, today: Date) -> Listing {
+  allowed = LoanAction.all.filter(
+    it => access.loan_refusal(user.id, user.role, loan, day <= today, it) is none
+  )
   is_free = loan.guest_id is none
   Listing {
     lent: LentDay(db, chair_id, day, loan),
@@ -47,6 +51,7 @@ fn listing(db: State, user: User, chair_id: Str, day: Date, loan: Loan) -> Listi
     may_borrow: allowed.has(:borrow) and is_free and why_busy(db, user.id, day) is none,
     may_give_back: allowed.has(:give_back) and not is_free and not db.takings.has((day, chair_id)),
     may_withdraw: allowed.has(:withdraw) and is_free,
+    must_ask_owner: loan.guest_id == user.id and not allowed.has(:give_back),
   }
 }
 

@@ -191,6 +191,28 @@ test "a day is offered, taken, given back and withdrawn" with test_tabs {
   })
 }
 
+test "a guest is warned before taking today, and then told to ask the owner" with test_tabs {
+  play(() => {
+    Cast { owner, ann, cy, window, .. } = open_shop()
+    for day in [1, 2] { ann.send(Server.lending.offer(window, march(day), "")) }
+    tab = cy.open_tab("/lending")
+    tab.click("Take Window on Monday, Mar 1")
+    expect tab.has_text(css("dialog"), "That's today, so you can't give it back.")
+    tab.click("Take it")
+    tab.click("Take Window on Tuesday, Mar 2")
+    expect tab.has_text(css("dialog"), "Once the day has come, only the owner can free it.")
+    tab.click("Take it")
+
+    expect tab.texts(css("#taken small"))
+      == ["Lent by Ann to Cy", "To give this day back, ask the owner.", "Lent by Ann to Cy"]
+    expect tab.count(css("#taken button")) == 1
+      and tab.is_visible("Give back Window on Tuesday, Mar 2")
+    for other in [owner, ann] {
+      expect not other.send(Server.lending.upcoming()).any(it => it.must_ask_owner)
+    }
+  })
+}
+
 test "of two guests who both see a day as free, the second is told who has it" with test_tabs {
   play(() => {
     cast = open_shop()

@@ -69,14 +69,14 @@ test "a week's ceiling can't be collected again under another of its days" {
   })
 }
 
-test "a guest who has paid keeps their refund, even if they give the day back" {
+test "a guest who has paid keeps their refund, even if their day is freed" {
   play(() => {
     Cast { owner, ann, cy, window, .. } = open_shop()
     lend(ann, window, march(1), cy)
     took(cy, window, march(1), 150)
     owner.send(paying(cy, 45))
     took(cy, window, march(1), none, was: 150)
-    cy.send(Server.lending.give_back(Seen.of(cy.send(Server.lending.upcoming())[0].lent)))
+    owner.send(Server.lending.give_back(Seen.of(cy.send(Server.lending.upcoming())[0].lent)))
     expect bill_of(cy).due == -45
     expect scenes.assign(owner, window, id_of(cy), march(1)) fails e
       and e.message.contains("start next week")

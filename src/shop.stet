@@ -55,6 +55,14 @@ export mutation set_details(_: Staff, edit db: State, now: Now, change: Edit<Det
     )
   }
 
+  taken = db.loans.all().keys().filter(key => db.loans.get(key)?.guest_id is not none)
+  if taken.any(((day, _)) => new_today < day <= today) {
+    fail calls.invalid(
+      "A guest's day that has come hasn't begun there yet. Try again later.",
+      field: "time_zone",
+    )
+  }
+
   db.shop = changed
   details
 }

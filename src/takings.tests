@@ -53,7 +53,7 @@ test "working a day that nobody took withdraws its offer" {
 
 test "a day with takings can't be lent, swapped or given back until they're cleared" {
   play(() => {
-    Cast { ann, bo, window, door, .. } = open_shop()
+    Cast { owner, ann, bo, window, door, .. } = open_shop()
     took(ann, window, march(1), 50)
     took(bo, door, march(1), 60)
     expect lend(ann, window, march(1), bo) fails e
@@ -66,9 +66,9 @@ test "a day with takings can't be lent, swapped or given back until they're clea
     took(bo, door, march(1), none, was: 60)
     bo.send(Server.lending.borrow(window, march(1)))
     took(bo, window, march(1), 70)
-    listing = copy bo.send(Server.lending.upcoming())[0]
+    listing = copy owner.send(Server.lending.upcoming())[0]
     expect not listing.may_give_back
-    expect bo.send(Server.lending.give_back(Seen.of(listing.lent))) fails e
+    expect owner.send(Server.lending.give_back(Seen.of(listing.lent))) fails e
       and e.message == "That day has takings, so it can't be given back."
   })
 }

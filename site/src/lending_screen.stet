@@ -27,10 +27,10 @@ view LendingScreen() at "/lending" in Shell {
     <section class="wide">
       <h2>"On offer"</h2>
       if @offered.is_empty() { <p class="empty">"No chair is on offer just now."</p> }
-      <ListingList id="offered" listings={@offered}/>
+      <ListingList id="offered" listings={@offered} today={@overview.today}/>
       if not @taken.is_empty() {
         <h2>"Taken"</h2>
-        <ListingList id="taken" listings={@taken}/>
+        <ListingList id="taken" listings={@taken} today={@overview.today}/>
       }
     </section>
     if @own_chairs != OwnChairs {} {
@@ -66,15 +66,15 @@ pub view NoteField() {
   <Field label="Note for your guest (optional)" name="note" placeholder="Bring your own clippers"/>
 }
 
-view ListingList(listings: List<Listing>, ...ul) {
+view ListingList(listings: List<Listing>, today: Date, ...ul) {
   <ul class="list" ...>
     for listing in listings key "{listing.lent.day} {listing.lent.chair_id}" {
-      <ListingRow listing={listing}/>
+      <ListingRow listing={listing} today={today}/>
     }
   </ul>
 }
 
-view ListingRow(listing: Listing) {
+view ListingRow(listing: Listing, today: Date) {
   live lent = listing.lent
   live decision = calls.deciding_on(@lent)
   live subject = "{listing.chair} on {dates.long(@lent.day)}"
@@ -82,7 +82,14 @@ view ListingRow(listing: Listing) {
   action borrow() {
     skip if running
 
-    detail = "Your rent for the day counts toward {@lent.lender.name}'s ceiling, and not toward any of your own. They'll see how much it is."
+    // A later day gets a warning too, since midnight may have passed while the page was open.
+    warning = if @lent.day <= today {
+      "That's today, so you can't give it back. Only the owner can free it."
+    } else {
+      "Once the day has come, only the owner can free it."
+    }
+
+    detail = "{warning} Your rent for the day counts toward {@lent.lender.name}'s ceiling, and not toward any of your own. They'll see how much it is."
     question = "Take {@subject}?"
     if not await dialog.confirm(question, detail: detail, accept: "Take it") { return }
     await Server.lending.borrow(@lent.chair_id, @lent.day)
@@ -107,6 +114,7 @@ view ListingRow(listing: Listing) {
         if @lent.guest is some(guest) { " to {guest.name}" }
         if not listing.note.is_blank() { " · “{listing.note}”" }
       </small>
+      if listing.must_ask_owner { <small>"To give this day back, ask the owner."</small> }
     </div>
     if listing.may_withdraw {
       <button
