@@ -1,8 +1,10 @@
 import tasks
 import test_tabs { css }
 import server/scenarios { TestClient, becomes_true, wait }
+import ./bills
 import ./floor
 import ./main { play }
+import ./payments { paying }
 import ./scenes { Cast, id_of, lend, march, open_shop, took }
 
 with scenarios
@@ -75,6 +77,58 @@ test "a guest can give back tomorrow, but only the owner can free today" {
     owner.send(Server.lending.give_back(first_seen(owner)))
     bo.send(Server.lending.borrow(window, march(1)))
     expect guests(ann) == ["Window 1: Bo", "Window 2: free"]
+  })
+}
+
+fn dues(viewer: TestClient) -> List<Text> {
+  listed = viewer.send(Server.bills.for_week(march(1))).filter(it => it.chair == "Window")
+  listed.map(it => "{it.barber}: {it.due}")
+}
+
+test "the owner frees an old day that has no takings, and its lender enters their own" {
+  play(() => {
+    Cast { owner, ann, bo, cy, window, .. } = open_shop()
+    lend(ann, window, march(2), cy)
+    freeing = Server.lending.give_back(first_seen(owner))
+    wait(24h * 9)
+    for barber in [copy ann, copy cy] {
+      expect barber.send(freeing) fails e and e.message.contains("ask the owner")
+    }
+
+    took(cy, window, march(2), 0)
+    expect owner.send(freeing) fails e and e.message.contains("has takings")
+    took(cy, window, march(2), none, was: 0)
+    owner.send(freeing)
+
+    expect bo.send(Server.lending.borrow(window, march(2))) fails e
+      and e.message == "That day has already passed."
+    expect took(cy, window, march(2), 300) fails e and e.kind is :forbidden
+    took(ann, window, march(2), 300)
+    expect dues(owner) == ["Ann: 90.00"] and dues(cy).is_empty()
+  })
+}
+
+test "a week's bills are worked out without a day that's freed, and its payments stay" {
+  play(() => {
+    Cast { owner, ann, bo, cy, window, .. } = open_shop()
+    for (day, guest) in [(1, copy cy), (2, copy bo), (3, copy cy)] {
+      lend(ann, window, march(day), guest)
+    }
+
+    freeing = Server.lending.give_back(first_seen(owner))
+    wait(48h)
+    took(bo, window, march(2), 400)
+    took(cy, window, march(3), 400)
+    owner.send(paying(cy, 120))
+    owner.send(paying(bo, 80))
+    expect dues(owner) == ["Ann: 0.00", "Cy: 0.00", "Bo: 0.00"]
+
+    owner.send(freeing)
+    expect dues(owner) == ["Ann: 0.00", "Bo: 40.00", "Cy: -40.00"]
+    expect owner.send(paying(bo, 40)) fails e and e.message.contains("First refund")
+    owner.send(paying(cy, 40))
+    owner.send(paying(bo, 40))
+    expect dues(owner) == ["Ann: 0.00", "Bo: 0.00", "Cy: 0.00"]
   })
 }
 
