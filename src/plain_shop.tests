@@ -192,7 +192,7 @@ pub fn PlainShop.checks(self, who: Person, action: Action) -> List<(Reason, Bool
       (:already_worked, @seat(who, day) is some(seat) and @slot(day, seat).takings is not none),
     ]
     :give_back(day, chair) => [
-      (:day_has_passed, day < @today),
+      (:day_has_passed, day < @today and @slot(day, chair).guest is none),
       (:not_offered, not @slot(day, chair).is_lent),
       (:not_guest, is_barber and @slot(day, chair).guest != who),
       (:day_has_come, is_barber and day <= @today),

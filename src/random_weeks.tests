@@ -61,6 +61,9 @@ test "those weeks have each kind of call accepted, and refused for each of its r
     sample = drawn.first_where(it => it.kind == kind) else panic("one has been accepted")
     for reason in sample.reasons { expect outcomes.has((kind, [reason])) }
   }
+
+  accepted = drawn.filter(it => it.objections.is_empty())
+  expect accepted.any(call => call.action is :give_back(day, _) and day < call.day)
 }
 
 // ## Drawing calls
