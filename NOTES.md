@@ -4,7 +4,6 @@
 The brief is silent on these. Each has the answer that the app gives today.
 
 - **May the owner raise the rent for days already worked?** Yes, until the week is over or has a payment. A barber who was told "The rest is yours" can then owe more. The alternative is that a rise has to start next week.
-- **What if a guest doesn't turn up, and the lender works that day?** The guest or the owner has to give the day back before midnight. After that the lender can't enter its takings. The alternative is to let the owner free a past day that has none.
 - **May two people have the same name?** Yes, and anyone can change theirs. The floor and the bills then can't tell them apart. The alternative is to refuse a name that's in use, as for chairs.
 
 ## Rules that always hold
@@ -21,7 +20,7 @@ Chairs
 - Only a chair's regular barber can offer it, and an offer never outlives their time in the chair.
 - Only one guest can take a lent day, and never the lender.
 - Once a guest's day has come, only the owner can free it, and never while it has takings.
-- A lent day that has passed stays as it was, unless it's an offer that lapses (see below).
+- A lent day that has passed stays as it was, unless the owner frees it, or it's an offer that lapses (see below).
 - A day's takings belong to whoever had the chair that day, and a barber works in one chair a day.
 
 People
@@ -38,8 +37,10 @@ People
 - New terms, or a chair's new barber, start this week or next, and replace any change that was planned. Terms that start this week cover all of it.
 - A chair can't change hands this week once it has takings or a payment, or a guest's day in it has come. When it changes hands, the days that its old barber had lent from then on are canceled.
 - A chair can be removed only if it has never had a barber. Otherwise it's left empty.
-- A day can be offered from today to a year ahead, unless it has takings. One that has passed can't be offered, taken, given back or withdrawn.
+- A day can be offered from today to a year ahead, unless it has takings. One that has passed can't be offered, taken or withdrawn.
 - A lender can withdraw an offer until it's taken. A guest can give a day back until it has come, and it's then on offer again. The owner can do either for them. A guest is warned of this before taking a day, and once it has come is told to ask the owner.
+- The owner can free a guest's day, however old, if it has no takings. An entry of 0 counts as takings. It's refused if the day's guest has changed since the owner saw it.
+- A past day that's freed is like any offer that nobody took, so its lender can enter takings. The week's bills are worked out without that booking, and all payments stay.
 - A guest sees their bill for a chair's week only once one of their days there has come, or they have a payment on it. Until then they see their booked day and the terms.
 - A barber who enters takings in their own chair for a day that they'd offered, and that nobody took, withdraws the offer.
 - Takings can be corrected at any time. If the bill was paid, the difference shows as owed or as a refund.

@@ -87,11 +87,12 @@ export mutation borrow(edit db: State, edit tx: Tx, chair_id: Text, day: Date) {
 }
 
 // Puts the day on offer again. It takes what was seen, so the owner can't remove a newer guest.
+// The owner can do this to a guest's day that has passed, too.
 export mutation give_back(edit db: State, edit tx: Tx, seen: Seen<LentDay>) {
   LentDay { chair_id, day, .. } = seen.value
-  check_is_to_come(db, tx.now, day)
   loan = access.loan_for(db, tx, chair_id, day, :give_back)
   seen.check_unchanged(LentDay(db, chair_id, day, loan))
+  if loan.guest_id is none { check_is_to_come(db, tx.now, day) }
   if db.takings.has((day, chair_id)) {
     fail calls.invalid("That day has takings, so it can't be given back.")
   }

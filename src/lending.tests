@@ -5,6 +5,7 @@ import ./bills
 import ./floor
 import ./main { play }
 import ./payments { paying }
+import ./takings
 import ./scenes { Cast, id_of, lend, march, open_shop, took }
 
 with scenarios
@@ -132,6 +133,24 @@ test "a week's bills are worked out without a day that's freed, and its payments
   })
 }
 
+test "if a guest enters takings as the owner frees their day, just one of them succeeds" {
+  play(() => {
+    Cast { owner, ann, cy, window, .. } = open_shop()
+    lend(ann, window, march(1), cy)
+    freeing = Server.lending.give_back(first_seen(owner))
+    entering = Server.takings.enter(window, march(1), calls.Edit.of(none, 100))
+    wait(24h)
+    simulate(only: [], () => {
+      statuses = tasks.map_index(2, i => {
+        (if i == 0 { owner.post_call(freeing) } else { cy.post_call(entering) }).status()
+      })
+
+      expect (statuses == [200, 403] and dues(cy).is_empty())
+        or (statuses == [400, 200] and dues(cy) == ["Cy: 30.00"])
+    })
+  })
+}
+
 test "the owner can't remove a guest whom they haven't seen" {
   play(() => {
     Cast { owner, ann, bo, cy, window, .. } = open_shop()
@@ -139,6 +158,7 @@ test "the owner can't remove a guest whom they haven't seen" {
     giving_back = Server.lending.give_back(first_seen(owner))
     cy.send(giving_back)
     bo.send(Server.lending.borrow(window, march(3)))
+    wait(each(0h, 72h))
     expect owner.send(giving_back) fails e and e.code == "changed_elsewhere"
   })
 }
@@ -173,15 +193,18 @@ test "the list offers each person just what the server allows them" {
   })
 }
 
-test "nothing can be done about a day that has passed, or that's years away" {
+test "a barber can do nothing about a day that has passed, or that's years away" {
   play(() => {
-    Cast { ann, cy, window, .. } = open_shop()
+    Cast { owner, ann, cy, window, .. } = open_shop()
     lend(ann, window, march(1), cy)
     ann.send(Server.lending.offer(window, march(2), ""))
     giving_back = Server.lending.give_back(first_seen(cy))
+    untaken = Seen.of(owner.send(Server.lending.upcoming())[1].lent)
     wait(72h)
     passed = "That day has already passed."
-    expect cy.send(giving_back) fails e and e.message == passed
+    expect cy.send(giving_back) fails e
+      and e.message == "That day has come, so ask the owner to free it."
+    expect owner.send(Server.lending.give_back(untaken)) fails e and e.message == passed
     expect cy.send(Server.lending.borrow(window, march(2))) fails e and e.message == passed
     expect ann.send(Server.lending.withdraw(window, march(2))) fails e and e.message == passed
     expect ann.send(Server.lending.offer(window, march(3), "")) fails e and e.message == passed

@@ -97,14 +97,18 @@ pub State is saved_state.Stored {
     kept_come = tx.keeps_rule("a guest's day that has come is never to come again", stays_come)
     proved require kept_come
 
-    // An offer that nobody took can still lapse, if its lender enters takings for that day, or if
-    // the chair changes hands in midweek.
+    // The owner can still free a guest's day. An offer that nobody took can still lapse, if its
+    // lender enters takings for that day, or if the chair changes hands in midweek.
     keeps_past_loans = loans.all_changes(before.loans, ((day, chair_id), old_loan, new_loan) => {
       if day >= today { return true }
       offer = old_loan else return false
+      if offer.guest_id is not none {
+        return is_owner and new_loan == Loan { ..offer, guest_id: none }
+      }
+
       has_lapsed = takings.get((day, chair_id))?.owner == offer.lender_id
         or after.regular_of(chair_id, day.monday()) != offer.lender_id
-      offer.guest_id is none and new_loan is none and has_lapsed
+      new_loan is none and has_lapsed
     })
 
     tx.guard_rule("a lent day that has passed stays as it was", keeps_past_loans)

@@ -72,7 +72,8 @@ test "a new time zone can't bring back a guest's day that has passed" {
     hawaii = Edit.of(details, Details { ..details, time_zone: "Pacific/Honolulu" })
     expect owner.send(Server.shop.set_details(hawaii)) fails e
       and e.message == "A lent day that has passed isn't over there yet. Try again later."
-    expect cy.send(giving_back) fails e and e.message == "That day has already passed."
+    expect cy.send(giving_back) fails e
+      and e.message == "That day has come, so ask the owner to free it."
 
     // The date can go back to a day that wasn't lent.
     wait(24h)

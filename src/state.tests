@@ -159,6 +159,11 @@ test "a lent day that has passed stays as it was" {
   expect broken_by("bo", lent, db => lend(edit db, 8, "ann", "bo")) == rule
   expect broken_by("cy", lent, db => lend(edit db, 7, "ann", none)) == only_owner_frees
   expect broken_by("owner", lent, db => db.loans.remove((march(each(7, 8)), "window"))) == rule
+
+  // The owner can free it, and change nothing else about it.
+  expect broken_by("owner", lent, db => lend(edit db, 7, "ann", none)) == ""
+  reworded = Loan { lender_id: "ann", note: "Changed" }
+  expect broken_by("owner", lent, db => db.loans.put((march(7), "window"), reworded)) == rule
 }
 
 test "a lent day that has passed never comes back" {
