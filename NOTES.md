@@ -39,7 +39,7 @@ People
 - A chair can be removed only if it has never had a barber. Otherwise it's left empty.
 - A day can be offered from today to a year ahead, unless it has takings. One that has passed can't be offered, taken or withdrawn.
 - A lender can withdraw an offer until it's taken. A guest can give a day back until it has come, and it's then on offer again. The owner can do either for them. A guest is warned of this before taking a day, and once it has come is told to ask the owner.
-- The owner can free a guest's day, however old, if it has no takings. An entry of 0 counts as takings. It's refused if the day's guest has changed since the owner saw it.
+- The owner can free a guest's day, however old, if it has no takings, from that week's floor and after confirming. An entry of 0 counts as takings. It's refused if the day's guest has changed since the owner saw it.
 - A past day that's freed is like any offer that nobody took, so its lender can enter takings. The week's bills are worked out without that booking, and all payments stay.
 - A guest sees their bill for a chair's week only once one of their days there has come, or they have a payment on it. Until then they see their booked day and the terms.
 - A barber who enters takings in their own chair for a day that they'd offered, and that nobody took, withdraws the offer.

@@ -7,6 +7,7 @@ import ./access
 import ./account
 import ./bills { Bill }
 import ./chairs
+import ./lending { Listing }
 import ./rent { Terms }
 import ./state { State }
 
@@ -15,7 +16,7 @@ pub data Slot { key day: Date, is_lent: Bool, guest: Text?, takings: Amount? }
 // The first bill is the regular barber's. An empty chair has none.
 pub data Station { key id: Text, name: Text, slots: List<Slot>, bills: List<Bill> }
 
-pub data Floor { week: Date, terms: Terms?, stations: List<Station> }
+pub data Floor { week: Date, terms: Terms?, stations: List<Station>, freeable: List<Listing> }
 
 // Gives the week that `day` is in, or else this week.
 export query for_week(staff: Staff, db: State, now: Now, day: Date?) -> Floor {
@@ -34,7 +35,12 @@ export query for_week(staff: Staff, db: State, now: Now, day: Date?) -> Floor {
     bills: bills.for_chair(db, owner, id, week, today),
   })
 
-  Floor { week, terms: db.terms.at(week), stations }
+  Floor {
+    week,
+    terms: db.terms.at(week),
+    stations,
+    freeable: lending.freeable(db, owner, week, today),
+  }
 }
 
 fn slot_for(db: State, owner: User, chair_id: Str, day: Date) -> Slot {

@@ -1,3 +1,4 @@
+import calls
 import test_tabs { css }
 import server/scenarios { wait }
 import ./account { signed_in }
@@ -61,5 +62,57 @@ test "the floor shows which days are on offer, and which have a guest" with test
     ann.send(Server.lending.offer(window, march(2), ""))
     scenes.lend(ann, window, march(3), cy)
     expect owner.open_tab("/floor").texts(css(".slots b"))[..4] == ["–", "Free", "Lent", "–"]
+  })
+}
+
+test "the owner frees a day from its week's floor, after confirming" with test_tabs {
+  play(() => {
+    Cast { owner, ann, bo, cy, window, .. } = scenes.open_shop()
+    scenes.lend(ann, window, march(2), cy)
+    scenes.lend(ann, window, march(3), bo)
+    ann.send(Server.lending.offer(window, march(4), ""))
+    wait(24h * 9)
+    took(bo, window, march(3), 0)
+    tab = owner.open_tab("/floor")
+    expect tab.count(css("#freeable")) == 0
+    tab.click("Previous week")
+    expect tab.texts(css("#freeable strong, #freeable small"))
+      == ["Window on Tuesday", "Lent by Ann to Cy"]
+
+    tab.click("Free Window on Tuesday, Mar 2")
+    tab.click("Cancel")
+    expect tab.texts(css(".slots b"))[..4] == ["–", "Lent", "$0", "Free"]
+    tab.click("Free Window on Tuesday, Mar 2")
+    expect tab.has_text(
+      css("dialog"),
+      "Nobody can take it again, and Ann can enter takings for it.",
+    )
+    tab.click("Free it")
+    expect tab.texts(css(".slots b"))[..4] == ["–", "Free", "$0", "Free"]
+    expect tab.count(css("#freeable")) == 0
+
+    anns = ann.open_tab("/week?day=2027-03-01")
+    anns.click("Enter Tuesday")
+    anns.type("Takings ($)", "300")
+    anns.click("Save")
+    expect anns.texts(css(".headline dd"))[0] == "$90.00"
+  })
+}
+
+test "a day isn't freed if its guest changes while the owner is being asked" with test_tabs {
+  play(() => {
+    Cast { owner, ann, bo, cy, window, .. } = scenes.open_shop()
+    scenes.lend(ann, window, march(2), cy)
+    tab = owner.open_tab("/floor")
+    tab.click("Free Window on Tuesday, Mar 2")
+    tab.set_network(:offline)
+    cy.send(Server.lending.give_back(calls.Seen.of(cy.send(Server.lending.upcoming())[0].lent)))
+    bo.send(Server.lending.borrow(window, march(2)))
+    tab.set_network(:ok)
+    wait(each(0s, 1m))
+    tab.click("Free it")
+    wait(5s)
+    expect tab.has_text(css("body"), "has changed since")
+    expect tab.texts(css("#freeable small")) == ["Lent by Ann to Bo"]
   })
 }

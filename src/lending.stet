@@ -39,6 +39,15 @@ export query upcoming(user: User, db: State, now: Now) -> List<Listing> {
   })
 }
 
+// Lists the guests' days in `week` that the user can free.
+pub fn freeable(db: State, user: User, week: Date, today: Date) -> List<Listing> {
+  listings = weeks.days(week).flat_map(day => {
+    db.loans.all().under(day).map(row => listing(db, user, row.key().1, day, row.value(), today))
+  })
+
+  listings.filter(it => it.may_give_back)
+}
+
 fn listing(db: State, user: User, chair_id: Str, day: Date, loan: Loan, today: Date) -> Listing {
   allowed = LoanAction.all.filter(
     it => access.loan_refusal(user.id, user.role, loan, day <= today, it) is none

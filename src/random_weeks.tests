@@ -238,9 +238,15 @@ fn RealShop.plain(self, bill: Bill) -> PlainBill {
 }
 
 fn RealShop.expect_same_floor(self, model: PlainShop, week: Int) {
-  stations = @client(:owner).send(Server.floor.for_week(monday(week))).stations
+  shown = @client(:owner).send(Server.floor.for_week(monday(week)))
+  expect shown.freeable.map(it => copy it.lent) == days_of(week).flat_map(day => {
+    taken = Chair.all.filter(chair => model.slot(day, chair).guest is not none)
+    freeable = taken.filter(chair => model.allows(:owner, :give_back(day, chair)))
+    freeable.map(chair => @lent_day(model, day, chair))
+  })
+
   for chair in Chair.all {
-    station = stations[Int(chair)]
+    station = shown.stations[Int(chair)]
     expect station.bills.map(it => @plain(it)) == model.bills(week, chair)
     slots = station.slots.map(it => Slot {
       is_lent: it.is_lent,

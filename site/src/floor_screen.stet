@@ -3,10 +3,12 @@ import avatar { Avatar }
 import calls
 import locale
 import time { Date }
+import widgets/dialog
 import ../../share/money { Amount, Currency }
 import ../../src/bills { Bill }
 import ../../src/books
 import ../../src/floor { Slot, Station }
+import ../../src/lending { Listing }
 import ../../src/payments { Balance }
 import ../../src/shop
 import ./bill_card { Meter }
@@ -39,6 +41,16 @@ view FloorScreen(day: Date? = none) at "/floor" in Shell {
     <FirstSteps/>
   } else {
     <p class="empty">"No chair is rented out in this week."</p>
+  }
+  if not @shown.freeable.is_empty() {
+    <section>
+      <h2>"Guests' days with no takings"</h2>
+      <ul id="freeable" class="list">
+        for listing in @shown.freeable key "{listing.lent.day} {listing.lent.chair_id}" {
+          <GuestDayRow listing={listing} today={@overview.today}/>
+        }
+      </ul>
+    </section>
   }
 }
 
@@ -119,5 +131,37 @@ view BillRow(bill: Bill, currency: Currency) {
         </button>
       }
     </span>
+  </li>
+}
+
+view GuestDayRow(listing: Listing, today: Date) {
+  live lent = listing.lent
+  live decision = calls.deciding_on(@lent)
+  live guest = @lent.guest?.name else ""
+  live subject = "{listing.chair} on {dates.long(@lent.day)}"
+
+  action free() {
+    skip if running
+
+    outcome = if @lent.day < today {
+      "Nobody can take it again, and {@lent.lender.name} can enter takings for it."
+    } else {
+      "It goes back on offer."
+    }
+
+    detail = "{@guest} loses that day, and the week's bills are worked out without it. {outcome}"
+    question = "Free {@subject}?"
+    if await dialog.confirm(question, detail: detail, accept: "Free it", is_destructive: true) {
+      await Server.lending.give_back(@decision.seen)
+    }
+  }
+
+  <li tabindex="-1">
+    <dates.Leaf day={@lent.day}/>
+    <div>
+      <strong>"{listing.chair} on {locale.date(@lent.day, :weekday)}"</strong>
+      <small>"Lent by {@lent.lender.name} to {@guest}"</small>
+    </div>
+    <button class="ghost" aria-label="Free {@subject}" on.click={free()}>"Free the day"</button>
   </li>
 }
