@@ -4,6 +4,7 @@ import ./account { signed_in }
 import ./main { play }
 import ./people { invited }
 import ./scenes { Cast, march }
+import ./bills
 import ./lending
 
 with scenarios
@@ -21,6 +22,25 @@ test "terms that start next week leave this week's alone" {
       expect scenes.set_terms(owner, 10, 50, week) fails e
         and e.message == "A change can only start this week or next."
     }
+  })
+}
+
+test "once a week has takings, its terms can come down but not go up" {
+  play(() => {
+    Cast { owner, ann, window, .. } = scenes.open_shop()
+    scenes.set_terms(owner, 35, 250, march(1))
+    scenes.set_terms(owner, 30, 200, march(1))
+    scenes.took(ann, window, march(1), 700)
+    rises: List<(Percent, Amount)> = [(30, 300), (31, 200), (40, 150), (10, 200.01)]
+    for (percent, ceiling) in rises {
+      expect scenes.set_terms(owner, percent, ceiling, march(1)) fails e
+        and e.message == "This week has takings, so its rent can't go up. Start next week."
+    }
+
+    scenes.set_terms(owner, 30, 200, march(1))
+    scenes.set_terms(owner, 40, 300, march(8))
+    scenes.set_terms(owner, 25, 200, march(1))
+    expect ann.send(Server.bills.for_week(march(1)))[0].due == 175
   })
 }
 
