@@ -31,6 +31,7 @@ pub table Reason   | kind: CallErrorKind | words: Str {
   not_owner        | :forbidden          | ""
   wrong_week       | :invalid            | "only start this week or next"
   week_is_paid     | :invalid            | "already been collected"
+  rent_would_rise  | :invalid            | "Start next week"
   has_a_chair      | :invalid            | "Empty that chair first"
   chair_was_worked | :invalid            | "start next week"
   day_has_passed   | :invalid            | "already passed"
@@ -163,10 +164,15 @@ pub fn PlainShop.checks(self, who: Person, action: Action) -> List<(Reason, Bool
   is_barber = who is not :owner
   this_week = week_of(@today)
   match action {
-    :set_terms(week, _, _) => [
+    :set_terms(week, percent, ceiling) => [
       (:not_owner, is_barber),
       (:wrong_week, not (this_week <= week <= this_week + 1)),
       (:week_is_paid, @payments.any(it => it.account.week >= week)),
+      (
+        :rent_would_rise,
+        (percent > @percents[week] or ceiling > @ceilings[week])
+          and @slots.any(((day, _), slot) => week_of(day) == week and slot.takings is not none),
+      ),
     ]
     :assign(week, chair, barber) => [
       (:not_owner, is_barber),

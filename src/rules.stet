@@ -134,6 +134,17 @@ pub State is saved_state.Stored {
     kept_none_early = tx.keeps_rule("takings aren't entered for a day that hasn't come", none_early)
     proved require kept_none_early
 
+    never_dearer = terms == before.terms or before.takings.all().keys().all(((day, _)) => {
+      match (before.terms.at(day.monday()), terms.at(day.monday())) {
+        (some(was), some(now)) => now.percent <= was.percent and now.ceiling <= was.ceiling
+        (was, now) => was == now
+      }
+    })
+
+    kept_never_dearer =
+      tx.keeps_rule("the terms of a week that has takings never go up", never_dearer)
+    proved require kept_never_dearer
+
     // ## Payments
 
     only_owner_collects = receipts.all_changes(before.receipts, (_, _, _) => is_owner)

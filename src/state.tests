@@ -224,6 +224,15 @@ test "a day's takings belong to whoever had the chair" {
   expect broken_by("ann", offered, db => enter(edit db, 8, "ann", 10)) == rule
 }
 
+test "the terms of a week that has takings never go up" {
+  rule = "the terms of a week that has takings never go up"
+  dearer = each(Terms { percent: 31, ceiling: 100 }, Terms { percent: 10, ceiling: 200.01 })
+  expect broken_by("owner", db => db.terms.set_from(this_week, dearer)) == ""
+  expect broken_by("owner", with_takings(), db => db.terms.set_from(this_week, dearer)) == rule
+  expect broken_by("owner", with_takings(), db => db.terms.set_from(march(15), dearer)) == ""
+  expect broken_by("owner", with_takings(), db => db.terms.set_from(this_week, cheaper)) == ""
+}
+
 fn collect(edit db: State, amounts: List<Money>) {
   payments = amounts.map(amount => Payment { id: "", barber_id: "ann", amount, day: today })
   db.receipts.put((this_week, "window"), Private("window", Receipts { payments }))
