@@ -3,7 +3,6 @@
 ## Open questions
 The brief is silent on these. Each has the answer that the app gives today.
 
-- **May the owner raise the rent for days already worked?** Yes, until the week is over or has a payment. A barber who was told "The rest is yours" can then owe more. The alternative is that a rise has to start next week.
 - **May two people have the same name?** Yes, and anyone can change theirs. The floor and the bills then can't tell them apart. The alternative is to refuse a name that's in use, as for chairs.
 
 ## Rules that always hold
@@ -12,6 +11,7 @@ Rent
 - A guest's rent lowers the lender's ceiling by as much, and the lender's bill no further than zero.
 - Nobody is billed more than the shop's percentage of what they took.
 - A barber is never refunded more than they paid on a bill.
+- The percentage and the ceiling never go up for a week that has takings.
 - The percentage and the ceiling never change for a week that's over, or that has a payment on record.
 
 Chairs
@@ -35,6 +35,7 @@ People
 - The percentage is a whole number from 1 to 100. No takings can be entered for a week before the first terms.
 - The cut is worked out on a barber's whole week in a chair, and rounded down to the cent.
 - New terms, or a chair's new barber, start this week or next, and replace any change that was planned. Terms that start this week cover all of it.
+- While a week has takings in any chair, even of 0, neither its percentage nor its ceiling can go up, even if the other comes down. The refusal says to start next week. Either can come down until the week has a payment.
 - A chair can't change hands this week once it has takings or a payment, or a guest's day in it has come. When it changes hands, the days that its old barber had lent from then on are canceled.
 - A chair can be removed only if it has never had a barber. Otherwise it's left empty.
 - A day can be offered from today to a year ahead, unless it has takings. One that has passed can't be offered, taken or withdrawn.

@@ -46,9 +46,9 @@ test "a week ends on Sunday, and keeps its bills when the terms and the chairs c
     Cast { owner, ann, bo, cy, window, door } = open_shop()
     wait(168h)
     took(ann, window, march(7), 500)
-    took(ann, window, march(8), 100)
     took(bo, door, march(6), 10)
     scenes.set_terms(owner, 50, 80, march(8))
+    took(ann, window, march(8), 100)
     scenes.assign(owner, door, id_of(cy), march(8))
     expect rents(owner, 1) == ["Ann in Window: 150.00", "Bo in Door: 3.00"]
     expect rents(owner, 8) == ["Ann in Window: 50.00", "Cy in Door: 0.00"]

@@ -78,6 +78,17 @@ export mutation set_terms(
 ) {
   check_start(db, now, week)
   seen.check_unchanged(plan_of(db, now))
+  is_fair = db.takings.all().from(week).keys().all(((day, _)) => {
+    db.terms.at(day.monday()) is some(was) and percent <= was.percent and ceiling <= was.ceiling
+  })
+
+  if not is_fair {
+    fail calls.invalid(
+      "This week has takings, so its rent can't go up. Start next week.",
+      field: "week",
+    )
+  }
+
   if db.receipts.all().keys().any(((paid_week, _)) => paid_week >= week) {
     fail calls.invalid("Rent has already been collected for that week.", field: "week")
   }

@@ -136,6 +136,24 @@ test "the owner sets the terms, and is told of a mistake" with test_tabs {
   })
 }
 
+test "the owner is told to start a rise next week, even if a guest has only entered 0"
+    with test_tabs {
+  play(() => {
+    Cast { owner, bo, cy, door, .. } = scenes.open_shop()
+    scenes.lend(bo, door, march(1), cy)
+    scenes.took(cy, door, march(1), 0)
+    tab = owner.open_tab("/setup")
+    tab.type("Weekly ceiling ($)", "300")
+    tab.type("Starting", "This week, from Mar 1")
+    tab.click("Save terms")
+    expect tab.is_visible("This week has takings, so its rent can't go up. Start next week.")
+    tab.type("Starting", "Next week, from Mar 8")
+    tab.click("Save terms")
+    expect tab.texts(css(".sums dd"))
+      == ["30% of takings, up to $200.00 a chair", "30% of takings, up to $300.00 a chair"]
+  })
+}
+
 test "the owner names the shop, and picks its currency and time zone" with test_tabs {
   play(() => {
     owner = signed_in("owner")

@@ -46,7 +46,9 @@ pub view TermsForm(overview: Overview) {
       />
     </div>
     <StartField today={overview.today} is_urgent={overview.plan.this_week is none}/>
-    <small class="muted">"Terms that start this week also cover the days already worked."</small>
+    <small class="muted">
+      "Terms that start this week also cover the days already worked, so once there are takings they can only come down."
+    </small>
     <button class="primary">"Save terms"</button>
   </form>
 }
