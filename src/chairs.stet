@@ -15,6 +15,7 @@ pub type ChairName = state.ShortName
 pub data ChairPlan {
   key id: Text,
   name: ChairName,
+  week: Date,  // So that a form from last week can't skip the warning about this one.
   this_week: Barber?,
   next_week: Barber?,
   may_remove: Bool,
@@ -30,6 +31,7 @@ fn plan_of(db: State, id: Str, week: Date) -> ChairPlan {
   ChairPlan {
     id,
     name: chair.name,
+    week,
     this_week: chair.regulars.at(week).map(barber_id => Barber(db, barber_id)),
     next_week: chair.regulars.at(weeks.next(week)).map(barber_id => Barber(db, barber_id)),
     may_remove: chair.is_unused(),

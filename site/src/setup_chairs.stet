@@ -63,8 +63,7 @@ view ChairRow(chair: ChairPlan, everyone: List<Person>, today: Date) {
           }
         >
           <h2>"Whose chair is {chair.name}?"</h2>
-          <BarberField everyone={everyone} chosen={chair.next_week?.id else ""}/>
-          <StartField today={today} is_urgent={chair.this_week is none}/>
+          <HandoverFields key={chair.week} chair={chair} everyone={everyone} today={today}/>
           <small class="muted">
             "If the chair changes hands, any days lent from then on are canceled."
           </small>
@@ -81,15 +80,36 @@ fn describe_regulars(chair: ChairPlan) -> Text {
   "{now}, then {chair.next_week?.name else "empty"} from next week"
 }
 
-view BarberField(everyone: List<Person>, chosen: Str) {
+// Asks who gets the chair and from when, and warns if its barber would lose this week.
+view HandoverFields(chair: ChairPlan, everyone: List<Person>, today: Date) {
+  live choices = everyone.filter(person => not person.is_disabled)
+  live suggested_id = @choices.first_where(it => it.id == chair.next_week?.id)?.id else ""
+
+  // Each is none until the owner has changed its field.
+  var barber_id: Text? = none
+  var week: Date? = none
+
+  <BarberField choices={@choices} chosen={@suggested_id} on.choose={@barber_id = value}/>
+  <StartField today={today} is_urgent={chair.this_week is none} on.choose={@week = value}/>
+  if chair.this_week is some(barber)
+      and @week == chair.week
+      and (@barber_id else @suggested_id) != barber.id {
+    <div class="alert warning" role="alert">
+      <Icon name={icons.triangle_alert}/>
+      <p>
+        "{barber.name} won't be able to enter this week's takings in {chair.name}, even for days already worked."
+      </p>
+    </div>
+  }
+}
+
+view BarberField(choices: List<Person>, chosen: Str, on.choose: Text) {
   <div>
     <label>
       "Regular barber"
-      <select name="barber_id" value={chosen}>
+      <select name="barber_id" value={chosen} on.change={on.choose(value)}>
         <option value="">"Nobody"</option>
-        for person in everyone if not person.is_disabled {
-          <option value={person.id}>{person.name}</option>
-        }
+        for person in choices { <option value={person.id}>{person.name}</option> }
       </select>
     </label>
   </div>

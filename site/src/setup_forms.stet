@@ -45,7 +45,7 @@ pub view TermsForm(overview: Overview) {
         required
       />
     </div>
-    <StartField today={overview.today} is_urgent={overview.plan.this_week is none}/>
+    <StartField today={overview.today} is_urgent={overview.plan.this_week is none} on.choose={}/>
     <small class="muted">
       "Terms that start this week also cover the days already worked, so once there are takings they can only come down."
     </small>
@@ -59,14 +59,14 @@ pub fn describe_terms(terms: Terms?, currency: Currency) -> Text {
 }
 
 // Asks which week a change starts in. It suggests next week, unless the change `is_urgent`.
-pub view StartField(today: Date, is_urgent: Bool) {
+pub view StartField(today: Date, is_urgent: Bool, on.choose: Date) {
   live this_week = today.monday()
   live next_week = weeks.next(@this_week)
 
   <div>
     <label>
       "Starting"
-      <select name="week" value={if is_urgent { @this_week } else { @next_week }}>
+      <select name="week" value={if is_urgent { @this_week } else { @next_week }} on.change={on.choose(value)}>
         <option value={@this_week}>"This week, from {dates.short(@this_week)}"</option>
         <option value={@next_week}>"Next week, from {dates.short(@next_week)}"</option>
       </select>
