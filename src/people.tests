@@ -1,5 +1,6 @@
+import calls { Edit }
 import test_tabs { open_tab }
-import server/scenarios { TestClient, anonymous, checkpoint }
+import server/scenarios { TestClient, anonymous, checkpoint, start }
 import ./account { mailed_code, signed_in }
 import ./main { play }
 import ./people
@@ -56,5 +57,34 @@ test "an owner can disable another, even the first, but not themselves" with sce
     ann.send(Server.people.set_disabled(id_of(ann, "owner"), true))
     expect first.send(Server.people.list()) fails e and e.kind is :signed_out
     expect ann.send(Server.people.set_disabled(ann_id, true)) fails e and e.kind is :forbidden
+  })
+}
+
+const name_is_taken = "Someone else already has that name."
+
+fn names(owner: TestClient) -> List<Text> { owner.send(Server.people.list()).map(it => it.name) }
+
+test "nobody is renamed or invited to a name that someone else has" with scenarios {
+  play(() => {
+    (owner, (ann, ann_id), (bo, _)) = (signed_in("owner"), invited("Ann"), invited("Bo"))
+    expect bo.send(Server.account.rename(Edit.of("Bo", "ann"))) fails e
+      and e.message == name_is_taken
+    inviting = Server.people.invite("Ann", "new@example.com", :barber)
+    expect owner.send(inviting) fails e and e.message == name_is_taken
+    expect ann.send(Server.account.rename(Edit.of("Ann", "ANN"))) == "ANN"
+    for _ in 0..2 {
+      owner.send(Server.people.invite("Di", "di@example.com", :barber))
+    }
+
+    owner.send(Server.people.set_disabled(ann_id, true))
+    expect owner.send(inviting) fails e and e.message == name_is_taken
+    expect names(owner).sorted() == ["ANN", "Bo", "Di", "Owner"]
+  })
+}
+
+test "each owner that the server's settings add gets a name of their own" with scenarios {
+  play(() => {
+    for name in ["second", "third"] { start(["ADMIN_EMAIL={name}@example.com"]) }
+    expect names(signed_in("third")).sorted() == ["Owner", "Owner 2", "Owner 3"]
   })
 }
