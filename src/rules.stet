@@ -19,6 +19,18 @@ pub State is saved_state.Stored {
     only_own_name = names.all_changes(before.names, (id, _, _) => id == tx.user_id)
     tx.guard_rule("only the owner can set someone else's name", is_owner or only_own_name)
 
+    // Names that already clash may stay, so this isn't among the invariants.
+    no_new_clash = names.all_changes(before.names, (id, old_name, new_name) => {
+      name_key = unicode.name_key(new_name else return true)
+      (old_name is some(name) and unicode.name_key(name) == name_key)
+        or names.all().keys().all(other => {
+          other == id or (names.get(other) is some(name) and unicode.name_key(name) != name_key)
+        })
+    })
+
+    kept_names = tx.keeps_rule("nobody gets a name that someone else has", no_new_clash)
+    proved require kept_names
+
     is_shop_unchanged = shop == before.shop
       and terms == before.terms
       and chairs.all_changes(before.chairs, (_, _, _) => false)

@@ -4,6 +4,7 @@ part validity
 
 import time { Date }
 import tzdata
+import unicode
 import server/members
 import server/private_rows { Private }
 import server/saved_state

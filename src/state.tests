@@ -60,6 +60,17 @@ test "only the owner can set someone else's name" {
     == "only the owner can set someone else's name"
 }
 
+test "nobody gets a name that someone else has" {
+  var named = sample_state()
+  for (id, name) in [("ann", "Zoë"), ("bo", "Bo"), ("cy", "zoë")] { named.names.put(id, name) }
+  expect broken_by("owner", named, db => db.names.put(each("bo", "di"), each("Zoë", " ZOE\u{308}")))
+    == "nobody gets a name that someone else has"
+
+  // Ann and Cy already clash.
+  (id, name) = each(("bo", "BO"), ("bo", "Zoe"), ("cy", "ZOË"), ("cy", "Cy"))
+  expect broken_by("owner", named, db => db.names.put(id, name)) == ""
+}
+
 test "only the owner sets up the shop" {
   (user_id, rule) = each(("owner", ""), ("ann", "only the owner sets up the shop"))
   expect broken_by(user_id, db => db.chairs.put("back", Chair { name: "Back" })) == rule
