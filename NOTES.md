@@ -3,7 +3,6 @@
 ## Open questions
 The brief is silent on these. Each has the answer that the app gives today.
 
-- **May two people have the same name?** Yes, and anyone can change theirs. The floor and the bills then can't tell them apart. The alternative is to refuse a name that's in use, as for chairs.
 
 ## Rules that always hold
 Rent
@@ -27,6 +26,7 @@ People
 - A visitor sees only the shop's name and the sign-in form. Nobody joins without the owner's invitation.
 - A barber sees their own takings, bills and payments, and nobody else's. They see the terms, and every lent day that's still to come.
 - Booking a day that hasn't come tells a barber nothing about anyone's takings.
+- Nobody gets a name that someone else has.
 - Only a barber can enter or change their own takings, and never for a day that hasn't come.
 - The owner sees everything, and may have a chair too. Only the owner sets the terms, gives out chairs, invites people and records payments.
 
@@ -49,6 +49,8 @@ People
 - A payment or a refund isn't recorded if the bill's balance or its payments have changed since the owner saw it.
 - If a payment would take a chair over its ceiling, the owner first has to refund whoever has overpaid.
 - An amount is at most 1,000,000. Changing the currency changes the symbol, and converts nothing.
+- A rename or an invitation is refused if someone else has that name, even someone who is disabled or only invited. Names are compared as chairs' are, ignoring case and the spaces around them. Someone may keep the name that they have, even if it already clashes, so they can be invited again.
+- An owner that ADMIN_EMAIL adds is called "Owner", or "Owner 2" and so on if that's taken.
 - Someone who is disabled can't sign in or be given a chair. Their bills, chair and lent days stay until the owner deals with them. An invitation can't be withdrawn while its barber has a chair.
 
 ### Settled by the owner

@@ -1,5 +1,6 @@
 // Signing in, and a user's own account.
 import calls { Edit }
+import unicode
 import server/backend { Password, Session, User }
 import ./roles
 import ./state { database, State }
@@ -24,8 +25,22 @@ export query me(user: User, db: State) -> Me {
 
 export mutation rename(user: User, edit db: State, name: Edit<UserName>) -> UserName {
   new_name = name.over(name_of(db, user.id))
-  db.names.put(user.id, new_name)
+  set_name(edit db, user.id, new_name)
   new_name
+}
+
+// Someone whose name already clashes may keep it.
+pub fn set_name(edit db: State, id: Str, name: UserName) {
+  is_own = db.names.get(id) is some(own) and unicode.name_key(own) == unicode.name_key(name)
+  if not is_own and is_taken(db, name) {
+    fail calls.invalid("Someone else already has that name.", field: "name")
+  }
+
+  db.names.put(id, name)
+}
+
+pub fn is_taken(db: State, name: Str) -> Bool {
+  db.names.all().values().any(other => unicode.name_key(other) == unicode.name_key(name))
 }
 
 export mutation sign_in(edit session: Session, email: Text, password: Password) by anyone {

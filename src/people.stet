@@ -22,8 +22,20 @@ pub fn add_first_owner() {
     "ADMIN_PASSWORD",
     database,
     Role.owner.rank(),
-    (draft, owner) => { draft.state.names.insert(owner.id, "Owner") },
+    (draft, owner) => {
+      draft.state.names.insert(owner.id, new_owners_name(draft.state))
+    },
   )
+}
+
+fn new_owners_name(db: State) -> UserName {
+  var name: Text = "Owner", number = 1
+  while account.is_taken(db, name) {
+    number += 1
+    name = "Owner {number}"
+  }
+
+  name
 }
 
 pub data Person {
@@ -62,7 +74,7 @@ Invitation is backend.Change {
   fn save(self, staff: Staff, edit db: State, edit tx: Tx) {
     member = password_reset.invite(edit tx, @email, members.as_staff(staff), database)
     members.set_role(edit tx, member.id, @role.rank(), members.as_staff(staff), database)
-    db.names.put(member.id, @name)
+    account.set_name(edit db, member.id, @name)
   }
 }
 

@@ -1,4 +1,5 @@
 import calls { Edit }
+import tasks
 import test_tabs { open_tab }
 import server/scenarios { TestClient, anonymous, checkpoint, start }
 import ./account { mailed_code, signed_in }
@@ -79,6 +80,21 @@ test "nobody is renamed or invited to a name that someone else has" with scenari
     owner.send(Server.people.set_disabled(ann_id, true))
     expect owner.send(inviting) fails e and e.message == name_is_taken
     expect names(owner).sorted() == ["ANN", "Bo", "Di", "Owner"]
+  })
+}
+
+test "of two barbers who ask for one name at once, just one gets it" with scenarios {
+  play(() => {
+    (old_names, owner) = (["Ann", "Bo"], signed_in("owner"))
+    racers = old_names.map(name => invited(name).0)
+    simulate(only: [], () => {
+      replies = tasks.map_index(2, i => {
+        racers[i].post_call(Server.account.rename(Edit.of(old_names[i], "Sam")))
+      })
+
+      expect replies.count(reply => reply.status() == 200) == 1
+      expect names(owner).count(name => name == "Sam") == 1
+    })
   })
 }
 
