@@ -35,6 +35,24 @@ test "a barber enters, corrects and clears takings, which outlast a restart" wit
   })
 }
 
+test "spaces alone aren't saved as a day's takings, but do clear them" with test_tabs {
+  play(() => {
+    tab = open_shop().ann.open_tab("/week")
+    tab.type("Today's takings ($)", "   ")
+    tab.click("Save takings")
+    expect tab.is_visible("Enter an amount.")
+      and not tab.is_visible("Your takings have been saved.")
+
+    tab.type("Today's takings ($)", "100")
+    tab.click("Save takings")
+    expect tab.texts(css(".headline dd"))[0] == "$30.00" and not tab.is_visible("Enter an amount.")
+    tab.type("Today's takings ($)", each("", "   "))
+    tab.click("Save takings")
+    expect tab.texts(css(".headline dd"))[0] == "$0.00" and tab.count(css(".took")) == 0
+    expect not tab.is_visible("Enter an amount.")
+  })
+}
+
 test "takings are saved, whatever the network does" with test_tabs {
   play(() => {
     tab = open_shop().ann.open_tab("/week")
