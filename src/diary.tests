@@ -53,6 +53,20 @@ test "spaces alone aren't saved as a day's takings, but do clear them" with test
   })
 }
 
+test "whatever is typed for a day with no takings, it's called saved just when it's stored"
+    with test_tabs {
+  play(() => {
+    tab = open_shop().ann.open_tab("/week")
+    (field, button) = each(("Today's takings ($)", "Save takings"), ("Takings ($)", "Save"))
+    if button == "Save" { tab.click("Enter Monday") }
+    tab.type(field, each("", " ", "\t", "\u{a0}", "\u{3000}", "\u{200b}", ".", "0", " 5 "))
+    tab.click(button)
+    is_stored = tab.count(css(".took")) == 1
+    expect tab.is_visible("Your takings have been saved.") == is_stored
+    expect (tab.count(css(".field-error, .form-error")) == 0) == is_stored
+  })
+}
+
 test "takings are saved, whatever the network does" with test_tabs {
   play(() => {
     tab = open_shop().ann.open_tab("/week")

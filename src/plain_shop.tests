@@ -48,6 +48,7 @@ pub table Reason   | kind: CallErrorKind | words: Str {
   not_lender       | :forbidden          | "Only its lender"
   not_seated       | :forbidden          | "don't have that chair"
   day_to_come      | :invalid            | "hasn't come yet"
+  no_amount        | :invalid            | "Enter an amount"
   no_bill          | :not_found          | "no such bill"
   nothing_due      | :invalid            | "Nothing is due"
   wrong_amount     | :invalid            | "no more than"
@@ -210,7 +211,11 @@ pub fn PlainShop.checks(self, who: Person, action: Action) -> List<(Reason, Bool
       (:not_lender, is_barber and @regular(week_of(day), chair) != who),
       (:already_taken, @slot(day, chair).guest is not none),
     ]
-    :enter(day, chair, _) => [(:day_to_come, day > @today), (:not_seated, @seat(who, day) != chair)]
+    :enter(day, chair, cents) => [
+      (:day_to_come, day > @today),
+      (:not_seated, @seat(who, day) != chair),
+      (:no_amount, cents is none and @slot(day, chair).takings is none),
+    ]
     :record(account, cents) => {
       due = @find_bill(account)?.due else 0
       [
