@@ -44,6 +44,7 @@ People
 - A past day that's freed is like any offer that nobody took, so its lender can enter takings. The week's bills are worked out without that booking, and all payments stay.
 - A guest sees their bill for a chair's week only once one of their days there has come, or they have a payment on it. Until then they see their booked day and the terms.
 - A barber who enters takings in their own chair for a day that they'd offered, and that nobody took, withdraws the offer.
+- A blank, or spaces alone, clears a day's takings. If it has none, the barber is asked for an amount.
 - Takings can be corrected at any time. If the bill was paid, the difference shows as owed or as a refund.
 - The app moves no money. The owner records each payment or refund, of up to what's due, and can strike out one that was a mistake, unless a barber would be left with more refunded than they paid, or the chair over its ceiling.
 - A payment or a refund isn't recorded if the bill's balance or its payments have changed since the owner saw it.

@@ -29,8 +29,10 @@ export mutation enter(
     // They've worked a day that they had offered, so the chair is no longer free.
     loan = db.loans.get((day, chair_id))
     if loan?.lender_id == tx.user_id and loan?.guest_id is none { db.loans.remove((day, chair_id)) }
-  } else {
+  } else if db.takings.has((day, chair_id)) {
     db.takings.remove((day, chair_id))
+  } else {
+    fail calls.invalid("Enter an amount.")
   }
 
   entered
