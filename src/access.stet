@@ -22,7 +22,13 @@ pub type LoanAction = borrow | give_back | withdraw
 
 // Returns why this user may not do `action`, or none if they may. The list of lent days asks this
 // too, so that the page offers only what the server would allow.
-pub fn loan_refusal(user_id: Str, rank: Int, loan: Loan, has_come: Bool, action: LoanAction) -> Text? {
+pub fn loan_refusal(
+  user_id: Str,
+  rank: Int,
+  loan: Loan,
+  has_come: Bool,
+  action: LoanAction,
+) -> Text? {
   (is_lender, is_guest) = (loan.lender_id == user_id, loan.guest_id == user_id)
   is_owner = roles.is_owner(rank)
   match action {

@@ -78,11 +78,13 @@ export mutation set_terms(
 ) {
   check_start(db, now, week)
   seen.check_unchanged(plan_of(db, now))
-  is_fair = db.takings.all().from(week).keys().all(((day, _)) => {
-    db.terms.at(day.monday()) is some(was) and percent <= was.percent and ceiling <= was.ceiling
+  raises_worked_week = db.takings.all().keys().any(((day, _)) => {
+    if day.monday() < week { return false }
+    was = db.terms.at(day.monday()) else return true
+    percent > was.percent or ceiling > was.ceiling
   })
 
-  if not is_fair {
+  if raises_worked_week {
     fail calls.invalid(
       "This week has takings, so its rent can't go up. Start next week.",
       field: "week",

@@ -66,7 +66,11 @@ pub view StartField(today: Date, is_urgent: Bool, on.choose: Date) {
   <div>
     <label>
       "Starting"
-      <select name="week" value={if is_urgent { @this_week } else { @next_week }} on.change={on.choose(value)}>
+      <select
+        name="week"
+        value={if is_urgent { @this_week } else { @next_week }}
+        on.change={on.choose(value)}
+      >
         <option value={@this_week}>"This week, from {dates.short(@this_week)}"</option>
         <option value={@next_week}>"Next week, from {dates.short(@next_week)}"</option>
       </select>
