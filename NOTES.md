@@ -1,8 +1,7 @@
 # Notes
 
 ## Open questions
-The brief is silent on these. Each has the answer that the app gives today.
-
+None. Those that the owner has settled are at the end.
 
 ## Rules that always hold
 Rent
@@ -35,7 +34,7 @@ People
 - The percentage is a whole number from 1 to 100. No takings can be entered for a week before the first terms.
 - The cut is worked out on a barber's whole week in a chair, and rounded down to the cent.
 - New terms, or a chair's new barber, start this week or next, and replace any change that was planned. Terms that start this week cover all of it.
-- While a week has takings in any chair, even of 0, neither its percentage nor its ceiling can go up, even if the other comes down. The refusal says to start next week. Either can come down until the week has a payment.
+- While a week has takings in any chair, even of 0, neither its percentage nor its ceiling can go up, even if the other comes down. The refusal says to start next week. Either can come down until the week has a payment. A lower percentage lowers the guests' rent too, so a lender or a later guest who had reached their ceiling can then owe more, though the chair's total never rises.
 - A chair can't change hands this week once it has takings or a payment, or a guest's day in it has come. When it changes hands, the days that its old barber had lent from then on are canceled.
 - A chair can be removed only if it has never had a barber. Otherwise it's left empty.
 - A day can be offered from today to a year ahead, unless it has takings. One that has passed can't be offered, taken or withdrawn.

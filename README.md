@@ -13,11 +13,14 @@ For every mutation, including any that's added later (src/rules.stet and src/val
 - The payments on record for a chair's week, less its refunds, never pass its ceiling, whether it's the payments or the terms that change.
 - A barber is never refunded more than they paid on a bill.
 - The terms of a week that's over or has a payment never change, and nor does who had a chair in a week that's over. Once there are takings, a new time zone can't bring back a week that's over.
+- Neither the percentage nor the ceiling goes up for a week that has takings.
 - A barber has at most one regular chair in any week.
 - Only a chair's regular barber can offer it, and only they or the owner can withdraw the offer. It never outlives their time in the chair.
 - A lent day is taken only while it's free, by the guest themselves. Only that guest or the owner can free it again.
-- A lent day that has passed stays as it was, and a new time zone can't bring it back. The exception is an offer that nobody took, which goes if its lender enters takings for that day or loses the chair for that week.
+- Once a guest's day has come, only the owner can free it, and never while it has takings. A new time zone can't put it back in the future.
+- A lent day that has passed stays as it was, and a new time zone can't bring it back. There are two exceptions. The owner can free a guest's day, and an offer that nobody took goes if its lender enters takings for that day or loses the chair for that week.
 - Only a barber can enter or change their own takings, and never for a day that hasn't come. Only the owner changes the terms, the chairs and the payments.
+- Nobody is given a name that someone else has. Names that already clash can stay.
 
 For each bill that the server sends, in a barber's week, the floor, a list or a statement (`Bill.agrees_with` in src/bills.stet):
 - It has its week's terms, and all that its own barber entered for that chair in that week.
@@ -30,10 +33,12 @@ For a chair's bills in a week, taken together (`bills.for_chair` and `access.cha
 - The lender's ceiling is the week's, less the guests' rent. A guest's is the week's, less the rent of the guests ahead. A barber and the owner get the same figures.
 - If the week has terms and the chair a regular barber, everyone with takings or payments there has exactly one bill.
 
+A barber's week, their lists and a statement have a bill only if it's their own, and they're the chair's regular barber, or one of their days there has come, or they have a payment on it (`Bill.may_be_shown_to`). The owner gets every bill. That no other reply gives a guest's takings away is only tested.
+
 The functions in src/access.stet give a barber only their own takings, bills and payments, and nothing else but the rules can look inside those rows. In src/rent.stet, a guest's share doesn't depend on what the lender took.
 
 ### Where the proofs stop
-- They trust Stet's store and sign-in, and that the clock never goes back. They also trust the code that finds the shop's date, a chair's regular barber and a role's rank (`Shop.today`, `State.regular_of` and `Role.rank`). They say nothing of a call that panics.
+- They trust Stet's store and sign-in, and that the clock never goes back. They also trust the code that finds the shop's date, a chair's regular barber and a role's rank, and that compares names (`Shop.today`, `State.regular_of`, `Role.rank` and `unicode.name_key`). They say nothing of a call that panics.
 - They say that a mutation breaks no rule. They don't say that it accepts a valid request, or saves what was asked. So it's only tested that a payment is for no more than is due, and is recorded once.
 - Some start from valid data, which a new shop is proved to have. Data that another release saved is checked when the server starts.
 - They end at the server's reply, and cover nothing on the page or in the spreadsheet.
@@ -48,19 +53,20 @@ The rules above about mutations are also checked on every change. These are chec
 src/random_weeks.tests plays 3,600 calls on both the server and a plain model of NOTES.md (src/plain_shop.tests). It covers:
 - That a valid call about the terms, a chair's barber, a lent day, takings or a payment is accepted and does what it should, and that any other is refused for a true reason.
 - That guests pay in the order of their first day, and that a barber works in one chair a day.
-- Which bills each list has, a statement's days, a barber's week and the list of lent days.
+- Which bills each list has, a statement's days, a barber's week, the list of lent days, and the days that the floor offers to free.
 
 Other tests cover:
-- Finding the shop's date, the accounts, adding and removing chairs, and all that the page shows.
+- Finding the shop's date, the accounts, adding and removing chairs, and all that the page shows, including its warnings.
 - Races, stale screens, lost replies and crashes. A payment from an old screen is tried against each later state of its bill.
 - That no reply lets another barber work out what someone took in their own chair, or what they've paid.
+- That no reply tells a barber who has only booked days to come what a guest took in that chair.
 
 `stet prove` and `stet test` run these. The tests need Node 22.15 or later.
 
 ## The code
 Start at src/state.stet, src/rules.stet, src/validity.stet and src/rent.stet. The other files in src/ export what the screens in site/src/ call, and share/ has what both sides use. Run `stet accept` after changing a saved type.
 
-The page uses Stet's look, data table, dialogs, menus, tabs, toasts, combobox, avatars and icons. A week's days, the lent days, the chairs and the people are plain lists and not data tables, since each is a few rows of buttons with no columns to compare. The rent meter is drawn by hand, as Stet has no charts.
+The page uses Stet's look, data table, dialogs, menus, tabs, toasts, combobox, avatars and icons. A week's days, the lent days, the days to free, the chairs and the people are plain lists and not data tables, since each is a few rows of buttons with no columns to compare. The rent meter is drawn by hand, as Stet has no charts.
 
 ## Putting it online
 For a hosting service, run `stet release --verify --target x86_64-linux-gnu` and then `stet deploy docker`, which adds a Dockerfile and out/backup. Ship everything in out/, and give it these settings. `stet doc DEPLOY BACKUPS` has the rest.
