@@ -11,7 +11,7 @@ pub State is saved_state.Stored {
     // A new table won't compile until it's listed here.
     State { shop, terms, names, chairs, loans, takings, receipts } = after
     is_owner = roles.is_owner(tx.role)
-    today = before.shop.today(tx.now)
+    (today, new_today) = (before.shop.today(tx.now), shop.today(tx.now))
     this_week = today.monday()
 
     // ## The shop
@@ -103,7 +103,7 @@ pub State is saved_state.Stored {
 
     // Otherwise a new time zone would get around that rule.
     stays_come = shop == before.shop or loans.all().keys().all(key => {
-      key.0 > today or key.0 <= shop.today(tx.now) or loans.get(key)?.guest_id is none
+      key.0 > today or key.0 <= new_today or loans.get(key)?.guest_id is none
     })
 
     kept_come = tx.keeps_rule("a guest's day that has come is never to come again", stays_come)
@@ -129,8 +129,8 @@ pub State is saved_state.Stored {
     }
 
     // Otherwise a new time zone would get around that rule.
-    stays_past = shop == before.shop
-      or loans.all().keys().all(((day, _)) => day >= today or day < shop.today(tx.now))
+    stays_past =
+      shop == before.shop or loans.all().keys().all(((day, _)) => day >= today or day < new_today)
     kept_past = tx.keeps_rule("a lent day that has passed never comes back", stays_past)
     proved require kept_past
 
