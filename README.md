@@ -33,7 +33,7 @@ For a chair's bills in a week, taken together (`bills.for_chair` and `access.cha
 - The lender's ceiling is the week's, less the guests' rent. A guest's is the week's, less the rent of the guests ahead. A barber and the owner get the same figures.
 - If the week has terms and the chair a regular barber, everyone with takings or payments there has exactly one bill.
 
-A barber's week, their lists and a statement have a bill only if it's their own, and they're the chair's regular barber, or one of their days there has come, or they have a payment on it (`Bill.may_be_shown_to`). The owner gets every bill. That no other reply gives a guest's takings away is only tested.
+Anyone but the owner is sent a bill, in their week, a list or a statement, only if it's their own, and they're the chair's regular barber, or one of their days there has come, or they have a payment on it (`Bill.may_be_shown_to`). That no other reply gives a guest's takings away is only tested.
 
 The functions in src/access.stet give a barber only their own takings, bills and payments, and nothing else but the rules can look inside those rows. In src/rent.stet, a guest's share doesn't depend on what the lender took.
 
