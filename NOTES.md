@@ -15,22 +15,32 @@ Rent
 Chairs
 - A chair has at most one regular barber in a week, and a barber has at most one regular chair.
 - Who had a chair in a week that's over never changes. Once there are takings or payments, a week that's over stays over.
-- Only a chair's regular barber can offer it, and an offer never outlives their time in the chair.
-- Only one guest can take a lent day, and never the lender.
+- Only a chair's regular barber can offer it, and an offer never outlives their time in the chair. Recording a guest offers nothing.
+- A chair has at most one guest a day, and never its regular barber. Guests take their days themselves, but the owner can record one for a day that has passed.
 - Once a guest's day has come, only the owner can free it, and never while it has takings.
-- A lent day that has passed stays as it was, unless the owner frees it, or it's an offer that lapses (see below).
+- A lent day that has passed stays as it was, unless the owner records or frees its guest, or it's an offer that lapses (see below).
 - A day's takings belong to whoever had the chair that day, and a barber works in one chair a day.
+
+Closed weeks
+- Only the owner closes or reopens a week. It has to be over, and each guest's day in it has to have takings.
+- While a week is closed, none of its takings, guests or rents change, even for the owner, and no time zone brings it back.
+
+History
+- Every change to takings leaves one true line. So does each guest whom the owner records or frees, and each closing and reopening.
+- No line is ever changed or removed, even if its bill goes.
+- Changing someone else's takings, recording a guest and reopening a week each need a reason.
+- The history never shows a barber anyone else's takings. They read only the lines about their own takings or their being recorded or freed, and the closings and reopenings.
 
 People
 - A visitor sees only the shop's name and the sign-in form. Nobody joins without the owner's invitation.
 - A barber sees their own takings, bills and payments, and nobody else's. They see the terms, and every lent day that's still to come.
 - Booking a day that hasn't come tells a barber nothing about anyone's takings.
 - Nobody gets a name that someone else has.
-- Only a barber can enter or change their own takings, and never for a day that hasn't come.
+- Only a barber or the owner can enter or change that barber's takings, and never for a day that hasn't come. They stay that barber's.
 - The owner sees everything, and may have a chair too. Only the owner sets the terms, gives out chairs, invites people and records payments.
 
 ## Other rules
-- A week runs from Monday to Sunday, in the shop's time zone. That can't be changed to one where a lent day that has passed isn't over, or a guest's day that has come hasn't begun, or, once there are takings or payments, to one where it's still last week.
+- A week runs from Monday to Sunday, in the shop's time zone. That can't be changed to one where a lent day that has passed isn't over, or a guest's day that has come hasn't begun, or to one where it's still last week, if that week is closed or the shop has takings or payments.
 - The percentage is a whole number from 1 to 100. No takings can be entered for a week before the first terms.
 - The cut is worked out on a barber's whole week in a chair, and rounded down to the cent.
 - New terms, or a chair's new barber, start this week or next, and replace any change that was planned. Terms that start this week cover all of it.
@@ -39,12 +49,22 @@ People
 - A chair can be removed only if it has never had a barber. Otherwise it's left empty.
 - A day can be offered from today to a year ahead, unless it has takings. One that has passed can't be offered, taken or withdrawn.
 - A lender can withdraw an offer until it's taken. A guest can give a day back until it has come, and it's then on offer again. The owner can do either for them. A guest is warned of this before taking a day, and once it has come is told to ask the owner.
-- The owner can free a guest's day, however old, if it has no takings, from that week's floor and after confirming. An entry of 0 counts as takings. It's refused if the day's guest has changed since the owner saw it.
-- A past day that's freed is like any offer that nobody took, so its lender can enter takings. The week's bills are worked out without that booking, and all payments stay.
+- The owner can free a guest's day, however old, if it has no takings and its week is open, from that week's floor and after confirming. An entry of 0 counts as takings. It's refused if the day's guest has changed since the owner saw it.
+- A past day that's freed is like any offer that nobody took, so its lender can enter takings. If it was never offered, no offer is left. The week's bills are worked out without that booking, and all payments stay.
 - A guest sees their bill for a chair's week only once one of their days there has come, or they have a payment on it. Until then they see their booked day and the terms.
-- A barber who enters takings in their own chair for a day that they'd offered, and that nobody took, withdraws the offer.
+- Takings in a barber's own chair, for a day that they'd offered and that nobody took, withdraw the offer, whoever enters them.
 - A blank, or spaces alone, clears a day's takings. If it has none, the barber is asked for an amount.
-- Takings can be corrected at any time. If the bill was paid, the difference shows as owed or as a refund.
+- Takings can be corrected whenever their week is open. If the bill was paid, the difference shows as owed or as a refund.
+- From a week's floor, the owner can enter, change or clear takings wherever that day's barber could. It's refused if the amount or the day's barber isn't what the owner saw. An owner needs no reason for their own takings.
+- The owner can record a guest for a day that has passed, offered or not, if the chair has a regular barber that week, and no guest or takings that day. The guest can't have borrowed another chair or have takings that day. It's then like any guest's day.
+- The owner can correct the takings of someone who is disabled, or record them as a guest, but not someone who hasn't accepted their invitation. A guest can be recorded in such a person's chair.
+- A reason is up to 140 characters, and not blank. Whoever reads a line reads its reason, so the form says who that is.
+- Weeks can be closed in any order. If guests' days have no takings, the refusal names them.
+- Before closing, the owner is shown the days that each regular barber could enter and hasn't, even one who is disabled or only invited. They count as days off. Closing is refused if the week's takings or guests have changed since then, even if they've been changed back.
+- In a closed week, payments, refunds and striking out go on. The floor, My week and each bill say "Closed", and offer nothing that would be refused for it. A barber is told to ask the owner. The spreadsheet's last column is "Closed", with "Yes" or "No".
+- A week's history is oldest first, on its floor and in My week. A line says who did it, and the date and time that the shop had then. Saving the same amount adds none. A week from before there was a history starts open, with no lines.
+- A line shows people and chairs by the names that they have now. A chair that has been removed goes by the name that it had when the line was written.
+- The owner's giving back a guest's day that's still to come counts as freeing it, and leaves a line. A day that a barber gives back, or that's canceled when its chair changes hands, leaves none.
 - The app moves no money. The owner records each payment or refund, of up to what's due, and can strike out one that was a mistake, unless a barber would be left with more refunded than they paid, or the chair over its ceiling.
 - A payment or a refund isn't recorded if the bill's balance or its payments have changed since the owner saw it.
 - If a payment would take a chair over its ceiling, the owner first has to refund whoever has overpaid.
@@ -60,6 +80,6 @@ The brief is silent on these, and the owner has decided them.
 - A barber who has a chair may borrow another. That day's rent counts toward the lender's ceiling, and not their own. A barber may also have no chair, and only ever be a guest.
 - An offer that nobody took stays on record after its day, but lapses if its lender enters takings for that day, or the chair changes hands that same week.
 - If a chair changes hands in midweek, its new barber has the whole week. The old one can't enter takings that they hadn't yet, and pays no rent on them. The owner is warned of that, with the barber's name, before giving away or emptying a chair from this week.
-- A barber may change takings that have been paid for, however old, and the earlier figure isn't shown anywhere.
+- A barber may change takings that have been paid for, however old, while their week is open. The earlier figure stays in its history.
 - A guest isn't told when their day is canceled, or its offer has changed. A day just leaves their list if its chair changes hands. If an offer is replaced while their press on Take is on its way, they get the new one, with its own note and lender.
-- Until the shop has takings or payments, a new time zone can bring back a week that's over for some hours, so that a new shop can correct its zone. That week's terms and chairs can then be changed.
+- Until the shop has takings or payments, a new time zone can bring back a week that's over, and isn't closed, for some hours, so that a new shop can correct its zone. That week's terms and chairs can then be changed.
