@@ -8,7 +8,7 @@ import ../share/money { Amount }
 import ../share/weeks
 import ./billing { Charge, Sitting }
 import ./roles { Role }
-import ./state { Loan, Payment, Receipts, State }
+import ./state { Line, Loan, Payment, Receipts, State }
 
 // ## Lent days
 
@@ -53,11 +53,10 @@ pub fn loan_for(db: State, tx: Tx, chair_id: Str, day: Date, action: LoanAction)
 
 // ## Takings and bills
 
+const not_your_chair = "You don't have that chair on that day."
+
 pub fn check_has_chair(db: State, tx: Tx, chair_id: Str, day: Date) {
-  has_others_takings = db.takings.get((day, chair_id)) is some(row) and row.owner != tx.user_id
-  if db.chair_for(tx.user_id, day) != chair_id or has_others_takings {
-    fail calls.forbidden("You don't have that chair on that day.")
-  }
+  if db.chair_for(tx.user_id, day) != chair_id { fail calls.forbidden(not_your_chair) }
 }
 
 // Returns none if nothing has been entered, or if the user may not see it.
@@ -68,6 +67,17 @@ pub fn takings(db: State, user: User, chair_id: Str, day: Date) -> Amount? {
 
   stored = try db.takings.get((day, chair_id))
   if may_see(user, stored.owner) { opened(stored) } else { none }
+}
+
+// Returns a day's takings, for the user to change.
+pub fn takings_to_change(db: State, tx: Tx, chair_id: Str, day: Date) -> Amount? {
+  claim if succeeds and result is not none {
+    db.takings.row((day, chair_id))?.owner == tx.user_id
+  }
+
+  stored = try db.takings.get((day, chair_id))
+  if stored.owner != tx.user_id { fail calls.forbidden(not_your_chair) }
+  opened(stored)
 }
 
 // Returns just the charges that the user may see. A charge is the same whoever is looking.
@@ -177,6 +187,17 @@ pub fn receipts(db: State, tx: Tx, chair_id: Str, week: Date) -> Receipts {
 
   if not roles.is_owner(tx.role) { fail calls.forbidden("Only the owner records payments.") }
   opened(db.receipts.get((week, chair_id)) else return Receipts {})
+}
+
+// ## The history
+
+// Returns just the lines that the user may see, oldest first.
+pub fn lines(db: State, user: User, week: Date) -> List<Line> {
+  claim user.role >= Role.owner.rank()
+    or every line in result { line.about?.barber_id == user.id or line.deed is :closed | :reopened }
+
+  all = db.history.all().under(week).values().map(row => opened(row))
+  all.filter(line => may_see(user, line.about?.barber_id else return true))
 }
 
 fn may_see(user: User, barber_id: Str) -> Bool { user.id == barber_id or roles.is_owner(user.role) }

@@ -8,6 +8,7 @@ import ./account
 import ./bills { Bill }
 import ./books
 import ./chairs
+import ./history { Line }
 import ./rent { Terms }
 import ./state { State }
 
@@ -26,6 +27,7 @@ pub data Diary {
   entries: List<Entry>,
   bills: List<Bill>,
   unsettled: List<Bill>,
+  lines: List<Line>,
 }
 
 // Gives the week that `day` is in, or else this week.
@@ -36,6 +38,7 @@ export query for_week(user: User, db: State, now: Now, day: Date?) -> Diary {
     and every bill in result.bills { bill.may_be_shown_to(user, db, db.shop.today(now)) }
   claim succeeds
     and every bill in result.unsettled { bill.may_be_shown_to(user, db, db.shop.today(now)) }
+  claim succeeds and every line in result.lines { line.may_be_shown_to(user) }
 
   today = db.shop.today(now)
   week = (day else today).monday()
@@ -46,6 +49,8 @@ export query for_week(user: User, db: State, now: Now, day: Date?) -> Diary {
     entries: weeks.days(week).map(it => entry_for(db, user, it, today)),
     bills: own_bills.sorted_by(bill => bill.lender is not none),
     unsettled: books.list(user, db, now, :unsettled).filter(bill => bill.id.barber_id == user.id),
+    lines: history.for_week(db, user, week)
+      .filter(line => line.about is none or line.about?.barber.id == user.id),
   }
 }
 

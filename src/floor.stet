@@ -7,6 +7,7 @@ import ./access
 import ./account
 import ./bills { Bill }
 import ./chairs
+import ./history { Line }
 import ./lending { Listing }
 import ./rent { Terms }
 import ./state { State }
@@ -16,7 +17,13 @@ pub data Slot { key day: Date, is_lent: Bool, guest: Text?, takings: Amount? }
 // The first bill is the regular barber's. An empty chair has none.
 pub data Station { key id: Text, name: Text, slots: List<Slot>, bills: List<Bill> }
 
-pub data Floor { week: Date, terms: Terms?, stations: List<Station>, freeable: List<Listing> }
+pub data Floor {
+  week: Date,
+  terms: Terms?,
+  stations: List<Station>,
+  freeable: List<Listing>,
+  lines: List<Line>,
+}
 
 // Gives the week that `day` is in, or else this week.
 export query for_week(staff: Staff, db: State, now: Now, day: Date?) -> Floor {
@@ -40,6 +47,7 @@ export query for_week(staff: Staff, db: State, now: Now, day: Date?) -> Floor {
     terms: db.terms.at(week),
     stations,
     freeable: lending.freeable(db, owner, week, today),
+    lines: history.for_week(db, owner, week),
   }
 }
 

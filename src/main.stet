@@ -20,9 +20,11 @@ import ./state { database }
 // Only these functions can look inside a private row.
 claim never uses private_rows.read_as except [
   access.takings,
+  access.takings_to_change,
   access.charges,
   access.payments,
   access.receipts,
+  access.lines,
   state.State.rules,
   state.State.invariants,
 ]

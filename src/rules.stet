@@ -9,7 +9,7 @@ pub State is saved_state.Stored {
 
   fn rules(before: State, after: State, edit tx: saved_state.Tx) {
     // A new table won't compile until it's listed here.
-    State { shop, terms, names, chairs, loans, takings, receipts } = after
+    State { shop, terms, names, chairs, loans, takings, receipts, history } = after
     is_owner = roles.is_owner(tx.role)
     (today, new_today) = (before.shop.today(tx.now), shop.today(tx.now))
     this_week = today.monday()
@@ -177,6 +177,33 @@ pub State is saved_state.Stored {
       tx.keeps_rule("the terms of a week that has a payment never change", keeps_paid_terms)
     proved require kept_paid_terms
 
+    // ## The history
+
+    lines_stay = history.all_old_rows(before.history, _ => false)
+    kept_lines = tx.keeps_rule("no line is ever changed or removed", lines_stay)
+    proved require kept_lines
+
+    takings_leave_lines = takings.all_changes(before.takings, (key, _, _) => {
+      line = after.line_added(before, key.0.monday()) else return false
+      line.deed is :takings(_, _) and line.is_about(key)
+    })
+
+    kept_takings_lines = tx.keeps_rule("every change to takings leaves a line", takings_leave_lines)
+    proved require kept_takings_lines
+
+    // A line has to be its week's next, so one change can't leave two.
+    lines_are_true = history.all_changes(before.history, ((week, number), _, row) => {
+      line = opened(row else return true)
+      clock = before.shop.clock(tx.now)
+      number == before.history.count_under(week)
+        and line.author_id == tx.user_id
+        and (line.date == clock.date and line.time_of_day == clock.time)
+        and line.is_true(week, before, after)
+    })
+
+    kept_true_lines = tx.keeps_rule("a line says who did what, and when", lines_are_true)
+    proved require kept_true_lines
+
     // ## All the rows
 
     // No mutation can make them invalid. Only the tests that break a rule on purpose skip this.
@@ -227,6 +254,37 @@ pub State is saved_state.Stored {
       after.receipts.all_changes(before.receipts, (key, _, _) => after.covers_refunds(key))
     checks.guard_rule("a barber is never refunded more than they paid", refunds_covered)
   }
+}
+
+// Returns the line that `week` has gained since `before`.
+fn State.line_added(self, before: State, week: Date) -> Line? {
+  key = (week, before.history.count_under(week))
+  if before.history.has(key) { none } else { opened(try @history.get(key)) }
+}
+
+fn Line.is_about(self, key: ChairDay) -> Bool {
+  @about is some(it) and it.day == key.0 and it.chair_id == key.1
+}
+
+// Returns whether what it says was done is what happened in `week`, between these two states.
+fn Line.is_true(self, week: Date, before: State, after: State) -> Bool {
+  Workday { barber_id, chair_id, day, .. } = @about else return false
+  key: ChairDay = (day, chair_id)
+  day.monday() == week and match @deed {
+    :takings(was, now) => was != now
+      and before.has_takings(key, barber_id, was)
+      and after.has_takings(key, barber_id, now)
+    else => false
+  }
+}
+
+fn State.has_takings(self, key: ChairDay, barber_id: Str, amount: Amount?) -> Bool {
+  row = @takings.get(key) else return amount is none
+  row.owner == barber_id and amount == opened(row)
+}
+
+fn opened<T: Copy + Owned>(row: Private<T>) -> T {
+  row.read(private_rows.read_as(row.owner)) else never
 }
 
 // A day that's still on offer has no takings, or they'd be the wrong barber's once it was taken.

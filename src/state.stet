@@ -2,9 +2,10 @@
 part rules
 part validity
 
-import time { Date }
+import time { Date, TimeOfDay }
 import tzdata
 import unicode
+import zone
 import server/members
 import server/private_rows { Private }
 import server/saved_state
@@ -23,6 +24,9 @@ pub type ShortName = Text
   where not it.is_blank() and it.char_count() <= 30, "Enter a name of up to 30 characters."
 
 pub type Note = Text where it.char_count() <= 140, "Keep the note to 140 characters."
+
+pub type Reason = Text
+  where not it.is_blank() and it.char_count() <= 140, "Give a reason of up to 140 characters."
 
 pub data Shop { name: ShortName, currency: Currency, time_zone: Text }
 
@@ -68,6 +72,22 @@ pub fn Receipts.total_from(self, barber_id: Str) -> Money {
   @payments.sum(it => if it.barber_id == barber_id { it.amount } else { 0 })
 }
 
+// What a line of a week's history says was done.
+pub type Deed = takings(was: Amount?, now: Amount?) | recorded | freed | closed | reopened
+
+// One barber's day in a chair. It has the chair's name, since a line can outlast its chair.
+pub data Workday { barber_id: Text, chair_id: Text, chair: Text, day: Date }
+
+// The date and the time are the shop's, so a new time zone changes no line.
+pub data Line {
+  deed: Deed,
+  about: Workday?,
+  author_id: Text,
+  date: Date,
+  time_of_day: TimeOfDay,
+  reason: Reason?,
+} where (about is none) == (deed is :closed | :reopened)
+
 pub type State {
   pub shop: Shop = Shop { name: "Chair Rent", currency: :dollars, time_zone: "UTC" },
   pub terms: Schedule<Terms> = Schedule {},
@@ -81,6 +101,9 @@ pub type State {
 
   // The key has the week's Monday. Several barbers share a row, so it's private to the chair.
   pub receipts: store.Table<ChairDay, Private<Receipts>> = store.Table(),
+
+  // The key has the week's Monday, and how many of its lines came before.
+  pub history: store.Table<(Date, Int), Private<Line>> = store.Table(),
 }
 
 pub State is store.Tables
@@ -97,10 +120,12 @@ pub const store_options: saved_state.Options = saved_state.Options {
   },
 }
 
-pub fn Shop.today(self, now: Moment) -> Date {
+pub fn Shop.clock(self, now: Moment) -> zone.LocalTime {
   local = tzdata.load(@time_zone) else panic("only a known time zone is saved")
-  local.to_local(now).date
+  local.to_local(now)
 }
+
+pub fn Shop.today(self, now: Moment) -> Date { @clock(now).date }
 
 pub fn Shop.this_week(self, now: Moment) -> Date { @today(now).monday() }
 

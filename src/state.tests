@@ -30,6 +30,29 @@ fn enter(edit db: State, day: Int, barber_id: Str, amount: Amount) {
   db.takings.put((march(day), "window"), Private(barber_id, amount))
 }
 
+// The line that a mutation would add at the start of `today`.
+fn line_by(author_id: Str, deed: Deed, barber_id: Str, day: Int, chair_id: Str = "window") -> Line {
+  Line {
+    deed,
+    about: Workday { barber_id, chair_id, chair: "A chair", day: march(day) },
+    author_id,
+    date: today,
+    time_of_day: TimeOfDay.from_ms_since_midnight(0),
+    reason: none,
+  }
+}
+
+fn add_line(edit db: State, line: Line, week: Date = this_week) {
+  db.history.put((week, db.history.count_under(week)), Private(line.about?.barber_id else "", line))
+}
+
+// A barber enters or changes their own takings, and leaves a line.
+fn enter_with_line(edit db: State, day: Int, barber_id: Str, amount: Amount) {
+  was = db.takings.get((march(day), "window")).map(row => opened(row))
+  enter(edit db, day, barber_id, amount)
+  add_line(edit db, line_by(barber_id, :takings(was, amount), barber_id, day))
+}
+
 fn lend(edit db: State, day: Int, lender_id: Str, guest_id: Text?) {
   db.loans.put((march(day), "window"), Loan { lender_id, guest_id })
 }
@@ -200,6 +223,7 @@ test "a day that has passed lapses if its lender works it or loses the chair, un
   works_it = broken_by("bo", lent, db => {
     db.loans.remove(key)
     db.takings.put(key, Private("bo", 10))
+    add_line(edit db, line_by("bo", :takings(none, 10), "bo", 8, chair_id: "door"))
   })
 
   expect (works_it == "") == (guest_id is none)
@@ -207,7 +231,7 @@ test "a day that has passed lapses if its lender works it or loses the chair, un
 
 test "only a barber can enter or change their takings" {
   rule = "only a barber can enter or change their takings"
-  expect broken_by("cy", with_takings(), db => enter(edit db, 9, "cy", 10)) == ""
+  expect broken_by("cy", with_takings(), db => enter_with_line(edit db, 9, "cy", 10)) == ""
   user_id = each("bo", "owner")
   expect broken_by(user_id, with_takings(), db => enter(edit db, 9, "cy", 10)) == rule
   expect broken_by(user_id, db => enter(edit db, 8, "ann", 10)) == rule
@@ -215,15 +239,15 @@ test "only a barber can enter or change their takings" {
 }
 
 test "takings aren't entered for a day that hasn't come" {
-  expect broken_by("ann", db => enter(edit db, 8, "ann", 10)) == ""
-  expect broken_by("cy", db => enter(edit db, 9, "cy", 10)) == ""
+  expect broken_by("ann", db => enter_with_line(edit db, 8, "ann", 10)) == ""
+  expect broken_by("cy", db => enter_with_line(edit db, 9, "cy", 10)) == ""
   expect broken_by("ann", db => enter(edit db, 10, "ann", 10))
     == "takings aren't entered for a day that hasn't come"
 }
 
 test "a day's takings belong to whoever had the chair" {
   rule = "a day's takings belong to whoever had the chair"
-  expect broken_by("bo", db => enter(edit db, 8, "bo", 10)) == rule
+  expect broken_by("bo", db => enter_with_line(edit db, 8, "bo", 10)) == rule
   expect broken_by("cy", with_takings(), day: march(8), db => lend(edit db, 9, "ann", none)) == rule
 
   var worked = sample_state()
@@ -232,7 +256,7 @@ test "a day's takings belong to whoever had the chair" {
 
   var offered = sample_state()
   lend(edit offered, 8, "ann", none)
-  expect broken_by("ann", offered, db => enter(edit db, 8, "ann", 10)) == rule
+  expect broken_by("ann", offered, db => enter_with_line(edit db, 8, "ann", 10)) == rule
 }
 
 test "the terms of a week that has takings never go up" {
@@ -286,4 +310,45 @@ test "the terms of a week that has a payment never change" {
   expect broken_by("owner", paid, db => db.terms.set_from(march(15), cheaper)) == ""
   expect broken_by("owner", paid, db => db.terms.set_from(this_week, cheaper))
     == "the terms of a week that has a payment never change"
+}
+
+test "no line is ever changed or removed" {
+  rule = "no line is ever changed or removed"
+  var worked = sample_state()
+  enter_with_line(edit worked, 9, "cy", 150)
+  (user_id, other) = (each("cy", "owner"), line_by("cy", :takings(none, 10), "cy", 9))
+  expect broken_by(user_id, worked, db => db.history.remove((this_week, 0))) == rule
+  expect broken_by(user_id, worked, db => db.history.put((this_week, 0), Private("cy", other)))
+    == rule
+}
+
+test "every change to takings leaves a line" {
+  rule = "every change to takings leaves a line"
+  expect broken_by("cy", each(sample_state(), with_takings()), db => enter(edit db, 9, "cy", 10))
+    == rule
+  expect broken_by("cy", with_takings(), db => db.takings.remove((today, "window"))) == rule
+  expect broken_by("cy", with_takings(), db => enter(edit db, 9, "cy", 150)) == ""
+}
+
+test "a line says who did what, and when" {
+  rule = "a line says who did what, and when"
+  line = line_by("cy", :takings(150, 10), "cy", 9)
+  (lines, expected): (List<Line>, Str) = each(
+    ([line], ""),
+    ([line, line], rule),
+    ([Line { ..line, author_id: "owner" }], rule),
+    ([Line { ..line, date: this_week }], rule),
+    ([Line { ..line, time_of_day: TimeOfDay.from_ms_since_midnight(1) }], rule),
+    ([Line { ..line, deed: :takings(none, 10) }], rule),
+    ([Line { ..line, deed: :takings(150, 11) }], rule),
+    ([line_by("cy", :takings(150, 10), "ann", 9)], rule),
+  )
+  expect expected == broken_by("cy", with_takings(), db => {
+    enter(edit db, 9, "cy", 10)
+    for it in lines { add_line(edit db, it) }
+  })
+
+  // Nothing was done at all.
+  invented = Line { ..line, deed: each(:takings(150, 150), :takings(150, 10), :recorded, :freed) }
+  expect broken_by("cy", with_takings(), db => add_line(edit db, invented)) == rule
 }

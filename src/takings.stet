@@ -1,15 +1,15 @@
 // Entering a day's takings.
 import calls { Edit }
 import time { Date }
-import server/backend { Tx, User }
+import server/backend { Tx }
 import server/private_rows { Private }
 import ../share/money { Amount }
 import ./access
+import ./history
 import ./state { State }
 
 // Enters, corrects or, given none, clears what the user took in this chair on this day.
 export mutation enter(
-  user: User,
   edit db: State,
   edit tx: Tx,
   chair_id: Text,
@@ -22,7 +22,8 @@ export mutation enter(
     fail calls.invalid("The owner hasn't set the rent for that week.")
   }
 
-  entered = change.over(access.takings(db, user, chair_id, day))
+  was = access.takings_to_change(db, tx, chair_id, day)
+  entered = change.over(was)
   if entered is some(amount) {
     db.takings.put((day, chair_id), Private(tx.user_id, amount))
 
@@ -33,6 +34,10 @@ export mutation enter(
     db.takings.remove((day, chair_id))
   } else {
     fail calls.invalid("Enter an amount.")
+  }
+
+  if entered != was {
+    history.add_for_day(edit db, tx, :takings(was, entered), tx.user_id, chair_id, day)
   }
 
   entered

@@ -1,0 +1,84 @@
+import calls { Edit }
+import server/scenarios { TestClient, wait }
+import ./diary
+import ./floor
+import ./main { play }
+import ./scenes { Cast, id_of, march, open_shop, took }
+import ./shop { Details }
+
+with scenarios
+
+// The lines in a barber's own week, and those on the owner's floor.
+pub fn own_lines(barber: TestClient, day: Int = 1) -> List<Text> {
+  barber.send(Server.diary.for_week(march(day))).lines.map(in_brief)
+}
+
+pub fn all_lines(owner: TestClient, day: Int = 1) -> List<Text> {
+  owner.send(Server.floor.for_week(march(day))).lines.map(in_brief)
+}
+
+fn in_brief(line: Line) -> Text {
+  deed: Text = match line.deed {
+    :takings(was, now) =>
+      "{was.map(it => "{it}") else "none"} to {now.map(it => "{it}") else "none"}"
+    :recorded => "recorded"
+    :freed => "freed"
+    :closed => "closed"
+    :reopened => "reopened"
+  }
+
+  about = line.about.map(it => " for {it.barber.name} in {it.chair} {it.day.day}") else ""
+  "{line.author}: {deed}{about}{line.reason.map(it => " ({it})") else ""}"
+}
+
+test "each change to takings leaves a line in its day's week, for its barber and the owner" {
+  play(() => {
+    Cast { owner, ann, bo, cy, window, door } = open_shop()
+    wait(168h)
+    took(ann, window, march(2), 0)
+    took(bo, door, march(1), 70)
+    took(ann, window, march(2), 50, was: 0)
+    took(ann, window, march(2), 50, was: 50)
+    took(ann, window, march(2), none, was: 50)
+    expect took(ann, window, march(2), none) fails _
+
+    lines = all_lines(owner)
+    expect lines == [
+      "Ann: none to 0.00 for Ann in Window 2", "Bo: none to 70.00 for Bo in Door 1",
+      "Ann: 0.00 to 50.00 for Ann in Window 2", "Ann: 50.00 to none for Ann in Window 2",
+    ]
+    expect own_lines(ann) == lines[..1] + lines[2..] and own_lines(bo) == lines[1..2]
+    expect own_lines(cy).is_empty() and own_lines(owner).is_empty()
+    expect all_lines(owner, day: 8).is_empty()
+  })
+}
+
+test "a line has the shop's date and time, and keeps them in a new time zone" {
+  play(() => {
+    Cast { owner, ann, window, .. } = open_shop()
+    wait(24h)
+    took(ann, window, march(1), 50)
+    details = owner.send(Server.shop.overview()).details
+    hawaii = Details { ..details, time_zone: "Pacific/Honolulu" }
+    _ = owner.send(Server.shop.set_details(Edit.of(details, hawaii)))
+    took(ann, window, march(1), 60, was: 50)
+    lines = ann.send(Server.diary.for_week(none)).lines
+    expect lines.map(it => "{it.date} {it.time_of_day.hour}") == ["2027-03-02 9", "2027-03-01 23"]
+  })
+}
+
+test "a line follows its chair's name, and outlasts the chair" {
+  play(() => {
+    Cast { owner, ann, window, .. } = open_shop()
+    took(ann, window, march(1), 50)
+    _ = owner.send(Server.chairs.rename(window, Edit.of("Window", "Front")))
+    expect own_lines(ann) == ["Ann: none to 50.00 for Ann in Front 1"]
+
+    took(ann, window, march(1), none, was: 50)
+    scenes.assign(owner, window, none, march(1))
+    owner.send(Server.chairs.remove(window))
+    expect own_lines(ann)
+      == ["Ann: none to 50.00 for Ann in Window 1", "Ann: 50.00 to none for Ann in Front 1"]
+    expect all_lines(owner) == own_lines(ann)
+  })
+}
