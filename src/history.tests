@@ -1,4 +1,5 @@
 import calls { Edit }
+import test_tabs { BrowserTab, css }
 import server/scenarios { TestClient, wait }
 import ./diary
 import ./floor
@@ -80,5 +81,36 @@ test "a line follows its chair's name, and outlasts the chair" {
     expect own_lines(ann)
       == ["Ann: none to 50.00 for Ann in Window 1", "Ann: 50.00 to none for Ann in Front 1"]
     expect all_lines(owner) == own_lines(ann)
+  })
+}
+
+// ## Through the page
+
+// Leaves out when each was done.
+pub fn shown_lines(tab: BrowserTab) -> List<Text> {
+  tab.texts(css("#history tbody td")).chunks(4).map(cells => cells[1..].join(" | "))
+}
+
+test "the floor and My week show a week's lines, oldest first" with test_tabs {
+  play(() => {
+    Cast { owner, ann, bo, cy, window, door } = open_shop()
+    took(bo, door, march(1), 1_250.5)
+    wait(29h)
+    took(ann, window, march(2), 0)
+    took(ann, window, march(2), none, was: 0)
+
+    tab = owner.open_tab("/floor")
+    lines = shown_lines(tab)
+    expect lines == [
+      "Bo | Bo's takings in Door on Monday, from nothing to $1,250.50 | ",
+      "Ann | Ann's takings in Window on Tuesday, from nothing to $0.00 | ",
+      "Ann | Ann's takings in Window on Tuesday, from $0.00 to nothing | ",
+    ]
+    expect tab.texts(css("#history td:first-child"))[..2]
+      == ["Mar 1, 2027, 9:00 AM", "Mar 2, 2027, 2:00 PM"]
+    expect shown_lines(ann.open_tab("/week")) == lines[1..]
+    expect cy.open_tab("/week").count(css("#history")) == 0
+    tab.click("Next week")
+    expect tab.count(css("#history")) == 0
   })
 }

@@ -14,6 +14,7 @@ import ../../src/shop
 import ./bill_card { Meter }
 import ./bill_parts { BalanceBadge, BillLink, EarlierBills, Totals }
 import ./dates
+import ./history_table { HistoryTable }
 import ./layout { Shell }
 import ./setup_forms { describe_terms }
 
@@ -52,6 +53,7 @@ view FloorScreen(day: Date? = none) at "/floor" in Shell {
       </ul>
     </section>
   }
+  <HistoryTable key={@shown.week} lines={@shown.lines} currency={@currency}/>
 }
 
 view FirstSteps() {

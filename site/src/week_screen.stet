@@ -6,6 +6,7 @@ import ../../src/shop
 import ./bill_card { BillCard }
 import ./bill_parts { EarlierBills }
 import ./dates
+import ./history_table { HistoryTable }
 import ./layout { Shell }
 import ./setup_forms { describe_terms }
 import ./week_days { DayRow, TakingsForm }
@@ -49,6 +50,7 @@ view WeekScreen(day: Date? = none) at "/week" in Shell {
       <a href="/lending">"See which days are on offer"</a>
     </div>
   }
+  <HistoryTable key={@mine.week} lines={@mine.lines} currency={@currency}/>
 }
 
 // A guest has no bill until their day has come, so this is where they read the terms.
