@@ -69,16 +69,21 @@ pub fn takings(db: State, user: User, chair_id: Str, day: Date) -> Amount? {
   if may_see(user, stored.owner) { opened(stored) } else { none }
 }
 
-// Returns a day's takings, for the user to change.
-pub fn takings_to_change(db: State, tx: Tx, chair_id: Str, day: Date) -> Amount? {
-  claim if succeeds and result is not none {
+// Returns one barber's takings, for them or the owner to change.
+pub fn takings_to_change(db: State, tx: Tx, barber_id: Str, chair_id: Str, day: Date) -> Amount? {
+  claim if succeeds and result is not none and tx.role < Role.owner.rank() {
     db.takings.row((day, chair_id))?.owner == tx.user_id
   }
 
   stored = try db.takings.get((day, chair_id))
-  if stored.owner != tx.user_id { fail calls.forbidden(not_your_chair) }
+  if stored.owner != barber_id or not (barber_id == tx.user_id or roles.is_owner(tx.role)) {
+    fail calls.forbidden(not_your_chair)
+  }
+
   opened(stored)
 }
+
+pub fn needs_reason(user_id: Str, barber_id: Str) -> Bool { user_id != barber_id }
 
 // Returns just the charges that the user may see. A charge is the same whoever is looking.
 pub fn charges(db: State, user: User, chair_id: Str, week: Date, today: Date) -> List<Charge> {

@@ -154,6 +154,7 @@ fn set_up_users(name: Str) -> Customer {
   borrowed = guest.send(Server.lending.upcoming()).filter(it => it.may_give_back)
   guest.send(Server.lending.give_back(Seen.of(borrowed[1].lent)))
   scenes.took(barber, chair_id, march(1), 500)
+  owner.send(scenes.correcting(barber_id, chair_id, march(1), 400, was: 500, reason: name))
   owner.send(paying(barber, 50))
   scenes.assign(owner, chair_id, none, march(8))
   Customer {
@@ -162,6 +163,7 @@ fn set_up_users(name: Str) -> Customer {
     staff_only: [
       "/_calls/people/*", "/_calls/chairs/*", "/_calls/floor/*", "/_calls/payments/*",
       "/_calls/shop/set_details", "/_calls/shop/set_terms", "/_calls/shop/time_zones",
+      "/_calls/takings/correct",
     ],
     refused: [(signed_out, "/_calls/account/me")],
     leavers: [(leaver, owner.new_call(Server.people.set_disabled(leaver_id, true)))],

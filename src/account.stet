@@ -1,7 +1,7 @@
 // Signing in, and a user's own account.
 import calls { Edit }
 import unicode
-import server/backend { Password, Session, User }
+import server/backend { Password, Session, Tx, User }
 import ./roles
 import ./state { database, State }
 
@@ -15,6 +15,13 @@ pub fn name_of(db: State, user_id: Str) -> UserName { db.names.get(user_id) else
 pub data Barber { id: Text, name: Text }
 
 pub fn Barber.new(db: State, id: Str) -> Barber { Barber { id, name: name_of(db, id) } }
+
+// Someone who has since been disabled passes.
+pub fn check_has_joined(db: State, tx: Tx, id: Str) {
+  if tx.members.get(id)?.invited != false {
+    fail calls.invalid("{name_of(db, id)} hasn't accepted their invitation.")
+  }
+}
 
 // The first owner comes from the server's settings, and nobody can sign in until there is one.
 export query has_owner(_: User?, db: State) -> Bool by anyone { db.names.size() > 0 }

@@ -11,6 +11,7 @@ import ./chairs
 import ./history { Line }
 import ./rent { Terms }
 import ./state { State }
+import ./takings
 
 // The chair that the barber has on some day. It has a lender if they've borrowed it.
 pub data Seat { chair_id: Text, chair: Text, lender: Text? }
@@ -61,7 +62,7 @@ fn entry_for(db: State, user: User, day: Date, today: Date) -> Entry {
     seat,
     offer: offer_for(db, user.id, day, today),
     takings: if seat is some(it) { access.takings(db, user, it.chair_id, day) } else { none },
-    may_enter: seat is not none and day <= today and db.terms.at(day.monday()) is not none,
+    may_enter: seat is not none and takings.why_not_enter(db, day, today) is none,
   }
 }
 

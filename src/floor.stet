@@ -4,15 +4,25 @@ import server/backend { Now, Staff, User }
 import ../share/money { Amount }
 import ../share/weeks
 import ./access
-import ./account
+import ./account { Barber }
 import ./bills { Bill }
 import ./chairs
 import ./history { Line }
 import ./lending { Listing }
 import ./rent { Terms }
 import ./state { State }
+import ./takings
 
-pub data Slot { key day: Date, is_lent: Bool, guest: Text?, takings: Amount? }
+pub data Slot {
+  key day: Date,
+  is_lent: Bool,
+  guest: Text?,
+  takings: Amount?,
+  correction: Correction?,  // It's none if the owner can't enter takings here.
+}
+
+// A query can't see the accounts, so the page also checks that this barber has joined.
+pub data Correction { barber: Barber, needs_reason: Bool }
 
 // The first bill is the regular barber's. An empty chair has none.
 pub data Station { key id: Text, name: Text, slots: List<Slot>, bills: List<Bill> }
@@ -38,7 +48,7 @@ export query for_week(staff: Staff, db: State, now: Now, day: Date?) -> Floor {
   stations = db.chairs.all().keys().map(id => Station {
     id,
     name: chairs.name_of(db, id),
-    slots: weeks.days(week).map(it => slot_for(db, owner, id, it)),
+    slots: weeks.days(week).map(it => slot_for(db, owner, id, it, today)),
     bills: bills.for_chair(db, owner, id, week, today),
   })
 
@@ -51,12 +61,19 @@ export query for_week(staff: Staff, db: State, now: Now, day: Date?) -> Floor {
   }
 }
 
-fn slot_for(db: State, owner: User, chair_id: Str, day: Date) -> Slot {
+fn slot_for(db: State, owner: User, chair_id: Str, day: Date, today: Date) -> Slot {
   loan = db.loans.get((day, chair_id))
   Slot {
     day,
     is_lent: loan is not none,
     guest: (loan?.guest_id).map(id => Text(account.name_of(db, id))),
     takings: access.takings(db, owner, chair_id, day),
+    correction: correction_for(db, owner, chair_id, day, today),
   }
+}
+
+fn correction_for(db: State, owner: User, chair_id: Str, day: Date, today: Date) -> Correction? {
+  id = try db.barber_in(chair_id, day)
+  if takings.why_not_correct(db, id, chair_id, day, today) is not none { return none }
+  Correction { barber: Barber(db, id), needs_reason: access.needs_reason(owner.id, id) }
 }

@@ -138,9 +138,18 @@ pub State is saved_state.Stored {
 
     only_own_takings = takings.all_old_rows(before.takings, row => row.owner == tx.user_id)
       and takings.all_new_values(before.takings, row => row.owner, id => id == tx.user_id)
-    kept_only_own_takings =
-      tx.keeps_rule("only a barber can enter or change their takings", only_own_takings)
+    kept_only_own_takings = tx.keeps_rule(
+      "only a barber or the owner changes their takings",
+      is_owner or only_own_takings,
+    )
     proved require kept_only_own_takings
+
+    same_barber = takings.all_changes(before.takings, (_, old_row, new_row) => {
+      old_row is none or new_row is none or old_row?.owner == new_row?.owner
+    })
+
+    kept_same_barber = tx.keeps_rule("takings that are changed stay their barber's", same_barber)
+    proved require kept_same_barber
 
     none_early = takings.all_changes(before.takings, ((day, _), _, _) => day <= today)
     kept_none_early = tx.keeps_rule("takings aren't entered for a day that hasn't come", none_early)
@@ -203,6 +212,21 @@ pub State is saved_state.Stored {
 
     kept_true_lines = tx.keeps_rule("a line says who did what, and when", lines_are_true)
     proved require kept_true_lines
+
+    has_reasons = history.all_changes(before.history, (_, _, row) => {
+      line = opened(row else return true)
+      line.reason is not none or match line.deed {
+        :takings(_, _) => line.about?.barber_id == line.author_id
+        :recorded | :reopened => false
+        :freed | :closed => true
+      }
+    })
+
+    kept_reasons = tx.keeps_rule(
+      "changing another's takings, recording a guest and reopening need a reason",
+      has_reasons,
+    )
+    proved require kept_reasons
 
     // ## All the rows
 

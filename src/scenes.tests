@@ -5,11 +5,13 @@ import server/scenarios { TestClient, wait }
 import ../share/money { Amount, Percent }
 import ./account { signed_in }
 import ./chairs
+import ./floor
 import ./lending
 import ./payments { paying }
 import ./people { invited }
 import ./shop
-import ./takings
+import ./takings { Reason, Takings }
+import ./bills
 
 pub fn march(day: Int) -> Date { Date.of(2027, 3, day) else panic("that's a day in March") }
 
@@ -71,4 +73,33 @@ pub fn lend(lender: TestClient, chair_id: Str, day: Date, guest: TestClient) {
 
 pub fn took(barber: TestClient, chair_id: Str, day: Date, amount: Amount?, was: Amount? = none) {
   _ = barber.send(Server.takings.enter(chair_id, day, Edit.of(was, amount)))
+}
+
+// The call that corrects this barber's takings, from a floor that shows `was`.
+pub fn correcting(
+  barber_id: Str,
+  chair_id: Str,
+  day: Date,
+  amount: Amount?,
+  was: Amount? = none,
+  reason: Reason? = "From the till",
+) -> calls.ExportCall<()> {
+  Server.takings.correct(Seen.of(Takings { chair_id, day, barber_id, amount: was }), amount, reason)
+}
+
+pub fn slot_of(owner: TestClient, chair_id: Str, day: Date) -> floor.Slot {
+  stations = owner.send(Server.floor.for_week(day)).stations
+  slots = stations.filter(it => it.id == chair_id).flat_map(it => copy it.slots)
+  slots.first_where(it => it.day == day) else panic("the floor has each chair's days")
+}
+
+// What's due on each bill of the first week that this person sees.
+pub fn owed(viewer: TestClient) -> List<Text> {
+  viewer.send(Server.bills.for_week(march(1))).map(it => "{it.barber} in {it.chair}: {it.due}")
+}
+
+// Returns the id of Di, who doesn't accept.
+pub fn invite_di(owner: TestClient) -> Text {
+  owner.send(Server.people.invite("Di", "di@example.com", :barber))
+  owner.send(Server.people.list()).first_where(it => it.name == "Di")?.id else panic("Di is listed")
 }

@@ -157,6 +157,10 @@ pub fn State.barber_in(self, chair_id: Str, day: Date) -> Text? {
   @regular_of(chair_id, day.monday())
 }
 
+pub fn State.is_away(self, barber_id: Str, chair_id: Str, day: Date) -> Bool {
+  @borrowed_chair(barber_id, day) is some(borrowed) and borrowed != chair_id
+}
+
 // Returns the id of the chair that this barber can work in on `day`.
 pub fn State.chair_for(self, barber_id: Str, day: Date) -> Text? {
   if @borrowed_chair(barber_id, day) is some(chair_id) { return chair_id }

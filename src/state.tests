@@ -229,13 +229,23 @@ test "a day that has passed lapses if its lender works it or loses the chair, un
   expect (works_it == "") == (guest_id is none)
 }
 
-test "only a barber can enter or change their takings" {
-  rule = "only a barber can enter or change their takings"
+test "only a barber or the owner changes their takings" {
+  rule = "only a barber or the owner changes their takings"
   expect broken_by("cy", with_takings(), db => enter_with_line(edit db, 9, "cy", 10)) == ""
-  user_id = each("bo", "owner")
-  expect broken_by(user_id, with_takings(), db => enter(edit db, 9, "cy", 10)) == rule
-  expect broken_by(user_id, db => enter(edit db, 8, "ann", 10)) == rule
-  expect broken_by(user_id, with_takings(), db => db.takings.remove((march(9), "window"))) == rule
+  expect broken_by("owner", with_takings(), db => correct_cy(edit db, "Typo")) == ""
+  expect broken_by("bo", with_takings(), db => enter(edit db, 9, "cy", 10)) == rule
+  expect broken_by("bo", db => enter(edit db, 8, "ann", 10)) == rule
+  expect broken_by("bo", with_takings(), db => db.takings.remove((march(9), "window"))) == rule
+}
+
+fn correct_cy(edit db: State, reason: Reason?) {
+  enter(edit db, 9, "cy", 10)
+  add_line(edit db, Line { ..line_by("owner", :takings(150, 10), "cy", 9), reason })
+}
+
+test "takings that are changed stay their barber's" {
+  expect broken_by("owner", with_takings(), db => enter(edit db, 9, each("owner", "ann"), 10))
+    == "takings that are changed stay their barber's"
 }
 
 test "takings aren't entered for a day that hasn't come" {
@@ -351,4 +361,9 @@ test "a line says who did what, and when" {
   // Nothing was done at all.
   invented = Line { ..line, deed: each(:takings(150, 150), :takings(150, 10), :recorded, :freed) }
   expect broken_by("cy", with_takings(), db => add_line(edit db, invented)) == rule
+}
+
+test "changing another's takings, recording a guest and reopening need a reason" {
+  rule = "changing another's takings, recording a guest and reopening need a reason"
+  expect broken_by("owner", with_takings(), db => correct_cy(edit db, none)) == rule
 }
