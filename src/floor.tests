@@ -2,9 +2,11 @@ import calls
 import test_tabs { css }
 import server/scenarios { wait }
 import ./account { signed_in }
+import ./history { shown_lines }
 import ./main { play }
 import ./scenes { Cast, busy_shop, march, took }
 import ./lending
+import ./people
 
 with scenarios
 
@@ -114,5 +116,66 @@ test "a day isn't freed if its guest changes while the owner is being asked" wit
     wait(5s)
     expect tab.has_text(css("body"), "has changed since")
     expect tab.texts(css("#freeable small")) == ["Lent by Ann to Bo"]
+  })
+}
+
+test "the owner corrects a day from its tile, and has to give a reason" with test_tabs {
+  play(() => {
+    Cast { owner, ann, window, .. } = scenes.open_shop()
+    took(ann, window, march(1), 3_000)
+    tab = owner.open_tab("/floor")
+    tab.click("Edit Monday in Window")
+    expect tab.value("Takings ($)") == "3000.00"
+    tab.type("Takings ($)", "300")
+    tab.type("Reason", each(Text("   "), "x".repeat(141)))
+    tab.click("Save")
+    expect tab.has_text(css("dialog"), "Give a reason") and tab.is_visible("$200.00 owed")
+    tab.type("Reason", "One zero too many")
+    tab.click("Save")
+    expect tab.count(css("dialog[open]")) == 0 and tab.is_visible("$90.00 owed")
+
+    tab.click("Edit Monday in Window")
+    tab.type("Takings ($)", "")
+    tab.type("Reason", "She was off")
+    tab.click("Save")
+    expect shown_lines(tab)[1..] == [
+      "Owner | Ann's takings in Window on Monday, from $3,000.00 to $300.00 | One zero too many",
+      "Owner | Ann's takings in Window on Monday, from $300.00 to nothing | She was off",
+    ]
+    expect shown_lines(ann.open_tab("/week")) == shown_lines(tab)
+  })
+}
+
+test "a correction isn't saved at the first press if the takings have changed meanwhile"
+    with test_tabs {
+  play(() => {
+    Cast { owner, ann, window, .. } = scenes.open_shop()
+    took(ann, window, march(1), 300)
+    tab = owner.open_tab("/floor")
+    tab.click("Edit Monday in Window")
+    tab.type("Takings ($)", "310")
+    tab.type("Reason", "From the till")
+    tab.set_network(:offline)
+    took(ann, window, march(1), 320, was: 300)
+    tab.set_network(:ok)
+    wait(each(0s, 1m))
+    tab.click("Save")
+    wait(5s)
+    expect tab.has_text(css("dialog"), "has changed since") and tab.is_visible("$96.00 owed")
+    expect tab.texts(css(".entered")) == ["Monday, Mar 1 has $320.00. A blank clears it."]
+    tab.click("Save")
+    expect tab.is_visible("$93.00 owed")
+  })
+}
+
+test "a tile is a button only where its barber has joined, and could enter takings" with test_tabs {
+  play(() => {
+    Cast { owner, bo, window, door, .. } = scenes.open_shop()
+    scenes.assign(owner, window, scenes.invite_di(owner), march(1))
+    wait(24h)
+    owner.send(Server.people.set_disabled(scenes.id_of(bo), true))
+    tab = owner.open_tab("/floor")
+    expect tab.count(css(".slots button")) == 2
+    expect tab.is_visible("Enter Monday in Door") and tab.is_visible("Enter Tuesday in Door")
   })
 }

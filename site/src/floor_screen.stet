@@ -10,9 +10,11 @@ import ../../src/books
 import ../../src/floor { Slot, Station }
 import ../../src/lending { Listing }
 import ../../src/payments { Balance }
+import ../../src/people { Person }
 import ../../src/shop
 import ./bill_card { Meter }
 import ./bill_parts { BalanceBadge, BillLink, EarlierBills, Totals }
+import ./corrections { TakingsDialog }
 import ./dates
 import ./history_table { HistoryTable }
 import ./layout { Shell }
@@ -22,6 +24,8 @@ view FloorScreen(day: Date? = none) at "/floor" in Shell {
   live shown = await Server.floor.for_week(day)
   live overview = await Server.shop.overview()
   live unsettled = await Server.books.list(:unsettled)
+  live everyone = await Server.people.list()
+  live joined = @everyone.filter(person => not person.is_invited)
   live currency = @overview.details.currency
   live all_bills = @shown.stations.flat_map(station => station.bills)
 
@@ -35,7 +39,9 @@ view FloorScreen(day: Date? = none) at "/floor" in Shell {
         <span class="muted">{describe_terms(@shown.terms, @currency)}</span>
       </header>
       <div class="stations">
-        for station in @shown.stations { <StationCard station={station} currency={@currency}/> }
+        for station in @shown.stations {
+          <StationCard station={station} joined={@joined} currency={@currency}/>
+        }
       </div>
     </section>
   } else if @shown.week == @overview.today.monday() {
@@ -67,7 +73,7 @@ view FirstSteps() {
   </div>
 }
 
-view StationCard(station: Station, currency: Currency) {
+view StationCard(station: Station, joined: List<Person>, currency: Currency) {
   <article class="card stack station">
     <header class="row">
       <h3>{station.name}</h3>
@@ -78,7 +84,9 @@ view StationCard(station: Station, currency: Currency) {
     if station.bills.first() is some(regular) {
       <Meter bill={regular} currency={currency}/>
       <ol class="slots" aria-label="Takings in {station.name}">
-        for slot in station.slots { <SlotTile slot={slot} currency={currency}/> }
+        for slot in station.slots {
+          <SlotTile station={station} slot={slot} joined={joined} currency={currency}/>
+        }
       </ol>
       <ul class="list">
         for bill in station.bills { <BillRow bill={bill} currency={currency}/> }
@@ -89,23 +97,49 @@ view StationCard(station: Station, currency: Currency) {
   </article>
 }
 
-// A tile has room only for whole amounts. The exact one is on the barber's bill.
-view SlotTile(slot: Slot, currency: Currency) {
+view SlotTile(station: Station, slot: Slot, joined: List<Person>, currency: Currency) {
+  live verb = if slot.takings is none { "Enter" } else { "Edit" }
+  var is_open = false
+
   <li class.lent={slot.is_lent} class.taken={slot.guest is not none}>
-    <small>{locale.date(slot.day, :short_weekday)}</small>
-    <b>
-      if slot.takings is some(amount) {
-        "{currency.symbol}{amount.to_int(:half_up).with_commas()}"
-      } else if slot.guest is not none {
-        "Lent"
-      } else if slot.is_lent {
-        "Free"
-      } else {
-        "–"
+    if slot.correction is some(correction) and joined.any(it => it.id == correction.barber.id) {
+      <button
+        class="plain"
+        aria-label="{@verb} {locale.date(slot.day, :weekday)} in {station.name}"
+        on.click={@is_open = true}
+      >
+        <SlotFigures slot={slot} currency={currency}/>
+      </button>
+      if @is_open {
+        <TakingsDialog
+          station={station}
+          slot={slot}
+          correction={correction}
+          currency={currency}
+          on.close={@is_open = false}
+        />
       }
-    </b>
-    if slot.guest is some(name) { <small class="guest-name">{name.cut(' ').0}</small> }
+    } else {
+      <div><SlotFigures slot={slot} currency={currency}/></div>
+    }
   </li>
+}
+
+// A tile has room only for whole amounts. The exact one is on the barber's bill.
+view SlotFigures(slot: Slot, currency: Currency) {
+  <small>{locale.date(slot.day, :short_weekday)}</small>
+  <b>
+    if slot.takings is some(amount) {
+      "{currency.symbol}{amount.to_int(:half_up).with_commas()}"
+    } else if slot.guest is not none {
+      "Lent"
+    } else if slot.is_lent {
+      "Free"
+    } else {
+      "–"
+    }
+  </b>
+  if slot.guest is some(name) { <small class="guest-name">{name.cut(' ').0}</small> }
 }
 
 view BillRow(bill: Bill, currency: Currency) {

@@ -1,0 +1,63 @@
+// The dialogs in which the owner puts a day right.
+import calls
+import widgets/dialog { Dialog }
+import widgets/toasts
+import ../../share/money { Currency }
+import ../../src/floor { Correction, Slot, Station }
+import ../../src/takings { Takings }
+import ./dates
+import ./layout { DialogButtons, Field }
+
+pub view TakingsDialog(
+  station: Station,
+  slot: Slot,
+  correction: Correction,
+  currency: Currency,
+  on.close,
+) {
+  live barber = correction.barber
+  live decision = calls.deciding_on(
+    Takings { chair_id: station.id, day: slot.day, barber_id: @barber.id, amount: slot.takings }
+  )
+
+  <Dialog aria-label="{@barber.name}'s takings" on.close={on.close()}>
+    <form
+      key="{station.id} {slot.day}"
+      on.submit={
+        await Server.takings.correct(@decision.seen, form)
+        toasts.show("The takings have been saved.", kind: :success)
+        on.close()
+      }
+    >
+      <h2>"{@barber.name}'s takings in {station.name}"</h2>
+      <p class="entered">
+        "{dates.long(slot.day)} has "
+        if slot.takings is some(amount) {
+          "{currency.show(amount)}. A blank clears it."
+        } else {
+          "no takings."
+        }
+      </p>
+      <Field
+        label="Takings ({currency.symbol})"
+        name="amount"
+        inputmode="decimal"
+        autocomplete="off"
+        value={slot.takings}
+        required={slot.takings is none}
+      />
+      <ReasonField readers={@barber.name} is_needed={correction.needs_reason}/>
+      <DialogButtons accept="Save" on.cancel={on.close()}/>
+    </form>
+  </Dialog>
+}
+
+pub view ReasonField(readers: Str, is_needed: Bool = true) {
+  <Field
+    label={if is_needed { "Reason" } else { "Reason (optional)" }}
+    name="reason"
+    autocomplete="off"
+    required={is_needed}
+  />
+  <small class="muted">"{readers} can read this in the week's history."</small>
+}
