@@ -51,6 +51,9 @@ pub fn loan_for(db: State, tx: Tx, chair_id: Str, day: Date, action: LoanAction)
   saved
 }
 
+// When it's the owner who gives a day back, that goes in the week's history.
+pub fn is_freeing(tx: Tx) -> Bool { roles.is_owner(tx.role) }
+
 // ## Takings and bills
 
 const not_your_chair = "You don't have that chair on that day."

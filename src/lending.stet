@@ -1,14 +1,16 @@
 // Lending a chair for a day, and borrowing one.
 import calls { Seen }
 import time { Date }
-import server/backend { Now, Tx, User }
+import server/backend { Now, Staff, Tx, User }
 import ../share/weeks
 import ./access { LoanAction }
 import ./account { Barber }
 import ./chairs
+import ./history
 import ./state { ChairDay, Loan, State }
 
 pub type Note = state.Note
+pub type Reason = state.Reason
 
 const max_days_ahead = 366
 const already_worked = "You've already entered takings for that day."
@@ -95,8 +97,51 @@ export mutation borrow(edit db: State, edit tx: Tx, chair_id: Text, day: Date) {
   db.loans.put((day, chair_id), Loan { ..loan, guest_id: tx.user_id })
 }
 
-// Puts the day on offer again. It takes what was seen, so the owner can't remove a newer guest.
-// The owner can do this to a guest's day that has passed, too.
+// Says who worked a chair as its guest, on a day that has passed.
+export mutation record_guest(
+  _: Staff,
+  edit db: State,
+  edit tx: Tx,
+  chair_id: Text,
+  day: Date,
+  guest_id: Text,
+  reason: Reason,
+) {
+  lender_id = db.regular_of(chair_id, day.monday())
+    else fail calls.invalid("That chair has no regular barber that week.")
+  if why_not_record(db, chair_id, day, db.shop.today(tx.now)) is some(why) {
+    fail calls.invalid(why)
+  }
+
+  account.check_has_joined(db, tx, guest_id)
+  guest = account.name_of(db, guest_id)
+  if guest_id == lender_id {
+    fail calls.invalid("That's {guest}'s own chair.", field: "guest_id")
+  }
+
+  if db.borrowed_chair(guest_id, day) is not none {
+    fail calls.invalid("{guest} borrowed another chair that day.", field: "guest_id")
+  }
+
+  if has_worked(db, guest_id, day) {
+    fail calls.invalid("{guest} already has takings for that day.", field: "guest_id")
+  }
+
+  loan = db.loans.get((day, chair_id)) else Loan { lender_id, was_offered: false }
+  db.loans.put((day, chair_id), Loan { ..loan, guest_id })
+  history.add_for_day(edit db, tx, :recorded, guest_id, chair_id, day, reason: reason)
+}
+
+// Returns why the owner can't record anyone in a chair that has a regular barber.
+pub fn why_not_record(db: State, chair_id: Str, day: Date, today: Date) -> Text? {
+  if day >= today { return "That day isn't over yet." }
+  if db.guest_in((day, chair_id)) is not none { return "That chair already has a guest that day." }
+  if db.takings.has((day, chair_id)) { return "That chair already has takings for that day." }
+  none
+}
+
+// Puts the day on offer again, if it ever was. It takes what was seen, so the owner can't remove a
+// newer guest. The owner can do this to a guest's day that has passed, too.
 export mutation give_back(edit db: State, edit tx: Tx, seen: Seen<LentDay>) {
   LentDay { chair_id, day, .. } = seen.value
   loan = access.loan_for(db, tx, chair_id, day, :give_back)
@@ -106,7 +151,15 @@ export mutation give_back(edit db: State, edit tx: Tx, seen: Seen<LentDay>) {
     fail calls.invalid("That day has takings, so it can't be given back.")
   }
 
-  db.loans.put((day, chair_id), Loan { ..loan, guest_id: none })
+  if loan.was_offered {
+    db.loans.put((day, chair_id), Loan { ..loan, guest_id: none })
+  } else {
+    db.loans.remove((day, chair_id))
+  }
+
+  if loan.guest_id is some(guest_id) and access.is_freeing(tx) {
+    history.add_for_day(edit db, tx, :freed, guest_id, chair_id, day)
+  }
 }
 
 export mutation withdraw(edit db: State, edit tx: Tx, chair_id: Text, day: Date) {
@@ -131,7 +184,11 @@ fn why_busy(db: State, barber_id: Str, day: Date) -> Text? {
     return "You've already borrowed a chair that day."
   }
 
-  if db.takings.count_by(it => it.barber, (day, barber_id)) > 0 { already_worked } else { none }
+  if has_worked(db, barber_id, day) { already_worked } else { none }
+}
+
+fn has_worked(db: State, barber_id: Str, day: Date) -> Bool {
+  db.takings.count_by(it => it.barber, (day, barber_id)) > 0
 }
 
 // After a chair has changed hands, this cancels the days that are no longer their lender's to lend.

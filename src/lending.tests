@@ -3,10 +3,12 @@ import test_tabs { css }
 import server/scenarios { TestClient, becomes_true, wait }
 import ./bills
 import ./floor
+import ./history { all_lines, own_lines }
 import ./main { play }
 import ./payments { paying }
 import ./takings
-import ./scenes { Cast, id_of, lend, march, open_shop, took }
+import ./scenes { Cast, correcting, id_of, lend, march, open_shop, owed, recording, slot_of, took }
+import ./people
 
 with scenarios
 
@@ -239,6 +241,140 @@ test "an offer for a day that has passed lapses if its lender worked it, or lose
     scenes.assign(owner, door, id_of(cy), march(1))
     stations = owner.send(Server.floor.for_week(none)).stations
     expect stations.map(it => it.slots[0].is_lent) == [false, false]
+  })
+}
+
+// ## Recording a guest
+
+test "the owner records who covered a day that has passed, and the bills follow" {
+  play(() => {
+    Cast { owner, ann, cy, window, .. } = open_shop()
+    took(ann, window, march(1), 700)
+    owner.send(paying(ann, 200))
+    covering = recording(id_of(cy), window, march(2))
+    wait(24h)
+    expect owner.send(covering) fails e and e.message == "That day isn't over yet."
+    wait(24h)
+    for barber in [copy ann, copy cy] {
+      expect barber.send(covering) fails e and e.kind is :forbidden
+    }
+
+    owner.send(covering)
+
+    took(cy, window, march(2), 400)
+    expect dues(owner) == ["Ann: -120.00", "Cy: 120.00"]
+    expect took(ann, window, march(2), 50) fails e and e.kind is :forbidden
+    expect owner.send(paying(cy, 120)) fails e and e.message.contains("First refund")
+    owner.send(paying(ann, 120))
+    owner.send(paying(cy, 120))
+  })
+}
+
+test "a guest is recorded only in a chair that was free, and only if they were free too" {
+  play(() => {
+    Cast { owner, ann, bo, cy, window, door } = open_shop()
+    (ann_id, bo_id, cy_id, di_id) = (id_of(ann), id_of(bo), id_of(cy), scenes.invite_di(owner))
+    took(ann, window, march(1), 0)
+    lend(ann, window, march(3), cy)
+    wait(72h)
+    took(bo, door, march(2), 100)
+    back = owner.send(Server.chairs.add("Back"))
+    refusals: List<(Text, Text, Int, Text)> = [
+      (cy_id, window, 1, "That chair already has takings for that day."),
+      (ann_id, window, 2, "That's Ann's own chair."),
+      (bo_id, window, 2, "Bo already has takings for that day."),
+      (bo_id, window, 3, "That chair already has a guest that day."),
+      (cy_id, door, 3, "Cy borrowed another chair that day."),
+      (di_id, window, 2, "Di hasn't accepted their invitation."),
+      (cy_id, back, 2, "That chair has no regular barber that week."),
+    ]
+    for (guest_id, chair_id, day, message) in refusals {
+      expect owner.send(recording(guest_id, chair_id, march(day))) fails e and e.message == message
+    }
+
+    owner.send(Server.people.set_disabled(cy_id, true))
+    owner.send(recording(cy_id, window, march(2)))
+    owner.send(correcting(cy_id, window, march(2), 150))
+    expect dues(owner) == ["Ann: 0.00", "Cy: 45.00"]
+    expect ann.send(Server.bills.for_week(march(1)))[0].share.ceiling == 155
+  })
+}
+
+test "a recorded guest pays in the order of their day, and each reads only their own lines" {
+  play(() => {
+    Cast { owner, ann, bo, cy, window, door } = open_shop()
+    lend(ann, window, march(3), bo)
+    wait(48h)
+    took(bo, window, march(3), 500)
+    expect dues(bo) == ["Bo: 150.00"]
+    wait(24h)
+    owner.send(recording(id_of(cy), window, march(2)))
+    owner.send(correcting(id_of(cy), window, march(2), 400))
+    expect dues(owner) == ["Ann: 0.00", "Cy: 120.00", "Bo: 80.00"]
+    expect ann.send(Server.bills.for_week(march(1)))[0].share.ceiling == 0
+
+    lines = all_lines(owner)
+    expect lines == [
+      "Bo: none to 500.00 for Bo in Window 3",
+      "Owner: recorded for Cy in Window 2 (Covered)",
+      "Owner: none to 400.00 for Cy in Window 2 (From the till)",
+    ]
+    expect own_lines(bo) == lines[..1] and own_lines(cy) == lines[1..] and own_lines(ann).is_empty()
+
+    expect owner.send(correcting(id_of(bo), door, march(3), 10)) fails e
+      and e.message == "Bo borrowed another chair that day."
+    for (barber, chair_id) in [(copy ann, copy window), (copy bo, copy door)] {
+      expect owner.send(correcting(id_of(barber), chair_id, march(5), 10)) fails e
+        and e.message == "That day hasn't come yet."
+    }
+  })
+}
+
+test "a recorded day that's freed is left as its barber had it, offered or not" {
+  play(() => {
+    Cast { owner, ann, cy, window, .. } = open_shop()
+    was_offered = each(true, false)
+    if was_offered { ann.send(Server.lending.offer(window, march(1), "")) }
+    wait(24h)
+    owner.send(recording(id_of(cy), window, march(1)))
+    listed = owner.send(Server.floor.for_week(none)).freeable
+    owner.send(Server.lending.give_back(Seen.of(listed[0].lent)))
+    expect slot_of(owner, window, march(1)).is_lent == was_offered
+    expect own_lines(cy)[1..] == ["Owner: freed for Cy in Window 1"]
+    took(ann, window, march(1), 100)
+  })
+}
+
+test "a guest's lines stay when their bill goes" {
+  play(() => {
+    Cast { owner, ann, cy, window, .. } = open_shop()
+    lend(ann, window, march(1), cy)
+    took(cy, window, march(1), 400)
+    took(cy, window, march(1), none, was: 400)
+    owner.send(Server.lending.give_back(first_seen(owner)))
+    expect own_lines(cy) == [
+      "Cy: none to 400.00 for Cy in Window 1",
+      "Cy: 400.00 to none for Cy in Window 1",
+      "Owner: freed for Cy in Window 1",
+    ]
+    expect owed(cy).is_empty() and all_lines(owner) == own_lines(cy) and own_lines(ann).is_empty()
+  })
+}
+
+test "if a barber enters takings as the owner records a guest in their chair, just one succeeds" {
+  play(() => {
+    Cast { owner, ann, cy, window, .. } = open_shop()
+    covering = recording(id_of(cy), window, march(1))
+    entering = Server.takings.enter(window, march(1), calls.Edit.of(none, 100))
+    wait(24h)
+    simulate(only: [], () => {
+      statuses = tasks.map_index(2, i => {
+        (if i == 0 { owner.post_call(covering) } else { ann.post_call(entering) }).status()
+      })
+
+      expect (statuses == [200, 403] and dues(owner) == ["Ann: 0.00", "Cy: 0.00"])
+        or (statuses == [400, 200] and dues(owner) == ["Ann: 30.00"])
+    })
   })
 }
 

@@ -61,17 +61,19 @@ pub State is saved_state.Stored {
     // ## Lent days
 
     only_regulars_offer = loans.all_changes(before.loans, ((day, chair_id), old_loan, new_loan) => {
-      lender_id = new_loan?.lender_id else return true
-      old_loan?.lender_id == lender_id
+      Loan { lender_id, guest_id, was_offered, .. } = new_loan else return true
+      if not was_offered { return old_loan is none and guest_id is not none }
+      (old_loan?.lender_id == lender_id and old_loan?.was_offered == true)
         or (lender_id == tx.user_id and before.regular_of(chair_id, day.monday()) == lender_id)
     })
 
     kept_offers = tx.keeps_rule("only a chair's regular barber can offer it", only_regulars_offer)
     proved require kept_offers
 
-    one_guest = loans.all_changes(before.loans, (_, old_loan, new_loan) => {
+    one_guest = loans.all_changes(before.loans, ((day, _), old_loan, new_loan) => {
       match (old_loan?.guest_id, new_loan?.guest_id) {
-        (none, some(guest_id)) => old_loan is not none and guest_id == tx.user_id
+        (none, some(guest_id)) =>
+          (old_loan is not none and guest_id == tx.user_id) or (is_owner and day < today)
         (some(guest_id), none) => guest_id == tx.user_id or is_owner
         (old_guest, new_guest) => old_guest == new_guest
       }
@@ -81,7 +83,8 @@ pub State is saved_state.Stored {
     proved require kept_guests
 
     only_own_offers = loans.all_changes(before.loans, (_, old_loan, new_loan) => {
-      new_loan is not none or old_loan?.lender_id == tx.user_id or is_owner
+      offer = old_loan else return true
+      new_loan is not none or not offer.was_offered or offer.lender_id == tx.user_id or is_owner
     })
 
     kept_only_own_offers =
@@ -109,18 +112,22 @@ pub State is saved_state.Stored {
     kept_come = tx.keeps_rule("a guest's day that has come is never to come again", stays_come)
     proved require kept_come
 
-    // The owner can still free a guest's day. An offer that nobody took can still lapse, if its
-    // lender enters takings for that day, or if the chair changes hands in midweek.
+    // The owner can still record or free a guest. An offer that nobody took can still lapse, if its
+    // lender has takings for that day, or if the chair changes hands in midweek.
     keeps_past_loans = loans.all_changes(before.loans, ((day, chair_id), old_loan, new_loan) => {
       if day >= today { return true }
-      offer = old_loan else return false
+      offer = old_loan else return is_owner and new_loan?.was_offered == false
       if offer.guest_id is not none {
+        if not offer.was_offered { return is_owner and new_loan is none }
         return is_owner and new_loan == Loan { ..offer, guest_id: none }
       }
 
-      has_lapsed = takings.get((day, chair_id))?.owner == offer.lender_id
+      if new_loan is some(taken) {
+        return is_owner and offer == Loan { ..taken, guest_id: none }
+      }
+
+      takings.get((day, chair_id))?.owner == offer.lender_id
         or after.regular_of(chair_id, day.monday()) != offer.lender_id
-      new_loan is none and has_lapsed
     })
 
     tx.guard_rule("a lent day that has passed stays as it was", keeps_past_loans)
@@ -199,6 +206,25 @@ pub State is saved_state.Stored {
 
     kept_takings_lines = tx.keeps_rule("every change to takings leaves a line", takings_leave_lines)
     proved require kept_takings_lines
+
+    // A day that's canceled because its chair has changed hands hasn't been freed.
+    guests_leave_lines = loans.all_changes(before.loans, (key, old_loan, new_loan) => {
+      (day, chair_id) = key
+      deed: Deed = match (old_loan?.guest_id, new_loan?.guest_id) {
+        (none, some(_)) if day < today => :recorded
+        (some(_), none)
+          if is_owner and after.regular_of(chair_id, day.monday()) == old_loan?.lender_id => :freed
+        else => return true
+      }
+
+      after.line_added(before, day.monday()) is some(line)
+        and line.deed == deed
+        and line.is_about(key)
+    })
+
+    kept_guests_lines =
+      tx.keeps_rule("each guest whom the owner records or frees leaves a line", guests_leave_lines)
+    proved require kept_guests_lines
 
     // A line has to be its week's next, so one change can't leave two.
     lines_are_true = history.all_changes(before.history, ((week, number), _, row) => {
@@ -298,6 +324,8 @@ fn Line.is_true(self, week: Date, before: State, after: State) -> Bool {
     :takings(was, now) => was != now
       and before.has_takings(key, barber_id, was)
       and after.has_takings(key, barber_id, now)
+    :recorded => before.guest_in(key) is none and after.guest_in(key) == barber_id
+    :freed => before.guest_in(key) == barber_id and after.guest_in(key) is none
     else => false
   }
 }

@@ -103,3 +103,7 @@ pub fn invite_di(owner: TestClient) -> Text {
   owner.send(Server.people.invite("Di", "di@example.com", :barber))
   owner.send(Server.people.list()).first_where(it => it.name == "Di")?.id else panic("Di is listed")
 }
+
+pub fn recording(guest_id: Str, chair_id: Str, day: Date) -> calls.ExportCall<()> {
+  Server.lending.record_guest(chair_id, day, guest_id, "Covered")
+}

@@ -38,8 +38,9 @@ pub fn Chair.is_unused(self) -> Bool { @regulars.changes.all(change => change.va
 // A day, and a chair's id.
 pub type ChairDay = (Date, Text)
 
-// A day that a barber has offered. It has no guest until one takes it.
-pub data Loan { lender_id: Text, guest_id: Text? = none, note: Note = "" }
+// A day that a barber has offered, which has no guest until one takes it, or one for which the
+// owner has recorded a guest.
+pub data Loan { lender_id: Text, guest_id: Text? = none, note: Note = "", was_offered: Bool = true }
   where guest_id != lender_id
 
 // The key is unique, so a guest can't borrow two chairs on the same day.
@@ -150,6 +151,8 @@ pub fn State.borrowed_chair(self, barber_id: Str, day: Date) -> Text? {
   ((_, chair_id), _) = try @loans.find(it => it.guest, (day, barber_id))
   chair_id
 }
+
+pub fn State.guest_in(self, key: ChairDay) -> Text? { @loans.get(key)?.guest_id }
 
 // Returns the id of whoever has this chair on `day`, which is its guest if it has one.
 pub fn State.barber_in(self, chair_id: Str, day: Date) -> Text? {

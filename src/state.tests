@@ -57,6 +57,28 @@ fn lend(edit db: State, day: Int, lender_id: Str, guest_id: Text?) {
   db.loans.put((march(day), "window"), Loan { lender_id, guest_id })
 }
 
+// The owner frees Cy's day, and leaves a line.
+fn free(edit db: State, day: Int, on: Date = today) {
+  if db.loans.get((march(day), "window"))?.was_offered == true {
+    lend(edit db, day, "ann", none)
+  } else {
+    db.loans.remove((march(day), "window"))
+  }
+
+  add_line(
+    edit db,
+    Line { ..line_by("owner", :freed, "cy", day), date: on },
+    week: march(day).monday(),
+  )
+}
+
+// The owner records Cy in Ann's chair, and leaves a line.
+fn record(edit db: State, day: Int, reason: Reason? = "Ann was sick") {
+  was_offered = db.loans.has((march(day), "window"))
+  db.loans.put((march(day), "window"), Loan { lender_id: "ann", guest_id: "cy", was_offered })
+  add_line(edit db, Line { ..line_by("owner", :recorded, "cy", day), reason })
+}
+
 fn give_chair(edit db: State, chair_id: Str, barber_id: Text?, week: Date) {
   var chair = db.chairs.get(chair_id) else Chair { name: "A chair" }
   chair.regulars.set_from(week, barber_id)
@@ -141,10 +163,36 @@ test "only a chair's regular barber can offer it" {
 test "a lent day belongs to the one guest who took it" {
   rule = "a lent day belongs to the one guest who took it"
   expect broken_by("bo", db => lend(edit db, 11, "ann", "bo")) == ""
-  expect broken_by(each("cy", "owner"), day: march(8), db => lend(edit db, 9, "ann", none)) == ""
+  expect broken_by("cy", day: march(8), db => lend(edit db, 9, "ann", none)) == ""
+  expect broken_by("owner", day: march(8), db => free(edit db, 9, on: march(8))) == ""
   expect broken_by(each("bo", "owner"), db => lend(edit db, 9, "ann", "bo")) == rule
   expect broken_by("ann", db => lend(edit db, 11, "ann", "bo")) == rule
   expect broken_by("ann", db => db.loans.remove((march(9), "window"))) == rule
+}
+
+test "only the owner records a guest, and only for a day that has passed" {
+  rule = "a lent day belongs to the one guest who took it"
+  expect broken_by("owner", db => record(edit db, 8)) == ""
+  expect broken_by(each("ann", "cy"), db => record(edit db, 8)) == rule
+  expect broken_by("owner", day: march(each(7, 8)), db => record(edit db, 8)) == rule
+
+  var offered = sample_state()
+  lend(edit offered, 8, "ann", none)
+  expect broken_by("owner", offered, db => record(edit db, 8)) == ""
+  reworded = Loan { lender_id: "ann", guest_id: "cy", note: "Changed" }
+  expect broken_by("owner", offered, db => db.loans.put((march(8), "window"), reworded))
+    == "a lent day that has passed stays as it was"
+}
+
+test "recording a guest offers nothing, and nor does freeing them" {
+  rule = "only a chair's regular barber can offer it"
+  expect broken_by("owner", db => lend(edit db, 8, "ann", "cy")) == rule
+
+  var recorded = sample_state()
+  record(edit recorded, 8)
+  expect broken_by("owner", recorded, db => free(edit db, 8)) == ""
+  left = Loan { lender_id: "ann", was_offered: each(true, false) }
+  expect broken_by("owner", recorded, db => db.loans.put((march(8), "window"), left)) == rule
 }
 
 test "only its lender or the owner can withdraw an offer" {
@@ -157,7 +205,7 @@ const only_owner_frees =
   "only the owner frees a guest's day that has come, and never while it has takings"
 
 test "only the owner frees a guest's day that has come, and never while it has takings" {
-  expect broken_by("owner", db => lend(edit db, 9, "ann", none)) == ""
+  expect broken_by("owner", db => free(edit db, 9)) == ""
   expect broken_by("cy", day: march(each(9, 10)), db => lend(edit db, 9, "ann", none))
     == only_owner_frees
 
@@ -195,7 +243,7 @@ test "a lent day that has passed stays as it was" {
   expect broken_by("owner", lent, db => db.loans.remove((march(each(7, 8)), "window"))) == rule
 
   // The owner can free it, and change nothing else about it.
-  expect broken_by("owner", lent, db => lend(edit db, 7, "ann", none)) == ""
+  expect broken_by("owner", lent, db => free(edit db, 7)) == ""
   reworded = Loan { lender_id: "ann", note: "Changed" }
   expect broken_by("owner", lent, db => db.loans.put((march(7), "window"), reworded)) == rule
 }
@@ -340,6 +388,13 @@ test "every change to takings leaves a line" {
   expect broken_by("cy", with_takings(), db => enter(edit db, 9, "cy", 150)) == ""
 }
 
+test "each guest whom the owner records or frees leaves a line" {
+  rule = "each guest whom the owner records or frees leaves a line"
+  guest = Loan { lender_id: "ann", guest_id: "cy", was_offered: false }
+  expect broken_by("owner", db => db.loans.put((march(8), "window"), guest)) == rule
+  expect broken_by("owner", day: march(each(8, 9, 10)), db => lend(edit db, 9, "ann", none)) == rule
+}
+
 test "a line says who did what, and when" {
   rule = "a line says who did what, and when"
   line = line_by("cy", :takings(150, 10), "cy", 9)
@@ -366,4 +421,5 @@ test "a line says who did what, and when" {
 test "changing another's takings, recording a guest and reopening need a reason" {
   rule = "changing another's takings, recording a guest and reopening need a reason"
   expect broken_by("owner", with_takings(), db => correct_cy(edit db, none)) == rule
+  expect broken_by("owner", db => record(edit db, 8, reason: none)) == rule
 }
