@@ -19,6 +19,7 @@ pub data Slot {
   guest: Text?,
   takings: Amount?,
   correction: Correction?,  // It's none if the owner can't enter takings here.
+  may_record: Bool,
 }
 
 // A query can't see the accounts, so the page also checks that this barber has joined.
@@ -69,6 +70,7 @@ fn slot_for(db: State, owner: User, chair_id: Str, day: Date, today: Date) -> Sl
     guest: (loan?.guest_id).map(id => Text(account.name_of(db, id))),
     takings: access.takings(db, owner, chair_id, day),
     correction: correction_for(db, owner, chair_id, day, today),
+    may_record: lending.why_not_record(db, chair_id, day, today) is none,
   }
 }
 

@@ -179,3 +179,39 @@ test "a tile is a button only where its barber has joined, and could enter takin
     expect tab.is_visible("Enter Monday in Door") and tab.is_visible("Enter Tuesday in Door")
   })
 }
+
+test "the owner records a guest from a chair's card, and enters their takings" with test_tabs {
+  play(() => {
+    Cast { owner, ann, bo, cy, window, door } = scenes.open_shop()
+    _ = scenes.invite_di(owner)
+    took(ann, window, march(1), 700)
+    expect not owner.open_tab("/floor").is_visible("Record a guest in Door")
+    wait(48h)
+    took(bo, door, march(2), 100)
+    owner.send(Server.people.set_disabled(scenes.id_of(cy), true))
+    tab = owner.open_tab("/floor")
+    tab.click("Record a guest in Window")
+    expect tab.texts(css("dialog option"))
+      == ["Choose a day", "Tuesday, Mar 2", "Choose a barber", "Owner", "Bo", "Cy"]
+
+    tab.type("Day", "Tuesday, Mar 2")
+    tab.type("Guest", "Bo")
+    tab.type("Reason", "Ann was sick")
+    tab.click("Record")
+    expect tab.is_visible("Bo already has takings for that day.")
+    tab.type("Guest", "Cy")
+    tab.click("Record")
+    expect tab.texts(css(".guest-name")) == ["Cy"]
+      and not tab.is_visible("Record a guest in Window")
+
+    tab.click("Enter Tuesday in Window")
+    tab.type("Takings ($)", "400")
+    tab.type("Reason", "From the till")
+    tab.click("Save")
+    expect tab.texts(css(".balance")) == ["$80.00 owed", "$120.00 owed", "$30.00 owed"]
+    expect shown_lines(tab)[2..] == [
+      "Owner | Recorded Cy as the guest in Window on Tuesday | Ann was sick",
+      "Owner | Cy's takings in Window on Tuesday, from nothing to $400.00 | From the till",
+    ]
+  })
+}

@@ -107,13 +107,12 @@ export mutation record_guest(
   guest_id: Text,
   reason: Reason,
 ) {
-  lender_id = db.regular_of(chair_id, day.monday())
-    else fail calls.invalid("That chair has no regular barber that week.")
   if why_not_record(db, chair_id, day, db.shop.today(tx.now)) is some(why) {
     fail calls.invalid(why)
   }
 
   account.check_has_joined(db, tx, guest_id)
+  lender_id = db.regular_of(chair_id, day.monday()) else never
   guest = account.name_of(db, guest_id)
   if guest_id == lender_id {
     fail calls.invalid("That's {guest}'s own chair.", field: "guest_id")
@@ -132,9 +131,13 @@ export mutation record_guest(
   history.add_for_day(edit db, tx, :recorded, guest_id, chair_id, day, reason: reason)
 }
 
-// Returns why the owner can't record anyone in a chair that has a regular barber.
+// Returns why the owner can't record anyone in this chair on `day`.
 pub fn why_not_record(db: State, chair_id: Str, day: Date, today: Date) -> Text? {
   if day >= today { return "That day isn't over yet." }
+  if db.regular_of(chair_id, day.monday()) is none {
+    return "That chair has no regular barber that week."
+  }
+
   if db.guest_in((day, chair_id)) is not none { return "That chair already has a guest that day." }
   if db.takings.has((day, chair_id)) { return "That chair already has takings for that day." }
   none

@@ -2,6 +2,7 @@
 .station { align-content: start }
 .station > *, .station > :global(.meter) { margin: 0 }
 .station > .empty { padding-block: 1rem }
+.station > :global(button) { align-self: start; justify-self: start }
 .settle { justify-content: end }
 @media (width < 30rem) {
   .settle { flex-direction: column; align-items: end; gap: 0.3rem }

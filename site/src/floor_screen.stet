@@ -14,7 +14,7 @@ import ../../src/people { Person }
 import ../../src/shop
 import ./bill_card { Meter }
 import ./bill_parts { BalanceBadge, BillLink, EarlierBills, Totals }
-import ./corrections { TakingsDialog }
+import ./corrections { GuestButton, TakingsDialog }
 import ./dates
 import ./history_table { HistoryTable }
 import ./layout { Shell }
@@ -91,6 +91,7 @@ view StationCard(station: Station, joined: List<Person>, currency: Currency) {
       <ul class="list">
         for bill in station.bills { <BillRow bill={bill} currency={currency}/> }
       </ul>
+      <GuestButton station={station} choices={joined.filter(it => it.id != regular.id.barber_id)}/>
     } else {
       <p class="empty">"Nobody has this chair."</p>
     }
