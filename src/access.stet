@@ -10,6 +10,14 @@ import ./billing { Charge, Sitting }
 import ./roles { Role }
 import ./state { Line, Loan, Payment, Receipts, State }
 
+// ## Closed weeks
+
+pub fn check_is_open(db: State, tx: Tx, day: Date) {
+  if not db.is_closed(day) { return }
+  advice = if roles.is_owner(tx.role) { "Reopen it first." } else { "To change it, ask the owner." }
+  fail calls.invalid("That week is closed. {advice}")
+}
+
 // ## Lent days
 
 pub fn check_may_offer(db: State, tx: Tx, chair_id: Str, day: Date) {
@@ -42,6 +50,7 @@ pub fn loan_refusal(
 
 // Returns the loan, if the user may do `action` to it.
 pub fn loan_for(db: State, tx: Tx, chair_id: Str, day: Date, action: LoanAction) -> Loan {
+  check_is_open(db, tx, day)
   saved = db.loans.get((day, chair_id)) else fail calls.not_found("That day is no longer on offer.")
   has_come = day <= db.shop.today(tx.now)
   if loan_refusal(tx.user_id, tx.role, saved, has_come, action) is some(reason) {

@@ -163,7 +163,7 @@ fn set_up_users(name: Str) -> Customer {
     staff_only: [
       "/_calls/people/*", "/_calls/chairs/*", "/_calls/floor/*", "/_calls/payments/*",
       "/_calls/shop/set_details", "/_calls/shop/set_terms", "/_calls/shop/time_zones",
-      "/_calls/takings/correct", "/_calls/lending/record_guest",
+      "/_calls/takings/correct", "/_calls/lending/record_guest", "/_calls/closing/*",
     ],
     refused: [(signed_out, "/_calls/account/me")],
     leavers: [(leaver, owner.new_call(Server.people.set_disabled(leaver_id, true)))],

@@ -62,7 +62,7 @@ fn entry_for(db: State, user: User, day: Date, today: Date) -> Entry {
     seat,
     offer: offer_for(db, user.id, day, today),
     takings: if seat is some(it) { access.takings(db, user, it.chair_id, day) } else { none },
-    may_enter: seat is not none and takings.why_not_enter(db, day, today) is none,
+    may_enter: seat is not none and not db.is_closed(day) and takings.why_not_enter(db, day, today) is none,
   }
 }
 

@@ -7,6 +7,7 @@ import ./access
 import ./account { Barber }
 import ./bills { Bill }
 import ./chairs
+import ./closing { Checklist }
 import ./history { Line }
 import ./lending { Listing }
 import ./rent { Terms }
@@ -34,6 +35,8 @@ pub data Floor {
   stations: List<Station>,
   freeable: List<Listing>,
   lines: List<Line>,
+  is_closed: Bool,
+  checklist: Checklist?,  // Only a week that's over and open has one.
 }
 
 // Gives the week that `day` is in, or else this week.
@@ -59,6 +62,8 @@ export query for_week(staff: Staff, db: State, now: Now, day: Date?) -> Floor {
     stations,
     freeable: lending.freeable(db, owner, week, today),
     lines: history.for_week(db, owner, week),
+    is_closed: db.is_closed(week),
+    checklist: closing.checklist(db, week, today),
   }
 }
 
@@ -70,11 +75,12 @@ fn slot_for(db: State, owner: User, chair_id: Str, day: Date, today: Date) -> Sl
     guest: (loan?.guest_id).map(id => Text(account.name_of(db, id))),
     takings: access.takings(db, owner, chair_id, day),
     correction: correction_for(db, owner, chair_id, day, today),
-    may_record: lending.why_not_record(db, chair_id, day, today) is none,
+    may_record: not db.is_closed(day) and lending.why_not_record(db, chair_id, day, today) is none,
   }
 }
 
 fn correction_for(db: State, owner: User, chair_id: Str, day: Date, today: Date) -> Correction? {
+  if db.is_closed(day) { return none }
   id = try db.barber_in(chair_id, day)
   if takings.why_not_correct(db, id, chair_id, day, today) is not none { return none }
   Correction { barber: Barber(db, id), needs_reason: access.needs_reason(owner.id, id) }

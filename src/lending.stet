@@ -107,6 +107,7 @@ export mutation record_guest(
   guest_id: Text,
   reason: Reason,
 ) {
+  access.check_is_open(db, tx, day)
   if why_not_record(db, chair_id, day, db.shop.today(tx.now)) is some(why) {
     fail calls.invalid(why)
   }
@@ -131,7 +132,7 @@ export mutation record_guest(
   history.add_for_day(edit db, tx, :recorded, guest_id, chair_id, day, reason: reason)
 }
 
-// Returns why the owner can't record anyone in this chair on `day`.
+// Returns why the owner can't record anyone in this chair, on a day of an open week.
 pub fn why_not_record(db: State, chair_id: Str, day: Date, today: Date) -> Text? {
   if day >= today { return "That day isn't over yet." }
   if db.regular_of(chair_id, day.monday()) is none {

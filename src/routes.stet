@@ -6,6 +6,7 @@ import ./account_mail
 import ./bills
 import ./books
 import ./chairs
+import ./closing
 import ./diary
 import ./floor
 import ./lending
@@ -28,6 +29,7 @@ pub fn add(edit router: backend.Router) {
   bills.add_routes(edit router)
   books.add_routes(edit router)
   chairs.add_routes(edit router)
+  closing.add_routes(edit router)
   diary.add_routes(edit router)
   floor.add_routes(edit router)
   lending.add_routes(edit router)

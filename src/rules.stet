@@ -9,7 +9,7 @@ pub State is saved_state.Stored {
 
   fn rules(before: State, after: State, edit tx: saved_state.Tx) {
     // A new table won't compile until it's listed here.
-    State { shop, terms, names, chairs, loans, takings, receipts, history } = after
+    State { shop, terms, names, chairs, loans, takings, receipts, closed_weeks, history } = after
     is_owner = roles.is_owner(tx.role)
     (today, new_today) = (before.shop.today(tx.now), shop.today(tx.now))
     this_week = today.monday()
@@ -193,6 +193,59 @@ pub State is saved_state.Stored {
       tx.keeps_rule("the terms of a week that has a payment never change", keeps_paid_terms)
     proved require kept_paid_terms
 
+    // ## Closed weeks
+
+    only_owner_closes = closed_weeks.all_changes(before.closed_weeks, (_, _, _) => is_owner)
+    kept_only_owner_closes =
+      tx.keeps_rule("only the owner closes or reopens a week", only_owner_closes)
+    proved require kept_only_owner_closes
+
+    ready_to_close = closed_weeks.all_changes(before.closed_weeks, (week, _, closed) => {
+      if closed is none { return true }
+      week == week.monday() and week < this_week and loans.all().keys().all(key => {
+        key.0.monday() != week or after.guest_in(key) is none or takings.has(key)
+      })
+    })
+
+    kept_ready = tx.keeps_rule(
+      "a week is closed only once it's over, and each guest's day has takings",
+      ready_to_close,
+    )
+    proved require kept_ready
+
+    keeps_closed_takings =
+      takings.all_changes(before.takings, ((day, _), _, _) => not before.is_closed(day))
+    kept_closed_takings =
+      tx.keeps_rule("a closed week's takings never change", keeps_closed_takings)
+    proved require kept_closed_takings
+
+    keeps_closed_guests = loans.all_changes(before.loans, ((day, _), old_loan, new_loan) => {
+      old_loan?.guest_id == new_loan?.guest_id or not before.is_closed(day)
+    })
+
+    tx.guard_rule("a closed week's guests never change", keeps_closed_guests)
+    if not tx.skips_proof {
+      proved require if before.only_regulars_lend() { keeps_closed_guests }
+    }
+
+    // With its takings and its guests, these are all that a week's rents are worked out from.
+    keeps_closed_terms = is_shop_unchanged or before.closed_weeks.all().keys().all(week => {
+      terms.at(week) == before.terms.at(week)
+        and chairs.all_changes(
+          before.chairs,
+          (id, _, _) => after.regular_of(id, week) == before.regular_of(id, week),
+        )
+    })
+
+    kept_closed_terms =
+      tx.keeps_rule("a closed week's terms and regular barbers never change", keeps_closed_terms)
+    proved require kept_closed_terms
+
+    stays_closed =
+      shop == before.shop or closed_weeks.all().keys().all(week => week < new_today.monday())
+    kept_closed = tx.keeps_rule("no time zone brings back a closed week", stays_closed)
+    proved require kept_closed
+
     // ## The history
 
     lines_stay = history.all_old_rows(before.history, _ => false)
@@ -225,6 +278,15 @@ pub State is saved_state.Stored {
     kept_guests_lines =
       tx.keeps_rule("each guest whom the owner records or frees leaves a line", guests_leave_lines)
     proved require kept_guests_lines
+
+    closings_leave_lines = closed_weeks.all_changes(before.closed_weeks, (week, _, closed) => {
+      after.line_added(before, week)?.deed
+        == (if closed is none { Deed.reopened } else { Deed.closed })
+    })
+
+    kept_closings_lines =
+      tx.keeps_rule("each closing and reopening leaves a line", closings_leave_lines)
+    proved require kept_closings_lines
 
     // A line has to be its week's next, so one change can't leave two.
     lines_are_true = history.all_changes(before.history, ((week, number), _, row) => {
@@ -318,6 +380,10 @@ fn Line.is_about(self, key: ChairDay) -> Bool {
 
 // Returns whether what it says was done is what happened in `week`, between these two states.
 fn Line.is_true(self, week: Date, before: State, after: State) -> Bool {
+  (was_closed, is_closed) = (before.closed_weeks.has(week), after.closed_weeks.has(week))
+  if @deed is :closed { return is_closed and not was_closed }
+  if @deed is :reopened { return was_closed and not is_closed }
+
   Workday { barber_id, chair_id, day, .. } = @about else return false
   key: ChairDay = (day, chair_id)
   day.monday() == week and match @deed {

@@ -46,6 +46,10 @@ export mutation set_details(_: Staff, edit db: State, now: Now, change: Edit<Det
     fail calls.invalid("It's still last week there. Try again tomorrow.", field: "time_zone")
   }
 
+  if has_closed_from(db, changed.this_week(now)) {
+    fail calls.invalid("A closed week isn't over there yet. Try again tomorrow.", field: "time_zone")
+  }
+
   // And a guest's day could be given back after they had worked it.
   (today, new_today) = (db.shop.today(now), changed.today(now))
   if db.loans.all().keys().any(((day, _)) => new_today <= day < today) {
@@ -105,4 +109,11 @@ pub fn check_start(db: State, now: Moment, week: Date) {
   if week != this_week and week != weeks.next(this_week) {
     fail calls.invalid("A change can only start this week or next.", field: "week")
   }
+
+  // A closed week is over, so this only happens if the server's clock has been set back.
+  if has_closed_from(db, week) { fail calls.invalid("That would change a closed week.", field: "week") }
+}
+
+fn has_closed_from(db: State, week: Date) -> Bool {
+  db.closed_weeks.all().keys().any(closed => closed >= week)
 }

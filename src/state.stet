@@ -103,6 +103,8 @@ pub type State {
   // The key has the week's Monday. Several barbers share a row, so it's private to the chair.
   pub receipts: store.Table<ChairDay, Private<Receipts>> = store.Table(),
 
+  pub closed_weeks: store.Table<Date, ()> = store.Table(),  // by Monday
+
   // The key has the week's Monday, and how many of its lines came before.
   pub history: store.Table<(Date, Int), Private<Line>> = store.Table(),
 }
@@ -129,6 +131,9 @@ pub fn Shop.clock(self, now: Moment) -> zone.LocalTime {
 pub fn Shop.today(self, now: Moment) -> Date { @clock(now).date }
 
 pub fn Shop.this_week(self, now: Moment) -> Date { @today(now).monday() }
+
+// Returns whether the week that `day` is in is closed.
+pub fn State.is_closed(self, day: Date) -> Bool { @closed_weeks.has(day.monday()) }
 
 // Nothing can be collected for a week that has no terms.
 pub fn State.ceiling(self, week: Date) -> Amount {

@@ -370,6 +370,82 @@ test "the terms of a week that has a payment never change" {
     == "the terms of a week that has a payment never change"
 }
 
+// The owner closes or reopens last week, and leaves a line.
+fn set_closed(edit db: State, is_closed: Bool, week: Date = last_week, reason: Reason? = "Typo") {
+  if is_closed { db.closed_weeks.put(week, ()) } else { db.closed_weeks.remove(week) }
+  deed: Deed = if is_closed { :closed } else { :reopened }
+  add_line(
+    edit db,
+    Line { ..line_by("owner", :freed, "", 1), deed, about: none, reason },
+    week: week,
+  )
+}
+
+// Last week is closed, and has no takings.
+fn with_closed_week() -> State {
+  var sample = sample_state()
+  set_closed(edit sample, true)
+  sample
+}
+
+test "only the owner closes or reopens a week" {
+  (user_id, rule) = each(("owner", ""), ("ann", "only the owner closes or reopens a week"))
+  expect broken_by(user_id, db => set_closed(edit db, true)) == rule
+  expect broken_by(user_id, with_closed_week(), db => set_closed(edit db, false)) == rule
+}
+
+test "a week is closed only once it's over, and each guest's day has takings" {
+  rule = "a week is closed only once it's over, and each guest's day has takings"
+  expect broken_by(
+    "owner",
+    with_takings(),
+    db => set_closed(edit db, true, week: march(each(2, 8, 15))),
+  ) == rule
+
+  var lent = sample_state()
+  lend(edit lent, 6, "ann", none)
+  lend(edit lent, 7, "ann", "cy")
+  expect broken_by("owner", lent, db => set_closed(edit db, true)) == rule
+  enter(edit lent, 7, "cy", 0)
+  expect broken_by("owner", lent, db => set_closed(edit db, true)) == ""
+}
+
+test "a closed week's takings never change" {
+  rule = "a closed week's takings never change"
+  var closed = with_closed_week()
+  enter(edit closed, 7, "ann", 10)
+  user_id = each("ann", "owner")
+  expect broken_by(user_id, closed, db => enter(edit db, each(1, 7), "ann", 20)) == rule
+  expect broken_by(user_id, closed, db => db.takings.remove((march(7), "window"))) == rule
+  expect broken_by("ann", closed, db => enter_with_line(edit db, 8, "ann", 20)) == ""
+}
+
+test "a closed week's guests never change" {
+  rule = "a closed week's guests never change"
+  var closed = with_closed_week()
+  lend(edit closed, 7, "ann", "cy")
+  expect broken_by("owner", closed, db => record(edit db, 6)) == rule
+  expect broken_by("owner", closed, db => free(edit db, 7)) == rule
+}
+
+test "a closed week's terms and regular barbers never change" {
+  rule = "a closed week's terms and regular barbers never change"
+
+  // The clock has been set back, so the rules about a week that's over don't apply.
+  (closed, day) = (with_closed_week(), march(7))
+  expect broken_by("owner", closed, day: day, db => db.terms.set_from(last_week, cheaper)) == rule
+  expect broken_by("owner", closed, day: day, db => give_chair(edit db, "door", "di", last_week))
+    == rule
+  expect broken_by("owner", closed, db => db.terms.set_from(this_week, cheaper)) == ""
+}
+
+test "no time zone brings back a closed week" {
+  (day, rule) = each((8, "no time zone brings back a closed week"), (15, ""))
+  expect rule == broken_by("owner", with_closed_week(), day: march(day), db => {
+    db.shop.time_zone = "America/Chicago"
+  })
+}
+
 test "no line is ever changed or removed" {
   rule = "no line is ever changed or removed"
   var worked = sample_state()
@@ -395,6 +471,12 @@ test "each guest whom the owner records or frees leaves a line" {
   expect broken_by("owner", day: march(each(8, 9, 10)), db => lend(edit db, 9, "ann", none)) == rule
 }
 
+test "each closing and reopening leaves a line" {
+  rule = "each closing and reopening leaves a line"
+  expect broken_by("owner", db => db.closed_weeks.put(last_week, ())) == rule
+  expect broken_by("owner", with_closed_week(), db => db.closed_weeks.remove(last_week)) == rule
+}
+
 test "a line says who did what, and when" {
   rule = "a line says who did what, and when"
   line = line_by("cy", :takings(150, 10), "cy", 9)
@@ -416,10 +498,14 @@ test "a line says who did what, and when" {
   // Nothing was done at all.
   invented = Line { ..line, deed: each(:takings(150, 150), :takings(150, 10), :recorded, :freed) }
   expect broken_by("cy", with_takings(), db => add_line(edit db, invented)) == rule
+  expect broken_by("owner", with_closed_week(), db => set_closed(edit db, true)) == rule
+  expect broken_by("owner", db => set_closed(edit db, false)) == rule
 }
 
 test "changing another's takings, recording a guest and reopening need a reason" {
   rule = "changing another's takings, recording a guest and reopening need a reason"
   expect broken_by("owner", with_takings(), db => correct_cy(edit db, none)) == rule
   expect broken_by("owner", db => record(edit db, 8, reason: none)) == rule
+  expect broken_by("owner", with_closed_week(), db => set_closed(edit db, false, reason: none))
+    == rule
 }

@@ -19,6 +19,7 @@ export mutation enter(
   day: Date,
   change: Edit<Amount?>,
 ) -> Amount? {
+  access.check_is_open(db, tx, day)
   access.check_has_chair(db, tx, chair_id, day)
   if why_not_enter(db, day, db.shop.today(tx.now)) is some(why) { fail calls.invalid(why) }
 
@@ -40,6 +41,7 @@ export mutation correct(
   reason: Reason?,
 ) {
   Takings { chair_id, day, .. } = seen.value
+  access.check_is_open(db, tx, day)
   barber_id = db.barber_in(chair_id, day) else fail calls.invalid("Nobody has that chair that day.")
   was = access.takings_to_change(db, tx, barber_id, chair_id, day)
   seen.check_unchanged(Takings { chair_id, day, barber_id, amount: was })
@@ -54,7 +56,7 @@ export mutation correct(
   save(edit db, tx, barber_id, chair_id, day, amount, reason: reason)
 }
 
-// Returns why nobody can enter takings for `day`, or none if whoever has a chair can.
+// Returns why nobody can enter takings for a day of an open week, or none if whoever has a chair can.
 pub fn why_not_enter(db: State, day: Date, today: Date) -> Text? {
   if day > today { return "That day hasn't come yet." }
   if db.terms.at(day.monday()) is none { return "The owner hasn't set the rent for that week." }

@@ -1,0 +1,213 @@
+import calls { Edit }
+import tasks
+import server/scenarios { TestClient, kill, start, wait }
+import ./account { signed_in }
+import ./bills
+import ./floor
+import ./history { all_lines, own_lines }
+import ./lending
+import ./main { play }
+import ./payments { paying }
+import ./scenes { Cast, correcting, id_of, lend, march, open_shop, owed, recording, took }
+import ./shop { Details }
+
+with scenarios
+
+fn checklist_of(owner: TestClient, day: Int = 1) -> Checklist {
+  owner.send(Server.floor.for_week(march(day))).checklist else panic("the week is over and open")
+}
+
+// The call that closes a week, from its floor as it is now.
+pub fn closing_week(owner: TestClient, day: Int = 1) -> calls.ExportCall<()> {
+  Server.closing.close(Seen.of(checklist_of(owner, day: day)))
+}
+
+// It's March 8. Ann took $500 on Monday and Bo $400 on Saturday, and Cy entered nothing for
+// Tuesday in Window.
+fn unfinished_week() -> Cast {
+  cast = open_shop()
+  took(cast.ann, cast.window, march(1), 500)
+  lend(cast.ann, cast.window, march(2), cast.cy)
+  wait(168h)
+  took(cast.bo, cast.door, march(6), 400)
+  cast
+}
+
+// The owner has entered $0 for Cy, and closed that week.
+fn closed_week() -> Cast {
+  cast = unfinished_week()
+  cast.owner.send(correcting(id_of(cast.cy), cast.window, march(2), 0))
+  cast.owner.send(closing_week(cast.owner))
+  cast
+}
+
+fn days_listed(owner: TestClient) -> List<Text> {
+  checklist_of(owner).days_off.map(it => "{it.barber}: {it.days.map(day => "{day.day}").join(" ")}")
+}
+
+test "a week can't be closed until it's over" {
+  play(() => {
+    owner = open_shop().owner
+    wait(144h + 14h)
+    expect owner.send(Server.floor.for_week(none)).checklist is none
+    seen = Seen.of(Checklist { week: march(1), days_off: [], refusal: none, line_count: 0 })
+    expect owner.send(Server.closing.close(seen)) fails e
+      and e.message == "That week isn't over yet."
+    wait(1h)
+    owner.send(closing_week(owner))
+  })
+}
+
+test "the owner closes a week once each guest's day has takings" {
+  play(() => {
+    Cast { owner, ann, cy, window, .. } = unfinished_week()
+    expect owner.send(closing_week(owner)) fails e
+      and e.message.starts_with("There are no takings for Cy's Tuesday in Window. ")
+    owner.send(correcting(id_of(cy), window, march(2), 0))
+    expect days_listed(owner) == ["Ann: 3 4 5 6 7", "Bo: 1 2 3 4 5 7"]
+
+    closing = closing_week(owner)
+    expect ann.send(closing) fails e and e.kind is :forbidden
+    owner.send(closing)
+    expect owed(owner) == ["Ann in Window: 150.00", "Cy in Window: 0.00", "Bo in Door: 120.00"]
+    expect owner.send(closing) fails e and e.message == "That week is already closed."
+  })
+}
+
+test "the refusal names each guest's day, and the list leaves out a day in another chair" {
+  play(() => {
+    Cast { owner, ann, bo, window, door, .. } = unfinished_week()
+    owner.send(recording(id_of(ann), door, march(7)))
+    owner.send(recording(id_of(bo), window, march(4)))
+    took(bo, window, march(4), 10)
+    expect owner.send(closing_week(owner)) fails e
+      and e.message.contains("for Cy's Tuesday in Window, Ann's Sunday in Door. ")
+    expect days_listed(owner) == ["Ann: 3 5 6", "Bo: 1 2 3 5"]
+  })
+}
+
+test "after a restart, a closed week's figures are still final, and payments go on" {
+  play(() => {
+    Cast { owner, ann, bo, cy, window, door } = closed_week()
+    kill()
+    start([])
+    ask = "That week is closed. To change it, ask the owner."
+    expect took(ann, window, march(1), none, was: 500) fails e and e.message == ask
+    expect took(bo, door, march(5), 300) fails e and e.message == ask
+    cy_id = id_of(cy)
+    for call in [correcting(cy_id, window, march(2), 5, was: 0), recording(cy_id, door, march(1))] {
+      expect owner.send(call) fails e and e.message == "That week is closed. Reopen it first."
+    }
+
+    owner.send(paying(ann, 150))
+    bill = copy ann.send(Server.bills.for_week(march(1)))[0]
+    owner.send(Server.payments.strike(bill.id, bill.payments[0].id))
+    owner.send(paying(ann, 150))
+    expect owed(owner) == ["Ann in Window: 0.00", "Cy in Window: 0.00", "Bo in Door: 120.00"]
+
+    took(ann, window, march(8), 100)
+    expect ann.send(Server.bills.for_week(march(8)))[0].due == 30
+  })
+}
+
+test "the owner reopens a week, and can't close it again on figures that they haven't seen" {
+  play(() => {
+    Cast { owner, bo, door, .. } = closed_week()
+    reopening = Server.closing.reopen(march(1), "Bo forgot Friday")
+    expect bo.send(reopening) fails e and e.kind is :forbidden
+    owner.send(reopening)
+    expect owner.send(reopening) fails e and e.message == "That week isn't closed."
+
+    closing = closing_week(owner)
+    took(bo, door, march(5), 300)
+    expect owed(bo) == ["Bo in Door: 200.00"]
+    expect owner.send(closing) fails e and e.code == "changed_elsewhere"
+    owner.send(closing_week(owner))
+    expect own_lines(bo) == [
+      "Bo: none to 400.00 for Bo in Door 6", "Owner: closed", "Owner: reopened (Bo forgot Friday)",
+      "Bo: none to 300.00 for Bo in Door 5", "Owner: closed",
+    ]
+  })
+}
+
+test "a closing is refused after a change that leaves the list as it was, but not after a payment" {
+  play(() => {
+    Cast { owner, ann, cy, window, .. } = unfinished_week()
+    took(cy, window, march(2), 0)
+    closing = closing_week(owner)
+    match each("amount", "back again", "reopened", "payment") {
+      "amount" => took(ann, window, march(1), 501, was: 500)
+      "back again" => {
+        took(cy, window, march(2), 5, was: 0)
+        took(cy, window, march(2), 0, was: 5)
+      }
+      "reopened" => {
+        owner.send(closing)
+        owner.send(Server.closing.reopen(march(1), "Too soon"))
+      }
+      else => {
+        owner.send(paying(ann, 150))
+        took(ann, window, march(8), 100)
+        owner.send(closing)
+        return
+      }
+    }
+
+    expect owner.send(closing) fails e and e.code == "changed_elsewhere"
+  })
+}
+
+test "weeks are closed in any order, and each by itself" {
+  play(() => {
+    Cast { owner, ann, window, .. } = open_shop()
+    wait(336h)
+    owner.send(closing_week(owner, day: 8))
+    took(ann, window, march(7), 100)
+    expect took(ann, window, march(each(8, 14)), 100) fails e and e.message.contains("closed")
+    owner.send(closing_week(owner))
+    expect all_lines(owner, day: 8) == ["Owner: closed"]
+  })
+}
+
+test "no time zone brings back a closed week, even in a shop with no takings" {
+  play(() => {
+    owner = open_shop().owner
+    wait(168h)
+    owner.send(closing_week(owner))
+    details = owner.send(Server.shop.overview()).details
+    hawaii = Edit.of(details, Details { ..details, time_zone: "Pacific/Honolulu" })
+    expect owner.send(Server.shop.set_details(hawaii)) fails e
+      and e.message == "A closed week isn't over there yet. Try again tomorrow."
+    wait(1h)
+    _ = owner.send(Server.shop.set_details(hawaii))
+  })
+}
+
+test "nor does a clock that's set back" {
+  play(() => {
+    Cast { owner, ann, door, window, .. } = open_shop()
+    wait(168h)
+    owner.send(closing_week(owner))
+    scenarios.move_clock(-24h)
+    expect scenes.set_terms(owner, 10, 100, march(1)) fails e and e.message.contains("closed")
+    expect scenes.assign(owner, door, none, march(1)) fails e and e.message.contains("closed")
+    expect took(ann, window, march(7), 100) fails e and e.message.contains("closed")
+  })
+}
+
+test "if a barber changes takings as the owner closes the week, just one of them succeeds" {
+  play(() => {
+    Cast { owner, ann, cy, window, .. } = unfinished_week()
+    took(cy, window, march(2), 0)
+    closing = closing_week(owner)
+    entering = Server.takings.enter(window, march(1), Edit.of(500, 100))
+    simulate(only: [], () => {
+      saved = tasks.map_index(2, i => {
+        (if i == 0 { owner.post_call(closing) } else { ann.post_call(entering) }).status() == 200
+      })
+
+      expect (saved == [true, false] and owed(ann) == ["Ann in Window: 150.00"])
+        or (saved == [false, true] and owed(ann) == ["Ann in Window: 30.00"])
+    })
+  })
+}
