@@ -1,10 +1,11 @@
 import calls { Edit }
 import tasks
+import test_tabs { css }
 import server/scenarios { TestClient, kill, start, wait }
 import ./account { signed_in }
 import ./bills
 import ./floor
-import ./history { all_lines, own_lines }
+import ./history { all_lines, own_lines, shown_lines }
 import ./lending
 import ./main { play }
 import ./payments { paying }
@@ -209,5 +210,72 @@ test "if a barber changes takings as the owner closes the week, just one of them
       expect (saved == [true, false] and owed(ann) == ["Ann in Window: 150.00"])
         or (saved == [false, true] and owed(ann) == ["Ann in Window: 30.00"])
     })
+  })
+}
+
+// ## Through the page
+
+const first_floor = "/floor?day=2027-03-01"
+
+test "the owner is told what's missing, sees the days off, and closes the week" with test_tabs {
+  play(() => {
+    tab = unfinished_week().owner.open_tab("/floor")
+    expect not tab.is_visible("Close the week")
+    tab.click("Previous week")
+    tab.click("Close the week")
+    expect tab.has_text(css("dialog"), "There are no takings for Cy's Tuesday in Window.")
+    expect tab.texts(css("dialog button")) == ["Back to the floor"]
+    tab.click("Back to the floor")
+
+    tab.click("Enter Tuesday in Window")
+    tab.type("Takings ($)", "0")
+    tab.type("Reason", "No customers")
+    tab.click("Save")
+    tab.click("Close the week")
+    expect tab.texts(css("#days-off strong, #days-off small")) == [
+      "Ann in Window",
+      "Wednesday, Thursday, Friday, Saturday, Sunday",
+      "Bo in Door",
+      "Monday, Tuesday, Wednesday, Thursday, Friday, Sunday",
+    ]
+    tab.click("Close it")
+
+    expect tab.is_visible("Closed") and tab.count(css("dialog[open]")) == 0
+    expect tab.texts(css(".alert button, .station button"))
+      == ["Reopen the week", "Mark paid", "Mark paid"]
+    expect shown_lines(tab).last() == "Owner | Closed the week | "
+  })
+}
+
+test "the owner reopens a week, and has to look again if it changes behind the list"
+    with test_tabs {
+  play(() => {
+    Cast { owner, bo, door, .. } = closed_week()
+    tab = owner.open_tab(first_floor)
+    tab.click("Reopen the week")
+    tab.type("Reason", "  ")
+    tab.click("Reopen it")
+    expect tab.is_visible("Give a reason of up to 140 characters.")
+    tab.type("Reason", "Bo forgot Friday")
+    tab.click("Reopen it")
+    expect tab.count(css(".closed")) == 0 and tab.is_visible("Enter Friday in Door")
+
+    tab.click("Close the week")
+    tab.set_network(:offline)
+    took(bo, door, march(5), 300)
+    tab.set_network(:ok)
+    wait(each(0s, 1m))
+    tab.click("Close it")
+    wait(5s)
+    expect tab.has_text(css("dialog"), "has changed since") and tab.count(css(".closed")) == 0
+    expect tab.texts(css("#days-off small"))[1] == "Monday, Tuesday, Wednesday, Thursday, Sunday"
+    tab.click("Close it")
+    expect tab.is_visible("Closed")
+    expect shown_lines(bo.open_tab("/week?day=2027-03-01"))[1..] == [
+      "Owner | Closed the week | ",
+      "Owner | Reopened the week | Bo forgot Friday",
+      "Bo | Bo's takings in Door on Friday, from nothing to $300.00 | ",
+      "Owner | Closed the week | ",
+    ]
   })
 }
