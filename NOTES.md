@@ -62,6 +62,7 @@ People
 - Weeks can be closed in any order. If guests' days have no takings, the refusal names them.
 - Before closing, the owner is shown the days that each regular barber could enter and hasn't, even one who is disabled or only invited. They count as days off. Closing is refused if the week's takings or guests have changed since then, even if they've been changed back.
 - In a closed week, payments, refunds and striking out go on. The floor, My week and each bill say "Closed", and offer nothing that would be refused for it. A barber is told to ask the owner. The spreadsheet's last column is "Closed", with "Yes" or "No".
+- The list of bills and the spreadsheet leave out a bill with nothing on it, such as one for a day of 0, until its week is closed. Then they have every bill of each chair that has takings or payments.
 - A week's history is oldest first, on its floor and in My week. A line says who did it, and the date and time that the shop had then. Saving the same amount adds none. A week from before there was a history starts open, with no lines.
 - A line shows people and chairs by the names that they have now. A chair that has been removed goes by the name that it had when the line was written.
 - The owner's giving back a guest's day that's still to come counts as freeing it, and leaves a line. A day that a barber gives back, or that's canceled when its chair changes hands, leaves none.

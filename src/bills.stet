@@ -23,6 +23,7 @@ pub data Bill {
   payments: List<Payment>,
   paid: Money,
   due: Money,  // It's negative if the shop owes a refund.
+  is_closed: Bool,
 }
 
 pub data Payment { key id: Text, amount: Money, day: Date }
@@ -36,6 +37,7 @@ pub spec fn Bill.agrees_with(self, db: State) -> Bool {
     and @share.ceiling <= @terms.ceiling
     and @paid == db.paid_by(barber_id, chair_id, week)
     and @due == @share.rent - @paid
+    and @is_closed == db.is_closed(week)
 }
 
 pub spec fn Bill.may_be_shown_to(self, user: User, db: State, today: Date) -> Bool {
@@ -81,6 +83,7 @@ pub fn for_chair(db: State, user: User, chair_id: Str, week: Date, today: Date) 
       payments: payments.map(it => Payment { id: it.id, amount: it.amount, day: it.day }),
       paid,
       due: share.rent - paid,
+      is_closed: db.is_closed(week),
     }
   })
 }

@@ -14,7 +14,7 @@ pub type Period = unsettled | recent | ever
 const recent_days = 91
 
 // Lists the bills that the user may see, newest week first. It leaves out those with nothing on
-// them.
+// them, unless they're closed.
 export query list(user: User, db: State, now: Now, period: Period) -> List<Bill> {
   claim succeeds and every bill in result { bill.agrees_with(db) }
   claim succeeds and every bill in result { bill.may_be_shown_to(user, db, db.shop.today(now)) }
@@ -28,7 +28,7 @@ export query list(user: User, db: State, now: Now, period: Period) -> List<Bill>
     chair_weeks.flat_map(((week, chair_id)) => bills.for_chair(db, user, chair_id, week, today))
   found.filter(bill => match period {
     :unsettled => bill.due != 0
-    :recent | :ever => bill.share.takings > 0 or not bill.payments.is_empty()
+    :recent | :ever => bill.share.takings > 0 or not bill.payments.is_empty() or bill.is_closed
   })
 }
 

@@ -103,8 +103,8 @@ test "a barber downloads their bills" with test_tabs {
     tab.click("Download")
     rows = csv.rows(tab.downloads()[0].text(), ',')
     expect rows[1..].map(cells => cells.join(",")) == [
-      "2027-03-08,Ann,Window,,100.00,30.00,0.00,30.00",
-      "2027-03-01,Ann,Window,,900.00,155.00,200.00,-45.00",
+      "2027-03-08,Ann,Window,,100.00,30.00,0.00,30.00,No",
+      "2027-03-01,Ann,Window,,900.00,155.00,200.00,-45.00,No",
     ]
   })
 }

@@ -1,4 +1,5 @@
 import calls { Edit }
+import csv
 import tasks
 import test_tabs { css }
 import server/scenarios { TestClient, kill, start, wait }
@@ -277,5 +278,59 @@ test "the owner reopens a week, and has to look again if it changes behind the l
       "Bo | Bo's takings in Door on Friday, from nothing to $300.00 | ",
       "Owner | Closed the week | ",
     ]
+  })
+}
+
+test "a barber's week and bills say that they're closed, and to ask the owner" with test_tabs {
+  play(() => {
+    tab = closed_week().ann.open_tab("/week")
+    expect tab.count(css(".closed")) == 0
+    tab.click("Previous week")
+    notice = "Closed. This week's takings and rents are final. To change them, ask the owner."
+    expect tab.texts(css(".closed")) == [notice, "Closed"]
+    expect tab.texts(css(".took")) == ["$500.00"]
+      and tab.count(css(".days button, .alert button")) == 0
+    tab.click("See the bill")
+    expect tab.texts(css(".closed")) == [notice] and tab.count(css("main button")) == 0
+  })
+}
+
+test "the list of bills and the spreadsheet say which are closed" with test_tabs {
+  play(() => {
+    Cast { owner, ann, window, .. } = closed_week()
+    took(ann, window, march(8), 100)
+    tab = owner.open_tab("/bills")
+    expect tab.texts(css("tbody td:first-child"))
+      == ["Mar 8, 2027", "Mar 1, 2027 Closed", "Mar 1, 2027 Closed", "Mar 1, 2027 Closed"]
+    tab.click("Download")
+    rows = csv.rows(tab.downloads()[0].text(), ',')
+    expect rows[0].last() == "Closed"
+      and rows[1..].map(cells => cells.join(",")) == [
+        "2027-03-08,Ann,Window,,100.00,30.00,0.00,30.00,No",
+        "2027-03-01,Ann,Window,,500.00,150.00,0.00,150.00,Yes",
+        "2027-03-01,Cy,Window,Ann,0.00,0.00,0.00,0.00,Yes",
+        "2027-03-01,Bo,Door,,400.00,120.00,0.00,120.00,Yes",
+      ]
+
+    tab.visit(first_floor)
+    tab.click(css(".station a", text: "Cy"))
+    expect tab.is_visible("Closed") and tab.is_visible("Nothing due")
+  })
+}
+
+test "a page from before the closing can't clear a day" with test_tabs {
+  play(() => {
+    Cast { owner, ann, cy, window, .. } = unfinished_week()
+    took(cy, window, march(2), 0)
+    tab = ann.open_tab("/week?day=2027-03-01")
+    tab.click("Edit Monday")
+    tab.type("Takings ($)", "")
+    tab.set_network(:late_request(5s))
+    tab.click("Save")
+    owner.send(closing_week(owner))
+    wait(45s)
+    expect tab.has_text(css("body"), "That week is closed. To change it, ask the owner.")
+    expect owed(ann) == ["Ann in Window: 150.00"]
+    expect not tab.is_visible("Your takings have been saved.")
   })
 }

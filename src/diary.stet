@@ -29,6 +29,7 @@ pub data Diary {
   bills: List<Bill>,
   unsettled: List<Bill>,
   lines: List<Line>,
+  is_closed: Bool,
 }
 
 // Gives the week that `day` is in, or else this week.
@@ -52,6 +53,7 @@ export query for_week(user: User, db: State, now: Now, day: Date?) -> Diary {
     unsettled: books.list(user, db, now, :unsettled).filter(bill => bill.id.barber_id == user.id),
     lines: history.for_week(db, user, week)
       .filter(line => line.about is none or line.about?.barber.id == user.id),
+    is_closed: db.is_closed(week),
   }
 }
 
@@ -62,7 +64,9 @@ fn entry_for(db: State, user: User, day: Date, today: Date) -> Entry {
     seat,
     offer: offer_for(db, user.id, day, today),
     takings: if seat is some(it) { access.takings(db, user, it.chair_id, day) } else { none },
-    may_enter: seat is not none and not db.is_closed(day) and takings.why_not_enter(db, day, today) is none,
+    may_enter: seat is not none
+      and not db.is_closed(day)
+      and takings.why_not_enter(db, day, today) is none,
   }
 }
 

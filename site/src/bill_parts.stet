@@ -47,6 +47,10 @@ pub view BillLink(id: BillId, children: view()) {
   <a href="/bills/{id.week}/{id.chair_id}/{id.barber_id}">children()</a>
 }
 
+pub view ClosedBadge(is_closed: Bool) {
+  if is_closed { " " <span class="badge closed">"Closed"</span> }
+}
+
 pub view BalanceBadge(due: Money, currency: Currency) {
   if due > 0 {
     <span class="badge balance primary">"{currency.show(due)} owed"</span>

@@ -11,7 +11,7 @@ import ../../src/account
 import ../../src/bills { Bill }
 import ../../src/books { Period }
 import ../../src/shop
-import ./bill_parts { BalanceBadge, Totals }
+import ./bill_parts { BalanceBadge, ClosedBadge, Totals }
 import ./layout { Shell }
 import ./spreadsheet
 
@@ -55,6 +55,7 @@ data Row {
   takings: Money,
   rent: Money,
   due: Money,
+  is_closed: Bool,
 }
 
 Row is fields.Fields
@@ -71,6 +72,7 @@ fn Row.new(position: Int, bill: Bill) -> Row {
     takings: bill.share.takings,
     rent: bill.share.rent,
     due: bill.due,
+    is_closed: bill.is_closed,
   }
 }
 
@@ -103,6 +105,7 @@ view BillTable(listed: List<Bill>, currency: Currency, shows_barbers: Bool) {
           <a class="row-link" href="/bills/{row.week}/{row.chair_id}/{row.barber_id}">
             {locale.date(row.week)}
           </a>
+          <ClosedBadge is_closed={row.is_closed}/>
         }
         "chair" => {
           {row.chair}

@@ -57,7 +57,7 @@ view DaysOffList(checklist: Checklist) {
   }
 }
 
-pub view ReopenButton(week: Date) {
+view ReopenButton(week: Date) {
   var is_open = false
 
   <button class="small" on.click={@is_open = true}>"Reopen the week"</button>
@@ -73,11 +73,14 @@ pub view ReopenButton(week: Date) {
   }
 }
 
-// The children say what to do about it.
-pub view ClosedNotice(children: view()) {
+pub view ClosedNotice(week: Date, may_reopen: Bool) {
   <div class="alert closed">
     <Icon name={icons.lock}/>
-    <p><strong>"Closed"</strong> ". This week's takings and rents are final."</p>
-    children()
+    <p>
+      <strong>"Closed"</strong>
+      ". This week's takings and rents are final."
+      if not may_reopen { " To change them, ask the owner." }
+    </p>
+    if may_reopen { <ReopenButton key={week} week={week}/> }
   </div>
 }

@@ -14,7 +14,7 @@ import ../../src/people { Person }
 import ../../src/shop
 import ./bill_card { Meter }
 import ./bill_parts { BalanceBadge, BillLink, EarlierBills, Totals }
-import ./closing_parts { ClosedNotice, OpenNotice, ReopenButton }
+import ./closing_parts { ClosedNotice, OpenNotice }
 import ./corrections { GuestButton, TakingsDialog }
 import ./dates
 import ./history_table { HistoryTable }
@@ -31,9 +31,7 @@ view FloorScreen(day: Date? = none) at "/floor" in Shell {
   live all_bills = @shown.stations.flat_map(station => station.bills)
 
   <dates.WeekHeader title="Shop floor" screen="floor" week={@shown.week} today={@overview.today}/>
-  if @shown.is_closed {
-    <ClosedNotice key={@shown.week}><ReopenButton week={@shown.week}/></ClosedNotice>
-  }
+  if @shown.is_closed { <ClosedNotice week={@shown.week} may_reopen={true}/> }
   if @shown.checklist is some(checklist) { <OpenNotice key={@shown.week} checklist={checklist}/> }
   <EarlierBills unsettled={@unsettled} week={@shown.week} currency={@currency}/>
   if not @all_bills.is_empty() {

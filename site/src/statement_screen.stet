@@ -10,6 +10,7 @@ import ../../src/books { Statement }
 import ../../src/payments { Balance }
 import ../../src/shop
 import ./bill_parts { BalanceBadge }
+import ./closing_parts { ClosedNotice }
 import ./dates
 import ./layout { Field, Shell }
 
@@ -35,6 +36,7 @@ view StatementScreen(
     </hgroup>
     <BalanceBadge due={@bill.due} currency={@currency}/>
   </header>
+  if @bill.is_closed { <ClosedNotice week={week} may_reopen={@me.is_owner}/> }
   <div class="columns">
     <section>
       <h2>"How it adds up"</h2>

@@ -1,10 +1,12 @@
 // A barber's own week: what they owe, and what they took each day.
 import time { Date }
 import ../../share/money { Currency }
+import ../../src/account
 import ../../src/diary { Diary }
 import ../../src/shop
 import ./bill_card { BillCard }
 import ./bill_parts { EarlierBills }
+import ./closing_parts { ClosedNotice }
 import ./dates
 import ./history_table { HistoryTable }
 import ./layout { Shell }
@@ -14,10 +16,12 @@ import ./week_days { DayRow, TakingsForm }
 view WeekScreen(day: Date? = none) at "/week" in Shell {
   live mine = await Server.diary.for_week(day)
   live overview = await Server.shop.overview()
+  live me = await Server.account.me()
   live currency = @overview.details.currency
   live chair_days = @mine.entries.filter(it => it.seat is not none or it.offer is not :unavailable)
 
   <dates.WeekHeader title="My week" screen="week" week={@mine.week} today={@overview.today}/>
+  if @mine.is_closed { <ClosedNotice week={@mine.week} may_reopen={@me.is_owner}/> }
   <EarlierBills unsettled={@mine.unsettled} week={@mine.week} currency={@currency}/>
   <div class="columns">
     <div class="stack wide">
