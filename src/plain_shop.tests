@@ -25,6 +25,10 @@ pub type Action =
   | enter(day: Int, chair: Chair, cents: Int?)
   | record(account: Account, cents: Int)
   | strike(position: Int)
+  | correct(day: Int, chair: Chair, cents: Int?, has_reason: Bool)
+  | record_guest(day: Int, chair: Chair, guest: Person)
+  | close(week: Int)
+  | reopen(week: Int)
 
 // Why a call may be refused, and how the server says so.
 pub table Reason   | kind: CallErrorKind | words: Str {
@@ -54,6 +58,18 @@ pub table Reason   | kind: CallErrorKind | words: Str {
   wrong_amount     | :invalid            | "no more than"
   over_ceiling     | :invalid            | "over its ceiling"
   over_refunded    | :invalid            | "Strike out the refund first"
+  week_is_closed | :invalid | "closed"
+  week_is_open | :invalid | "isn't closed"
+  not_over | :invalid | "isn't over yet"
+  guest_is_waiting | :invalid | "There are no takings for"
+  nobody_seated | :invalid | "Nobody has that chair"
+  was_elsewhere | :invalid | "borrowed another chair"
+  no_reason | :invalid | "Give a reason"
+  no_regular | :invalid | "no regular barber"
+  chair_has_guest | :invalid | "already has a guest"
+  chair_has_takings | :invalid | "chair already has takings"
+  guest_is_regular | :invalid | "own chair"
+  guest_has_takings | :invalid | "already has takings"
 }
 
 pub data Slot { is_lent: Bool = false, guest: Person? = none, takings: Int? = none }
@@ -67,6 +83,19 @@ pub data PlainBill {
   left_to_take: Int,
   payments: List<Int>,
   due: Int,
+  is_closed: Bool,
+}
+
+pub type Deed = takings(was: Int?, now: Int?) | recorded | freed | closed | reopened
+
+// `about` has a barber, and their day and chair.
+pub data PlainLine {
+  week: Int,
+  deed: Deed,
+  about: (Person, Int, Chair)?,
+  author: Person,
+  written_on: Int,
+  has_reason: Bool,
 }
 
 // It starts as `scenes.open_shop` does.
@@ -77,6 +106,9 @@ pub data PlainShop {
   regulars: List<List<Person?>> = List.filled(week_count, [some(Person.ann), some(Person.bo)]),
   slots: Map<(Int, Chair), Slot> = Map(),
   payments: List<Paid> = [],
+  never_offered: Set<(Int, Chair)> = Set(),
+  closed: List<Bool> = List.filled(week_count, false),
+  lines: List<PlainLine> = [],
 }
 
 pub fn week_of(day: Int) -> Int { (day - 1) / 7 }
@@ -90,7 +122,7 @@ pub fn PlainShop.slot(self, day: Int, chair: Chair) -> Slot {
   @slots.get((day, chair)) else Slot {}
 }
 
-fn PlainShop.sitter(self, day: Int, chair: Chair) -> Person? {
+pub fn PlainShop.sitter(self, day: Int, chair: Chair) -> Person? {
   if @slot(day, chair).guest is some(guest) { guest } else { @regular(week_of(day), chair) }
 }
 
@@ -102,6 +134,21 @@ fn PlainShop.borrowed(self, person: Person, day: Int) -> Chair? {
 pub fn PlainShop.seat(self, person: Person, day: Int) -> Chair? {
   if @borrowed(person, day) is some(chair) { return chair }
   Chair.all.first_where(chair => @sitter(day, chair) == person)
+}
+
+fn PlainShop.has_takings(self, person: Person, day: Int) -> Bool {
+  Chair.all.any(chair => @sitter(day, chair) == person and @slot(day, chair).takings is not none)
+}
+
+// The days that a chair's regular barber could enter in it, and hasn't.
+pub fn PlainShop.days_off(self, week: Int, chair: Chair) -> List<Int> {
+  regular = @regular(week, chair) else return []
+  days_of(week).filter(day => @allows(regular, :enter(day, chair, 0)) and @slot(day, chair).takings is none)
+}
+
+// The lines about this person, and those about the whole week.
+pub fn PlainShop.own_lines(self, person: Person, week: Int) -> List<PlainLine> {
+  @lines.filter(line => line.week == week and (line.about?.0 else person) == person)
 }
 
 // ## Bills
@@ -131,7 +178,7 @@ fn PlainShop.bill(self, account: Account, ceiling: Int) -> PlainBill {
   rent = min(takings * @percents[week] / 100, ceiling)
   left_to_take = max(0, (ceiling * 100).ceil_div(@percents[week]) - takings)
   payments = @payments.filter(it => it.account == account).map(it => it.cents)
-  PlainBill { account, takings, ceiling, rent, left_to_take, due: rent - payments.sum(), payments }
+  PlainBill { account, takings, ceiling, rent, left_to_take, due: rent - payments.sum(), payments, is_closed: @closed[week] }
 }
 
 pub fn PlainShop.find_bill(self, account: Account) -> PlainBill? {
@@ -203,7 +250,8 @@ pub fn PlainShop.checks(self, who: Person, action: Action) -> List<(Reason, Bool
       (:not_offered, not @slot(day, chair).is_lent),
       (:not_guest, is_barber and @slot(day, chair).guest != who),
       (:day_has_come, is_barber and day <= @today),
-      (:has_takings, @slot(day, chair).takings is not none),
+      (:has_takings, @slot(day, chair).takings is not none and not @closed[week_of(day)]),
+      (:week_is_closed, @closed[week_of(day)]),
     ]
     :withdraw(day, chair) => [
       (:day_has_passed, day < @today),
@@ -215,7 +263,38 @@ pub fn PlainShop.checks(self, who: Person, action: Action) -> List<(Reason, Bool
       (:day_to_come, day > @today),
       (:not_seated, @seat(who, day) != chair),
       (:no_amount, cents is none and @slot(day, chair).takings is none),
+      (:week_is_closed, @closed[week_of(day)]),
     ]
+    :correct(day, chair, cents, has_reason) => [
+      (:not_owner, is_barber),
+      (:day_to_come, day > @today),
+      (:nobody_seated, @sitter(day, chair) is none),
+      (:was_elsewhere, @sitter(day, chair) is some(barber) and @seat(barber, day) != chair),
+      (:no_amount, cents is none and @slot(day, chair).takings is none),
+      (:no_reason, not has_reason and @sitter(day, chair) != who),
+      (:week_is_closed, @closed[week_of(day)]),
+    ]
+    :record_guest(day, chair, guest) => [
+      (:not_owner, is_barber),
+      (:not_over, day >= @today),
+      (:no_regular, @regular(week_of(day), chair) is none),
+      (:chair_has_guest, @slot(day, chair).guest is not none),
+      (:chair_has_takings, @slot(day, chair).takings is not none),
+      (:guest_is_regular, @regular(week_of(day), chair) == guest),
+      (:was_elsewhere, @borrowed(guest, day) is some(other) and other != chair),
+      (:guest_has_takings, @has_takings(guest, day)),
+      (:week_is_closed, @closed[week_of(day)]),
+    ]
+    :close(week) => [
+      (:not_owner, is_barber),
+      (:not_over, week >= this_week),
+      (:week_is_closed, @closed[week]),
+      (
+        :guest_is_waiting,
+        @slots.any(((day, _), slot) => week_of(day) == week and slot.guest is not none and slot.takings is none),
+      ),
+    ]
+    :reopen(week) => [(:not_owner, is_barber), (:week_is_open, not @closed[week])]
     :record(account, cents) => {
       due = @find_bill(account)?.due else 0
       [
@@ -262,13 +341,26 @@ pub fn PlainShop.apply(edit self, who: Person, action: Action) {
         for day in days_of(week) { @slots[(day, chair)] = Slot {} }
       }
     }
-    :offer(day, chair) | :give_back(day, chair) => @slots[(day, chair)] = Slot { is_lent: true }
+    :offer(day, chair) => @slots[(day, chair)] = Slot { is_lent: true }
+    :give_back(day, chair) => {
+      if who is :owner and @slot(day, chair).guest is not none { @write(who, :freed, day, chair, false) }
+      @slots[(day, chair)] = Slot { is_lent: not @never_offered.has((day, chair)) }
+      @never_offered.retain(it => it != (day, chair))
+    }
     :borrow(day, chair) => @slots[(day, chair)] = Slot { is_lent: true, guest: who }
     :withdraw(day, chair) => @slots[(day, chair)] = Slot {}
-    :enter(day, chair, cents) => {
-      edit slot = @slots.get_or_insert((day, chair), Slot {})
-      slot.takings = cents
-      if cents is not none and slot.guest is none { slot.is_lent = false }
+    :enter(day, chair, cents) => @set_takings(who, day, chair, cents, false)
+    :correct(day, chair, cents, has_reason) => @set_takings(who, day, chair, cents, has_reason)
+    :record_guest(day, chair, guest) => {
+      if not @slot(day, chair).is_lent { @never_offered.add((day, chair)) }
+      @slots[(day, chair)] = Slot { is_lent: true, guest }
+      @write(who, :recorded, day, chair, true)
+    }
+    :close(week) | :reopen(week) => {
+      has_reason = action is :reopen(_)
+      @closed[week] = not has_reason
+      deed: Deed = if @closed[week] { :closed } else { :reopened }
+      @lines.push(PlainLine { week, deed, about: none, author: who, written_on: @today, has_reason })
     }
     :record(account, cents) => {
       is_refund = @find_bill(account) is some(bill) and bill.due < 0
@@ -276,4 +368,18 @@ pub fn PlainShop.apply(edit self, who: Person, action: Action) {
     }
     :strike(position) => _ = @payments.remove(position)
   }
+}
+
+fn PlainShop.set_takings(edit self, who: Person, day: Int, chair: Chair, cents: Int?, has_reason: Bool) {
+  was = @slot(day, chair).takings
+  if was != cents { @write(who, :takings(was, cents), day, chair, has_reason) }
+  edit slot = @slots.get_or_insert((day, chair), Slot {})
+  slot.takings = cents
+  if cents is not none and slot.guest is none { slot.is_lent = false }
+}
+
+// Adds a line about whoever has the chair that day.
+fn PlainShop.write(edit self, author: Person, deed: Deed, day: Int, chair: Chair, has_reason: Bool) {
+  about = @sitter(day, chair).map(barber => (barber, day, chair))
+  @lines.push(PlainLine { week: week_of(day), deed, about, author, written_on: @today, has_reason })
 }

@@ -9,21 +9,25 @@ import ./account { Barber }
 import ./bills { Bill, BillId }
 import ./books
 import ./chairs
+import ./closing { Checklist }
 import ./diary
 import ./floor
+import ./history { Line }
 import ./lending { LentDay }
 import ./main { play }
 import ./payments { Balance }
 import ./plain_shop {
-  Account, Action, Chair, Person, PlainBill, PlainShop, Reason, Slot, days_of, week_count, week_of,
+  Account, Action, Chair, Person, PlainBill, PlainLine, PlainShop, Reason, Slot, days_of,
+  week_count, week_of,
 }
 import ./scenes { Cast, id_of, march, open_shop, took }
+import ./takings
 
 const seed_count = 8
-const last_day = 15
-const calls_a_day = 30
+const last_day = 18
+const calls_a_day = 40
 
-test "in two weeks of anything, the server accepts, refuses and bills as the plain model does"
+test "in 18 days of anything, the server accepts, refuses and bills as the plain model does"
     with scenarios {
   set_time_limit(5m)
   drawn = draw_calls(each(0..seed_count))
@@ -33,14 +37,16 @@ test "in two weeks of anything, the server accepts, refuses and bills as the pla
     for today in 1..=last_day {
       model.today = today
       for call in drawn.filter(it => it.day == today) {
+        final = final_rents(model)
         shop.expect_same_reply(model, call)
         if call.objections.is_empty() { model.apply(call.who, call.action) }
         for week in 0..week_count { shop.expect_same_floor(model, week) }
+        expect call.kind is :close | :reopen or final_rents(model) == final
       }
 
       for person in Person.all {
         shop.expect_same_books(model, person)
-        shop.expect_same_diary(model, person)
+        for week in 0..=week_of(today) { shop.expect_same_diary(model, person, week) }
         shop.expect_same_offers(model, person)
       }
 
@@ -64,15 +70,47 @@ test "those weeks have each kind of call accepted, and refused for each of its r
 
   accepted = drawn.filter(it => it.objections.is_empty())
   expect accepted.any(call => call.action is :give_back(day, _) and day < call.day)
+  expect accepted.count(call => call.kind is :close) >= 2 * seed_count
+}
+
+// The rents of the closed weeks. A bill for nothing can go when its payments are struck out.
+fn final_rents(model: PlainShop) -> List<(Account, Int)> {
+  weeks = List.filled_by(week_count, week => week).filter(week => model.closed[week])
+  bills = weeks.flat_map(week => Chair.all.flat_map(chair => model.bills(week, chair)))
+  bills.filter(it => it.rent > 0).map(it => (it.account, it.rent))
 }
 
 // ## Drawing calls
 
-type Kind = set_terms | assign | offer | borrow | give_back | withdraw | enter | record | strike
+type Kind =
+  | set_terms
+  | assign
+  | offer
+  | borrow
+  | give_back
+  | withdraw
+  | enter
+  | record
+  | strike
+  | correct
+  | record_guest
+  | close
+  | reopen
 
 // What builds up a week comes more often than what undoes it.
-const kinds: List<Kind> =
-  Kind.all + [Kind.offer, :offer, :borrow, :borrow, :enter, :enter, :enter, :record, :record]
+const kinds: List<Kind> = Kind.all + [
+  Kind.offer,
+  :offer,
+  :borrow,
+  :borrow,
+  :enter,
+  :enter,
+  :enter,
+  :record,
+  :record,
+  :correct,
+  :close,
+]
 
 // `reasons` has all that could refuse this kind of call, and `objections` has those that apply.
 data Call {
@@ -121,7 +159,7 @@ fn draw_call(kind: Kind, model: PlainShop, edit rng: Rng) -> Call {
 
 fn draw_action(kind: Kind, model: PlainShop, edit rng: Rng) -> Action {
   (chair, barber) = (pick(Chair.all, edit rng), pick(Person.all, edit rng))
-  day = max(1, model.today + pick([-7, -2, -1, 0, 0, 0, 1, 2, 7], edit rng))
+  day = max(1, model.today + pick([-12, -9, -7, -4, -2, -1, 0, 0, 0, 0, 1, 2, 7], edit rng))
   week = rng.below(week_count)
   is_blank = rng.below(5) == 0
   match kind {
@@ -138,6 +176,11 @@ fn draw_action(kind: Kind, model: PlainShop, edit rng: Rng) -> Action {
       :record(payer, pick([0, 1, due / 2, due, due, due, due + 1], edit rng))
     }
     :strike => :strike(rng.below(model.payments.size))
+    :correct =>
+      :correct(day, chair, if is_blank { none } else { 10_000 * rng.below(6) }, rng.below(4) > 0)
+    :record_guest => :record_guest(day, chair, barber)
+    :close => :close(week)
+    :reopen => :reopen(week)
   }
 }
 
@@ -208,6 +251,29 @@ fn RealShop.send(self, model: PlainShop, who: Person, action: Action) {
       earlier = model.payments[..position].count(it => it.account == payer)
       caller.send(Server.payments.strike(bill.id, bill.payments[earlier].id))
     }
+    :correct(day, chair, cents, has_reason) => {
+      barber_id = @barber(model.sitter(day, chair) else :owner).id
+      was = model.slot(day, chair).takings.map(amount)
+      reason: takings.Reason? = if has_reason { "From the till" } else { none }
+      caller.send(
+        scenes.correcting(
+          barber_id,
+          @chair_id(chair),
+          march(day),
+          cents.map(amount),
+          was: was,
+          reason: reason,
+        )
+      )
+    }
+    :record_guest(day, chair, guest) =>
+      caller.send(scenes.recording(@barber(guest).id, @chair_id(chair), march(day)))
+    :close(week) => {
+      shown = @client(:owner).send(Server.floor.for_week(monday(week))).checklist
+      seen = shown else Checklist { week: monday(week), days_off: [], refusal: none, line_count: 0 }
+      caller.send(Server.closing.close(Seen.of(seen)))
+    }
+    :reopen(week) => caller.send(Server.closing.reopen(monday(week), "To correct it"))
   }
 }
 
@@ -234,7 +300,35 @@ fn RealShop.plain(self, bill: Bill) -> PlainBill {
     left_to_take: bill.share.left_to_take.units,
     payments: bill.payments.map(it => it.amount.units),
     due: bill.due.units,
+    is_closed: bill.is_closed,
   }
+}
+
+fn plain_line(week: Int, line: Line) -> PlainLine {
+  PlainLine {
+    week,
+    deed: match line.deed {
+      :takings(was, now) => :takings(was?.units, now?.units)
+      :recorded => :recorded
+      :freed => :freed
+      :closed => :closed
+      :reopened => :reopened
+    },
+    about: line.about.map(it => {
+      (
+        named(it.barber.name),
+        Int(it.day.day),
+        if it.chair == "Window" { Chair.window } else { Chair.door },
+      )
+    }),
+    author: named(line.author),
+    written_on: line.date.day,
+    has_reason: line.reason is not none,
+  }
+}
+
+fn named(name: Str) -> Person {
+  Person.all.first_where(it => it.label == name) else panic("the name is one of ours")
 }
 
 fn RealShop.expect_same_floor(self, model: PlainShop, week: Int) {
@@ -244,6 +338,14 @@ fn RealShop.expect_same_floor(self, model: PlainShop, week: Int) {
     freeable = taken.filter(chair => model.allows(:owner, :give_back(day, chair)))
     freeable.map(chair => @lent_day(model, day, chair))
   })
+
+  expect shown.lines.map(it => plain_line(week, it)) == model.lines.filter(it => it.week == week)
+  expect shown.is_closed == model.closed[week]
+  expect (shown.checklist is some(it) and it.refusal is none) == model.allows(:owner, :close(week))
+  if shown.checklist is some(checklist) {
+    expect checklist.days_off.map(it => it.days.map(day => Int(day.day)))
+      == Chair.all.map(chair => model.days_off(week, chair)).filter(days => not days.is_empty())
+  }
 
   for chair in Chair.all {
     station = shown.stations[Int(chair)]
@@ -255,6 +357,12 @@ fn RealShop.expect_same_floor(self, model: PlainShop, week: Int) {
     })
 
     expect slots == days_of(week).map(day => model.slot(day, chair))
+    for slot in station.slots {
+      day = Int(slot.day.day)
+      expect (slot.correction is not none) == model.allows(:owner, :correct(day, chair, 0, true))
+      expect slot.may_record
+        == Person.all.any(guest => model.allows(:owner, :record_guest(day, chair, guest)))
+    }
 
     // These have to hold even if the model is as wrong as the server.
     expect station.bills.sum(it => it.share.rent.units) <= model.ceilings[week]
@@ -281,8 +389,13 @@ fn RealShop.expect_same_books(self, model: PlainShop, person: Person) {
   unsettled = viewer.send(Server.books.list(:unsettled))
   expect unsettled.map(it => @plain(it)) == visible.filter(it => it.due != 0)
   listed = viewer.send(Server.books.list(:ever))
-  expect listed.map(it => @plain(it))
-    == visible.filter(it => it.takings > 0 or not it.payments.is_empty())
+  expect listed.map(it => @plain(it)) == visible.filter(it => {
+    Account { week, chair, .. } = it.account
+    was_worked = model.bills(week, chair).any(bill => not bill.payments.is_empty())
+      or days_of(week).any(day => model.slot(day, chair).takings is not none)
+    it.takings > 0 or not it.payments.is_empty() or (it.is_closed and was_worked)
+  })
+
   for bill in listed {
     statement = viewer.send(Server.books.statement(bill.id))
     expect statement.bill == bill
@@ -291,9 +404,10 @@ fn RealShop.expect_same_books(self, model: PlainShop, person: Person) {
   }
 }
 
-fn RealShop.expect_same_diary(self, model: PlainShop, person: Person) {
-  shown = @client(person).send(Server.diary.for_week(none))
-  week = week_of(model.today)
+fn RealShop.expect_same_diary(self, model: PlainShop, person: Person, week: Int) {
+  shown = @client(person).send(Server.diary.for_week(monday(week)))
+  expect shown.lines.map(it => plain_line(week, it)) == model.own_lines(person, week)
+  expect shown.is_closed == model.closed[week]
   own_first = Chair.all.sorted_by(chair => model.regular(week, chair) != person)
   own = own_first.filter_map(chair => model.find_bill(Account { week, chair, barber: person }))
   expect shown.bills.map(it => @plain(it)) == own.filter(it => model.shows(person, it))
