@@ -210,8 +210,9 @@ pub fn receipts(db: State, tx: Tx, chair_id: Str, week: Date) -> Receipts {
 
 // Returns just the lines that the user may see, oldest first.
 pub fn lines(db: State, user: User, week: Date) -> List<Line> {
-  claim user.role >= Role.owner.rank()
-    or every line in result { line.about?.barber_id == user.id or line.deed is :closed | :reopened }
+  claim user.role >= Role.owner.rank() or every line in result {
+    line.about?.barber_id == user.id or line.deed is :closed | :reopened
+  }
 
   all = db.history.all().under(week).values().map(row => opened(row))
   all.filter(line => may_see(user, line.about?.barber_id else return true))

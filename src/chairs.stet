@@ -119,6 +119,13 @@ export mutation assign(
       }
     }
   }
+
+  // No day of a closed week has been canceled.
+  prove if (old db).only_regulars_lend() {
+    every key: ChairDay {
+      if (old db).is_closed(key.0) { identical(db.loans.row(key), (old db).loans.row(key)) }
+    }
+  }
 }
 
 // A guest's day counts as soon as it comes, since they may not have entered their takings yet.

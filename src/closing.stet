@@ -54,7 +54,11 @@ fn days_off(db: State, chair_id: Str, week: Date, today: Date) -> DaysOff? {
 }
 
 fn why_not_close(db: State, week: Date) -> Text? {
-  lent = weeks.days(week).flat_map(day => db.loans.all().under(day).keys())
+  claim result is not none or every key: ChairDay {
+    if key.0.monday() == week and db.guest_in(key) is not none { db.takings.has(key) }
+  }
+
+  lent = db.loans.all().keys().filter(((day, _)) => day.monday() == week)
   waiting = lent.filter(key => db.guest_in(key) is not none and not db.takings.has(key))
   if waiting.is_empty() { return none }
   named = waiting.map(key => name_day(db, key)).join(", ")

@@ -3,11 +3,9 @@ import csv
 import tasks
 import test_tabs { css }
 import server/scenarios { TestClient, kill, start, wait }
-import ./account { signed_in }
 import ./bills
 import ./floor
 import ./history { all_lines, own_lines, shown_lines }
-import ./lending
 import ./main { play }
 import ./payments { paying }
 import ./scenes { Cast, correcting, id_of, lend, march, open_shop, owed, recording, took }

@@ -127,8 +127,12 @@ export mutation record_guest(
     fail calls.invalid("{guest} already has takings for that day.", field: "guest_id")
   }
 
-  loan = db.loans.get((day, chair_id)) else Loan { lender_id, was_offered: false }
-  db.loans.put((day, chair_id), Loan { ..loan, guest_id })
+  loan = match db.loans.get((day, chair_id)) {
+    some(offered) => Loan { ..offered, guest_id }
+    none => Loan { lender_id, guest_id, was_offered: false }
+  }
+
+  db.loans.put((day, chair_id), loan)
   history.add_for_day(edit db, tx, :recorded, guest_id, chair_id, day, reason: reason)
 }
 

@@ -31,45 +31,45 @@ pub type Action =
   | reopen(week: Int)
 
 // Why a call may be refused, and how the server says so.
-pub table Reason   | kind: CallErrorKind | words: Str {
-  not_owner        | :forbidden          | ""
-  wrong_week       | :invalid            | "only start this week or next"
-  week_is_paid     | :invalid            | "already been collected"
-  rent_would_rise  | :invalid            | "Start next week"
-  has_a_chair      | :invalid            | "Empty that chair first"
-  chair_was_worked | :invalid            | "start next week"
-  day_has_passed   | :invalid            | "already passed"
-  not_regular      | :forbidden          | "Only a chair's regular barber"
-  already_offered  | :invalid            | "already offered"
-  already_worked   | :invalid            | "already entered takings"
-  not_offered      | :not_found          | "no longer on offer"
-  own_chair        | :forbidden          | "your own chair"
-  already_a_guest  | :invalid            | "already borrowed"
-  already_taken    | :invalid            | "already taken"
-  not_guest        | :forbidden          | "Only its guest"
-  day_has_come     | :forbidden          | "ask the owner"
-  has_takings      | :invalid            | "can't be given back"
-  not_lender       | :forbidden          | "Only its lender"
-  not_seated       | :forbidden          | "don't have that chair"
-  day_to_come      | :invalid            | "hasn't come yet"
-  no_amount        | :invalid            | "Enter an amount"
-  no_bill          | :not_found          | "no such bill"
-  nothing_due      | :invalid            | "Nothing is due"
-  wrong_amount     | :invalid            | "no more than"
-  over_ceiling     | :invalid            | "over its ceiling"
-  over_refunded    | :invalid            | "Strike out the refund first"
-  week_is_closed | :invalid | "closed"
-  week_is_open | :invalid | "isn't closed"
-  not_over | :invalid | "isn't over yet"
-  guest_is_waiting | :invalid | "There are no takings for"
-  nobody_seated | :invalid | "Nobody has that chair"
-  was_elsewhere | :invalid | "borrowed another chair"
-  no_reason | :invalid | "Give a reason"
-  no_regular | :invalid | "no regular barber"
-  chair_has_guest | :invalid | "already has a guest"
-  chair_has_takings | :invalid | "chair already has takings"
-  guest_is_regular | :invalid | "own chair"
-  guest_has_takings | :invalid | "already has takings"
+pub table Reason    | kind: CallErrorKind | words: Str {
+  not_owner         | :forbidden          | ""
+  wrong_week        | :invalid            | "only start this week or next"
+  week_is_paid      | :invalid            | "already been collected"
+  rent_would_rise   | :invalid            | "Start next week"
+  has_a_chair       | :invalid            | "Empty that chair first"
+  chair_was_worked  | :invalid            | "start next week"
+  day_has_passed    | :invalid            | "already passed"
+  not_regular       | :forbidden          | "Only a chair's regular barber"
+  already_offered   | :invalid            | "already offered"
+  already_worked    | :invalid            | "already entered takings"
+  not_offered       | :not_found          | "no longer on offer"
+  own_chair         | :forbidden          | "your own chair"
+  already_a_guest   | :invalid            | "already borrowed"
+  already_taken     | :invalid            | "already taken"
+  not_guest         | :forbidden          | "Only its guest"
+  day_has_come      | :forbidden          | "ask the owner"
+  has_takings       | :invalid            | "can't be given back"
+  not_lender        | :forbidden          | "Only its lender"
+  not_seated        | :forbidden          | "don't have that chair"
+  day_to_come       | :invalid            | "hasn't come yet"
+  no_amount         | :invalid            | "Enter an amount"
+  no_bill           | :not_found          | "no such bill"
+  nothing_due       | :invalid            | "Nothing is due"
+  wrong_amount      | :invalid            | "no more than"
+  over_ceiling      | :invalid            | "over its ceiling"
+  over_refunded     | :invalid            | "Strike out the refund first"
+  week_is_closed    | :invalid            | "closed"
+  week_is_open      | :invalid            | "isn't closed"
+  not_over          | :invalid            | "isn't over yet"
+  guest_is_waiting  | :invalid            | "There are no takings for"
+  nobody_seated     | :invalid            | "Nobody has that chair"
+  was_elsewhere     | :invalid            | "borrowed another chair"
+  no_reason         | :invalid            | "Give a reason"
+  no_regular        | :invalid            | "no regular barber"
+  chair_has_guest   | :invalid            | "already has a guest"
+  chair_has_takings | :invalid            | "chair already has takings"
+  guest_is_regular  | :invalid            | "own chair"
+  guest_has_takings | :invalid            | "already has takings"
 }
 
 pub data Slot { is_lent: Bool = false, guest: Person? = none, takings: Int? = none }
@@ -143,7 +143,8 @@ fn PlainShop.has_takings(self, person: Person, day: Int) -> Bool {
 // The days that a chair's regular barber could enter in it, and hasn't.
 pub fn PlainShop.days_off(self, week: Int, chair: Chair) -> List<Int> {
   regular = @regular(week, chair) else return []
-  days_of(week).filter(day => @allows(regular, :enter(day, chair, 0)) and @slot(day, chair).takings is none)
+  days_of(week)
+    .filter(day => @allows(regular, :enter(day, chair, 0)) and @slot(day, chair).takings is none)
 }
 
 // The lines about this person, and those about the whole week.
@@ -178,7 +179,16 @@ fn PlainShop.bill(self, account: Account, ceiling: Int) -> PlainBill {
   rent = min(takings * @percents[week] / 100, ceiling)
   left_to_take = max(0, (ceiling * 100).ceil_div(@percents[week]) - takings)
   payments = @payments.filter(it => it.account == account).map(it => it.cents)
-  PlainBill { account, takings, ceiling, rent, left_to_take, due: rent - payments.sum(), payments, is_closed: @closed[week] }
+  PlainBill {
+    account,
+    takings,
+    ceiling,
+    rent,
+    left_to_take,
+    due: rent - payments.sum(),
+    payments,
+    is_closed: @closed[week],
+  }
 }
 
 pub fn PlainShop.find_bill(self, account: Account) -> PlainBill? {
@@ -291,7 +301,11 @@ pub fn PlainShop.checks(self, who: Person, action: Action) -> List<(Reason, Bool
       (:week_is_closed, @closed[week]),
       (
         :guest_is_waiting,
-        @slots.any(((day, _), slot) => week_of(day) == week and slot.guest is not none and slot.takings is none),
+        @slots.any(
+          ((day, _), slot) => week_of(day) == week
+            and slot.guest is not none
+            and slot.takings is none
+        ),
       ),
     ]
     :reopen(week) => [(:not_owner, is_barber), (:week_is_open, not @closed[week])]
@@ -343,7 +357,10 @@ pub fn PlainShop.apply(edit self, who: Person, action: Action) {
     }
     :offer(day, chair) => @slots[(day, chair)] = Slot { is_lent: true }
     :give_back(day, chair) => {
-      if who is :owner and @slot(day, chair).guest is not none { @write(who, :freed, day, chair, false) }
+      if who is :owner and @slot(day, chair).guest is not none {
+        @write(who, :freed, day, chair, false)
+      }
+
       @slots[(day, chair)] = Slot { is_lent: not @never_offered.has((day, chair)) }
       @never_offered.retain(it => it != (day, chair))
     }
@@ -360,7 +377,14 @@ pub fn PlainShop.apply(edit self, who: Person, action: Action) {
       has_reason = action is :reopen(_)
       @closed[week] = not has_reason
       deed: Deed = if @closed[week] { :closed } else { :reopened }
-      @lines.push(PlainLine { week, deed, about: none, author: who, written_on: @today, has_reason })
+      @lines.push(PlainLine {
+        week,
+        deed,
+        about: none,
+        author: who,
+        written_on: @today,
+        has_reason,
+      })
     }
     :record(account, cents) => {
       is_refund = @find_bill(account) is some(bill) and bill.due < 0
@@ -370,7 +394,14 @@ pub fn PlainShop.apply(edit self, who: Person, action: Action) {
   }
 }
 
-fn PlainShop.set_takings(edit self, who: Person, day: Int, chair: Chair, cents: Int?, has_reason: Bool) {
+fn PlainShop.set_takings(
+  edit self,
+  who: Person,
+  day: Int,
+  chair: Chair,
+  cents: Int?,
+  has_reason: Bool,
+) {
   was = @slot(day, chair).takings
   if was != cents { @write(who, :takings(was, cents), day, chair, has_reason) }
   edit slot = @slots.get_or_insert((day, chair), Slot {})
@@ -379,7 +410,14 @@ fn PlainShop.set_takings(edit self, who: Person, day: Int, chair: Chair, cents: 
 }
 
 // Adds a line about whoever has the chair that day.
-fn PlainShop.write(edit self, author: Person, deed: Deed, day: Int, chair: Chair, has_reason: Bool) {
+fn PlainShop.write(
+  edit self,
+  author: Person,
+  deed: Deed,
+  day: Int,
+  chair: Chair,
+  has_reason: Bool,
+) {
   about = @sitter(day, chair).map(barber => (barber, day, chair))
   @lines.push(PlainLine { week: week_of(day), deed, about, author, written_on: @today, has_reason })
 }

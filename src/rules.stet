@@ -61,8 +61,8 @@ pub State is saved_state.Stored {
     // ## Lent days
 
     only_regulars_offer = loans.all_changes(before.loans, ((day, chair_id), old_loan, new_loan) => {
-      Loan { lender_id, guest_id, was_offered, .. } = new_loan else return true
-      if not was_offered { return old_loan is none and guest_id is not none }
+      Loan { lender_id, was_offered, .. } = new_loan else return true
+      if not was_offered { return old_loan is none }
       (old_loan?.lender_id == lender_id and old_loan?.was_offered == true)
         or (lender_id == tx.user_id and before.regular_of(chair_id, day.monday()) == lender_id)
     })
@@ -123,7 +123,7 @@ pub State is saved_state.Stored {
       }
 
       if new_loan is some(taken) {
-        return is_owner and offer == Loan { ..taken, guest_id: none }
+        return is_owner and taken.lender_id == offer.lender_id and taken.note == offer.note
       }
 
       takings.get((day, chair_id))?.owner == offer.lender_id

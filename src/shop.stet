@@ -47,7 +47,10 @@ export mutation set_details(_: Staff, edit db: State, now: Now, change: Edit<Det
   }
 
   if has_closed_from(db, changed.this_week(now)) {
-    fail calls.invalid("A closed week isn't over there yet. Try again tomorrow.", field: "time_zone")
+    fail calls.invalid(
+      "A closed week isn't over there yet. Try again tomorrow.",
+      field: "time_zone",
+    )
   }
 
   // And a guest's day could be given back after they had worked it.
@@ -111,9 +114,13 @@ pub fn check_start(db: State, now: Moment, week: Date) {
   }
 
   // A closed week is over, so this only happens if the server's clock has been set back.
-  if has_closed_from(db, week) { fail calls.invalid("That would change a closed week.", field: "week") }
+  if has_closed_from(db, week) {
+    fail calls.invalid("That would change a closed week.", field: "week")
+  }
 }
 
 fn has_closed_from(db: State, week: Date) -> Bool {
+  claim result or every day: Date { day.monday() < week or not db.is_closed(day) }
+
   db.closed_weeks.all().keys().any(closed => closed >= week)
 }

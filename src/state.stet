@@ -41,7 +41,7 @@ pub type ChairDay = (Date, Text)
 // A day that a barber has offered, which has no guest until one takes it, or one for which the
 // owner has recorded a guest.
 pub data Loan { lender_id: Text, guest_id: Text? = none, note: Note = "", was_offered: Bool = true }
-  where guest_id != lender_id
+  where guest_id != lender_id and (was_offered or guest_id is not none)
 
 // The key is unique, so a guest can't borrow two chairs on the same day.
 pub data LoanIndexes { guest: store.Index<(Date, Text)> }

@@ -191,8 +191,7 @@ test "recording a guest offers nothing, and nor does freeing them" {
   var recorded = sample_state()
   record(edit recorded, 8)
   expect broken_by("owner", recorded, db => free(edit db, 8)) == ""
-  left = Loan { lender_id: "ann", was_offered: each(true, false) }
-  expect broken_by("owner", recorded, db => db.loans.put((march(8), "window"), left)) == rule
+  expect broken_by("owner", recorded, db => lend(edit db, 8, "ann", none)) == rule
 }
 
 test "only its lender or the owner can withdraw an offer" {

@@ -56,7 +56,8 @@ export mutation correct(
   save(edit db, tx, barber_id, chair_id, day, amount, reason: reason)
 }
 
-// Returns why nobody can enter takings for a day of an open week, or none if whoever has a chair can.
+// Returns why nobody can enter takings for a day of an open week, or none if whoever has a chair
+// can.
 pub fn why_not_enter(db: State, day: Date, today: Date) -> Text? {
   if day > today { return "That day hasn't come yet." }
   if db.terms.at(day.monday()) is none { return "The owner hasn't set the rent for that week." }

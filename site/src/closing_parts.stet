@@ -16,7 +16,9 @@ pub view OpenNotice(checklist: Checklist) {
     <Icon name={icons.lock_open}/>
     <p>"This week is over. Close it to make its figures final."</p>
     <button class="small" on.click={@is_open = true}>"Close the week"</button>
-    if @is_open { <CloseDialog checklist={checklist} on.close={@is_open = false}/> }
+    if @is_open {
+      <CloseDialog checklist={checklist} on.close={@is_open = false}/>
+    }
   </div>
 }
 

@@ -18,9 +18,12 @@ pub view TakingsDialog(
   on.close,
 ) {
   live barber = correction.barber
-  live decision = calls.deciding_on(
-    Takings { chair_id: station.id, day: slot.day, barber_id: @barber.id, amount: slot.takings }
-  )
+  live decision = calls.deciding_on(Takings {
+    chair_id: station.id,
+    day: slot.day,
+    barber_id: @barber.id,
+    amount: slot.takings,
+  })
 
   <Dialog aria-label="{@barber.name}'s takings" on.close={on.close()}>
     <form

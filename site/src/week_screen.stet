@@ -21,7 +21,9 @@ view WeekScreen(day: Date? = none) at "/week" in Shell {
   live chair_days = @mine.entries.filter(it => it.seat is not none or it.offer is not :unavailable)
 
   <dates.WeekHeader title="My week" screen="week" week={@mine.week} today={@overview.today}/>
-  if @mine.is_closed { <ClosedNotice week={@mine.week} may_reopen={@me.is_owner}/> }
+  if @mine.is_closed {
+    <ClosedNotice week={@mine.week} may_reopen={@me.is_owner}/>
+  }
   <EarlierBills unsettled={@mine.unsettled} week={@mine.week} currency={@currency}/>
   <div class="columns">
     <div class="stack wide">
