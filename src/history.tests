@@ -1,11 +1,13 @@
-import calls { Edit }
+import calls { Edit, Seen }
 import test_tabs { BrowserTab, css }
 import server/scenarios { TestClient, wait }
+import ./account { signed_in }
 import ./diary
 import ./floor
-import ./main { play }
+import ./main { play, play_on }
 import ./scenes { Cast, id_of, march, open_shop, took }
 import ./shop { Details }
+import ./lending
 
 with scenarios
 
@@ -81,6 +83,35 @@ test "a line follows its chair's name, and outlasts the chair" {
     expect own_lines(ann)
       == ["Ann: none to 50.00 for Ann in Window 1", "Ann: 50.00 to none for Ann in Front 1"]
     expect all_lines(owner) == own_lines(ann)
+  })
+}
+
+// The release before the history saved these. In `open_shop`, Ann had entered $500 for Monday, and
+// lent Tuesday to Cy.
+const older_journal: [u8] = embed "../test/older_shop/state.1"
+const older_spare: [u8] = embed "../test/older_shop/state.0"
+const older_end: [u8] = embed "../test/older_shop/state.end"
+
+test "a week that an older release saved is open, and starts with no lines" {
+  files: [(Str, [u8])] = [
+    ("data/state.0", older_spare),
+    ("data/state.1", older_journal),
+    ("data/state.end", older_end),
+  ]
+  play_on(files, () => {
+    (owner, ann) = (signed_in("owner"), signed_in("Ann"))
+    shown = owner.send(Server.floor.for_week(none))
+    expect not shown.is_closed and shown.lines.is_empty()
+    window = shown.stations[0].id
+
+    // A scene's own keys would be the ones that the older scene used up.
+    took(ann.with_header("idempotency-key", "later"), window, march(1), 450, was: 500)
+    expect own_lines(ann) == ["Ann: 500.00 to 450.00 for Ann in Window 1"]
+
+    // Its lent days were all offered.
+    freeing = Server.lending.give_back(Seen.of(shown.freeable[0].lent))
+    owner.with_header("idempotency-key", "later").send(freeing)
+    expect scenes.slot_of(owner, window, march(2)).is_lent
   })
 }
 
