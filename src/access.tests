@@ -3,6 +3,7 @@ import server/access_test { Customer }
 import server/request_search
 import server/scenarios { anonymous, wait }
 import server/two_worlds
+import ../share/weeks
 import ./account { signed_in }
 import ./main { play }
 import ./payments { paying }
@@ -11,8 +12,11 @@ import ./scenes { Cast, march }
 import ./bills
 import ./books
 import ./chairs
+import ./closing { closing_week }
+import ./history { own_lines }
 import ./lending
 import ./takings
+import ./floor
 
 // This finds each export by itself. It fails if a barber can see or change what's another's, or use
 // what's only for the owner.
@@ -110,6 +114,30 @@ test "nobody else can tell what a barber has paid, not even their guest" with sc
   })
 }
 
+test "the history tells nobody else what the owner corrected, or how often" with scenarios {
+  set_time_limit(5m)
+  two_worlds.run(play, worlds => {
+    Cast { owner, ann, bo, cy, window, .. } = scenes.open_shop()
+    wait(168h)
+    ann_id = scenes.id_of(ann)
+    owner.send(scenes.recording(scenes.id_of(cy), window, march(2)))
+    scenes.took(ann, window, march(1), 900)
+
+    // Saving the same amount adds no line.
+    _ = worlds.secretly_either(
+      owner: ann,
+      outsiders: [copy bo, copy cy],
+      () => owner.post_call(scenes.correcting(ann_id, window, march(1), 900, was: 900)),
+      () => owner.post_call(scenes.correcting(ann_id, window, march(1), 90, was: 900)),
+    )
+
+    scenes.took(cy, window, march(2), 300)
+    owner.send(closing_week(owner))
+    owner.send(Server.closing.reopen(march(1), "To check it"))
+    expect own_lines(bo).size == 2 and own_lines(cy).size == 4
+  })
+}
+
 // Bo and Cy make the calls whose arguments two_worlds can't find by itself.
 fn pry_into_anns_week(cast: Cast) {
   Cast { ann, bo, cy, window, .. } = cast
@@ -154,9 +182,13 @@ fn set_up_users(name: Str) -> Customer {
   borrowed = guest.send(Server.lending.upcoming()).filter(it => it.may_give_back)
   guest.send(Server.lending.give_back(Seen.of(borrowed[1].lent)))
   scenes.took(barber, chair_id, march(1), 500)
-  owner.send(scenes.correcting(barber_id, chair_id, march(1), 400, was: 500, reason: name))
+  owner.send(scenes.correcting(barber_id, chair_id, march(1), 500, was: 500, reason: name))
   owner.send(paying(barber, 50))
   scenes.assign(owner, chair_id, none, march(8))
+  last_week = weeks.previous(march(1))
+  checklist = owner.send(Server.floor.for_week(last_week)).checklist else panic("that week is over")
+  owner.send(Server.closing.close(Seen.of(checklist)))
+  owner.send(Server.closing.reopen(last_week, "To check it"))
   Customer {
     people: [barber, guest],
     staff: [copy owner],
