@@ -40,6 +40,9 @@ dialog > h2 + form { margin-top: 1rem }
 
 .badge.guest { margin-inline: 0.25rem; background: color-mix(in srgb, var(--brass) 30%, transparent); color: var(--foreground) }
 
+.badge.closed { margin-inline: 0.25rem; font-family: var(--font-sans) }
+#history td:nth-child(n + 3) { white-space: normal; overflow-wrap: anywhere }
+
 /* Two fields side by side. */
 .pair { display: grid; grid-template-columns: 1fr 1fr; gap: 1rem }
 

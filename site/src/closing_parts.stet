@@ -16,10 +16,10 @@ pub view OpenNotice(checklist: Checklist) {
     <Icon name={icons.lock_open}/>
     <p>"This week is over. Close it to make its figures final."</p>
     <button class="small" on.click={@is_open = true}>"Close the week"</button>
-    if @is_open {
-      <CloseDialog checklist={checklist} on.close={@is_open = false}/>
-    }
   </div>
+  if @is_open {
+    <CloseDialog checklist={checklist} on.close={@is_open = false}/>
+  }
 }
 
 // The list isn't seen until this opens, so an earlier change doesn't stop the owner.
@@ -59,23 +59,9 @@ view DaysOffList(checklist: Checklist) {
   }
 }
 
-view ReopenButton(week: Date) {
+pub view ClosedNotice(week: Date, may_reopen: Bool) {
   var is_open = false
 
-  <button class="small" on.click={@is_open = true}>"Reopen the week"</button>
-  if @is_open {
-    <Dialog aria-label="Reopen the week" on.close={@is_open = false}>
-      <form key={week} on.submit={await Server.closing.reopen(week, form)}>
-        <h2>"Reopen {dates.week_span(week)}?"</h2>
-        <p>"Its takings and its guests can then be changed, until you close it again."</p>
-        <ReasonField readers="Every barber"/>
-        <DialogButtons accept="Reopen it" on.cancel={@is_open = false}/>
-      </form>
-    </Dialog>
-  }
-}
-
-pub view ClosedNotice(week: Date, may_reopen: Bool) {
   <div class="alert closed">
     <Icon name={icons.lock}/>
     <p>
@@ -83,6 +69,20 @@ pub view ClosedNotice(week: Date, may_reopen: Bool) {
       ". This week's takings and rents are final."
       if not may_reopen { " To change them, ask the owner." }
     </p>
-    if may_reopen { <ReopenButton key={week} week={week}/> }
+    if may_reopen {
+      <button class="small" on.click={@is_open = true}>"Reopen the week"</button>
+    }
   </div>
+  if @is_open { <ReopenDialog week={week} on.close={@is_open = false}/> }
+}
+
+view ReopenDialog(week: Date, on.close) {
+  <Dialog aria-label="Reopen the week" on.close={on.close()}>
+    <form key={week} on.submit={await Server.closing.reopen(week, form)}>
+      <h2>"Reopen {dates.week_span(week)}?"</h2>
+      <p>"Its takings and its guests can then be changed, until you close it again."</p>
+      <ReasonField readers="Every barber"/>
+      <DialogButtons accept="Reopen it" on.cancel={on.close()}/>
+    </form>
+  </Dialog>
 }

@@ -64,11 +64,7 @@ pub view GuestButton(station: Station, choices: List<Person>) {
 
   if @days.is_empty() { return }
 
-  <button
-    class="small ghost"
-    aria-label="Record a guest in {station.name}"
-    on.click={@is_open = true}
-  >
+  <button class="small" aria-label="Record a guest in {station.name}" on.click={@is_open = true}>
     "Record a guest"
   </button>
   if @is_open {

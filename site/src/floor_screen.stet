@@ -31,7 +31,9 @@ view FloorScreen(day: Date? = none) at "/floor" in Shell {
   live all_bills = @shown.stations.flat_map(station => station.bills)
 
   <dates.WeekHeader title="Shop floor" screen="floor" week={@shown.week} today={@overview.today}/>
-  if @shown.is_closed { <ClosedNotice week={@shown.week} may_reopen={true}/> }
+  if @shown.is_closed {
+    <ClosedNotice key={@shown.week} week={@shown.week} may_reopen={true}/>
+  }
   if @shown.checklist is some(checklist) { <OpenNotice key={@shown.week} checklist={checklist}/> }
   <EarlierBills unsettled={@unsettled} week={@shown.week} currency={@currency}/>
   if not @all_bills.is_empty() {
@@ -46,6 +48,9 @@ view FloorScreen(day: Date? = none) at "/floor" in Shell {
           <StationCard station={station} joined={@joined} currency={@currency}/>
         }
       </div>
+      if @shown.stations.any(station => station.slots.any(slot => slot.correction is not none)) {
+        <p class="muted">"Press a day to enter or correct its takings."</p>
+      }
     </section>
   } else if @shown.week == @overview.today.monday() {
     <FirstSteps/>

@@ -22,7 +22,7 @@ view WeekScreen(day: Date? = none) at "/week" in Shell {
 
   <dates.WeekHeader title="My week" screen="week" week={@mine.week} today={@overview.today}/>
   if @mine.is_closed {
-    <ClosedNotice week={@mine.week} may_reopen={@me.is_owner}/>
+    <ClosedNotice key={@mine.week} week={@mine.week} may_reopen={@me.is_owner}/>
   }
   <EarlierBills unsettled={@mine.unsettled} week={@mine.week} currency={@currency}/>
   <div class="columns">
