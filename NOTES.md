@@ -1,7 +1,9 @@
 # Notes
 
 ## Open questions
-None. Those that the owner has settled are at the end.
+- Should a bill with nothing on it be listed? The list of bills and the spreadsheet have always left one out, such as a guest's whose only day is 0. But the ticket on closing has Cy's bill for 0 in the spreadsheet. So for now it's left out until its week is closed, and a closed week lists every bill of each chair that has takings or payments.
+
+Those that the owner has settled are at the end.
 
 ## Rules that always hold
 Rent
@@ -56,13 +58,12 @@ People
 - A blank, or spaces alone, clears a day's takings. If it has none, the barber is asked for an amount.
 - Takings can be corrected whenever their week is open. If the bill was paid, the difference shows as owed or as a refund.
 - From a week's floor, the owner can enter, change or clear takings wherever that day's barber could. It's refused if the amount or the day's barber isn't what the owner saw. An owner needs no reason for their own takings.
-- The owner can record a guest for a day that has passed, offered or not, if the chair has a regular barber that week, and no guest or takings that day. The guest can't have borrowed another chair or have takings that day. It's then like any guest's day.
+- The owner can record a guest for a day that has passed, offered or not, if the chair has a regular barber that week, and no guest or takings that day. The guest can't have borrowed another chair or have takings that day. It's then like any guest's day. The floor shows no chairs before the first terms, so it offers this only from then on.
 - The owner can correct the takings of someone who is disabled, or record them as a guest, but not someone who hasn't accepted their invitation. A guest can be recorded in such a person's chair.
 - A reason is up to 140 characters, and not blank. Whoever reads a line reads its reason, so the form says who that is.
 - Weeks can be closed in any order. If guests' days have no takings, the refusal names them.
 - Before closing, the owner is shown the days that each regular barber could enter and hasn't, even one who is disabled or only invited. They count as days off. Closing is refused if the week's takings or guests have changed since then, even if they've been changed back.
 - In a closed week, payments, refunds and striking out go on. The floor, My week and each bill say "Closed", and offer nothing that would be refused for it. A barber is told to ask the owner. The spreadsheet's last column is "Closed", with "Yes" or "No".
-- The list of bills and the spreadsheet leave out a bill with nothing on it, such as one for a day of 0, until its week is closed. Then they have every bill of each chair that has takings or payments.
 - A week's history is oldest first, on its floor and in My week. A line says who did it, and the date and time that the shop had then. Saving the same amount adds none. A week from before there was a history starts open, with no lines.
 - A line shows people and chairs by the names that they have now. A chair that has been removed goes by the name that it had when the line was written.
 - The owner's giving back a guest's day that's still to come counts as freeing it, and leaves a line. A day that a barber gives back, or that's canceled when its chair changes hands, leaves none.

@@ -1,8 +1,8 @@
 # Chair Rent
 
-A web app for one barbershop. Barbers pay the shop a cut of their takings, up to a weekly ceiling for each chair. They enter each day's takings, and see what they owe and how much more they must take before the rest is theirs. On a day off they can lend their chair, and the guest's rent comes off their ceiling. The owner sets the terms, gives out the chairs, and records who has paid. NOTES.md has the rules.
+A web app for one barbershop. Barbers pay the shop a cut of their takings, up to a weekly ceiling for each chair. They enter each day's takings, and see what they owe and how much more they must take before the rest is theirs. On a day off they can lend their chair, and the guest's rent comes off their ceiling. The owner sets the terms, gives out the chairs, and records who has paid. From a week's floor they can correct takings, record who covered a chair, and close the week to make its figures final. Each week keeps a history of what was changed. NOTES.md has the rules.
 
-Takings are private to their barber and the owner, with one exception that the owner accepts. A ceiling drops by the guests' rent, so a lender, or a guest whose day has come or who has a payment on that bill, can work that rent out. With one other guest, that gives away what they took.
+Takings are private to their barber and the owner, with one exception that the owner accepts. A ceiling drops by the guests' rent, so a lender, or a guest whose day has come or who has a payment on that bill, can work that rent out. With one other guest, that gives away what they took. The owner's reasons are shown as they were typed, and every barber reads the one for a reopening.
 
     ADMIN_EMAIL=you@example.com ADMIN_PASSWORD=choose-a-password stet run
 
@@ -15,15 +15,19 @@ For every mutation, including any that's added later (src/rules.stet and src/val
 - The terms of a week that's over or has a payment never change, and nor does who had a chair in a week that's over. Once there are takings, a new time zone can't bring back a week that's over.
 - Neither the percentage nor the ceiling goes up for a week that has takings.
 - A barber has at most one regular chair in any week.
-- Only a chair's regular barber can offer it, and only they or the owner can withdraw the offer. It never outlives their time in the chair.
-- A lent day is taken only while it's free, by the guest themselves. Only that guest or the owner can free it again.
+- Only a chair's regular barber can offer it, and only they or the owner can withdraw the offer. It never outlives their time in the chair. Recording a guest makes no offer, and nor does freeing them.
+- A day gets a guest only while it has none. Either they take an offer themselves, or the owner records them once the day has passed. Only that guest or the owner can free it again.
 - Once a guest's day has come, only the owner can free it, and never while it has takings. A new time zone can't put it back in the future.
-- A lent day that has passed stays as it was, and a new time zone can't bring it back. There are two exceptions. The owner can free a guest's day, and an offer that nobody took goes if its lender enters takings for that day or loses the chair for that week.
-- Only a barber can enter or change their own takings, and never for a day that hasn't come. Only the owner changes the terms, the chairs and the payments.
+- A lent day that has passed stays as it was, and a new time zone can't bring it back. There are two exceptions. The owner can record or free its guest, and an offer that nobody took goes if its lender has takings for that day or loses the chair for that week.
+- Only a barber or the owner can enter or change that barber's takings, and never for a day that hasn't come. Takings that are changed stay their barber's. Only the owner changes the terms, the chairs and the payments.
+- Only the owner closes or reopens a week. It's closed only once it's over, and each guest's day in it has takings.
+- While a week is closed, its takings, guests, terms and regular barbers never change, and a new time zone can't bring it back. Its rents are worked out from those. That a payment can't move them is only tested.
+- Every change to takings leaves exactly one line, in its day's week. So does each guest whom the owner records or frees, and each closing and reopening.
+- A new line is true: it has who made the change, the shop's date and time, and any barber, chair, day and amounts that changed. It has a reason if it's for someone else's takings, a recorded guest or a reopening. No line is ever changed or removed.
 - Nobody is given a name that someone else has. Names that already clash can stay.
 
 For each bill that the server sends, in a barber's week, the floor, a list or a statement (`Bill.agrees_with` in src/bills.stet):
-- It has its week's terms, and all that its own barber entered for that chair in that week.
+- It has its week's terms, and all its own barber's takings in that chair in that week. It's marked as closed just when that week is.
 - Its rent is the shop's percentage of that, rounded down, or the barber's ceiling if that's lower. That ceiling is never over the week's, or below zero.
 - Taking the amount that's left to take reaches that ceiling, and a cent less doesn't.
 - What's paid is that barber's payments less their refunds, and what's due is the rent less that.
@@ -35,10 +39,12 @@ For a chair's bills in a week, taken together (`bills.for_chair` and `access.cha
 
 Anyone but the owner is sent a bill, in their week, a list or a statement, only if it's their own, and they're the chair's regular barber, or one of their days there has come, or they have a payment on it (`Bill.may_be_shown_to`). That no other reply gives a guest's takings away is only tested.
 
-The functions in src/access.stet give a barber only their own takings, bills and payments, and nothing else but the rules can look inside those rows. In src/rent.stet, a guest's share doesn't depend on what the lender took.
+Each line that a barber's week sends them is about their own day, or is a closing or a reopening (`Line.may_be_shown_to`).
+
+The functions in src/access.stet give a barber only their own takings, bills and payments, and those lines, and nothing else but the rules can look inside those rows. In src/rent.stet, a guest's share doesn't depend on what the lender took.
 
 ### Where the proofs stop
-- They trust Stet's store and sign-in, and that the clock never goes back. They also trust the code that finds the shop's date, a chair's regular barber and a role's rank, and that compares names (`Shop.today`, `State.regular_of`, `Role.rank` and `unicode.name_key`). They say nothing of a call that panics.
+- They trust Stet's store and sign-in, and that the clock never goes back. They also trust the code that finds the shop's date and time, a chair's regular barber, a day's guest, whether a week is closed and a role's rank, and that compares names (`Shop.clock`, `State.regular_of`, `State.guest_in`, `State.is_closed`, `Role.rank` and `unicode.name_key`). They say nothing of a call that panics.
 - They say that a mutation breaks no rule. They don't say that it accepts a valid request, or saves what was asked. So it's only tested that a payment is for no more than is due, and is recorded once.
 - Some start from valid data, which a new shop is proved to have. Data that another release saved is checked when the server starts.
 - They end at the server's reply, and cover nothing on the page or in the spreadsheet.
@@ -50,15 +56,18 @@ The rules above about mutations are also checked on every change. These are chec
 - Only the owner can set someone else's name.
 
 ## What's only tested
-src/random_weeks.tests plays 3,600 calls on both the server and a plain model of NOTES.md (src/plain_shop.tests). It covers:
-- That a valid call about the terms, a chair's barber, a lent day, takings or a payment is accepted and does what it should, and that any other is refused for a true reason.
+src/random_weeks.tests plays 5,760 calls on both the server and a plain model of NOTES.md (src/plain_shop.tests). It covers:
+- That a valid call about the terms, a chair's barber, a lent day, takings, a payment, a correction, a recorded guest or a closing is accepted and does what it should, and that any other is refused for a true reason.
 - That guests pay in the order of their first day, and that a barber works in one chair a day.
-- Which bills each list has, a statement's days, a barber's week, the list of lent days, and the days that the floor offers to free.
+- Which bills each list has, a statement's days, a barber's week, the list of lent days, and what the floor offers to free, correct, record or close.
+- That each person gets all their lines, in order, and that the days off listed before a closing are right.
 
 Other tests cover:
 - Finding the shop's date, the accounts, adding and removing chairs, and all that the page shows, including its warnings.
+- That the owner can correct or record someone who is disabled, and not someone who is only invited.
+- That a shop which was saved before there was a history still opens. test/older_shop/ has one.
 - Races, stale screens, lost replies and crashes. A payment from an old screen is tried against each later state of its bill.
-- That no reply lets another barber work out what someone took in their own chair, or what they've paid.
+- That no reply lets another barber work out what someone took in their own chair, what they've paid, or whether the owner corrected it.
 - That no reply tells a barber who has only booked days to come what a guest took in that chair.
 
 `stet prove` and `stet test` run these. The tests need Node 22.15 or later.
@@ -66,7 +75,7 @@ Other tests cover:
 ## The code
 Start at src/state.stet, src/rules.stet, src/validity.stet and src/rent.stet. The other files in src/ export what the screens in site/src/ call, and share/ has what both sides use. Run `stet accept` after changing a saved type.
 
-The page uses Stet's look, data table, dialogs, menus, tabs, toasts, combobox, avatars and icons. A week's days, the lent days, the days to free, the chairs and the people are plain lists and not data tables, since each is a few rows of buttons with no columns to compare. The rent meter is drawn by hand, as Stet has no charts.
+The page uses Stet's look, data table, dialogs, menus, tabs, toasts, combobox, avatars and icons. A week's days, the lent days, the days to free, the days off, the chairs and the people are plain lists and not data tables, since each is a few rows with no columns to compare. The rent meter is drawn by hand, as Stet has no charts.
 
 ## Putting it online
 For a hosting service, run `stet release --verify --target x86_64-linux-gnu` and then `stet deploy docker`, which adds a Dockerfile and out/backup. Ship everything in out/, and give it these settings. `stet doc DEPLOY BACKUPS` has the rest.
