@@ -131,6 +131,11 @@ test "the history tells nobody else what the owner corrected, or how often" with
       () => owner.post_call(scenes.correcting(ann_id, window, march(1), 90, was: 900)),
     )
 
+    guess = scenes.correcting(ann_id, window, march(1), 5, was: 900)
+    for outsider in [copy bo, copy cy] {
+      expect outsider.send(guess) fails e and e.kind is :forbidden
+    }
+
     scenes.took(cy, window, march(2), 300)
     owner.send(closing_week(owner))
     owner.send(Server.closing.reopen(march(1), "To check it"))
