@@ -1,7 +1,7 @@
 # Notes
 
 ## Open questions
-- Should a bill with nothing on it be listed? The list of bills and the spreadsheet have always left one out, such as a guest's whose only day is 0. But the ticket on closing has Cy's bill for 0 in the spreadsheet. So for now it's left out until its week is closed, and a closed week lists every bill of each chair that has takings or payments.
+- Should settling up go through when it would take a chair over its ceiling? That happens if someone else has overpaid there, as a lender may have before their guest's takings came in. The ticket has every listed bill paid, but the shop never collects more than the ceiling, and nobody else's bills may change. So for now the whole settling is refused, naming the chair and the week, until that refund is recorded. If two barbers each hold up the other, one refund has to be recorded on its own bill.
 
 Those that the owner has settled are at the end.
 
@@ -13,6 +13,10 @@ Rent
 - A barber is never refunded more than they paid on a bill.
 - The percentage and the ceiling never go up for a week that has takings.
 - The percentage and the ceiling never change for a week that's over, or that has a payment on record.
+
+Settling up
+- The sum that the owner confirms is exactly the payments recorded, less the refunds. The barber then has nothing due, and nobody else's bills change.
+- A settling is recorded whole and once, or not at all, even if its reply is lost or the server stops.
 
 Chairs
 - A chair has at most one regular barber in a week, and a barber has at most one regular chair.
@@ -39,7 +43,7 @@ People
 - Booking a day that hasn't come tells a barber nothing about anyone's takings.
 - Nobody gets a name that someone else has.
 - Only a barber or the owner can enter or change that barber's takings, and never for a day that hasn't come. They stay that barber's.
-- The owner sees everything, and may have a chair too. Only the owner sets the terms, gives out chairs, invites people and records payments.
+- The owner sees everything, and may have a chair too. Only the owner sets the terms, gives out chairs, invites people, records payments and settles up.
 
 ## Other rules
 - A week runs from Monday to Sunday, in the shop's time zone. That can't be changed to one where a lent day that has passed isn't over, or a guest's day that has come hasn't begun, or to one where it's still last week, if that week is closed or the shop has takings or payments.
@@ -70,7 +74,10 @@ People
 - The app moves no money. The owner records each payment or refund, of up to what's due, and can strike out one that was a mistake, unless a barber would be left with more refunded than they paid, or the chair over its ceiling.
 - A payment or a refund isn't recorded if the bill's balance or its payments have changed since the owner saw it.
 - If a payment would take a chair over its ceiling, the owner first has to refund whoever has overpaid.
-- An amount is at most 1,000,000. Changing the currency changes the symbol, and converts nothing.
+- On Bills, under "To settle", the owner has a "Settle up" button for each barber with a balance on any bill, in order of name. That includes someone who is disabled, an owner who has bills of their own, and a barber whose balances cancel out. A barber reads their own sum there instead.
+- Settling up lists all of that barber's bills that have a balance, oldest week first and then by chair name, whatever the table's search and filters. Confirming records each whole balance as an ordinary payment or refund, dated today, which can be struck out by itself. It adds no line to the history.
+- A settling is refused if the list's bills, or their balances or payments, aren't those that the owner saw, and the new list is shown. A new name, or a week's closing or reopening, doesn't stop it.
+- An amount is at most 1,000,000, but a settling's sum has no limit. Changing the currency changes the symbol, and converts nothing.
 - A rename or an invitation is refused if someone else has that name, even someone who is disabled or only invited. Names are compared as chairs' are, ignoring case and the spaces around them. Someone may keep the name that they have, even if it already clashes, so they can be invited again.
 - An owner that ADMIN_EMAIL adds is called "Owner", or "Owner 2" and so on if that's taken.
 - Someone who is disabled can't sign in or be given a chair. Their bills, chair and lent days stay until the owner deals with them. An invitation can't be withdrawn while its barber has a chair.
@@ -85,3 +92,4 @@ The brief is silent on these, and the owner has decided them.
 - A barber may change takings that have been paid for, however old, while their week is open. The earlier figure stays in its history.
 - A guest isn't told when their day is canceled, or its offer has changed. A day just leaves their list if its chair changes hands. If an offer is replaced while their press on Take is on its way, they get the new one, with its own note and lender.
 - Until the shop has takings or payments, a new time zone can bring back a week that's over, and isn't closed, for some hours, so that a new shop can correct its zone. That week's terms and chairs can then be changed.
+- A bill with nothing on it, such as a guest's whose only day is 0, is left out of the list of bills and the spreadsheet until its week is closed. A closed week lists every bill of each chair that has takings or payments.
