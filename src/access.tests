@@ -188,12 +188,16 @@ fn set_up_users(name: Str) -> Customer {
   guest.send(Server.lending.give_back(Seen.of(borrowed[1].lent)))
   scenes.took(barber, chair_id, march(1), 500)
   owner.send(scenes.correcting(barber_id, chair_id, march(1), 500, was: 500, reason: name))
-  owner.send(paying(barber, 50))
+  payment = paying(barber, 50)
   scenes.assign(owner, chair_id, none, march(8))
   last_week = weeks.previous(march(1))
   checklist = owner.send(Server.floor.for_week(last_week)).checklist else panic("that week is over")
   owner.send(Server.closing.close(Seen.of(checklist)))
   owner.send(Server.closing.reopen(last_week, "To check it"))
+
+  // A call that works only once is tried as each barber only if it comes after the last request
+  // that they send, or that has their name in it. So keep this at the end.
+  owner.send(payment)
   Customer {
     people: [barber, guest],
     staff: [copy owner],
