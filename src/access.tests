@@ -6,9 +6,10 @@ import server/two_worlds
 import ../share/weeks
 import ./account { signed_in }
 import ./main { play }
-import ./payments { paying }
+import ./payments { Settling, paying }
 import ./people { invited }
 import ./scenes { Cast, march }
+import ./settling_up { confirming, settling_with }
 import ./bills
 import ./books
 import ./chairs
@@ -147,8 +148,10 @@ test "the history tells nobody else what the owner corrected, or how often" with
 fn pry_into_anns_week(cast: Cast) {
   Cast { ann, bo, cy, window, .. } = cast
   anns_bill = bills.BillId { week: march(1), chair_id: window, barber_id: scenes.id_of(ann) }
+  guess = Settling { barber_id: anns_bill.barber_id, balances: [], sum: 0 }
   for outsider in [copy bo, copy cy] {
     expect outsider.send(Server.books.statement(anns_bill)) fails e and e.kind is :not_found
+    expect outsider.send(confirming(guess)) fails e and e.kind is :forbidden
     for bill in outsider.send(Server.bills.for_week(march(1))) {
       expect outsider.send(Server.books.statement(bill.id)).bill == bill
     }
@@ -175,7 +178,7 @@ fn play_with_terms(scene: fn()) {
 // This is called for each of two barbers, on one server.
 fn set_up_users(name: Str) -> Customer {
   (owner, (barber, barber_id)) = (signed_in("owner"), invited(name))
-  (guest, _) = invited("guest-{name}")
+  (guest, guest_id) = invited("guest-{name}")
   (signed_out, _) = invited("old-{name}")
   expect signed_out.post("/_calls/sign_out", "").status() == 204
   (leaver, leaver_id) = invited("left-{name}", :owner)
@@ -188,16 +191,20 @@ fn set_up_users(name: Str) -> Customer {
   guest.send(Server.lending.give_back(Seen.of(borrowed[1].lent)))
   scenes.took(barber, chair_id, march(1), 500)
   owner.send(scenes.correcting(barber_id, chair_id, march(1), 500, was: 500, reason: name))
-  payment = paying(barber, 50)
+  guests_chair = owner.send(Server.chairs.add("guest-{name}"))
+  scenes.assign(owner, guests_chair, guest_id, march(1))
+  scenes.took(guest, guests_chair, march(1), 100)
+  (payment, settling) = (paying(barber, 50), confirming(settling_with(owner, guest_id)))
   scenes.assign(owner, chair_id, none, march(8))
   last_week = weeks.previous(march(1))
   checklist = owner.send(Server.floor.for_week(last_week)).checklist else panic("that week is over")
   owner.send(Server.closing.close(Seen.of(checklist)))
   owner.send(Server.closing.reopen(last_week, "To check it"))
 
-  // A call that works only once is tried as each barber only if it comes after the last request
-  // that they send, or that has their name in it. So keep this at the end.
+  // A call that works only once isn't tried as a barber if they send a later request, or if their
+  // name is in a later request or reply. So these are made ready above, and sent last.
   owner.send(payment)
+  owner.send(settling)
   Customer {
     people: [barber, guest],
     staff: [copy owner],

@@ -19,7 +19,13 @@ export query list(user: User, db: State, now: Now, period: Period) -> List<Bill>
   claim succeeds and every bill in result { bill.agrees_with(db) }
   claim succeeds and every bill in result { bill.may_be_shown_to(user, db, db.shop.today(now)) }
 
-  today = db.shop.today(now)
+  for_period(db, user, period, db.shop.today(now))
+}
+
+pub fn for_period(db: State, user: User, period: Period, today: Date) -> List<Bill> {
+  claim every bill in result { bill.agrees_with(db) }
+  claim every bill in result { bill.may_be_shown_to(user, db, today) }
+
   chair_weeks = worked_weeks(db).filter(((week, _)) => {
     period is not :recent or time.days_between(week, today) < recent_days
   })

@@ -1,10 +1,14 @@
 // The owner's record of the rent that has changed hands.
 import calls { Seen }
+import time { Date }
+import zone
 import server/backend { Staff, Tx, User }
 import server/private_rows { Private }
 import ../share/money { Amount, Money }
 import ./access
 import ./bills { BillId }
+import ./books
+import ./chairs
 import ./state { Payment, Receipts, State }
 
 // A bill as the owner saw it. `due` is negative if the shop owes a refund. The same amount can fall
@@ -29,14 +33,38 @@ export mutation record(
     fail calls.invalid("Enter more than nothing, and no more than {most}.", field: "amount")
   }
 
-  var receipts = access.receipts(db, tx, id.chair_id, id.week)
-  receipts.payments.push(Payment {
-    id: tx.new_id(),
-    barber_id: id.barber_id,
-    amount: if bill.due < 0 { -amount } else { amount },
-    day: today,
-  })
+  add(edit db, edit tx, id, if bill.due < 0 { -amount } else { amount }, today)
+}
 
+// Each of one barber's bills that has a balance, in the order of `books.list`. It has no names, so
+// a new one doesn't stop the owner. `sum` is negative if the shop pays the barber.
+pub data Settling { barber_id: Text, balances: List<Balance>, sum: Money }
+
+// Records a payment or a refund of each bill's whole balance.
+export mutation settle_up(staff: Staff, edit db: State, edit tx: Tx, seen: Seen<Settling>) {
+  today = db.shop.today(tx.now)
+  current = settling_for(db, User.of_staff(staff), seen.value.barber_id, today)
+  seen.check_unchanged(current)
+  if current.balances.is_empty() { fail calls.invalid("There's nothing to settle.") }
+
+  for Balance { id, due, .. } in current.balances {
+    add(edit db, edit tx, id, due, today) catch e {
+      week = zone.format("%B %-d, %Y", id.week.start_of_day())
+      fail calls.invalid("{chairs.name_of(db, id.chair_id)}, in the week of {week}: {e.message}")
+    }
+  }
+}
+
+fn settling_for(db: State, user: User, barber_id: Str, today: Date) -> Settling {
+  theirs = books.for_period(db, user, :unsettled, today).filter(it => it.id.barber_id == barber_id)
+  balances = theirs.map(it => Balance { id: it.id, due: it.due, payments: it.payments })
+  Settling { barber_id, sum: balances.sum(it => it.due), balances }
+}
+
+// A refund has a negative amount.
+fn add(edit db: State, edit tx: Tx, id: BillId, amount: Money, day: Date) {
+  var receipts = access.receipts(db, tx, id.chair_id, id.week)
+  receipts.payments.push(Payment { id: tx.new_id(), barber_id: id.barber_id, amount, day })
   save(edit db, id, receipts)
 }
 
