@@ -13,6 +13,7 @@ import ../../src/books { Period }
 import ../../src/shop
 import ./bill_parts { BalanceBadge, ClosedBadge, Totals }
 import ./layout { Shell }
+import ./settling_parts { Sums }
 import ./spreadsheet
 
 view BillsScreen(edit period: Period = :recent) at "/bills" in Shell {
@@ -33,6 +34,7 @@ view BillsScreen(edit period: Period = :recent) at "/bills" in Shell {
     view label(tab) { {period_label(tab)} }
   </Tabs>
   <Panel id="periods" class="stack">
+    if @period is :unsettled { <Sums is_owner={@me.is_owner} currency={@currency}/> }
     <BillTable listed={@listed} currency={@currency} shows_barbers={@me.is_owner}/>
   </Panel>
 }
