@@ -154,7 +154,7 @@ view BalanceTable(listed: List<Bill>, currency: Currency) {
   live table =
     data_table.table(@rows, row => "{row.week} {row.chair_id}", @columns, query: @one_page)
 
-  <data_table.Table table={@table} label="Bills to settle" style.max-height="45vh">
+  <data_table.Table table={@table} label="Bills to settle">
     view cell(row, field) {
       match field {
         "week" => {
