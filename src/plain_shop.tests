@@ -29,6 +29,7 @@ pub type Action =
   | record_guest(day: Int, chair: Chair, guest: Person)
   | close(week: Int)
   | reopen(week: Int)
+  | settle_up(barber: Person)
 
 // Why a call may be refused, and how the server says so.
 pub table Reason    | kind: CallErrorKind | words: Str {
@@ -55,6 +56,7 @@ pub table Reason    | kind: CallErrorKind | words: Str {
   no_amount         | :invalid            | "Enter an amount"
   no_bill           | :not_found          | "no such bill"
   nothing_due       | :invalid            | "Nothing is due"
+  nothing_to_settle | :invalid            | "nothing to settle"
   wrong_amount      | :invalid            | "no more than"
   over_ceiling      | :invalid            | "over its ceiling"
   over_refunded     | :invalid            | "Strike out the refund first"
@@ -195,6 +197,16 @@ pub fn PlainShop.find_bill(self, account: Account) -> PlainBill? {
   @bills(account.week, account.chair).first_where(it => it.account == account)
 }
 
+// Each of this barber's bills that has a balance, newest week first.
+pub fn PlainShop.unsettled(self, barber: Person) -> List<PlainBill> {
+  var found = List<PlainBill>()
+  for week in reverse 0..week_count {
+    found += Chair.all.filter_map(chair => @find_bill(Account { week, chair, barber }))
+  }
+
+  found.filter(it => it.due != 0)
+}
+
 // The owner sees every bill, and a barber their own. A guest waits for their day, or a payment.
 pub fn PlainShop.shows(self, viewer: Person, bill: PlainBill) -> Bool {
   Account { week, chair, barber } = bill.account
@@ -319,6 +331,11 @@ pub fn PlainShop.checks(self, who: Person, action: Action) -> List<(Reason, Bool
         (:over_ceiling, due > 0 and cents > @room(account)),
       ]
     }
+    :settle_up(barber) => [
+      (:not_owner, is_barber),
+      (:nothing_to_settle, @unsettled(barber).is_empty()),
+      (:over_ceiling, @unsettled(barber).any(it => it.due > @room(it.account))),
+    ]
     :strike(position) => {
       Paid { account, cents } = @payments[position]
       [
@@ -390,6 +407,8 @@ pub fn PlainShop.apply(edit self, who: Person, action: Action) {
       is_refund = @find_bill(account) is some(bill) and bill.due < 0
       @payments.push(Paid { account, cents: if is_refund { -cents } else { cents } })
     }
+    :settle_up(barber) =>
+      @payments += @unsettled(barber).map(it => Paid { account: it.account, cents: it.due })
     :strike(position) => _ = @payments.remove(position)
   }
 }

@@ -15,12 +15,13 @@ import ./floor
 import ./history { Line }
 import ./lending { LentDay }
 import ./main { play }
-import ./payments { Balance }
+import ./payments { Balance, Settling }
 import ./plain_shop {
   Account, Action, Chair, Person, PlainBill, PlainLine, PlainShop, Reason, Slot, days_of,
   week_count, week_of,
 }
 import ./scenes { Cast, id_of, march, open_shop, took }
+import ./settling_up { confirming, settling_with }
 import ./takings
 
 const seed_count = 8
@@ -42,6 +43,11 @@ test "in 18 days of anything, the server accepts, refuses and bills as the plain
         if call.objections.is_empty() { model.apply(call.who, call.action) }
         for week in 0..week_count { shop.expect_same_floor(model, week) }
         expect call.kind is :close | :reopen or final_rents(model) == final
+        if call.action is :settle_up(barber) and call.objections.is_empty() {
+          expect shop.client(barber)
+            .send(Server.books.list(:unsettled))
+            .all(it => it.barber != barber.label)
+        }
       }
 
       for person in Person.all {
@@ -96,6 +102,7 @@ type Kind =
   | record_guest
   | close
   | reopen
+  | settle_up
 
 // What builds up a week comes more often than what undoes it.
 const kinds: List<Kind> = Kind.all + [
@@ -181,6 +188,7 @@ fn draw_action(kind: Kind, model: PlainShop, edit rng: Rng) -> Action {
     :record_guest => :record_guest(day, chair, barber)
     :close => :close(week)
     :reopen => :reopen(week)
+    :settle_up => :settle_up(barber)
   }
 }
 
@@ -274,6 +282,11 @@ fn RealShop.send(self, model: PlainShop, who: Person, action: Action) {
       caller.send(Server.closing.close(Seen.of(seen)))
     }
     :reopen(week) => caller.send(Server.closing.reopen(monday(week), "To correct it"))
+    :settle_up(barber) => {
+      shown = settling_with(@client(:owner), @barber(barber).id)
+      sum = Money.units(model.unsettled(barber).sum(it => it.due))
+      caller.send(confirming(Settling { ..shown, sum }))
+    }
   }
 }
 
