@@ -58,6 +58,7 @@ pub fn for_chair(db: State, user: User, chair_id: Str, week: Date, today: Date) 
   claim result.sum(bill => bill.share.rent) <= db.ceiling(week)
   claim every bill in result { bill.agrees_with(db) }
   claim every bill in result { bill.may_be_shown_to(user, db, today) }
+  claim result.all_distinct(bill => bill.id)
 
   // There's one bill for each charge, so all that access.stet claims of those is true of these.
   spec charges = access.charges(db, user, chair_id, week, today)

@@ -25,13 +25,28 @@ export query list(user: User, db: State, now: Now, period: Period) -> List<Bill>
 pub fn for_period(db: State, user: User, period: Period, today: Date) -> List<Bill> {
   claim every bill in result { bill.agrees_with(db) }
   claim every bill in result { bill.may_be_shown_to(user, db, today) }
+  claim every bill in result { bill.id.week == bill.id.week.monday() }
+  claim result.all_distinct(bill => bill.id)
 
   chair_weeks = worked_weeks(db).filter(((week, _)) => {
     period is not :recent or time.days_between(week, today) < recent_days
   })
 
-  found =
-    chair_weeks.flat_map(((week, chair_id)) => bills.for_chair(db, user, chair_id, week, today))
+  var found = List<Bill>()
+  for done, (week, chair_id) in chair_weeks {
+    invariant every bill in found {
+      bill.agrees_with(db) and bill.may_be_shown_to(user, db, today)
+    }
+
+    invariant every bill in found {
+      any key in chair_weeks[..done] { key.0 == bill.id.week and key.1 == bill.id.chair_id }
+    }
+
+    invariant found.all_distinct(bill => bill.id)
+
+    found += bills.for_chair(db, user, chair_id, week, today)
+  }
+
   found.filter(bill => match period {
     :unsettled => bill.due != 0
     :recent | :ever => bill.share.takings > 0 or not bill.payments.is_empty() or bill.is_closed
@@ -40,8 +55,14 @@ pub fn for_period(db: State, user: User, period: Period, today: Date) -> List<Bi
 
 // Lists each week and chair that has takings or payments.
 fn worked_weeks(db: State) -> List<ChairDay> {
+  claim every key in result { key.0 == key.0.monday() }
+  claim result.all_distinct(key => key)
+
   var seen = Set<ChairDay>(), found = List<ChairDay>()
   for (day, chair_id) in db.takings.all().keys() + db.receipts.all().keys() {
+    invariant every it in found { seen.has(it) and it.0 == it.0.monday() }
+    invariant found.all_distinct(it => it)
+
     key = (day.monday(), copy chair_id)
     if seen.has(key) { continue }
     seen.add(key)

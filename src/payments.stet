@@ -9,7 +9,7 @@ import ./access
 import ./bills { BillId }
 import ./books
 import ./chairs
-import ./state { Payment, Receipts, State }
+import ./state { ChairDay, Payment, Receipts, State }
 
 // A bill as the owner saw it. `due` is negative if the shop owes a refund. The same amount can fall
 // due again, so it takes the payments to tell whether this one has already been recorded.
@@ -42,12 +42,40 @@ pub data Settling { barber_id: Text, balances: List<Balance>, sum: Money }
 
 // Records a payment or a refund of each bill's whole balance.
 export mutation settle_up(staff: Staff, edit db: State, edit tx: Tx, seen: Seen<Settling>) {
+  spec shown = seen.value
+  claim if succeeds { db.all_collected() == (old db).all_collected() + shown.sum }
+
+  // What's paid on each listed bill moves by its balance, and on any other stays as it was.
+  claim if succeeds {
+    every id: BillId {
+      paid_on(db, id) == paid_on(old db, id) + due_on(shown.balances, id)
+    }
+  }
+
+  // Nobody else is charged or refunded for it.
+  claim if succeeds {
+    every id: BillId {
+      id.barber_id == shown.barber_id or paid_on(db, id) == paid_on(old db, id)
+    }
+  }
+
   today = db.shop.today(tx.now)
   current = settling_for(db, User.of_staff(staff), seen.value.barber_id, today)
   seen.check_unchanged(current)
   if current.balances.is_empty() { fail calls.invalid("There's nothing to settle.") }
 
-  for Balance { id, due, .. } in current.balances {
+  for done, Balance { id, due, .. } in current.balances {
+    invariant db.all_collected()
+      == (old db).all_collected() + current.balances[..done].sum(it => it.due)
+    invariant every other: BillId {
+      paid_on(db, other) == paid_on(old db, other) + due_on(current.balances[..done], other)
+    }
+
+    invariant every key: ChairDay {
+      identical(db.receipts.row(key), (old db).receipts.row(key))
+        or (key.0 == key.0.monday() and db.collected(key.1, key.0) <= db.ceiling(key.0))
+    }
+
     add(edit db, edit tx, id, due, today) catch e {
       week = zone.format("%B %-d, %Y", id.week.start_of_day())
       fail calls.invalid("{chairs.name_of(db, id.chair_id)}, in the week of {week}: {e.message}")
@@ -55,7 +83,22 @@ export mutation settle_up(staff: Staff, edit db: State, edit tx: Tx, seen: Seen<
   }
 }
 
+spec fn paid_on(db: State, id: BillId) -> Money { db.paid_by(id.barber_id, id.chair_id, id.week) }
+
+spec fn due_on(balances: [Balance], id: BillId) -> Money {
+  balances.sum(it => if it.id == id { it.due } else { 0 })
+}
+
 fn settling_for(db: State, user: User, barber_id: Str, today: Date) -> Settling {
+  claim result.barber_id == barber_id and result.sum == result.balances.sum(it => it.due)
+  claim every it in result.balances {
+    it.id.barber_id == barber_id
+      and it.id.week == it.id.week.monday()
+      and paid_on(db, it.id) + it.due >= 0
+  }
+
+  claim result.balances.all_distinct(it => it.id)
+
   theirs = books.for_period(db, user, :unsettled, today).filter(it => it.id.barber_id == barber_id)
   balances = theirs.map(it => Balance { id: it.id, due: it.due, payments: it.payments })
   Settling { barber_id, sum: balances.sum(it => it.due), balances }
@@ -63,6 +106,13 @@ fn settling_for(db: State, user: User, barber_id: Str, today: Date) -> Settling 
 
 // A refund has a negative amount.
 fn add(edit db: State, edit tx: Tx, id: BillId, amount: Money, day: Date) {
+  claim if succeeds { db.all_collected() == (old db).all_collected() + amount }
+  claim if succeeds {
+    every other: BillId {
+      paid_on(db, other) == paid_on(old db, other) + if other == id { amount } else { 0 }
+    }
+  }
+
   var receipts = access.receipts(db, tx, id.chair_id, id.week)
   receipts.payments.push(Payment { id: tx.new_id(), barber_id: id.barber_id, amount, day })
   save(edit db, id, receipts)

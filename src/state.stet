@@ -198,6 +198,14 @@ pub spec fn State.collected(self, chair_id: Str, week: Date) -> Money {
   @payments_in(chair_id, week).sum(it => it.amount)
 }
 
+// What the shop has ever had, less its refunds.
+pub spec fn State.all_collected(self) -> Money { Money.units(@receipts.sum(cents_in)) }
+
+spec fn cents_in(row: Private<Receipts>) -> Int {
+  receipts = row.read(private_rows.read_as(row.owner)) else return 0
+  receipts.payments.sum(it => it.amount).units
+}
+
 // What one barber has paid for one chair in one week, less their refunds.
 pub spec fn State.paid_by(self, barber_id: Str, chair_id: Str, week: Date) -> Money {
   @payments_in(chair_id, week).sum(it => if it.barber_id == barber_id { it.amount } else { 0 })
