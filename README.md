@@ -1,6 +1,6 @@
 # Chair Rent
 
-A web app for one barbershop. Barbers pay the shop a cut of their takings, up to a weekly ceiling for each chair. They enter each day's takings, and see what they owe and how much more they must take before the rest is theirs. On a day off they can lend their chair, and the guest's rent comes off their ceiling. The owner sets the terms, gives out the chairs, and records who has paid. From a week's floor they can correct takings, record who covered a chair, and close the week to make its figures final. Each week keeps a history of what was changed. NOTES.md has the rules.
+A web app for one barbershop. Barbers pay the shop a cut of their takings, up to a weekly ceiling for each chair. They enter each day's takings, and see what they owe and how much more they must take before the rest is theirs. On a day off they can lend their chair, and the guest's rent comes off their ceiling. The owner sets the terms, gives out the chairs, and records who has paid, bill by bill or by settling up with a barber in one sum. From a week's floor they can correct takings, record who covered a chair, and close the week to make its figures final. Each week keeps a history of what was changed. NOTES.md has the rules.
 
 Takings are private to their barber and the owner, with one exception that the owner accepts. A ceiling drops by the guests' rent, so a lender, or a guest whose day has come or who has a payment on that bill, can work that rent out. With one other guest, that gives away what they took. The owner's reasons are shown as they were typed, and every barber reads the one for a reopening.
 
@@ -37,6 +37,12 @@ For a chair's bills in a week, taken together (`bills.for_chair` and `access.cha
 - The lender's ceiling is the week's, less the guests' rent. A guest's is the week's, less the rent of the guests ahead. A barber and the owner get the same figures.
 - If the week has terms and the chair a regular barber, everyone with takings or payments there has exactly one bill.
 
+For a settling that's accepted (`settle_up` in src/payments.stet):
+- All that the shop has been paid, less its refunds, moves by exactly the sum that the owner's page sent.
+- What's paid on each bill in the page's list moves by that bill's balance. What's paid on any other stays as it was, as does all that any other barber has paid.
+
+That the list has every bill with a balance, so that the barber is left with nothing due, is only tested.
+
 Anyone but the owner is sent a bill, in their week, a list or a statement, only if it's their own, and they're the chair's regular barber, or one of their days there has come, or they have a payment on it (`Bill.may_be_shown_to`). That no other reply gives a guest's takings away is only tested.
 
 Each line that a barber's week sends them is about their own day, or is a closing or a reopening (`Line.may_be_shown_to`).
@@ -45,7 +51,7 @@ The functions in src/access.stet give a barber only their own takings, bills and
 
 ### Where the proofs stop
 - They trust Stet's store and sign-in, and that the clock never goes back. They also trust the code that finds the shop's date and time, a chair's regular barber, a day's guest, whether a week is closed and a role's rank, and that compares names (`Shop.clock`, `State.regular_of`, `State.guest_in`, `State.is_closed`, `Role.rank` and `unicode.name_key`). They say nothing of a call that panics.
-- They say that a mutation breaks no rule. They don't say that it accepts a valid request, or saves what was asked. So it's only tested that a payment is for no more than is due, and is recorded once.
+- They say that a mutation breaks no rule. They don't say that it accepts a valid request or, apart from a settling's amounts, that it saves what was asked. So it's only tested that a single payment is for no more than is due, and that a payment or a settling is dated today and recorded once.
 - Some start from valid data, which a new shop is proved to have. Data that another release saved is checked when the server starts.
 - They end at the server's reply, and cover nothing on the page or in the spreadsheet.
 
@@ -57,7 +63,7 @@ The rules above about mutations are also checked on every change. These are chec
 
 ## What's only tested
 src/random_weeks.tests plays 5,760 calls on both the server and a plain model of NOTES.md (src/plain_shop.tests). It covers:
-- That a valid call about the terms, a chair's barber, a lent day, takings, a payment, a correction, a recorded guest or a closing is accepted and does what it should, and that any other is refused for a true reason.
+- That a valid call about the terms, a chair's barber, a lent day, takings, a payment, a settling, a correction, a recorded guest or a closing is accepted and does what it should, and that any other is refused for a true reason.
 - That guests pay in the order of their first day, and that a barber works in one chair a day.
 - Which bills each list has, a statement's days, a barber's week, the list of lent days, and what the floor offers to free, correct, record or close.
 - That each person gets all their lines, in order, and that the days off listed before a closing are right.
@@ -66,7 +72,7 @@ Other tests cover:
 - Finding the shop's date, the accounts, adding and removing chairs, and all that the page shows, including its warnings.
 - That the owner can correct or record someone who is disabled, and not someone who is only invited.
 - That a shop which was saved before there was a history still opens. test/older_shop/ has one.
-- Races, stale screens, lost replies and crashes. A payment from an old screen is tried against each later state of its bill.
+- Races, stale screens, lost replies and crashes. A payment from an old screen is tried against each later state of its bill. A settling is recorded whole or not at all, and is refused if its list has changed.
 - That no reply lets another barber work out what someone took in their own chair, what they've paid, or whether the owner corrected it.
 - That no reply tells a barber who has only booked days to come what a guest took in that chair.
 
@@ -75,7 +81,7 @@ Other tests cover:
 ## The code
 Start at src/state.stet, src/rules.stet, src/validity.stet and src/rent.stet. The other files in src/ export what the screens in site/src/ call, and share/ has what both sides use. Run `stet accept` after changing a saved type.
 
-The page uses Stet's look, data table, dialogs, menus, tabs, toasts, combobox, avatars and icons. A week's days, the lent days, the days to free, the days off, the chairs and the people are plain lists and not data tables, since each is a few rows with no columns to compare. The rent meter is drawn by hand, as Stet has no charts.
+The page uses Stet's look, data table, dialogs, menus, tabs, toasts, combobox, avatars and icons. A week's days, the lent days, the days to free, the days off, the barbers to settle up with, the chairs and the people are plain lists and not data tables, since each is a few rows with no columns to compare. The rent meter is drawn by hand, as Stet has no charts.
 
 ## Putting it online
 For a hosting service, run `stet release --verify --target x86_64-linux-gnu` and then `stet deploy docker`, which adds a Dockerfile and out/backup. Ship everything in out/, and give it these settings. `stet doc DEPLOY BACKUPS` has the rest.
