@@ -23,7 +23,7 @@ import ./floor
 // what's only for the owner.
 test "each route keeps users apart" with scenarios {
   set_time_limit(5m)
-  access_test.run(play_with_terms, set_up_users, [
+  access_test.run(play_with_terms, name => set_up_users(name, true), [
     :shared("/_calls/account/has_owner"), :shared("/_calls/reset/*"),
     :shared("/_calls/lending/upcoming"), :shared("/_calls/lending/borrow"),
     :shared("/_calls/shop/name"), :shared("/_calls/shop/overview"),
@@ -33,7 +33,7 @@ test "each route keeps users apart" with scenarios {
 // This sends generated requests, and fails if one gets past a mutation's refusals to break a rule.
 test "no request breaks a rule" (seed: request_search.Seed) with scenarios {
   set_time_limit(5m)
-  request_search.run(play_with_terms, seed, set_up_users, requests: 200)
+  request_search.run(play_with_terms, seed, name => set_up_users(name, false), requests: 200)
 }
 
 test "only the owner can tell what a barber's email address is" with scenarios {
@@ -175,8 +175,9 @@ fn play_with_terms(scene: fn()) {
   })
 }
 
-// This is called for each of two barbers, on one server.
-fn set_up_users(name: Str) -> Customer {
+// This is called for each of two barbers, on one server. The search goes without the settling,
+// which it can't replay, and for which the guest needs a chair. With one, it missed takings/enter.
+fn set_up_users(name: Str, settles_up: Bool) -> Customer {
   (owner, (barber, barber_id)) = (signed_in("owner"), invited(name))
   (guest, guest_id) = invited("guest-{name}")
   (signed_out, _) = invited("old-{name}")
@@ -191,10 +192,14 @@ fn set_up_users(name: Str) -> Customer {
   guest.send(Server.lending.give_back(Seen.of(borrowed[1].lent)))
   scenes.took(barber, chair_id, march(1), 500)
   owner.send(scenes.correcting(barber_id, chair_id, march(1), 500, was: 500, reason: name))
-  guests_chair = owner.send(Server.chairs.add("guest-{name}"))
-  scenes.assign(owner, guests_chair, guest_id, march(1))
-  scenes.took(guest, guests_chair, march(1), 100)
-  (payment, settling) = (paying(barber, 50), confirming(settling_with(owner, guest_id)))
+  var last_calls: List<calls.ExportCall<()>> = [paying(barber, 50)]
+  if settles_up {
+    guests_chair = owner.send(Server.chairs.add("guest-{name}"))
+    scenes.assign(owner, guests_chair, guest_id, march(1))
+    scenes.took(guest, guests_chair, march(1), 100)
+    last_calls.push(confirming(settling_with(owner, guest_id)))
+  }
+
   scenes.assign(owner, chair_id, none, march(8))
   last_week = weeks.previous(march(1))
   checklist = owner.send(Server.floor.for_week(last_week)).checklist else panic("that week is over")
@@ -203,8 +208,7 @@ fn set_up_users(name: Str) -> Customer {
 
   // A call that works only once isn't tried as a barber if they send a later request, or if their
   // name is in a later request or reply. So these are made ready above, and sent last.
-  owner.send(payment)
-  owner.send(settling)
+  for call in last_calls { owner.send(call) }
   Customer {
     people: [barber, guest],
     staff: [copy owner],
