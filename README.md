@@ -2,17 +2,18 @@
 
 A web app for one barbershop. Barbers pay the shop a cut of their takings, up to a weekly ceiling for each chair. They enter each day's takings, and see what they owe and how much more they must take before the rest is theirs. On a day off they can lend their chair, and the guest's rent comes off their ceiling. The owner sets the terms, gives out the chairs, and records who has paid, bill by bill or by settling up with a barber in one sum. From a week's floor they can correct takings, record who covered a chair, and close the week to make its figures final. Each week keeps a history of what was changed. NOTES.md has the rules.
 
-Takings are private to their barber and the owner, with one exception that the owner accepts. A ceiling drops by the guests' rent, so a lender, or a guest whose day has come or who has a payment on that bill, can work that rent out. With one other guest, that gives away what they took. The owner's reasons are shown as they were typed, and every barber reads the one for a reopening.
+Takings are private to their barber and the owner, with one exception that the owner accepts. A ceiling drops by the guests' rent, so a lender, or a guest whose day has come or who has a payment on that bill, can work that rent out. That gives away what a guest took, and with several guests, so does watching it drop from day to day. The owner's reasons are shown as they were typed, and every barber reads the one for a reopening.
 
     ADMIN_EMAIL=you@example.com ADMIN_PASSWORD=choose-a-password stet run
 
 Open http://127.0.0.1:8080, sign in with those, and follow the three steps on the screen. Until mail is set up, each invitation's link is printed in the terminal.
 
 ## What's proved
-For every mutation, including any that's added later (src/rules.stet and src/validity.stet). None may skip these proofs.
+For every change that the server saves, including any kind that's added later (src/rules.stet and src/validity.stet):
 - The payments on record for a chair's week, less its refunds, never pass its ceiling, whether it's the payments or the terms that change.
 - A barber is never refunded more than they paid on a bill.
-- The terms of a week that's over or has a payment never change, and nor does who had a chair in a week that's over. Once there are takings, a new time zone can't bring back a week that's over.
+- The terms of a week that's over or has a payment never change. Once there are takings, a new time zone can't bring back a week that's over.
+- Who had a chair in a week that's over never changes. Their name can, and it shows as "Someone" if their invitation is withdrawn.
 - Neither the percentage nor the ceiling goes up for a week that has takings.
 - A barber has at most one regular chair in any week.
 - Only a chair's regular barber can offer it, and only they or the owner can withdraw the offer. It never outlives their time in the chair. Recording a guest makes no offer, and nor does freeing them.
@@ -21,10 +22,10 @@ For every mutation, including any that's added later (src/rules.stet and src/val
 - A lent day that has passed stays as it was, and a new time zone can't bring it back. There are two exceptions. The owner can record or free its guest, and an offer that nobody took goes if its lender has takings for that day or loses the chair for that week.
 - Only a barber or the owner can enter or change that barber's takings, and never for a day that hasn't come. Takings that are changed stay their barber's. Only the owner changes the terms, the chairs and the payments.
 - Only the owner closes or reopens a week. It's closed only once it's over, and each guest's day in it has takings.
-- While a week is closed, its takings, guests, terms and regular barbers never change, and a new time zone can't bring it back. Its rents are worked out from those. That a payment can't move them is only tested.
-- Every change to takings leaves exactly one line, in its day's week. So does each guest whom the owner records or frees, and each closing and reopening.
+- While a week is closed, its takings, guests, terms and regular barbers never change, and a new time zone can't bring it back. That its rents then stay the same, whatever is paid, is only tested.
+- Every change to takings leaves exactly one line in its week's history. So does each guest whom the owner records or frees, and each closing and reopening. A booking that's canceled because its chair changes hands needs none.
 - A new line is true: it has who made the change, the shop's date and time, and any barber, chair, day and amounts that changed. It has a reason if it's for someone else's takings, a recorded guest or a reopening. No line is ever changed or removed.
-- Nobody is given a name that someone else has. Names that already clash can stay.
+- Nobody is given a name that someone else has, ignoring case and the spaces around it. Names that only look alike are allowed, and names that already clash can stay.
 
 For each bill that the server sends, in a barber's week, the floor, a list or a statement (`Bill.agrees_with` in src/bills.stet):
 - It has its week's terms, and all its own barber's takings in that chair in that week. It's marked as closed just when that week is.
@@ -32,31 +33,35 @@ For each bill that the server sends, in a barber's week, the floor, a list or a 
 - Taking the amount that's left to take reaches that ceiling, and a cent less doesn't.
 - What's paid is that barber's payments less their refunds, and what's due is the rent less that.
 
-For a chair's bills in a week, taken together (`bills.for_chair` and `access.charges`):
+For a chair's bills in a week, as they're worked out (`bills.for_chair` and `access.charges`):
 - They never add up to more than that week's ceiling.
-- The lender's ceiling is the week's, less the guests' rent. A guest's is the week's, less the rent of the guests ahead. A barber and the owner get the same figures.
+- The lender's ceiling is the week's, less the guests' rent. A guest's is the week's, less the rent of the guests who pay before them. It's the same whoever is looking.
 - If the week has terms and the chair a regular barber, everyone with takings or payments there has exactly one bill.
+
+It's only tested that each screen is sent those same bills, with those ceilings, and that the guests pay in the right order.
 
 For a settling that's accepted (`settle_up` in src/payments.stet):
 - All that the shop has been paid, less its refunds, moves by exactly the sum that the owner's page sent.
-- What's paid on each bill in the page's list moves by that bill's balance. What's paid on any other stays as it was, as does all that any other barber has paid.
+- What's paid on each bill in the page's list moves by the balance that the page sent for it. What's paid on any other bill stays as it was, and nobody else is charged or refunded.
 
-That the list has every bill with a balance, so that the barber is left with nothing due, is only tested.
+It's only tested that those are the bills' true balances, and that the list leaves none out, so that the barber ends with nothing due.
 
-Anyone but the owner is sent a bill, in their week, a list or a statement, only if it's their own, and they're the chair's regular barber, or one of their days there has come, or they have a payment on it (`Bill.may_be_shown_to`). That no other reply gives a guest's takings away is only tested.
+For what a barber can see:
+- Each bill in their week, a list or a statement is their own. They're also that chair's regular barber, or one of their days there has come, or they have a payment on it (`Bill.may_be_shown_to`).
+- Each line of history in their week is about their own day, or is a closing or a reopening (`Line.may_be_shown_to`).
+- Saved takings, payments and lines can be read only by the checks on each change, and by src/access.stet, which gives a barber just their own and those lines.
+- A guest's rent and ceiling don't depend on what the lender took (src/rent.stet).
 
-Each line that a barber's week sends them is about their own day, or is a closing or a reopening (`Line.may_be_shown_to`).
-
-The functions in src/access.stet give a barber only their own takings, bills and payments, and those lines, and nothing else but the rules can look inside those rows. In src/rent.stet, a guest's share doesn't depend on what the lender took.
+It's only tested that a barber can't work out more from other replies, beyond what a ceiling gives away.
 
 ### Where the proofs stop
 - They trust Stet's store and sign-in, and that the clock never goes back. They also trust the code that finds the shop's date and time, a chair's regular barber, a day's guest, whether a week is closed and a role's rank, and that compares names (`Shop.clock`, `State.regular_of`, `State.guest_in`, `State.is_closed`, `Role.rank` and `unicode.name_key`). They say nothing of a call that panics.
-- They say that a mutation breaks no rule. They don't say that it accepts a valid request or, apart from a settling's amounts, that it saves what was asked. So it's only tested that a single payment is for no more than is due, and that a payment or a settling is dated today and recorded once.
+- They say that a change breaks no rule. They don't say that it accepts a valid request or, apart from a settling's amounts, that it saves what was asked. So it's only tested that a single payment is for no more than is due, and that a payment or a settling is dated today and recorded once.
 - Some start from valid data, which a new shop is proved to have. Data that another release saved is checked when the server starts.
 - They end at the server's reply, and cover nothing on the page or in the spreadsheet.
 
 ## What's only checked at run time
-The rules above about mutations are also checked on every change. These are checked, but not proved:
+The rules in the first list above are also checked on every change. These are checked, but not proved:
 - A day's takings belong to whoever had the chair, and a day that's still on offer has none.
 - Nobody borrows two chairs on one day, or has takings in two.
 - Only the owner can set someone else's name.
