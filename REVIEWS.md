@@ -21,3 +21,22 @@ One small bug. I found no wrong sum, no chair over its ceiling, and no leak beyo
 - On the page: amounts typed in English, German and French, a double press, a lost reply and a second press, a bill that turns into a refund under the payment form, a correction during a barber's edit, typing across midnight, a settling of 520 bills, an owner demoted with pages open, odd names in the filters and the spreadsheet, the calendar's ends, a phone's width, and 2,700 random steps.
 - Two owners demoting each other at once, and ADMIN_EMAIL set to a barber's or an invited address.
 - Two slips in a scratch copy, both of which `stet prove` passed: a statement with a ceiling and a rent of 0, and a settling whose balances are each $1 too high. README.md now says that those parts are only tested.
+
+## 2027-01-08, a second look
+No new bug. I looked where the review above didn't. The code hasn't changed since, so its bug still stands.
+
+### For the owner to decide
+- **New terms can start a week later than the owner chose.** At 23:58 on Sunday, March 7, type 40% in Setup and choose "Next week, from Mar 8". Press "Save terms" at 00:01. By then the choice has turned into March 15, and it's saved with no warning. Ann's $100 on March 8 is billed at 30%, and that week can no longer go up. A choice of "This week" is stopped instead.
+- **Inviting an address that's already invited renames that person, with no warning.** Di is invited, and has Back, where Cy was a guest in a week that's now closed. Invite "Ed" with Di's address. The page says that the invitation is on its way. Ed now has Back, and the closed week has Ed's bill and Cy as Ed's guest. The form's role replaces hers too. No amount changes.
+- **Striking out can ask for a refund that nobody is owed.** Ann pays the $200 ceiling, her guest Cy then enters $150, Ann is refunded $45, and Cy pays $45. Striking out Ann's payment says to strike out the refund first. Striking out the refund says "First refund whoever has overpaid", though nothing is due on either bill. NOTES.md has both refusals, but nothing tells the owner the way out, which is to strike out Cy's true payment first. Recording that again gives it today's date.
+- **An owner's invitations outlast their being disabled.** One owner invites another address as an Owner, and is then disabled. That link still works, and whoever uses it is an owner. It has to be withdrawn on People too.
+- **A barber's name can turn their sum backwards.** Ann adds an invisible U+202E to the end of her name. Under "To settle", the owner's "Ann pays the shop $90,799.81" is drawn as "Ann18.997,09$ pohs eht syap".
+- **A new time zone can leave takings on a day that hasn't come.** A shop is still on UTC, and at 01:00 on Tuesday, March 2, Ann enters $100 for that day. The owner changes to America/New_York, where it's Monday evening. The $100 stays on her bill as Tuesday's, and neither of them can clear it until midnight there.
+
+### What I tried
+- A shop of 12 chairs and 14 barbers over ten years, with 7,306 bills. Every rent matched a model that I wrote apart from the code. Each call that I timed took under 0.1 seconds, including 13 settlings of about 520 bills. A scratch build with an earlier clock set up its terms, people and chairs, and the committed one did the rest.
+- That shop in Chromium: sorting, filtering and downloading all its bills, eight languages, two forms for one day, Back with a dialog open, a name of 100 letters on a phone, two barbers on one device, a session that ends under a dialog, and an older copy of the data put back while pages were open.
+- Accounts: wrong passwords, a changed password and a disabled owner across a restart, and invitations that have expired, been withdrawn or been disabled.
+- A barber and a visitor fetching the owner's addresses, calls marked as cross-site, one request's key used by two people, odd addresses and time zones, and a second server on the same data.
+- A full or failing disk while takings are saved, a settling confirmed offline while its bill changes, and a chosen day or barber that goes while its form is open.
+- Not tried: `out/backup` and the Dockerfile, since `stet deploy` needs a tool that wasn't installed.
