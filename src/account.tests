@@ -1,16 +1,21 @@
 // Scenes get their users from `signed_in`, and from `invited` in people.tests.
 import test_tabs { BrowserTab, css, open_tab }
 import server/scenarios {
-  Checkpoint, TestClient, anonymous, as_user, becomes_true, checkpoint, last_as_reply,
+  Checkpoint, OutgoingCall, TestClient, anonymous, as_user, becomes_true, checkpoint, last_as_reply,
 }
 import ./main { play }
 import ./people { invited }
 
-// Returns the code in the newest mail to them, which starts with a link that ends in it.
+// Returns the code in the newest mail to them.
 pub fn mailed_code(name: Str, since: Checkpoint) -> Text {
   to_them: Text = "MAIL {name}@example.com"
   expect becomes_true(20s, () => not since.outgoing_calls(to_them).is_empty())
-  line = copy last_as_reply(since.outgoing_calls(to_them)).body.lines()[0]
+  code_in(since.outgoing_calls(to_them).last() else panic("one has come"))
+}
+
+// A mail starts with a link that ends in its code.
+pub fn code_in(mail: OutgoingCall) -> Text {
+  line = copy last_as_reply([copy mail]).body.lines()[0]
   Text(line.cut('#').1 else line)
 }
 
