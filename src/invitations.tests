@@ -1,4 +1,5 @@
 // An invitation's link, and what stops it.
+import random
 import server/scenarios { Checkpoint, TestClient, anonymous, checkpoint, kill, start, wait }
 import ./account { mailed_code, signed_in }
 import ./main { play }
@@ -81,4 +82,112 @@ test "making an owner a barber stops invitations, but only if they had joined" {
     owner.send(Server.people.set_role(pat_id, :owner))
     expect not lets_in(sams_code)
   })
+}
+
+// ## Any order of changes to the accounts
+
+const names: List<Text> = ["Pat", "Sam", "Flo"]
+const seed_count = 12
+const step_count = 60
+
+// A plain model of one address. A stopped invitation is `shut_out`.
+type Standing = stranger | invited | shut_out | joined
+
+data Account { standing: Standing = :stranger, role: Role = :barber, is_disabled: Bool = false }
+
+type Step = invite(Role) | accept | set_role(Role) | set_disabled(Bool) | withdraw | restart
+
+fn Account.steps(self) -> List<Step> {
+  invitations: List<Step> = [:invite(:barber), :invite(:owner), :invite(:owner)]
+  if @standing is :stranger { return invitations + [Step.accept] }
+
+  var steps: List<Step> = [
+    :set_role(:barber), :set_role(:owner), :set_disabled(true), :set_disabled(false),
+    :set_disabled(false), :restart,
+  ]
+  if @standing is not :joined { steps += [Step.accept, :accept, :accept, :withdraw] }
+  if @standing is not :joined and not @is_disabled { steps += invitations }
+  steps
+}
+
+fn Account.may_join(self) -> Bool { @standing is :invited and not @is_disabled }
+
+fn apply(edit accounts: List<Account>, who: Int, step: Step) {
+  was = copy accounts[who]
+  match step {
+    :invite(role) => accounts[who] = Account { standing: :invited, role }
+    :accept => if was.may_join() { accounts[who].standing = :joined }
+    :set_role(role) => accounts[who].role = role
+    :set_disabled(is_disabled) => accounts[who].is_disabled = is_disabled
+    :withdraw => accounts[who] = Account {}
+    :restart => {}
+  }
+
+  has_lost_power =
+    step is :set_role(:barber) or (step is :set_disabled(true) and not was.is_disabled)
+  if was.standing is :joined and was.role is :owner and has_lost_power {
+    for edit account in accounts {
+      if account.standing is :invited { account.standing = :shut_out }
+    }
+  }
+}
+
+// Each step comes with whose account it's about, and the accounts as they were before it.
+fn draw_steps(seed: Int) -> List<(Int, Step, List<Account>)> {
+  var rng = random.new(seed), accounts = List.filled(names.size, Account {})
+  var drawn = List<(Int, Step, List<Account>)>()
+  for _ in 0..step_count {
+    who = rng.below(names.size)
+    choices = accounts[who].steps()
+    step = choices[rng.below(choices.size)]
+    drawn.push((who, step, copy accounts))
+    apply(edit accounts, who, step)
+  }
+
+  drawn
+}
+
+test "someone can join just if no owner has been disabled or made a barber since they were invited" {
+  set_time_limit(5m)
+  drawn = draw_steps(each(0..seed_count))
+  play(() => {
+    (first, since) = (signed_in("owner"), checkpoint())
+    for (who, step, accounts) in drawn {
+      name = names[who]
+      match step {
+        :invite(role) => {
+          other = accounts.find_where(
+            it => it == Account { standing: :joined, role: :owner, is_disabled: false }
+          )
+          _ = invite(if other is some(i) { signed_in(names[i]) } else { copy first }, name, role)
+        }
+        :accept => {
+          // They try each link that they've ever had, and then ask for another.
+          var is_in = codes_mailed(name, since).any(lets_in)
+          if not is_in {
+            ask_for_a_link(name)
+            is_in = codes_mailed(name, since).any(lets_in)
+          }
+
+          expect is_in == accounts[who].may_join()
+        }
+        :set_role(role) => first.send(Server.people.set_role(listed(first, name).id, role))
+        :set_disabled(is_disabled) =>
+          first.send(Server.people.set_disabled(listed(first, name).id, is_disabled))
+        :withdraw => first.send(Server.people.withdraw(listed(first, name).id))
+        :restart => {
+          kill()
+          start([])
+        }
+      }
+    }
+  })
+}
+
+// Otherwise the test above could stop trying a stopped link, and still pass.
+test "those steps try many links that have been stopped, and many that haven't" {
+  drawn = List.filled_by(seed_count, seed => seed).flat_map(draw_steps)
+  tries = drawn.filter(it => it.1 is :accept).map(((who, _, accounts)) => copy accounts[who])
+  expect tries.count(it => it.standing is :shut_out and not it.is_disabled) >= 10
+  expect tries.count(it => it.may_join()) >= 10
 }
