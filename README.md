@@ -65,6 +65,7 @@ The rules in the first list above are also checked on every change. These are ch
 - A day's takings belong to whoever had the chair, and a day that's still on offer has none.
 - Nobody borrows two chairs on one day, or has takings in two.
 - Only the owner can set someone else's name.
+- Nobody joins while their invitation is stopped. That the right ones are stopped is only tested.
 
 ## What's only tested
 src/random_weeks.tests plays 5,760 calls on both the server and a plain model of NOTES.md (src/plain_shop.tests). It covers:
@@ -75,6 +76,7 @@ src/random_weeks.tests plays 5,760 calls on both the server and a plain model of
 
 Other tests cover:
 - Finding the shop's date, the accounts, adding and removing chairs, and all that the page shows, including its warnings.
+- That disabling an owner, or making them a barber, stops every earlier invitation and no other. src/invitations.tests plays 720 changes to the accounts against a plain model.
 - That the owner can correct or record someone who is disabled, and not someone who is only invited.
 - That a shop which was saved before there was a history still opens. test/older_shop/ has one.
 - Races, stale screens, lost replies and crashes. A payment from an old screen is tried against each later state of its bill. A settling is recorded whole or not at all, and is refused if its list has changed.

@@ -1,6 +1,7 @@
 // Who may see and do what. Exports ask these functions, and don't test the user themselves. Those
 // that are only for the owner take `Staff` instead.
 import calls
+import error
 import time { Date }
 import server/backend { Tx, User }
 import server/private_rows { Private }
@@ -9,6 +10,18 @@ import ../share/weeks
 import ./billing { Charge, Sitting }
 import ./roles { Role }
 import ./state { Line, Loan, Payment, Receipts, State }
+
+// ## Invitations
+
+// It fails with the code that an expired link gets.
+pub fn check_may_join(db: State, user_id: Str) {
+  if db.stopped_invitations.has(user_id) {
+    fail error.forbidden(
+      "This invitation has been stopped. Ask the owner to invite you again.",
+      code: "bad-link",
+    )
+  }
+}
 
 // ## Closed weeks
 

@@ -1,6 +1,10 @@
 // An invitation's link, and what stops it.
 import random
-import server/scenarios { Checkpoint, TestClient, anonymous, checkpoint, kill, start, wait }
+import tasks
+import test_tabs { css, open_tab }
+import server/scenarios {
+  Checkpoint, TestClient, anonymous, checkpoint, kill, set_peer, start, wait,
+}
 import ./account { mailed_code, signed_in }
 import ./main { play }
 import ./people { invited }
@@ -84,14 +88,74 @@ test "making an owner a barber stops invitations, but only if they had joined" {
   })
 }
 
+test "an invitation is stopped even if its mail hasn't gone yet" {
+  play(() => {
+    (owner, (pat, pat_id), since) = (signed_in("owner"), invited("Pat", :owner), checkpoint())
+    set_peer("smtp", :down)
+    pat.send(Server.people.invite("Sam", "Sam@example.com", :owner))
+    wait(5s)
+    owner.send(Server.people.set_disabled(pat_id, true))
+    set_peer("smtp", :ok)
+    expect not lets_in(mailed_code("Sam", since))
+  })
+}
+
+test "someone who accepts just as an owner is disabled has either joined or been stopped" {
+  play(() => {
+    (owner, (pat, pat_id)) = (signed_in("owner"), invited("Pat", :owner))
+    accepting = Server.reset.set_password(invite(pat, "Sam", :owner), "a-password")
+    simulate(only: [], () => {
+      replies = tasks.map_index(2, i => match i {
+        0 => anonymous().post_call(accepting)
+        else => owner.post_call(Server.people.set_disabled(pat_id, true))
+      })
+
+      sam = listed(owner, "Sam")
+      expect replies.map(it => it.status()) == [if sam.is_stopped { 403 } else { 200 }, 200]
+      expect sam.is_invited == sam.is_stopped
+    })
+  })
+}
+
+test "People says whom to invite again, until each has been" with test_tabs {
+  play(() => {
+    (owner, (pat, _)) = (signed_in("owner"), invited("Pat", :owner))
+    sams_code = invite(pat, "Sam", :owner)
+    for name in ["Di", "Flo", "Gus"] { _ = invite(owner, name) }
+    owner.send(Server.people.set_disabled(listed(owner, "Gus").id, true))
+    office = owner.open_tab("/people")
+    expect office.count(css(".alert")) == 0
+    office.click("Manage Pat")
+    office.click(each("Disable", "Make barber"))
+    expect office.texts(css(".alert strong")) == ["Invite Di, Flo, and Sam again."]
+    expect office.count(css(".badge", text: "Invited")) == 4
+    expect office.count(css(".badge", text: "Link stopped")) == 4
+
+    office.type("Their name", "Di")
+    office.type("Their email", "Di@example.com")
+    office.click("Invite")
+    for (name, choice) in [("Flo", "Withdraw invitation"), ("Gus", "Enable")] {
+      office.click("Manage {name}")
+      office.click(choice)
+    }
+
+    expect office.texts(css(".alert strong")) == ["Invite Gus and Sam again."]
+
+    sams = open_tab("/reset#{sams_code}", browser: "Sam's")
+    sams.type("Password", "a-password")
+    sams.click("Set password")
+    expect sams.is_visible("This invitation has been stopped. Ask the owner to invite you again.")
+  })
+}
+
 // ## Any order of changes to the accounts
 
 const names: List<Text> = ["Pat", "Sam", "Flo"]
 const seed_count = 12
 const step_count = 60
 
-// A plain model of one address. A stopped invitation is `shut_out`.
-type Standing = stranger | invited | shut_out | joined
+// A plain model of one address. An invitation has `lapsed` once its own person has been disabled.
+type Standing = stranger | invited | lapsed | stopped | joined
 
 data Account { standing: Standing = :stranger, role: Role = :barber, is_disabled: Bool = false }
 
@@ -110,15 +174,16 @@ fn Account.steps(self) -> List<Step> {
   steps
 }
 
-fn Account.may_join(self) -> Bool { @standing is :invited and not @is_disabled }
-
 fn apply(edit accounts: List<Account>, who: Int, step: Step) {
   was = copy accounts[who]
   match step {
     :invite(role) => accounts[who] = Account { standing: :invited, role }
-    :accept => if was.may_join() { accounts[who].standing = :joined }
+    :accept => if was.standing is :invited { accounts[who].standing = :joined }
     :set_role(role) => accounts[who].role = role
-    :set_disabled(is_disabled) => accounts[who].is_disabled = is_disabled
+    :set_disabled(is_disabled) => {
+      accounts[who].is_disabled = is_disabled
+      if is_disabled and was.standing is :invited { accounts[who].standing = :lapsed }
+    }
     :withdraw => accounts[who] = Account {}
     :restart => {}
   }
@@ -127,9 +192,13 @@ fn apply(edit accounts: List<Account>, who: Int, step: Step) {
     step is :set_role(:barber) or (step is :set_disabled(true) and not was.is_disabled)
   if was.standing is :joined and was.role is :owner and has_lost_power {
     for edit account in accounts {
-      if account.standing is :invited { account.standing = :shut_out }
+      if account.standing is :invited | :lapsed { account.standing = :stopped }
     }
   }
+}
+
+fn is_stopped(owner: TestClient, name: Str) -> Bool {
+  owner.send(Server.people.list()).any(it => it.name == name and it.is_stopped)
 }
 
 // Each step comes with whose account it's about, and the accounts as they were before it.
@@ -153,13 +222,16 @@ test "someone can join just if no owner has been disabled or made a barber since
   play(() => {
     (first, since) = (signed_in("owner"), checkpoint())
     for (who, step, accounts) in drawn {
+      expect names.map(it => is_stopped(first, it)) == accounts.map(it => it.standing is :stopped)
       name = names[who]
       match step {
         :invite(role) => {
           other = accounts.find_where(
             it => it == Account { standing: :joined, role: :owner, is_disabled: false }
           )
+          earlier = codes_mailed(name, since)
           _ = invite(if other is some(i) { signed_in(names[i]) } else { copy first }, name, role)
+          expect not earlier.any(lets_in)
         }
         :accept => {
           // They try each link that they've ever had, and then ask for another.
@@ -169,7 +241,7 @@ test "someone can join just if no owner has been disabled or made a barber since
             is_in = codes_mailed(name, since).any(lets_in)
           }
 
-          expect is_in == accounts[who].may_join()
+          expect is_in == (accounts[who].standing is :invited)
         }
         :set_role(role) => first.send(Server.people.set_role(listed(first, name).id, role))
         :set_disabled(is_disabled) =>
@@ -188,6 +260,6 @@ test "someone can join just if no owner has been disabled or made a barber since
 test "those steps try many links that have been stopped, and many that haven't" {
   drawn = List.filled_by(seed_count, seed => seed).flat_map(draw_steps)
   tries = drawn.filter(it => it.1 is :accept).map(((who, _, accounts)) => copy accounts[who])
-  expect tries.count(it => it.standing is :shut_out and not it.is_disabled) >= 10
-  expect tries.count(it => it.may_join()) >= 10
+  expect tries.count(it => it.standing is :stopped and not it.is_disabled) >= 10
+  expect tries.count(it => it.standing is :invited) >= 10
 }

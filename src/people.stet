@@ -44,6 +44,7 @@ pub data Person {
   email: Text,
   role: Role,
   is_invited: Bool,
+  is_stopped: Bool,  // They can't join until they're invited again.
   is_disabled: Bool,
   may_change: Bool,
 }
@@ -55,6 +56,7 @@ export query list(staff: Staff) -> List<Person> {
     email: member.name,
     role: roles.with_rank(member.role),
     is_invited: member.invited,
+    is_stopped: database.state().stopped_invitations.has(member.id),
     is_disabled: member.disabled,
     may_change: member.id != staff.id,
   })
@@ -75,6 +77,7 @@ Invitation is backend.Change {
     member = password_reset.invite(edit tx, @email, members.as_staff(staff), database)
     members.set_role(edit tx, member.id, @role.rank(), members.as_staff(staff), database)
     account.set_name(edit db, member.id, @name)
+    db.stopped_invitations.remove(member.id)
   }
 }
 
@@ -87,23 +90,41 @@ export mutation withdraw(staff: Staff, edit db: State, edit tx: Tx, id: Text) {
 
   members.withdraw_invitation(edit tx, id, members.as_staff(staff), database)
   db.names.remove(id)
+  db.stopped_invitations.remove(id)
 }
 
-export mutation set_role(staff: Staff, edit _db: State, edit tx: Tx, id: Text, role: Role) {
+export mutation set_role(staff: Staff, edit db: State, edit tx: Tx, id: Text, role: Role) {
+  if role is not :owner and is_joined_owner(tx, id) { stop_invitations(edit db, tx) }
   members.set_role(edit tx, id, role.rank(), members.as_staff(staff), database)
 }
 
 // For someone who has left. They're signed out and can't sign in, and their rows stay.
 export mutation set_disabled(
   staff: Staff,
-  edit _db: State,
+  edit db: State,
   edit tx: Tx,
   id: Text,
   is_disabled: Bool,
 ) {
   if is_disabled {
+    if is_joined_owner(tx, id) and tx.members.get(id)?.disabled == false {
+      stop_invitations(edit db, tx)
+    }
+
     members.disable(edit tx, id, members.as_staff(staff), database)
   } else {
     members.enable(edit tx, id, members.as_staff(staff), database)
+  }
+}
+
+fn is_joined_owner(tx: Tx, id: Str) -> Bool {
+  tx.members.get(id) is some(member) and not member.invited and roles.is_owner(member.role)
+}
+
+// An owner can change the role of anyone who is invited, so it isn't enough to stop those that they
+// sent. Nor is it enough to end their codes, since a mail that's still waiting gets a new one.
+fn stop_invitations(edit db: State, tx: Tx) {
+  for member in tx.members.list().items {
+    if member.invited { db.stopped_invitations.put(member.id, ()) }
   }
 }

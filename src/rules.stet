@@ -9,12 +9,27 @@ pub State is saved_state.Stored {
 
   fn rules(before: State, after: State, edit tx: saved_state.Tx) {
     // A new table won't compile until it's listed here.
-    State { shop, terms, names, chairs, loans, takings, receipts, closed_weeks, history } = after
+    State {
+      shop,
+      terms,
+      names,
+      chairs,
+      loans,
+      takings,
+      receipts,
+      closed_weeks,
+      history,
+      stopped_invitations,
+    } = after
+
     is_owner = roles.is_owner(tx.role)
     (today, new_today) = (before.shop.today(tx.now), shop.today(tx.now))
     this_week = today.monday()
 
     // ## The shop
+
+    stay_out = stopped_invitations.all().keys().all(id => tx.members.get(id)?.invited == true)
+    tx.guard_rule("nobody joins while their invitation is stopped", stay_out)
 
     only_own_name = names.all_changes(before.names, (id, _, _) => id == tx.user_id)
     tx.guard_rule("only the owner can set someone else's name", is_owner or only_own_name)

@@ -107,6 +107,9 @@ pub type State {
 
   // The key has the week's Monday, and how many of its lines came before.
   pub history: store.Table<(Date, Int), Private<Line>> = store.Table(),
+
+  // The ids of those who can't join until they're invited again.
+  pub stopped_invitations: store.Table<Text, ()> = store.Table(),
 }
 
 pub State is store.Tables

@@ -99,6 +99,12 @@ fn broken_by(
   if tx.broken_rule is some(rule) { "{rule.text()}" } else { "" }
 }
 
+test "nobody joins while their invitation is stopped" {
+  // The fake change has no accounts, so Ann isn't someone who is only invited.
+  expect broken_by("owner", db => db.stopped_invitations.put("ann", ()))
+    == "nobody joins while their invitation is stopped"
+}
+
 test "only the owner can set someone else's name" {
   expect broken_by(each("ann", "owner"), db => db.names.put("ann", "Ann")) == ""
   expect broken_by("bo", db => db.names.put("ann", "Ann"))

@@ -1,6 +1,7 @@
 // The owner's list of accounts. For anyone else the query is refused, and they get the error page.
 import avatar { Avatar }
 import icons { Icon }
+import locale
 import widgets/menus { Menu, MenuItem }
 import widgets/toasts
 import ../../src/people { Person }
@@ -12,6 +13,7 @@ view PeopleScreen() at "/people" in Shell {
 
   <title>"People"</title>
   <header><h1>"People"</h1></header>
+  <StoppedNotice everyone={@everyone}/>
   <div class="columns">
     <section class="wide">
       <h2>"In the shop"</h2>
@@ -24,6 +26,27 @@ view PeopleScreen() at "/people" in Shell {
       <InviteForm/>
     </section>
   </div>
+}
+
+// Someone who is disabled can't be invited, so they aren't named until they're enabled.
+view StoppedNotice(everyone: List<Person>) {
+  live names = in_order(everyone.filter(it => it.is_stopped and not it.is_disabled))
+
+  if @names.is_empty() { return }
+
+  <div class="alert warning" role="alert">
+    <Icon name={icons.triangle_alert}/>
+    <p>
+      "An owner was disabled or made a barber, so earlier invitations no longer work. "
+      <strong>"Invite {locale.list(@names)} again."</strong>
+    </p>
+  </div>
+}
+
+fn in_order(listed: [Person]) -> List<Text> {
+  var names = listed.map(it => copy it.name)
+  locale.sort_by(edit names, name => name)
+  names
 }
 
 view InviteForm() {
@@ -57,6 +80,7 @@ view PersonRow(person: Person) {
     <div>{person.name} <small>{person.email}</small></div>
     if person.role is :owner { <span class="badge primary">"Owner"</span> }
     if person.is_invited { <span class="badge">"Invited"</span> }
+    if person.is_stopped { <span class="badge warning">"Link stopped"</span> }
     if person.is_disabled { <span class="badge danger">"Disabled"</span> }
     if person.may_change { <PersonMenu person={person}/> }
   </li>
