@@ -1,12 +1,16 @@
 import calls { Edit }
 import tasks
-import test_tabs { open_tab }
-import server/scenarios { TestClient, anonymous, checkpoint, start }
+import test_tabs { css, open_tab }
+import server/scenarios { TestClient, anonymous, checkpoint, kill, start, wait }
 import ./account { mailed_code, signed_in }
+import ./books
+import ./chairs
+import ./closing { closing_week }
 import ./main { play }
 import ./people
 import ./reset
 import ./roles { Role }
+import ./scenes { Cast, march }
 
 // Returns someone whom the owner has invited, and their account's id.
 pub fn invited(name: Str, role: Role = :barber) -> (TestClient, Text) {
@@ -102,5 +106,68 @@ test "each owner that the server's settings add gets a name of their own" with s
   play(() => {
     for name in ["second", "third"] { start(["ADMIN_EMAIL={name}@example.com"]) }
     expect names(signed_in("third")).sorted() == ["Owner", "Owner 2", "Owner 3"]
+  })
+}
+
+// ## Withdrawing an invitation
+
+// On March 8, the first week is closed. Di, who never accepted, had Back, and Cy took $100 there as
+// her guest. Back is now empty. Returns Back's id and Di's too.
+fn shop_that_di_never_joined() -> (Cast, Text, Text) {
+  cast = scenes.open_shop()
+  Cast { owner, cy, .. } = cast
+  (di_id, back) = (scenes.invite_di(owner), owner.send(Server.chairs.add("Back")))
+  scenes.assign(owner, back, di_id, march(1))
+  wait(168h)
+  owner.send(scenes.recording(scenes.id_of(cy), back, march(2)))
+  scenes.took(cy, back, march(2), 100)
+  owner.send(closing_week(owner))
+  scenes.assign(owner, back, none, march(8))
+  (cast, back, di_id)
+}
+
+// The first week as the owner's floor, bills and spreadsheet have it, and as Cy's week does.
+fn first_week_as_shown(cast: Cast) -> List<Text> {
+  office = cast.owner.open_tab("/floor?day=2027-03-01")
+  var shown = office.texts(css("main"))
+  office.visit("/bills")
+  office.click("Download")
+  shown += office.texts(css("main")) + [office.downloads()[0].text()]
+  office.close()
+
+  cys = cast.cy.open_tab("/week?day=2027-03-01")
+  shown += cys.texts(css("main"))
+  cys.close()
+  shown
+}
+
+test "a past week goes on naming someone whose invitation is withdrawn" with scenarios, test_tabs {
+  play(() => {
+    (cast, back, di_id) = shop_that_di_never_joined()
+    owner = cast.owner
+    shown = first_week_as_shown(cast)
+    expect shown[2].lines()[1..] == [
+      "2027-03-01,Di,Back,,0.00,0.00,0.00,0.00,Yes",
+      "2027-03-01,Cy,Back,Di,100.00,30.00,0.00,30.00,Yes",
+    ]
+    expect shown[3].contains("As Di's guest in Back")
+
+    owner.send(Server.people.withdraw(di_id))
+    expect names(owner) == ["Owner", "Ann", "Bo", "Cy"]
+    expect scenes.assign(owner, back, di_id, march(8)) fails e
+      and e.message == "That barber is no longer at the shop."
+    expect first_week_as_shown(cast) == shown
+    kill()
+    start([])
+    expect first_week_as_shown(cast) == shown
+
+    since = checkpoint()
+    owner.send(Server.people.invite("Di", "diane@example.com", :barber))
+    anonymous().send(Server.reset.set_password(mailed_code("diane", since), "a-password"))
+    diane = signed_in("diane")
+    expect diane.send(Server.books.list(:ever)).is_empty()
+    _ = diane.send(Server.account.rename(Edit.of("Di", "Diane")))
+    owner.send(Server.people.invite("Dee", "di@example.com", :barber))
+    expect first_week_as_shown(cast) == shown
   })
 }
