@@ -83,6 +83,17 @@ Invitation is backend.Change {
 
 // Removes someone who hasn't accepted, which ends their link and frees their address.
 export mutation withdraw(staff: Staff, edit db: State, edit tx: Tx, id: Text) {
+  // All that a week shows is worked out from these.
+  claim every anyone: Text {
+    account.name_of(db, anyone) == account.name_of(old db, anyone)
+  }
+
+  claim identical(db, State {
+    ..old db,
+    names: db.names,
+    stopped_invitations: db.stopped_invitations,
+  })
+
   week = db.shop.this_week(tx.now)
   if db.chairs.all().values().any(chair => chair.regulars.has_from(week, id)) {
     fail calls.invalid("They've been given a chair. Empty it in Setup first.")

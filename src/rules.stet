@@ -34,6 +34,14 @@ pub State is saved_state.Stored {
     only_own_name = names.all_changes(before.names, (id, _, _) => id == tx.user_id)
     tx.guard_rule("only the owner can set someone else's name", is_owner or only_own_name)
 
+    // Past weeks look up each name whenever they're shown.
+    names_last = names.all_changes(before.names, (id, _, new_name) => {
+      new_name is not none or account.name_of(after, id) == account.name_of(before, id)
+    })
+
+    kept_old_names = tx.keeps_rule("someone who leaves still goes by the name they had", names_last)
+    proved require kept_old_names
+
     // Names that already clash may stay, so this isn't among the invariants.
     no_new_clash = names.all_changes(before.names, (id, old_name, new_name) => {
       name_key = unicode.name_key(new_name else return true)

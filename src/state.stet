@@ -12,6 +12,7 @@ import server/saved_state
 import server/store
 import ../share/money { Amount, Currency, Money }
 import ../share/weeks
+import ./account
 import ./rent { Terms }
 import ./roles { Role }
 import ./schedule { Schedule }
