@@ -40,6 +40,7 @@ History
 People
 - A visitor sees only the shop's name and the sign-in form. Nobody joins without the owner's invitation.
 - Once an owner who had joined is disabled or made a barber, no earlier invitation lets anyone in, whoever sent it. Enabling or promoting them revives none.
+- Withdrawing an invitation changes nothing that a past week shows.
 - A barber sees their own takings, bills and payments, and nobody else's. They see the terms, and every lent day that's still to come.
 - Booking a day that hasn't come tells a barber nothing about anyone's takings.
 - Nobody gets a name that someone else has.
@@ -82,6 +83,7 @@ People
 - A rename or an invitation is refused if someone else has that name, even someone who is disabled or only invited. Names are compared as chairs' are, ignoring case and the spaces around them. Someone may keep the name that they have, even if it already clashes, so they can be invited again.
 - Someone whose invitation was stopped stays on People as invited, and keeps any chair. People names them until they're invited again or withdrawn, unless they're disabled. Their link tells them to ask the owner, and so does any that "Forgot your password?" mails them.
 - Making a disabled owner a barber stops invitations again. Disabling one who is already disabled doesn't.
+- Someone whose invitation is withdrawn leaves People, and their name and address are free for a new invitation, which is for a new person. Past weeks keep the name that they had, so the Barber filter on Bills lists them together with anyone who has it now. A name that an older release lost shows as "Someone".
 - An owner that ADMIN_EMAIL adds is called "Owner", or "Owner 2" and so on if that's taken.
 - Someone who is disabled can't sign in or be given a chair. Their bills, chair and lent days stay until the owner deals with them. An invitation can't be withdrawn while its barber has a chair.
 

@@ -13,7 +13,7 @@ For every change that the server saves, including any kind that's added later (s
 - The payments on record for a chair's week, less its refunds, never pass its ceiling, whether it's the payments or the terms that change.
 - A barber is never refunded more than they paid on a bill.
 - The terms of a week that's over or has a payment never change. Once there are takings, a new time zone can't bring back a week that's over.
-- Who had a chair in a week that's over never changes. Their name can, and it shows as "Someone" if their invitation is withdrawn.
+- Who had a chair in a week that's over never changes. Their name can, by a rename or a second invitation to their address. Someone whose invitation is withdrawn goes on being shown by the name that they had.
 - Neither the percentage nor the ceiling goes up for a week that has takings.
 - A barber has at most one regular chair in any week.
 - Only a chair's regular barber can offer it, and only they or the owner can withdraw the offer. It never outlives their time in the chair. Recording a guest makes no offer, and nor does freeing them.
@@ -45,6 +45,8 @@ For a settling that's accepted (`settle_up` in src/payments.stet):
 - What's paid on each bill in the page's list moves by the balance that the page sent for it. What's paid on any other bill stays as it was, and nobody else is charged or refunded.
 
 It's only tested that those are the bills' true balances, and that the list leaves none out, so that the barber ends with nothing due.
+
+Withdrawing an invitation (`withdraw` in src/people.stet) changes the name that's shown for nobody, and none of the terms, chairs, lent days, takings, payments, closings or history. That the screens then stay the same is only tested.
 
 For what a barber can see:
 - Each bill in their week, a list or a statement is their own. They're also that chair's regular barber, or one of their days there has come, or they have a payment on it (`Bill.may_be_shown_to`).

@@ -9,7 +9,10 @@ pub type UserName = state.UserName
 
 pub data Me { id: Text, name: UserName, is_owner: Bool }
 
-pub fn name_of(db: State, user_id: Str) -> UserName { db.names.get(user_id) else "Someone" }
+// An older release kept no name for someone whose invitation was withdrawn.
+pub fn name_of(db: State, user_id: Str) -> UserName {
+  db.names.get(user_id) else db.former_names.get(user_id) else "Someone"
+}
 
 // Someone as their colleagues see them.
 pub data Barber { id: Text, name: Text }

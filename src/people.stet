@@ -81,7 +81,7 @@ Invitation is backend.Change {
   }
 }
 
-// Removes someone who hasn't accepted, which ends their link and frees their address.
+// Removes someone who hasn't accepted, which ends their link and frees their name and address.
 export mutation withdraw(staff: Staff, edit db: State, edit tx: Tx, id: Text) {
   // All that a week shows is worked out from these.
   claim every anyone: Text {
@@ -91,6 +91,7 @@ export mutation withdraw(staff: Staff, edit db: State, edit tx: Tx, id: Text) {
   claim identical(db, State {
     ..old db,
     names: db.names,
+    former_names: db.former_names,
     stopped_invitations: db.stopped_invitations,
   })
 
@@ -100,6 +101,7 @@ export mutation withdraw(staff: Staff, edit db: State, edit tx: Tx, id: Text) {
   }
 
   members.withdraw_invitation(edit tx, id, members.as_staff(staff), database)
+  if db.names.get(id) is some(name) { db.former_names.put(id, name) }
   db.names.remove(id)
   db.stopped_invitations.remove(id)
 }

@@ -19,6 +19,7 @@ pub State is saved_state.Stored {
       receipts,
       closed_weeks,
       history,
+      former_names,
       stopped_invitations,
     } = after
 
@@ -38,6 +39,9 @@ pub State is saved_state.Stored {
     names_last = names.all_changes(before.names, (id, _, new_name) => {
       new_name is not none or account.name_of(after, id) == account.name_of(before, id)
     })
+      and former_names.all_changes(before.former_names, (id, _, _) => {
+        account.name_of(after, id) == account.name_of(before, id)
+      })
 
     kept_old_names = tx.keeps_rule("someone who leaves still goes by the name they had", names_last)
     proved require kept_old_names

@@ -109,6 +109,9 @@ pub type State {
   // The key has the week's Monday, and how many of its lines came before.
   pub history: store.Table<(Date, Int), Private<Line>> = store.Table(),
 
+  // By user id, for those whose invitations were withdrawn. Someone else may now have the name.
+  pub former_names: store.Table<Text, UserName> = store.Table(),
+
   // The ids of those who can't join until they're invited again.
   pub stopped_invitations: store.Table<Text, ()> = store.Table(),
 }

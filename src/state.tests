@@ -111,6 +111,22 @@ test "only the owner can set someone else's name" {
     == "only the owner can set someone else's name"
 }
 
+test "someone who leaves still goes by the name they had" {
+  rule = "someone who leaves still goes by the name they had"
+  var named = sample_state()
+  named.names.put("di", "Di")
+  named.former_names.put("ed", "Ed")
+  expect broken_by("owner", named, db => db.names.remove("di")) == rule
+  expect broken_by("owner", named, db => db.former_names.remove("ed")) == rule
+  expect broken_by("owner", named, db => db.former_names.put("ed", "Eddie")) == rule
+
+  (kept, broken) = each(("Di", ""), ("Dee", rule))
+  expect broken_by("owner", named, db => {
+    db.names.remove("di")
+    db.former_names.put("di", kept)
+  }) == broken
+}
+
 test "nobody gets a name that someone else has" {
   var named = sample_state()
   for (id, name) in [("ann", "Zoë"), ("bo", "Bo"), ("cy", "zoë")] { named.names.put(id, name) }
