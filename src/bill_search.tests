@@ -1,0 +1,78 @@
+// The search on Bills.
+import csv
+import test_tabs { BrowserTab, css }
+import server/scenarios { wait }
+import ./closing { closing_week }
+import ./main { play }
+import ./scenes { Cast, march, took }
+
+with scenarios, test_tabs
+
+// It's March 15. There are two bills in the first week, which is closed, and one in each of the
+// next.
+fn three_weeks() -> Cast {
+  cast = scenes.open_shop()
+  Cast { owner, ann, bo, cy, window, door } = cast
+  scenes.lend(ann, window, march(3), cy)
+  wait(336h)
+  took(ann, window, march(1), 400)
+  took(ann, window, march(8), 100)
+  took(cy, window, march(3), 150)
+  took(bo, door, march(15), 300)
+  owner.send(closing_week(owner))
+  cast
+}
+
+fn search(tab: BrowserTab, typed: Str) {
+  tab.type("Search", typed)
+  wait(1s)
+}
+
+// Each of these bills has different takings.
+fn takings_found(tab: BrowserTab) -> List<Text> { tab.texts(css("tbody td:nth-child(4)")) }
+
+fn downloaded(tab: BrowserTab) -> List<Text> {
+  tab.click("Download")
+  file = tab.downloads().last() else panic("nothing was downloaded")
+  csv.rows(file.text(), ',')[1..].map(cells => cells[..2].join(" "))
+}
+
+test "searching for a week totals and downloads just that week, within the filters" {
+  play(() => {
+    tab = three_weeks().owner.open_tab("/bills")
+    search(tab, "Mar 1")
+    expect takings_found(tab) == ["$400.00", "$150.00"]
+    expect tab.texts(css(".stats dd"))[..2] == ["$550.00", "$165.00"]
+    expect downloaded(tab) == ["2027-03-01 Ann", "2027-03-01 Cy"]
+
+    tab.click("Filter by Barber")
+    tab.click("Cy")
+    expect tab.texts(css(".stats dd"))[..2] == ["$150.00", "$45.00"]
+    expect downloaded(tab) == ["2027-03-01 Cy"]
+  })
+}
+
+test "the search finds what the table shows, as one phrase" {
+  play(() => {
+    tab = three_weeks().owner.open_tab("/bills")
+    cases: List<(Text, List<Text>)> = [
+      ("closed", ["$400.00", "$150.00"]),
+      ("Mar 15", ["$300.00"]),
+      ("Guest", ["$150.00"]),
+      ("$45.00", ["$150.00"]),
+      ("45", ["$150.00"]),
+      ("ann win", ["$100.00", "$400.00"]),
+      ("  ANN   Win ", ["$100.00", "$400.00"]),
+      ("win ann", []),
+      ("$40", []),
+      ("2027-03-01", []),
+      ("", ["$300.00", "$100.00", "$400.00", "$150.00"]),
+    ]
+    for (typed, found) in cases {
+      search(tab, typed)
+      expect (typed, takings_found(tab)) == (typed, found)
+    }
+
+    expect tab.texts(css(".stats dd"))[1] == "$285.00"
+  })
+}
