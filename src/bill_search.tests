@@ -1,6 +1,7 @@
 // The search on Bills.
 import csv
-import test_tabs { BrowserTab, css }
+import random { Rng }
+import test_tabs { BrowserTab, css, role }
 import server/scenarios { wait }
 import ./closing { closing_week }
 import ./main { play }
@@ -74,5 +75,62 @@ test "the search finds what the table shows, as one phrase" {
     }
 
     expect tab.texts(css(".stats dd"))[1] == "$285.00"
+  })
+}
+
+// ## Any phrase
+
+fn rows_shown(tab: BrowserTab) -> List<Text> {
+  tab.texts(css("tbody td")).chunks(tab.count(css("thead th"))).map(cells => cells.join(" "))
+}
+
+// The ticket's rule, for text that's all ASCII.
+fn should_find(row: Str, typed: Str) -> Bool {
+  (text, phrase) = (" {row} ".lower_ascii(), typed.lower_ascii().words().list().join(" "))
+  for start in 1..text.size - phrase.size {
+    end = start + phrase.size
+    cuts_a_number = [start, end].any(at => text[at - 1].is_digit() and text[at].is_digit())
+    if text[start..end] == phrase and not cuts_a_number { return true }
+  }
+
+  false
+}
+
+// Most are a piece of some row. Others have two pieces, which a row may have apart.
+fn draw_phrase(rows: [Text], edit rng: Rng) -> Text {
+  row = rows[rng.below(rows.size)]
+  pieces = List.filled_by(1 + rng.below(4) / 3, _ => {
+    start = rng.below(row.size)
+    Text(row[start..min(start + 1 + rng.below(1 << rng.below(6)), row.size)])
+  })
+
+  match rng.below(3) {
+    0 => pieces.join(" ")
+    1 => pieces.join(" ").upper_ascii()
+    else => pieces.join(" ").replace(" ", "  ")
+  }
+}
+
+test "any phrase finds just the rows that show it, whichever columns are shown" {
+  set_time_limit(5m)
+  (is_owner, toggled) =
+    each((true, ""), (true, "Chair"), (true, "Rent"), (false, ""), (false, "Barber"))
+  play(() => {
+    Cast { owner, ann, .. } = scenes.busy_shop()
+    owner.send(closing_week(owner))
+    tab = (if is_owner { owner } else { ann }).open_tab("/bills")
+    before = rows_shown(tab)
+    if toggled != "" {
+      tab.click("Columns")
+      tab.click(role(:checkbox, toggled))
+      expect rows_shown(tab) != before
+    }
+
+    rows = rows_shown(tab)
+    var rng = random.new(rows.join("").size)
+    for typed in rows + List.filled_by(80, _ => draw_phrase(rows + before, edit rng)) {
+      search(tab, typed)
+      expect (typed, rows_shown(tab)) == (typed, rows.filter(row => should_find(row, typed)))
+    }
   })
 }
