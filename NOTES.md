@@ -76,6 +76,7 @@ People
 - The app moves no money. The owner records each payment or refund, of up to what's due, and can strike out one that was a mistake, unless a barber would be left with more refunded than they paid, or the chair over its ceiling.
 - A payment or a refund isn't recorded if the bill's balance or its payments have changed since the owner saw it.
 - If a payment would take a chair over its ceiling, the owner first has to refund whoever has overpaid.
+- The search on Bills finds a bill just when its row, as shown and read in order, contains what was typed as one phrase. That includes its badges, and not a hidden column. Case, extra spaces and invisible characters are ignored, and accents aren't. A match can't start or end between two digits. The totals and the download follow the search and the filters.
 - On Bills, under "To settle", the owner has a "Settle up" button for each barber with a balance on any bill, in order of name. That includes someone who is disabled, an owner who has bills of their own, and a barber whose balances cancel out. A barber reads their own sum there instead.
 - Settling up lists all of that barber's bills that have a balance, oldest week first and then by chair name, whatever the table's search and filters. Confirming records each whole balance as an ordinary payment or refund, dated today, which can be struck out by itself. It adds no line to the history.
 - A settling is refused if the list's bills, or their balances or payments, aren't those that the owner saw, and the new list is shown. A new name, or a week's closing or reopening, doesn't stop it.

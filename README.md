@@ -79,6 +79,7 @@ src/random_weeks.tests plays 5,760 calls on both the server and a plain model of
 Other tests cover:
 - Finding the shop's date, the accounts, adding and removing chairs, and all that the page shows, including its warnings.
 - That disabling an owner, or making them a barber, stops every earlier invitation and no other. src/invitations.tests plays 720 changes to the accounts against a plain model.
+- That the search on Bills finds just the rows that show what was typed, for phrases drawn from the table itself.
 - That the owner can correct or record someone who is disabled, and not someone who is only invited.
 - That a shop which was saved before there was a history still opens. test/older_shop/ has one.
 - Races, stale screens, lost replies and crashes. A payment from an old screen is tried against each later state of its bill. A settling is recorded whole or not at all, and is refused if its list has changed.
@@ -90,7 +91,7 @@ Other tests cover:
 ## The code
 Start at src/state.stet, src/rules.stet, src/validity.stet and src/rent.stet. The other files in src/ export what the screens in site/src/ call, and share/ has what both sides use. Run `stet accept` after changing a saved type.
 
-The page uses Stet's look, data table, dialogs, menus, tabs, toasts, combobox, avatars and icons. A week's days, the lent days, the days to free, the days off, the barbers to settle up with, the chairs and the people are plain lists and not data tables, since each is a few rows with no columns to compare. The rent meter is drawn by hand, as Stet has no charts.
+The page uses Stet's look, data table, dialogs, menus, tabs, toasts, combobox, avatars and icons. A week's days, the lent days, the days to free, the days off, the barbers to settle up with, the chairs and the people are plain lists and not data tables, since each is a few rows with no columns to compare. Bills keeps the data table's search box, but picks the rows itself, since the table looks for each word apart. The rent meter is drawn by hand, as Stet has no charts.
 
 ## Putting it online
 For a hosting service, run `stet release --verify --target x86_64-linux-gnu` and then `stet deploy docker`, which adds a Dockerfile and out/backup. Ship everything in out/, and give it these settings. `stet doc DEPLOY BACKUPS` has the rest.

@@ -1,4 +1,5 @@
 // The search on Bills.
+import calls { Edit }
 import csv
 import random { Rng }
 import test_tabs { BrowserTab, css, role }
@@ -6,6 +7,7 @@ import server/scenarios { wait }
 import ./closing { closing_week }
 import ./main { play }
 import ./scenes { Cast, march, took }
+import ./account
 
 with scenarios, test_tabs
 
@@ -48,8 +50,14 @@ test "searching for a week totals and downloads just that week, within the filte
 
     tab.click("Filter by Barber")
     tab.click("Cy")
+    tab.press("escape")
     expect tab.texts(css(".stats dd"))[..2] == ["$150.00", "$45.00"]
     expect downloaded(tab) == ["2027-03-01 Cy"]
+
+    search(tab, "Mar 15")
+    expect tab.is_visible("No results") and downloaded(tab).is_empty()
+    tab.click("Reset")
+    expect tab.value("Search") == "" and takings_found(tab).size == 4
   })
 }
 
@@ -75,6 +83,19 @@ test "the search finds what the table shows, as one phrase" {
     }
 
     expect tab.texts(css(".stats dd"))[1] == "$285.00"
+  })
+}
+
+test "the search tells accents apart, and follows a bill that changes under it" {
+  play(() => {
+    Cast { owner, ann, .. } = three_weeks()
+    tab = owner.open_tab("/bills")
+    search(tab, "ZOË lee")
+    for (was, name, found) in [("Ann", "Zoe Lee", 0), ("Zoe Lee", "Zoe\u{308}\u{a0} Lee", 2)] {
+      _ = ann.send(Server.account.rename(Edit.of(was, name)))
+      wait(3s)
+      expect takings_found(tab).size == found
+    }
   })
 }
 
@@ -123,6 +144,7 @@ test "any phrase finds just the rows that show it, whichever columns are shown" 
     if toggled != "" {
       tab.click("Columns")
       tab.click(role(:checkbox, toggled))
+      tab.press("escape")
       expect rows_shown(tab) != before
     }
 

@@ -52,11 +52,17 @@ pub view ClosedBadge(is_closed: Bool) {
 }
 
 pub view BalanceBadge(due: Money, currency: Currency) {
-  if due > 0 {
-    <span class="badge balance primary">"{currency.show(due)} owed"</span>
-  } else if due < 0 {
-    <span class="badge balance danger">"{currency.show(-due)} to refund"</span>
-  } else {
-    <span class="badge balance success">"Nothing due"</span>
-  }
+  <span
+    class="badge balance"
+    class.primary={due > 0}
+    class.danger={due < 0}
+    class.success={due == 0}
+  >
+    {describe_balance(due, currency)}
+  </span>
+}
+
+pub fn describe_balance(due: Money, currency: Currency) -> Text {
+  if due > 0 { return "{currency.show(due)} owed" }
+  if due < 0 { "{currency.show(-due)} to refund" } else { "Nothing due" }
 }

@@ -4,15 +4,17 @@ import fields
 import icons { Icon }
 import locale
 import time { Date }
-import extra/data_table { DataTable, column }
+import extra/data_table { Column, DataTable, Query, column }
 import widgets/tabs { Panel, Tabs }
 import ../../share/money { Currency, Money }
+import ../../share/spelling
 import ../../src/account
 import ../../src/bills { Bill }
 import ../../src/books { Period }
 import ../../src/shop
-import ./bill_parts { BalanceBadge, ClosedBadge, Totals }
+import ./bill_parts { BalanceBadge, ClosedBadge, Totals, describe_balance }
 import ./layout { Shell }
+import ./phrase_search
 import ./settling_parts { Sums }
 import ./spreadsheet
 
@@ -58,6 +60,7 @@ data Row {
   rent: Money,
   due: Money,
   is_closed: Bool,
+  found_by: Text = "",
 }
 
 Row is fields.Fields
@@ -78,7 +81,39 @@ fn Row.new(position: Int, bill: Bill) -> Row {
   }
 }
 
+// What a cell says, with its badge.
+fn Row.cell_text(self, field: Str, currency: Currency) -> Text {
+  match field {
+    "week" => if @is_closed { "{locale.date(@week)} Closed" } else { locale.date(@week) }
+    "barber" => @barber
+    "chair" => if @is_guest { "{@chair} Guest" } else { @chair }
+    "takings" => currency.show(@takings)
+    "rent" => currency.show(@rent)
+    "due" => describe_balance(@due, currency)
+    else => panic("the search has to know what each column shows")
+  }
+}
+
+fn Row.search_text(self, shown: [Column], currency: Currency) -> Text {
+  spelling.key(shown.map(it => @cell_text(it.field, currency)).join(" "))
+}
+
+// The table's own search looks for each word apart. So it's given just one field to read, which has
+// all that was typed in a row that shows that phrase, and is empty in any other.
+fn searching_by_phrase(plain: Column) -> Column {
+  Column { ..plain, searchable: false, also_shows: ["found_by"] }
+}
+
+fn mark_found(rows: [Row], texts: [Text], typed: Str) -> List<Row> {
+  phrase = spelling.key(typed)
+  rows.map(row => {
+    is_found = phrase.is_empty() or phrase_search.contains(texts[row.position], phrase)
+    Row { ..row, found_by: if is_found { typed } else { "" } }
+  })
+}
+
 view BillTable(listed: List<Bill>, currency: Currency, shows_barbers: Bool) {
+  var query = Query {}
   live rows = List.filled_by(listed.size, i => Row(i, listed[i]))
   live columns = [
     column("week", "Week of"),
@@ -87,8 +122,27 @@ view BillTable(listed: List<Bill>, currency: Currency, shows_barbers: Bool) {
     column("takings", "Takings"),
     column("rent", "Rent"),
     column("due", "Balance"),
-  ]
-  live table = data_table.table(@rows, row => "{row.week} {row.chair_id} {row.barber_id}", @columns)
+  ].map(searching_by_phrase)
+
+  live choices = data_table.column_choices()
+  live shown = @choices.arrange(@columns).filter(it => not it.hidden)
+  live typed = @query.search
+  live is_searching = not @typed.is_empty()
+  live texts: List<Text> = if @is_searching {
+    @rows.map(row => row.search_text(@shown, currency))
+  } else {
+    []
+  }
+
+  live marked = mark_found(@rows, @texts, @typed)
+  live table = data_table.table(
+    @marked,
+    row => "{row.week} {row.chair_id} {row.barber_id}",
+    @columns,
+    @query,
+    choices: @choices,
+    on.query: @query = value,
+  )
 
   // The totals follow the search and the filters.
   live matching = @table.matching_rows().filter_map(row => listed.get(row.position))
@@ -113,10 +167,8 @@ view BillTable(listed: List<Bill>, currency: Currency, shows_barbers: Bool) {
           {row.chair}
           if row.is_guest { " " <span class="badge guest">"Guest"</span> }
         }
-        "takings" => "{currency.show(row.takings)}"
-        "rent" => "{currency.show(row.rent)}"
         "due" => <BalanceBadge due={row.due} currency={currency}/>
-        else => "{@table.cell_text(row, field)}"
+        else => "{row.cell_text(field, currency)}"
       }
     }
   </DataTable>
