@@ -154,6 +154,30 @@ test "the owner is told to start a rise next week, even if a guest has only ente
   })
 }
 
+const until_sunday_night = 158h + 58m
+
+test "terms that were filled in before the week turned aren't saved until they've been checked"
+    with test_tabs {
+  play(() => {
+    Cast { owner, ann, window, .. } = scenes.open_shop()
+    wait(until_sunday_night)
+    tab = owner.open_tab("/setup")
+    tab.type("Shop's cut (%)", "40")
+    if each(false, true) { tab.type("Starting", "Next week, from Mar 8") }
+    wait(3m)
+    tab.click("Save terms")
+    unchanged = Terms { percent: 30, ceiling: 200 }
+    expect owner.send(Server.shop.overview()).plan
+      == Plan { this_week: unchanged, next_week: unchanged }
+    expect tab.has_text(css("body"), "The week has changed since you began")
+
+    tab.type("Starting", "This week, from Mar 8")
+    tab.click("Save terms")
+    scenes.took(ann, window, march(8), 100)
+    expect ann.send(Server.bills.for_week(march(8)))[0].due == 40
+  })
+}
+
 test "the owner names the shop, and picks its currency and time zone" with test_tabs {
   play(() => {
     owner = signed_in("owner")
