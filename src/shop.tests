@@ -1,10 +1,11 @@
-import test_tabs { css }
-import server/scenarios { wait }
+import test_tabs { BrowserTab, css }
+import server/scenarios { TestClient, wait }
 import ./account { signed_in }
 import ./main { play }
 import ./people { invited }
 import ./scenes { Cast, march }
 import ./bills
+import ./floor
 import ./lending
 
 with scenarios
@@ -190,5 +191,88 @@ test "the owner names the shop, and picks its currency and time zone" with test_
     expect owner.send(Server.shop.overview()).details
       == Details { name: "Sharp & Sons", currency: :pounds, time_zone: "Europe/Isle_of_Man" }
     expect tab.is_visible("Weekly ceiling (£)")
+  })
+}
+
+// ## However the week turns under the form
+
+// What happens between the owner's typing and their pressing "Save terms".
+type Meanwhile =
+  | nothing
+  | the_page_follows
+  | the_page_is_offline
+  | they_type_more
+  | they_save_details
+  | they_assign_a_chair
+  | planned_terms_begin
+
+fn let_happen(meanwhile: Meanwhile, tab: BrowserTab) {
+  if meanwhile is :nothing { return }
+  if meanwhile is :the_page_is_offline | :they_save_details { tab.set_network(:offline) }
+  wait(3m)
+  tab.set_network(:ok)
+  match meanwhile {
+    :they_type_more => tab.type("Weekly ceiling ($)", "200.00")
+    :they_save_details => {
+      tab.type("Shop's name", "Sharp & Sons")
+      tab.click("Save details")
+    }
+    :they_assign_a_chair => {
+      wait(11m)
+      tab.click("Choose a barber for Door")
+      tab.click("Save")
+      if tab.count(css("dialog[open]")) > 0 { tab.click("Save") }
+    }
+    else => {}
+  }
+}
+
+// Returns the first week whose terms are 40%.
+fn start_of_forty(owner: TestClient) -> Date? {
+  mondays = [march(1), march(8), march(15), march(22)]
+  mondays.first_where(week => owner.send(Server.floor.for_week(week)).terms?.percent == 40)
+}
+
+test "terms start on the date that the form showed when they were typed, or aren't saved"
+    with test_tabs {
+  set_time_limit(5m)
+  meanwhile = Meanwhile.all[each(0..Meanwhile.all.size)]
+  choice = each("", "This week, from Mar 1", "Next week, from Mar 8")
+  play(() => {
+    owner = scenes.open_shop().owner
+    if meanwhile is :planned_terms_begin { scenes.set_terms(owner, 35, 200, march(8)) }
+    wait(until_sunday_night)
+    tab = owner.open_tab("/setup")
+    if choice != "" { tab.type("Starting", choice) }
+    tab.type("Shop's cut (%)", "40")
+    shown = Date.parse(tab.value("Starting"))
+    let_happen(meanwhile, tab)
+    tab.click("Save terms")
+    expect start_of_forty(owner) == if meanwhile is :nothing { shown } else { none }
+    if meanwhile is :nothing { return }
+
+    // They're asked just once, and what they typed is still there.
+    expect tab.has_text(css("body"), "has changed since")
+    checked = Date.parse(tab.value("Starting"))
+    tab.click("Save terms")
+    expect checked is not none and start_of_forty(owner) == checked
+  })
+}
+
+test "a form that's begun after the week has turned is saved at once" with test_tabs {
+  play(() => {
+    owner = scenes.open_shop().owner
+    wait(until_sunday_night)
+    tab = owner.open_tab("/setup")
+    if each(false, true) {
+      tab.type("Starting", "This week, from Mar 1")
+      tab.type("Shop's cut (%)", "35")
+      tab.click("Save terms")
+    }
+
+    wait(3m)
+    tab.type("Shop's cut (%)", "40")
+    tab.click("Save terms")
+    expect start_of_forty(owner) == march(15)
   })
 }
