@@ -12,6 +12,7 @@ Rent
 - Nobody is billed more than the shop's percentage of what they took.
 - A barber is never refunded more than they paid on a bill.
 - The percentage and the ceiling never go up for a week that has takings.
+- Terms start on the date that the owner saw when they filled them in, or aren't saved.
 - The percentage and the ceiling never change for a week that's over, or that has a payment on record.
 
 Settling up
@@ -52,6 +53,7 @@ People
 - The percentage is a whole number from 1 to 100. No takings can be entered for a week before the first terms.
 - The cut is worked out on a barber's whole week in a chair, and rounded down to the cent.
 - New terms, or a chair's new barber, start this week or next, and replace any change that was planned. Terms that start this week cover all of it.
+- If the week has turned since the owner first typed or chose anything in the terms, nothing is saved, and they're asked to check. Their figures stay, the start goes back to the suggested week, and the next press saves.
 - While a week has takings in any chair, even of 0, neither its percentage nor its ceiling can go up, even if the other comes down. The refusal says to start next week. Either can come down until the week has a payment. A lower percentage lowers the guests' rent too, so a lender or a later guest who had reached their ceiling can then owe more, though the chair's total never rises.
 - A chair can't change hands this week once it has takings or a payment, or a guest's day in it has come. When it changes hands, the days that its old barber had lent from then on are canceled.
 - A chair can be removed only if it has never had a barber. Otherwise it's left empty.

@@ -46,6 +46,8 @@ For a settling that's accepted (`settle_up` in src/payments.stet):
 
 It's only tested that those are the bills' true balances, and that the list leaves none out, so that the barber ends with nothing due.
 
+Terms that are accepted (`set_terms` in src/shop.stet) apply from the week that the page sent, and no earlier week's change. They're accepted only if it's still the week in which the page says that the form was begun. That the page sends the dates that the owner saw is only tested.
+
 Withdrawing an invitation (`withdraw` in src/people.stet) changes the name that's shown for nobody, and none of the terms, chairs, lent days, takings, payments, closings or history. That the screens then stay the same is only tested.
 
 For what a barber can see:

@@ -16,8 +16,9 @@ import ./bills
 pub fn march(day: Int) -> Date { Date.of(2027, 3, day) else panic("that's a day in March") }
 
 pub fn set_terms(owner: TestClient, percent: Percent, ceiling: Amount, week: Date) {
-  seen = Seen.of(owner.send(Server.shop.overview()).plan)
-  owner.send(Server.shop.set_terms(seen, percent, ceiling, week))
+  shown = owner.send(Server.shop.overview())
+  (seen, begun_in) = (Seen.of(shown.plan), Seen.of(shown.today.monday()))
+  owner.send(Server.shop.set_terms(seen, begun_in, percent, ceiling, week))
 }
 
 // The people in a scene, and the ids of the chairs.

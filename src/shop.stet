@@ -74,15 +74,29 @@ export mutation set_details(_: Staff, edit db: State, now: Now, change: Edit<Det
   details
 }
 
+const week_has_turned =
+  "The week has changed since you began, so nothing was saved. Check the terms and when they start."
+
+// `begun_in` is the week that it was when the owner began filling in the terms.
 export mutation set_terms(
   _: Staff,
   edit db: State,
   now: Now,
   seen: Seen<Plan>,
+  begun_in: Seen<Date>,
   percent: Percent,
   ceiling: Amount,
   week: Date,
 ) {
+  claim if succeeds { begun_in.value == db.shop.this_week(now) }
+  claim if succeeds {
+    every other: Date {
+      db.terms.at(other)
+        == if other < week { (old db).terms.at(other) } else { Terms { percent, ceiling } }
+    }
+  }
+
+  begun_in.check_unchanged(db.shop.this_week(now), message: week_has_turned)
   check_start(db, now, week)
   seen.check_unchanged(plan_of(db, now))
   raises_worked_week = db.takings.all().keys().any(((day, _)) => {
@@ -105,7 +119,7 @@ export mutation set_terms(
   db.terms.set_from(week, Terms { percent, ceiling })
 }
 
-// The page sends the week's date, so a form that was left open over Sunday night can't change a
+// The page sends the week's date, so a request that arrives after Sunday night can't change a
 // different week from the one that it showed.
 pub fn check_start(db: State, now: Moment, week: Date) {
   this_week = db.shop.this_week(now)

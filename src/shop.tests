@@ -51,7 +51,7 @@ test "terms can't be set by a barber, or from a screen that's out of date" {
     expect scenes.set_terms(ann, 1, 0, march(1)) fails e and e.kind is :forbidden
     seen = Seen.of(owner.send(Server.shop.overview()).plan)
     scenes.set_terms(owner, 30, 200, march(8))
-    late = Server.shop.set_terms(seen, 20, 90, march(1))
+    late = Server.shop.set_terms(seen, Seen.of(march(1)), 20, 90, march(1))
     expect owner.send(late) fails e and e.code == "changed_elsewhere"
   })
 }
@@ -210,12 +210,13 @@ fn let_happen(meanwhile: Meanwhile, tab: BrowserTab) {
   if meanwhile is :nothing { return }
   if meanwhile is :the_page_is_offline | :they_save_details { tab.set_network(:offline) }
   wait(3m)
-  tab.set_network(:ok)
   match meanwhile {
     :they_type_more => tab.type("Weekly ceiling ($)", "200.00")
     :they_save_details => {
       tab.type("Shop's name", "Sharp & Sons")
       tab.click("Save details")
+      tab.set_network(:ok)
+      wait(10s)
     }
     :they_assign_a_chair => {
       wait(11m)
@@ -248,6 +249,8 @@ test "terms start on the date that the form showed when they were typed, or aren
     shown = Date.parse(tab.value("Starting"))
     let_happen(meanwhile, tab)
     tab.click("Save terms")
+    tab.set_network(:ok)
+    wait(10s)
     expect start_of_forty(owner) == if meanwhile is :nothing { shown } else { none }
     if meanwhile is :nothing { return }
 

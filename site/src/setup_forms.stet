@@ -1,5 +1,5 @@
 // The forms for the shop's terms and its details.
-import calls
+import calls { Seen }
 import editing { Draft }
 import text_search
 import time { Date }
@@ -16,11 +16,28 @@ pub view TermsForm(overview: Overview) {
   live decision = calls.deciding_on(overview.plan)
   live currency = overview.details.currency
   live latest = overview.plan.next_week
+  live this_week = overview.today.monday()
+
+  // The dates under "Starting" move on at midnight on Sunday. The decision can't be left to notice,
+  // since it takes whatever comes with another form's save for the owner's own change.
+  var begun_in: Date? = none
 
   <form
     class="card"
+    on.input={@begun_in = @begun_in else @this_week}
     on.submit={
-      await Server.shop.set_terms(@decision.seen, form)
+      // allow(unchecked-edit): `begun_in` is kept from before any refresh.
+      begun = Seen.of(@begun_in else @this_week)
+      await Server.shop.set_terms(@decision.seen, begun, form) catch e {
+        // They're being asked to check it, so they begin again. The page may still show last week.
+        if e.code == "changed_elsewhere" {
+          @begun_in = (await Server.shop.overview()).today.monday()
+        }
+
+        fail e
+      }
+
+      @begun_in = none
       form.reset()
       toasts.show("The terms have been saved.", kind: :success)
     }
@@ -45,7 +62,12 @@ pub view TermsForm(overview: Overview) {
         required
       />
     </div>
-    <StartField today={overview.today} is_urgent={overview.plan.this_week is none} on.choose={}/>
+    <StartField
+      key={@this_week}
+      today={overview.today}
+      is_urgent={overview.plan.this_week is none}
+      on.choose={}
+    />
     <small class="muted">
       "Terms that start this week also cover the days already worked, so once there are takings they can only come down."
     </small>
