@@ -1,0 +1,2 @@
+
+1800845681 19905 36 2 5441
