@@ -1,5 +1,7 @@
 // The names of people and of chairs.
 import calls { Edit }
+import test_tabs { css }
+import unicode
 import server/scenarios { TestClient }
 import ./account { signed_in }
 import ./chairs
@@ -12,7 +14,7 @@ with scenarios
 const someone_has_it = "Someone else already has that name."
 const chair_has_it = "There's already a chair with that name."
 const is_blank = "That name would look blank."
-const turns_text = "A name can't have a character that controls the direction of text."
+const turns_around = "A name can't have a character that controls the direction of text."
 
 // Returns why the call was refused, or "" if it wasn't.
 fn refusal_of<T: Owned>(caller: TestClient, call: calls.ExportCall<T>) -> Text {
@@ -35,8 +37,8 @@ test "nobody gets a name that looks like another's, or blank, or that turns text
     expect renaming(ann, "Ann Lee") == ""
     refused: List<(Text, Text)> = [
       ("Ann  Lee", someone_has_it), ("Ann\u{a0}Lee", someone_has_it),
-      ("Ann Lee\u{200b}", someone_has_it), ("\u{200b}", is_blank), ("\u{200e}", is_blank),
-      ("Bo\u{202e}", turns_text),
+      ("Ann Lee\u{200b}", someone_has_it), ("\u{ad}", is_blank), ("\u{200e}", is_blank),
+      ("Bo\u{202e}", turns_around),
     ]
     for (name, why) in refused {
       expect renaming(bo, name) == why
@@ -54,9 +56,28 @@ test "nor does a chair" {
     owner = open_shop().owner
     _ = owner.send(Server.chairs.add("Back wall"))
     (name, why) =
-      each(("Back  wall", chair_has_it), ("\u{200b}", is_blank), ("Door\u{202e}", turns_text))
+      each(("Back  wall", chair_has_it), ("\u{ad}", is_blank), ("Door\u{202e}", turns_around))
     expect refusal_of(owner, Server.chairs.add(name)) == why
     expect renaming_chair(owner, 1, name) == why
+  })
+}
+
+// A name's type refuses a zero-width space alone, so only a form can try that.
+test "each form says why a name is refused" with test_tabs {
+  play(() => {
+    (name, why) = each(("\u{200b}", is_blank), ("\u{200e}", is_blank), ("Bo\u{202e}", turns_around))
+    tab = signed_in("owner").open_tab("/people")
+    tab.type("Their email", "new@example.com")
+    forms = [
+      ("/people", "Their name", "Invite"), ("/account", "Your name", "Save name"),
+      ("/setup", "New chair", "Add chair"),
+    ]
+    for (address, field, button) in forms {
+      if tab.address() != address { tab.visit(address) }
+      tab.type(field, name)
+      tab.click(button)
+      expect tab.texts(css(".field-error, .form-error")) == [why]
+    }
   })
 }
 
@@ -95,7 +116,46 @@ test "names that an older release saved stay, and may be kept" {
     (bo, cy) = (signed_in("Bo"), signed_in("Cy"))
     expect renaming(keyed(bo, "take"), "Ann Lee") == someone_has_it
     expect renaming_chair(keyed(owner, "take"), 3, "Back wall") == chair_has_it
-    expect renaming(keyed(cy, "respell"), "CY\u{202e}") == turns_text
+    expect renaming(keyed(cy, "respell"), "CY\u{202e}") == turns_around
     expect renaming(keyed(cy, "mend"), "Cy") == ""
   })
+}
+
+// ## Every such character
+// The rules are proved, but they trust these functions.
+
+fn having(property: Str) -> List<Char> {
+  ranges = unicode.property_ranges(property) else panic("Unicode has that property")
+  var found = List<Char>()
+  for ends in ranges.chunks(2) {
+    for code in ends[0]..=ends[1] {
+      if Char.of(code) is some(c) { found.push(c) }
+    }
+  }
+
+  found
+}
+
+test "no ignorable character sets a name apart, or keeps it from looking blank" {
+  ignorable = having("Default_Ignorable_Code_Point")
+  expect ignorable.size == 4174
+  for c in ignorable {
+    expect spelling.key("{c} Zoe{c}\u{308} {c} L{c}ee{c}") == "zoë lee"
+    expect looks_blank("{c} {c}")
+  }
+}
+
+test "any run of spaces counts as one, and not as none" {
+  for one in having("White_Space") {
+    expect spelling.key("Ann{one}Lee") == "ann lee"
+    for other in having("White_Space") {
+      expect spelling.key("{one}Ann{one}{other}Lee{other}") == "ann lee"
+      expect looks_blank("{one}{other}")
+    }
+  }
+}
+
+test "just the characters that control direction turn text around" {
+  expect having("Assigned").filter(controls_direction) == having("Bidi_Control")
+  expect turns_text("B\u{2067}o") and not turns_text("שרה") and not looks_blank("שרה")
 }

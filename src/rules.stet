@@ -46,17 +46,41 @@ pub State is saved_state.Stored {
     kept_old_names = tx.keeps_rule("someone who leaves still goes by the name they had", names_last)
     proved require kept_old_names
 
-    // Names that already clash may stay, so this isn't among the invariants.
+    // Names that an older release saved may stay, so these aren't among the invariants.
     no_new_clash = names.all_changes(before.names, (id, old_name, new_name) => {
-      name_key = unicode.name_key(new_name else return true)
-      (old_name is some(name) and unicode.name_key(name) == name_key)
+      name = new_name else return true
+      (old_name is some(own) and unicode.name_key(own) == unicode.name_key(name))
         or names.all().keys().all(other => {
-          other == id or (names.get(other) is some(name) and unicode.name_key(name) != name_key)
+          other == id
+            or (names.get(other) is some(theirs) and spelling.key(theirs) != spelling.key(name))
         })
     })
 
     kept_names = tx.keeps_rule("nobody gets a name that someone else has", no_new_clash)
     proved require kept_names
+
+    no_new_chair_clash = chairs.all_changes(before.chairs, (id, old_chair, new_chair) => {
+      name = new_chair?.name else return true
+      (old_chair is some(own) and unicode.name_key(own.name) == unicode.name_key(name))
+        or chairs.all().keys().all(other => {
+          other == id
+            or (chairs.get(other) is some(chair) and spelling.key(chair.name) != spelling.key(name))
+        })
+    })
+
+    kept_chair_names = tx.keeps_rule("no chair gets a name that another has", no_new_chair_clash)
+    proved require kept_chair_names
+
+    names_are_legible = names.all_changes(
+      before.names,
+      (_, was, now) => is_kept_or_legible(was, now),
+    )
+      and chairs.all_changes(
+        before.chairs,
+        (_, was, now) => is_kept_or_legible(was?.name, now?.name),
+      )
+    kept_legible = tx.keeps_rule("no new name looks blank or turns text around", names_are_legible)
+    proved require kept_legible
 
     is_shop_unchanged = shop == before.shop
       and terms == before.terms
@@ -393,6 +417,11 @@ pub State is saved_state.Stored {
       after.receipts.all_changes(before.receipts, (key, _, _) => after.covers_refunds(key))
     checks.guard_rule("a barber is never refunded more than they paid", refunds_covered)
   }
+}
+
+fn is_kept_or_legible(old_name: Str?, new_name: Str?) -> Bool {
+  name = new_name else return true
+  old_name == name or not (naming.looks_blank(name) or naming.turns_text(name))
 }
 
 // Returns the line that `week` has gained since `before`.

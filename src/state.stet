@@ -11,8 +11,10 @@ import server/private_rows { Private }
 import server/saved_state
 import server/store
 import ../share/money { Amount, Currency, Money }
+import ../share/spelling
 import ../share/weeks
 import ./account
+import ./naming
 import ./rent { Terms }
 import ./roles { Role }
 import ./schedule { Schedule }

@@ -80,7 +80,7 @@ fn record(edit db: State, day: Int, reason: Reason? = "Ann was sick") {
 }
 
 fn give_chair(edit db: State, chair_id: Str, barber_id: Text?, week: Date) {
-  var chair = db.chairs.get(chair_id) else Chair { name: "A chair" }
+  var chair = db.chairs.get(chair_id) else Chair { name: "The {chair_id}" }
   chair.regulars.set_from(week, barber_id)
   db.chairs.put(chair_id, chair)
 }
@@ -130,12 +130,45 @@ test "someone who leaves still goes by the name they had" {
 test "nobody gets a name that someone else has" {
   var named = sample_state()
   for (id, name) in [("ann", "Zoë"), ("bo", "Bo"), ("cy", "zoë")] { named.names.put(id, name) }
-  expect broken_by("owner", named, db => db.names.put(each("bo", "di"), each("Zoë", " ZOE\u{308}")))
-    == "nobody gets a name that someone else has"
+  expect broken_by(
+    "owner",
+    named,
+    db => db.names.put(each("bo", "di"), each("Zoë", " ZOE\u{308}", "Z\u{ad}oë")),
+  ) == "nobody gets a name that someone else has"
 
   // Ann and Cy already clash.
   (id, name) = each(("bo", "BO"), ("bo", "Zoe"), ("cy", "ZOË"), ("cy", "Cy"))
   expect broken_by("owner", named, db => db.names.put(id, name)) == ""
+}
+
+test "no chair gets a name that another has" {
+  rule = "no chair gets a name that another has"
+  var named = sample_state()
+  for (id, name) in [("back", "Back wall"), ("other", "Back  wall")] {
+    named.chairs.put(id, Chair { name })
+  }
+
+  (id, name, broken) = each(
+    ("new", "the\u{a0}door", rule),
+    ("other", "Back wall", rule),
+    ("other", "BACK  WALL", ""),
+    ("new", "Backwall", ""),
+  )
+  expect broken_by("owner", named, db => db.chairs.put(id, Chair { name })) == broken
+}
+
+test "no new name looks blank or turns text around" {
+  (name, broken) = each(
+    ("\u{ad}\u{a0}", "no new name looks blank or turns text around"),
+    ("Di\u{202e}", "no new name looks blank or turns text around"),
+    ("D\u{200c}i", ""),
+  )
+  expect broken_by("owner", db => db.names.put("di", name)) == broken
+  expect broken_by("owner", db => db.chairs.put("back", Chair { name })) == broken
+
+  var named = sample_state()
+  named.chairs.put("back", Chair { name })
+  expect broken_by("owner", named, db => give_chair(edit db, "back", "di", this_week)) == ""
 }
 
 test "only the owner sets up the shop" {
