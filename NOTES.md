@@ -44,7 +44,7 @@ People
 - Withdrawing an invitation changes nothing that a past week shows.
 - A barber sees their own takings, bills and payments, and nobody else's. They see the terms, and every lent day that's still to come.
 - Booking a day that hasn't come tells a barber nothing about anyone's takings.
-- Nobody gets a name that someone else has.
+- Nobody gets a name that someone else has, and no chair gets another's. No new name, of a person or a chair, looks blank or has a character that controls the direction of text.
 - Only a barber or the owner can enter or change that barber's takings, and never for a day that hasn't come. They stay that barber's.
 - The owner sees everything, and may have a chair too. Only the owner sets the terms, gives out chairs, invites people, records payments and settles up.
 
@@ -83,7 +83,9 @@ People
 - Settling up lists all of that barber's bills that have a balance, oldest week first and then by chair name, whatever the table's search and filters. Confirming records each whole balance as an ordinary payment or refund, dated today, which can be struck out by itself. It adds no line to the history.
 - A settling is refused if the list's bills, or their balances or payments, aren't those that the owner saw, and the new list is shown. A new name, or a week's closing or reopening, doesn't stop it.
 - An amount is at most 1,000,000, but a settling's sum has no limit. Changing the currency changes the symbol, and converts nothing.
-- A rename or an invitation is refused if someone else has that name, even someone who is disabled or only invited. Names are compared as chairs' are, ignoring case and the spaces around them. Someone may keep the name that they have, even if it already clashes, so they can be invited again.
+- A rename or an invitation is refused if someone else has that name, even someone who is disabled or only invited.
+- Names of people, and of chairs, are compared without their case, the characters that Unicode marks as ignorable, or the spaces around them. Any run of spaces, of whatever kind, counts as one. Accents count.
+- A person or a chair may keep a saved name that would now be refused, so that person can be invited again. One that clashes may also have its case changed.
 - Someone whose invitation was stopped stays on People as invited, and keeps any chair. People names them until they're invited again or withdrawn, unless they're disabled. Their link tells them to ask the owner, and so does any that "Forgot your password?" mails them.
 - Making a disabled owner a barber stops invitations again. Disabling one who is already disabled doesn't.
 - Someone whose invitation is withdrawn leaves People, and their name and address are free for a new invitation, which is for a new person. Past weeks keep the name that they had, so the Barber filter on Bills lists them together with anyone who has it now. A name that an older release lost shows as "Someone".

@@ -25,7 +25,7 @@ For every change that the server saves, including any kind that's added later (s
 - While a week is closed, its takings, guests, terms and regular barbers never change, and a new time zone can't bring it back. That its rents then stay the same, whatever is paid, is only tested.
 - Every change to takings leaves exactly one line in its week's history. So does each guest whom the owner records or frees, and each closing and reopening. A booking that's canceled because its chair changes hands needs none.
 - A new line is true: it has who made the change, the shop's date and time, and any barber, chair, day and amounts that changed. It has a reason if it's for someone else's takings, a recorded guest or a reopening. No line is ever changed or removed.
-- Nobody is given a name that someone else has, ignoring case and the spaces around it. Names that only look alike are allowed, and names that already clash can stay.
+- Nobody is given a name that someone else has, and no chair is given another's. That ignores case, the characters that Unicode marks as ignorable, and the number and kind of spaces. No new name looks blank, or has a character that controls the direction of text. Names that are already saved can stay, so an old one can still clash, or draw the text after it backwards. Letters from different alphabets that look alike, such as a Latin A and a Cyrillic А, are still allowed, so two names can look the same that way.
 
 For each bill that the server sends, in a barber's week, the floor, a list or a statement (`Bill.agrees_with` in src/bills.stet):
 - It has its week's terms, and all its own barber's takings in that chair in that week. It's marked as closed just when that week is.
@@ -59,7 +59,7 @@ For what a barber can see:
 It's only tested that a barber can't work out more from other replies, beyond what a ceiling gives away.
 
 ### Where the proofs stop
-- They trust Stet's store and sign-in, and that the clock never goes back. They also trust the code that finds the shop's date and time, a chair's regular barber, a day's guest, whether a week is closed and a role's rank, and that compares names (`Shop.clock`, `State.regular_of`, `State.guest_in`, `State.is_closed`, `Role.rank` and `unicode.name_key`). They say nothing of a call that panics.
+- They trust Stet's store and sign-in, and that the clock never goes back. They also trust the code that finds the shop's date and time, a chair's regular barber, a day's guest, whether a week is closed and a role's rank, and that looks up, compares and judges names (`Shop.clock`, `State.regular_of`, `State.guest_in`, `State.is_closed`, `Role.rank`, `account.name_of`, `unicode.name_key`, `spelling.key`, `naming.looks_blank` and `naming.turns_text`). They say nothing of a call that panics.
 - They say that a change breaks no rule. They don't say that it accepts a valid request or, apart from a settling's amounts, that it saves what was asked. So it's only tested that a single payment is for no more than is due, and that a payment or a settling is dated today and recorded once.
 - Some start from valid data, which a new shop is proved to have. Data that another release saved is checked when the server starts.
 - They end at the server's reply, and cover nothing on the page or in the spreadsheet.
@@ -83,7 +83,8 @@ Other tests cover:
 - That disabling an owner, or making them a barber, stops every earlier invitation and no other. src/invitations.tests plays 720 changes to the accounts against a plain model.
 - That the search on Bills finds just the rows that show what was typed, for phrases drawn from the table itself.
 - That the owner can correct or record someone who is disabled, and not someone who is only invited.
-- That a shop which was saved before there was a history still opens. test/older_shop/ has one.
+- That a shop which was saved before there was a history still opens. test/older_shop/ has one. So does one with names that would now be refused, which is in test/lookalike_shop/.
+- That names are compared and judged rightly, for every ignorable character, space and direction control in Unicode.
 - Races, stale screens, lost replies and crashes. A payment from an old screen is tried against each later state of its bill. A settling is recorded whole or not at all, and is refused if its list has changed.
 - That no reply lets another barber work out what someone took in their own chair, what they've paid, or whether the owner corrected it.
 - That no reply tells a barber who has only booked days to come what a guest took in that chair.

@@ -1,7 +1,8 @@
 // Signing in, and a user's own account.
 import calls { Edit }
-import unicode
 import server/backend { Password, Session, Tx, User }
+import ../share/spelling
+import ./naming
 import ./roles
 import ./state { database, State }
 
@@ -39,18 +40,22 @@ export mutation rename(user: User, edit db: State, name: Edit<UserName>) -> User
   new_name
 }
 
-// Someone whose name already clashes may keep it.
 pub fn set_name(edit db: State, id: Str, name: UserName) {
-  is_own = db.names.get(id) is some(own) and unicode.name_key(own) == unicode.name_key(name)
-  if not is_own and is_taken(db, name) {
-    fail calls.invalid("Someone else already has that name.", field: "name")
-  }
-
+  if why_not_name(db, id, name) is some(why) { fail calls.invalid(why, field: "name") }
   db.names.put(id, name)
 }
 
-pub fn is_taken(db: State, name: Str) -> Bool {
-  db.names.all().values().any(other => unicode.name_key(other) == unicode.name_key(name))
+pub fn why_not_name(db: State, id: Str, name: Str) -> Text? {
+  own = db.names.get(id)
+  if naming.why_illegible(own, name) is some(why) { return why }
+  if naming.is_own(own, name) { return none }
+  for row in db.names.all() {
+    if row.key() != id and spelling.key(row.value()) == spelling.key(name) {
+      return "Someone else already has that name."
+    }
+  }
+
+  none
 }
 
 export mutation sign_in(edit session: Session, email: Text, password: Password) by anyone {

@@ -1,11 +1,12 @@
 // The shop's chairs, and whose they are.
 import calls { Edit, Seen }
 import time { Date }
-import unicode
 import server/backend { Now, Staff, Tx }
+import ../share/spelling
 import ../share/weeks
 import ./account { Barber }
 import ./lending
+import ./naming
 import ./shop
 import ./state { Chair, ChairDay, State }
 
@@ -49,7 +50,7 @@ fn find(db: State, id: Str) -> Chair {
 // Returns the new chair's id.
 export mutation add(_: Staff, edit db: State, edit tx: Tx, name: ChairName) -> Text {
   id = tx.new_id()
-  check_name_is_free(db, id, name)
+  check_name(db, id, name)
   db.chairs.insert(id, Chair { name })
   id
 }
@@ -57,14 +58,17 @@ export mutation add(_: Staff, edit db: State, edit tx: Tx, name: ChairName) -> T
 export mutation rename(_: Staff, edit db: State, id: Text, name: Edit<ChairName>) -> ChairName {
   var chair = find(db, id)
   chair.name = name.over(chair.name)
-  check_name_is_free(db, id, chair.name)
+  check_name(db, id, chair.name)
   db.chairs.put(id, chair)
   chair.name
 }
 
-fn check_name_is_free(db: State, id: Str, name: Str) {
+fn check_name(db: State, id: Str, name: Str) {
+  own = db.chairs.get(id)?.name
+  if naming.why_illegible(own, name) is some(why) { fail calls.invalid(why, field: "name") }
+  if naming.is_own(own, name) { return }
   for row in db.chairs.all() {
-    if row.key() != id and unicode.name_key(row.value().name) == unicode.name_key(name) {
+    if row.key() != id and spelling.key(row.value().name) == spelling.key(name) {
       fail calls.invalid("There's already a chair with that name.", field: "name")
     }
   }

@@ -1,5 +1,24 @@
 // What a person or a chair may be called.
+import unicode
 import ../share/spelling
+
+// Returns why whoever is called `own` can't be called `name`, whatever others are called. A name
+// that an older release saved may be kept.
+pub fn why_illegible(own: Str?, name: Str) -> Text? {
+  if own == name { return none }
+  if looks_blank(name) { return "That name would look blank." }
+  if turns_text(name) {
+    return "A name can't have a character that controls the direction of text."
+  }
+
+  none
+}
+
+// A name that already clashes may be kept, or have its case changed. Its spaces can't be, or it
+// could become just the same as the other.
+pub fn is_own(own: Str?, name: Str) -> Bool {
+  own is some(kept) and unicode.name_key(kept) == unicode.name_key(name)
+}
 
 pub fn looks_blank(name: Str) -> Bool { spelling.key(name).is_empty() }
 

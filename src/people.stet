@@ -23,14 +23,14 @@ pub fn add_first_owner() {
     database,
     Role.owner.rank(),
     (draft, owner) => {
-      draft.state.names.insert(owner.id, new_owners_name(draft.state))
+      draft.state.names.insert(owner.id, new_owners_name(draft.state, owner.id))
     },
   )
 }
 
-fn new_owners_name(db: State) -> UserName {
+fn new_owners_name(db: State, id: Str) -> UserName {
   var name: Text = "Owner", number = 1
-  while account.is_taken(db, name) {
+  while account.why_not_name(db, id, name) is not none {
     number += 1
     name = "Owner {number}"
   }

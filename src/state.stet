@@ -21,10 +21,12 @@ import ./schedule { Schedule }
 
 // A form shows the message that follows each `where`.
 pub type UserName = Text
-  where not it.is_blank() and it.char_count() <= 100, "Enter a name of up to 100 characters."
+  where not it.is_blank(), "That name would look blank.",
+    it.char_count() <= 100, "Enter a name of up to 100 characters."
 
 pub type ShortName = Text
-  where not it.is_blank() and it.char_count() <= 30, "Enter a name of up to 30 characters."
+  where not it.is_blank(), "That name would look blank.",
+    it.char_count() <= 30, "Enter a name of up to 30 characters."
 
 pub type Note = Text where it.char_count() <= 140, "Keep the note to 140 characters."
 
