@@ -1,6 +1,7 @@
 // The shop's chairs, and whose they are.
 import calls { Edit, Seen }
 import time { Date }
+import unicode
 import server/backend { Now, Staff, Tx }
 import ../share/spelling
 import ../share/weeks
@@ -64,6 +65,19 @@ export mutation rename(_: Staff, edit db: State, id: Text, name: Edit<ChairName>
 }
 
 fn check_name(db: State, id: Str, name: Str) {
+  claim fails
+    or db.chairs.row(id)?.name == name
+    or not (naming.looks_blank(name) or naming.turns_text(name))
+  claim if succeeds
+      and not (db.chairs.row(id) is some(kept)
+        and unicode.name_key(kept.name) == unicode.name_key(name)) {
+    every other: Text {
+      if other != id and db.chairs.row(other) is some(chair) {
+        spelling.key(chair.name) != spelling.key(name)
+      }
+    }
+  }
+
   own = db.chairs.get(id)?.name
   if naming.why_illegible(own, name) is some(why) { fail calls.invalid(why, field: "name") }
   if naming.is_own(own, name) { return }

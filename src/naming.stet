@@ -5,6 +5,8 @@ import ../share/spelling
 // Returns why whoever is called `own` can't be called `name`, whatever others are called. A name
 // that an older release saved may be kept.
 pub fn why_illegible(own: Str?, name: Str) -> Text? {
+  claim (result is none) == (own == name or not (looks_blank(name) or turns_text(name)))
+
   if own == name { return none }
   if looks_blank(name) { return "That name would look blank." }
   if turns_text(name) {

@@ -29,6 +29,8 @@ pub fn add_first_owner() {
 }
 
 fn new_owners_name(db: State, id: Str) -> UserName {
+  claim account.why_not_name(db, id, result) is none
+
   var name: Text = "Owner", number = 1
   while account.why_not_name(db, id, name) is not none {
     number += 1

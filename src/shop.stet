@@ -117,6 +117,11 @@ export mutation set_terms(
   }
 
   db.terms.set_from(week, Terms { percent, ceiling })
+
+  // No closed week has new terms.
+  prove every closed in db.closed_weeks.all().keys() {
+    db.terms.at(closed) == (old db).terms.at(closed)
+  }
 }
 
 // The page sends the week's date, so a request that arrives after Sunday night can't change a
