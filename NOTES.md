@@ -1,9 +1,7 @@
 # Notes
 
 ## Open questions
-- Should settling up go through when it would take a chair over its ceiling? That happens if someone else has overpaid there, as a lender may have before their guest's takings came in. The ticket has every listed bill paid, but the shop never collects more than the ceiling, and nobody else's bills may change. So for now the whole settling is refused, naming the chair and the week, until that refund is recorded. If two barbers each hold up the other, one refund has to be recorded on its own bill.
-
-Those that the owner has settled are at the end.
+None. Those that the owner has settled are at the end.
 
 ## Rules that always hold
 Rent
@@ -103,3 +101,4 @@ The brief is silent on these, and the owner has decided them.
 - A guest isn't told when their day is canceled, or its offer has changed. A day just leaves their list if its chair changes hands. If an offer is replaced while their press on Take is on its way, they get the new one, with its own note and lender.
 - Until the shop has takings or payments, a new time zone can bring back a week that's over, and isn't closed, for some hours, so that a new shop can correct its zone. That week's terms and chairs can then be changed.
 - A bill with nothing on it, such as a guest's whose only day is 0, is left out of the list of bills and the spreadsheet until its week is closed. A closed week lists every bill of each chair that has takings or payments.
+- A settling that would take a chair over its ceiling is refused whole, naming the chair and the week, until whoever has overpaid there is refunded. If two barbers each hold up the other, one refund has to be recorded on its own bill.
