@@ -77,10 +77,12 @@ view InviteForm() {
 view PersonRow(person: Person) {
   <li tabindex="-1">
     <Avatar name={person.name}/>
-    <div>{person.name} <small>{person.email}</small></div>
+    <div>
+      {person.name} <small>{person.email}</small>
+      if person.is_stopped { <span class="badge warning">"Link stopped"</span> }
+    </div>
     if person.role is :owner { <span class="badge primary">"Owner"</span> }
     if person.is_invited { <span class="badge">"Invited"</span> }
-    if person.is_stopped { <span class="badge warning">"Link stopped"</span> }
     if person.is_disabled { <span class="badge danger">"Disabled"</span> }
     if person.may_change { <PersonMenu person={person}/> }
   </li>
