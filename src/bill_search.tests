@@ -56,6 +56,11 @@ test "searching for a week totals and downloads just that week, within the filte
 
     search(tab, "Mar 15")
     expect tab.is_visible("No results") and downloaded(tab).is_empty()
+    tab.click("Filter by Barber (1)")
+    expect tab.texts(css("label"))[..3] == ["Ann 0", "Bo 1", "Cy 0"]
+    tab.press("escape")
+    search(tab, "Mar 22")
+    expect tab.is_visible("No results")
     tab.click("Reset")
     expect tab.value("Search") == "" and takings_found(tab).size == 4
   })

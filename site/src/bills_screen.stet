@@ -4,7 +4,7 @@ import fields
 import icons { Icon }
 import locale
 import time { Date }
-import extra/data_table { Column, DataTable, Query, column }
+import extra/data_table { Column, DataTable, FilterOption, Query, column }
 import widgets/tabs { Panel, Tabs }
 import ../../share/money { Currency, Money }
 import ../../share/spelling
@@ -98,18 +98,25 @@ fn Row.search_text(self, shown: [Column], currency: Currency) -> Text {
   spelling.key(shown.map(it => @cell_text(it.field, currency)).join(" "))
 }
 
-// The table's own search looks for each word apart. So it's given just one field to read, which has
-// all that was typed in a row that shows that phrase, and is empty in any other.
+// The table's own search looks for each word apart. So it only gets the rows that have the phrase,
+// and only reads `found_by`, which has all that was typed.
 fn searching_by_phrase(plain: Column) -> Column {
   Column { ..plain, searchable: false, also_shows: ["found_by"] }
 }
 
-fn mark_found(rows: [Row], texts: [Text], typed: Str) -> List<Row> {
+fn rows_found(rows: [Row], texts: [Text], typed: Str) -> List<Row> {
   phrase = spelling.key(typed)
-  rows.map(row => {
-    is_found = phrase.is_empty() or phrase_search.contains(texts[row.position], phrase)
-    Row { ..row, found_by: if is_found { typed } else { "" } }
-  })
+  found =
+    rows.filter(row => phrase.is_empty() or phrase_search.contains(texts[row.position], phrase))
+  found.map(row => Row { ..row, found_by: typed })
+}
+
+// A filter offers each name, even if the search has left none of its rows.
+fn options_for(names: [Text]) -> List<FilterOption> {
+  var options = List<FilterOption>()
+  for name in Set.of(names) { options.push(FilterOption { value: name, label: name }) }
+  locale.sort_by(edit options, it => it.label)
+  options
 }
 
 view BillTable(listed: List<Bill>, currency: Currency, shows_barbers: Bool) {
@@ -117,8 +124,13 @@ view BillTable(listed: List<Bill>, currency: Currency, shows_barbers: Bool) {
   live rows = List.filled_by(listed.size, i => Row(i, listed[i]))
   live columns = [
     column("week", "Week of"),
-    column("barber", "Barber", filter: shows_barbers, hidden: not shows_barbers),
-    column("chair", "Chair", filter: true),
+    column(
+      "barber",
+      "Barber",
+      options: if shows_barbers { options_for(listed.map(it => it.barber)) } else { none },
+      hidden: not shows_barbers,
+    ),
+    column("chair", "Chair", options: options_for(listed.map(it => it.chair))),
     column("takings", "Takings"),
     column("rent", "Rent"),
     column("due", "Balance"),
@@ -134,9 +146,9 @@ view BillTable(listed: List<Bill>, currency: Currency, shows_barbers: Bool) {
     []
   }
 
-  live marked = mark_found(@rows, @texts, @typed)
+  live found = rows_found(@rows, @texts, @typed)
   live table = data_table.table(
-    @marked,
+    @found,
     row => "{row.week} {row.chair_id} {row.barber_id}",
     @columns,
     @query,
