@@ -1,7 +1,7 @@
 import calls { Edit, Seen }
 import server/access_test { Customer }
 import server/request_search
-import server/scenarios { anonymous, wait }
+import server/scenarios { TestClient, anonymous, wait }
 import server/two_worlds
 import ../share/weeks
 import ./account { signed_in }
@@ -23,7 +23,7 @@ import ./floor
 // what's only for the owner.
 test "each route keeps users apart" with scenarios {
   set_time_limit(5m)
-  access_test.run(play_with_terms, name => set_up_users(name, true), [
+  access_test.run(play_with_terms, name => set_up_users(name, false), [
     :shared("/_calls/account/has_owner"), :shared("/_calls/reset/*"),
     :shared("/_calls/lending/upcoming"), :shared("/_calls/lending/borrow"),
     :shared("/_calls/shop/name"), :shared("/_calls/shop/overview"),
@@ -33,7 +33,7 @@ test "each route keeps users apart" with scenarios {
 // This sends generated requests, and fails if one gets past a mutation's refusals to break a rule.
 test "no request breaks a rule" (seed: request_search.Seed) with scenarios {
   set_time_limit(5m)
-  request_search.run(play_with_terms, seed, name => set_up_users(name, false), requests: 200)
+  request_search.run(play_with_terms, seed, name => set_up_users(name, true), requests: 200)
 }
 
 test "only the owner can tell what a barber's email address is" with scenarios {
@@ -175,14 +175,31 @@ fn play_with_terms(scene: fn()) {
   })
 }
 
+// The search replays a route's first request, which is refused if what it saw has changed since. So
+// this sends the first of each such route, and undoes it.
+fn do_and_undo(owner: TestClient, name: Str, barber: TestClient, newcomer_id: Str) {
+  spare = owner.send(Server.chairs.add("spare-{name}"))
+  scenes.assign(owner, spare, newcomer_id, march(8))
+  scenes.assign(owner, spare, none, march(8))
+  chair_id = owner.send(Server.chairs.add("guest-{name}"))
+  scenes.assign(owner, chair_id, scenes.id_of(barber), march(1))
+  scenes.took(barber, chair_id, march(1), 100)
+  scenes.took(barber, chair_id, march(1), none, was: 100)
+  barber.send(Server.lending.offer(chair_id, march(5), ""))
+  barber.send(Server.lending.withdraw(chair_id, march(5)))
+  scenes.set_terms(owner, 35, 200, march(8))
+  scenes.set_terms(owner, 30, 200, march(8))
+}
+
 // This is called for each of two barbers, on one server. The search goes without the settling,
-// which it can't replay, and for which the guest needs a chair. With one, it missed takings/enter.
-fn set_up_users(name: Str, settles_up: Bool) -> Customer {
+// which it can't replay.
+fn set_up_users(name: Str, is_for_search: Bool) -> Customer {
   (owner, (barber, barber_id)) = (signed_in("owner"), invited(name))
   (guest, guest_id) = invited("guest-{name}")
   (signed_out, _) = invited("old-{name}")
   expect signed_out.post("/_calls/sign_out", "").status() == 204
   (leaver, leaver_id) = invited("left-{name}", :owner)
+  if is_for_search { do_and_undo(owner, name, guest, leaver_id) }
   chair_id = owner.send(Server.chairs.add(name))
   scenes.assign(owner, chair_id, barber_id, march(1))
   barber.send(Server.lending.offer(chair_id, march(2), ""))
@@ -193,7 +210,7 @@ fn set_up_users(name: Str, settles_up: Bool) -> Customer {
   scenes.took(barber, chair_id, march(1), 500)
   owner.send(scenes.correcting(barber_id, chair_id, march(1), 500, was: 500, reason: name))
   var last_calls: List<calls.ExportCall<()>> = [paying(barber, 50)]
-  if settles_up {
+  if not is_for_search {
     guests_chair = owner.send(Server.chairs.add("guest-{name}"))
     scenes.assign(owner, guests_chair, guest_id, march(1))
     scenes.took(guest, guests_chair, march(1), 100)
