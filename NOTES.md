@@ -85,7 +85,7 @@ People
 - Names of people, and of chairs, are compared without their case, the characters that Unicode marks as ignorable, or the spaces around them. Any run of spaces, of whatever kind, counts as one. Accents count.
 - A person or a chair may keep a saved name that would now be refused, so that person can be invited again. One that clashes may also have its case changed.
 - Someone whose invitation was stopped stays on People as invited, and keeps any chair. People names them until they're invited again or withdrawn, unless they're disabled. Their link tells them to ask the owner, and so does any that "Forgot your password?" mails them.
-- Making a disabled owner a barber stops invitations again. Disabling one who is already disabled doesn't.
+- Making a disabled owner a barber stops invitations again. Disabling one who is already disabled doesn't. An owner whom an older release disabled or made a barber has stopped none.
 - Someone whose invitation is withdrawn leaves People, and their name and address are free for a new invitation, which is for a new person. Past weeks keep the name that they had, so the Barber filter on Bills lists them together with anyone who has it now. A name that an older release lost shows as "Someone".
 - An owner that ADMIN_EMAIL adds is called "Owner", or "Owner 2" and so on if that's taken.
 - Someone who is disabled can't sign in or be given a chair. Their bills, chair and lent days stay until the owner deals with them. An invitation can't be withdrawn while its barber has a chair.

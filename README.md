@@ -25,7 +25,7 @@ For every change that the server saves, including any kind that's added later (s
 - While a week is closed, its takings, guests, terms and regular barbers never change, and a new time zone can't bring it back. That its rents then stay the same, whatever is paid, is only tested.
 - Every change to takings leaves exactly one line in its week's history. So does each guest whom the owner records or frees, and each closing and reopening. A booking that's canceled because its chair changes hands needs none.
 - A new line is true: it has who made the change, the shop's date and time, and any barber, chair, day and amounts that changed. It has a reason if it's for someone else's takings, a recorded guest or a reopening. No line is ever changed or removed.
-- Nobody is given a name that someone else has, and no chair is given another's. That ignores case, the characters that Unicode marks as ignorable, and the number and kind of spaces. No new name looks blank, or has a character that controls the direction of text. Names that are already saved can stay, so an old one can still clash, or draw the text after it backwards. Letters from different alphabets that look alike, such as a Latin A and a Cyrillic А, are still allowed, so two names can look the same that way.
+- Nobody is given a name that someone else has, and no chair is given another's. That ignores case, the characters that Unicode marks as ignorable, and the number and kind of spaces. No new name looks blank, or has a character that controls the direction of text. Names that are already saved can stay, so an old one can still clash, even once its case is changed, or draw the text after it backwards. Letters from different alphabets that look alike, such as a Latin A and a Cyrillic А, are still allowed, so two names can look the same that way.
 
 For each bill that the server sends, in a barber's week, the floor, a list or a statement (`Bill.agrees_with` in src/bills.stet):
 - It has its week's terms, and all its own barber's takings in that chair in that week. It's marked as closed just when that week is.
@@ -48,7 +48,7 @@ It's only tested that those are the bills' true balances, and that the list leav
 
 Terms that are accepted (`set_terms` in src/shop.stet) apply from the week that the page sent, and no earlier week's change. They're accepted only if it's still the week in which the page says that the form was begun. That the page sends the dates that the owner saw is only tested.
 
-Withdrawing an invitation (`withdraw` in src/people.stet) changes the name that's shown for nobody, and none of the terms, chairs, lent days, takings, payments, closings or history. That the screens then stay the same is only tested.
+Withdrawing an invitation (`withdraw` in src/people.stet) changes nobody's name as it's shown, and none of the terms, chairs, lent days, takings, payments, closings or history. That the screens then stay the same is only tested.
 
 For what a barber can see:
 - Each bill in their week, a list or a statement is their own. They're also that chair's regular barber, or one of their days there has come, or they have a payment on it (`Bill.may_be_shown_to`).

@@ -16,8 +16,8 @@ pub fn why_illegible(own: Str?, name: Str) -> Text? {
   none
 }
 
-// A name that already clashes may be kept, or have its case changed. Its spaces can't be, or it
-// could become just the same as the other.
+// A name that already clashes may be kept, or have its case changed. The spaces inside it can't
+// be, or it could become just the same as the other.
 pub fn is_own(own: Str?, name: Str) -> Bool {
   own is some(kept) and unicode.name_key(kept) == unicode.name_key(name)
 }
