@@ -191,10 +191,24 @@ fn do_and_undo(owner: TestClient, name: Str, barber: TestClient, newcomer_id: St
   scenes.set_terms(owner, 30, 200, march(8))
 }
 
+// A withdrawal can't be undone, so this leaves the search other invitations to withdraw. It only
+// comes upon those that are near the top of People.
+fn leave_invitations(owner: TestClient, name: Str) {
+  for i in 0..3 {
+    owner.send(Server.people.invite("new-{name}-{i}", "new-{name}-{i}@example.com", :barber))
+  }
+
+  ids = owner.send(Server.people.list()).map(it => copy it.id).reversed()
+  owner.send(Server.people.withdraw(ids[0]))
+  for is_disabled in [true, false] { owner.send(Server.people.set_disabled(ids[1], is_disabled)) }
+}
+
 // This is called for each of two barbers, on one server. The search goes without the settling,
 // which it can't replay.
 fn set_up_users(name: Str, is_for_search: Bool) -> Customer {
-  (owner, (barber, barber_id)) = (signed_in("owner"), invited(name))
+  owner = signed_in("owner")
+  if is_for_search { leave_invitations(owner, name) }
+  (barber, barber_id) = invited(name)
   (guest, guest_id) = invited("guest-{name}")
   (signed_out, _) = invited("old-{name}")
   expect signed_out.post("/_calls/sign_out", "").status() == 204
