@@ -1,9 +1,13 @@
+import calls { Edit }
 import csv
 import test_tabs { css }
 import server/scenarios { TestClient, wait }
 import ./account { signed_in }
+import ./history { shown_lines }
 import ./main { play }
-import ./scenes { Cast, busy_shop, march }
+import ./payments { paying }
+import ./scenes { Cast, busy_shop, march, open_shop, took }
+import ./shop
 
 with scenarios
 
@@ -32,6 +36,26 @@ test "an old bill is no longer recent, but still has to be settled" {
     wait(24h * 84)
     owner = signed_in("owner")
     expect Period.all.map(period => owner.send(Server.books.list(period)).size) == [3, 1, 4]
+  })
+}
+
+test "a bill from March 1 is under the last 3 months until May 30" with test_tabs {
+  play(() => {
+    Cast { ann, window, .. } = open_shop()
+    took(ann, window, march(1), 100)
+    (days_later, today, is_recent) = each((90, "2027-05-30", true), (91, "2027-05-31", false))
+    wait(24h * days_later)
+    returning = signed_in("Ann")
+    expect "{returning.send(Server.shop.overview()).today}" == today
+    tab = returning.open_tab("/bills")
+    for (period, has_it) in [
+      ("To settle", true),
+      ("Last 3 months", is_recent),
+      ("All time", true),
+    ] {
+      tab.click(period)
+      expect tab.texts(css(".balance")).join("") == if has_it { "$30.00 owed" } else { "" }
+    }
   })
 }
 
@@ -106,5 +130,45 @@ test "a barber downloads their bills" with test_tabs {
       "2027-03-08,Ann,Window,,100.00,30.00,0.00,30.00,No",
       "2027-03-01,Ann,Window,,900.00,155.00,200.00,-45.00,No",
     ]
+  })
+}
+
+fn download_of(person: TestClient) -> Text {
+  tab = person.open_tab("/bills")
+  tab.click("Download")
+  tab.downloads()[0].text()
+}
+
+test "a name stays in one cell of the download, and isn't run as a formula" with test_tabs {
+  play(() => {
+    Cast { owner, ann, bo, window, door, .. } = open_shop()
+    _ = ann.send(Server.account.rename(Edit.of("Ann", `Lee, Ann "Red"`)))
+    _ = bo.send(Server.account.rename(Edit.of("Bo", "=1+1")))
+    took(ann, window, march(1), 100)
+    took(bo, door, march(1), 100)
+    rows = csv.rows(download_of(owner), ',')
+    expect rows.map(cells => cells.size) == [9, 9, 9]
+    expect rows[1..].map(cells => cells.join(" | ")) == [
+      `2027-03-01 | Lee, Ann "Red" | Window |  | 100.00 | 30.00 | 0.00 | 30.00 | No`,
+      "2027-03-01 | '=1+1 | Door |  | 100.00 | 30.00 | 0.00 | 30.00 | No",
+    ]
+  })
+}
+
+test "a new currency changes the symbol, and converts nothing" with test_tabs {
+  play(() => {
+    Cast { owner, ann, window, .. } = open_shop()
+    took(ann, window, march(1), 1_234.56)
+    owner.send(paying(ann, 50))
+    in_dollars = download_of(owner)
+    office = owner.open_tab("/setup")
+    office.type("Currency", "Euros (€)")
+    office.click("Save details")
+
+    expect ann.open_tab("/bills").texts(css("tbody td"))
+      == ["Mar 1, 2027", "Window", "€1,234.56", "€200.00", "€150.00 owed"]
+    expect shown_lines(ann.open_tab("/week"))
+      == ["Ann | Ann's takings in Window on Monday, from nothing to €1,234.56 | "]
+    expect download_of(owner) == in_dollars
   })
 }

@@ -67,6 +67,24 @@ test "the floor shows which days are on offer, and which have a guest" with test
   })
 }
 
+test "a tile rounds its takings and has a guest's first name, while the bills stay exact"
+    with test_tabs {
+  play(() => {
+    Cast { owner, ann, cy, window, .. } = scenes.open_shop()
+    _ = cy.send(Server.account.rename(calls.Edit.of("Cy", "Cy Young")))
+    scenes.lend(ann, window, march(3), cy)
+    wait(48h)
+    took(ann, window, march(1), 100.49)
+    took(ann, window, march(2), 100.50)
+    took(cy, window, march(3), 0.03)
+    tab = owner.open_tab("/floor")
+    expect tab.texts(css(".slots b"))[..3] == ["$100", "$101", "$0"]
+    expect tab.texts(css(".slots li:nth-child(3) .guest-name")) == ["Cy"]
+    expect tab.texts(css(".list a, .list small, .balance"))[..6]
+      == ["Ann", "Took $200.99", "$60.29 owed", "Cy Young", "Guest, took $0.03", "Nothing due"]
+  })
+}
+
 test "the owner frees a day from its week's floor, after confirming" with test_tabs {
   play(() => {
     Cast { owner, ann, bo, cy, window, .. } = scenes.open_shop()

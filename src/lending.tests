@@ -217,6 +217,16 @@ test "a barber can do nothing about a day that has passed, or that's years away"
   })
 }
 
+test "a day can be offered a year ahead, even across a leap day, and no further" {
+  play(() => {
+    Cast { ann, window, .. } = open_shop()
+    ann.send(Server.lending.offer(window, Date { year: 2028, month: 3, day: 1 }, ""))
+    too_far = Server.lending.offer(window, Date { year: 2028, month: 3, day: 2 }, "")
+    expect ann.send(too_far) fails e and e.message == "Choose a day within the next year."
+    expect ann.send(Server.lending.upcoming()).map(it => "{it.lent.day}") == ["2028-03-01"]
+  })
+}
+
 test "when a chair changes hands, the days that its old barber had lent are canceled" {
   play(() => {
     Cast { owner, ann, bo, cy, window, door } = open_shop()
@@ -453,5 +463,19 @@ test "a barber who is leaving can offer this week's days, but not next week's" w
     }
 
     expect tab.is_visible("You have no chair that week.") and guests(ann) == ["Window 7: free"]
+  })
+}
+
+test "an offer's note can have 140 letters, and no more" with test_tabs {
+  play(() => {
+    ann = open_shop().ann
+    tab = ann.open_tab("/lending")
+    tab.type("Day", "2027-03-10")
+    tab.type("Note for your guest (optional)", "é".repeat(141))
+    tab.click("Offer my chair")
+    expect tab.is_visible("Keep the note to 140 characters.") and guests(ann).is_empty()
+    tab.type("Note for your guest (optional)", "é".repeat(140))
+    tab.click("Offer my chair")
+    expect ann.send(Server.lending.upcoming()).map(it => it.note) == ["é".repeat(140)]
   })
 }

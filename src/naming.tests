@@ -81,6 +81,28 @@ test "each form says why a name is refused" with test_tabs {
   })
 }
 
+test "a chair's name can have 30 letters, and a person's 100" with test_tabs {
+  play(() => {
+    (address, field, button, most) =
+      each(("/setup", "New chair", "Add chair", 30), ("/account", "Your name", "Save name", 100))
+    owner = signed_in("owner")
+    tab = owner.open_tab(address)
+    tab.type(field, "é".repeat(most + 1))
+    tab.click(button)
+    expect tab.is_visible("Enter a name of up to {most} characters.")
+    expect all_names(owner) == ["Owner"]
+    tab.type(field, "é".repeat(most))
+    tab.click(button)
+    expect all_names(owner).last() == "é".repeat(most)
+  })
+}
+
+// The people's, and then the chairs'.
+fn all_names(owner: TestClient) -> List<Text> {
+  owner.send(Server.people.list()).map(it => it.name)
+    + owner.send(Server.chairs.list()).map(it => Text(it.name))
+}
+
 // The release before these rules saved this. In `open_shop`, Ann and Bo had each become Ann Lee, Cy
 // had turned his name around, and there were two more chairs, the first of them Cy's.
 const older_journal: [u8] = embed "../test/lookalike_shop/state.1"

@@ -3,6 +3,7 @@ import calls { Seen }
 import tasks
 import test_tabs { BrowserTab, css }
 import server/scenarios { TestClient, kill, start, wait }
+import ../share/money { Money }
 import ./books
 import ./account { signed_in }
 import ./chairs
@@ -104,6 +105,42 @@ test "a settling that would pass a chair's ceiling records nothing, until the le
     owner.send(call)
     expect books_of(cy)
       == ["Cy in Door: 0.00 [30.00 on day 8]", "Cy in Window: 0.00 [45.00 on day 8]"]
+  })
+}
+
+test "two barbers who hold up each other's settling are settled once one has been refunded" {
+  play(() => {
+    Cast { owner, ann, bo, window, door, .. } = open_shop()
+    (ann_id, bo_id) = (id_of(ann), id_of(bo))
+    lend(ann, window, march(2), bo)
+    lend(bo, door, march(3), ann)
+    wait(72h)
+    took(ann, window, march(1), 900)
+    took(bo, door, march(1), 900)
+    for id in [copy ann_id, copy bo_id] {
+      shown = settling_with(owner, id)
+      expect shown.sum == 200
+      owner.send(confirming(shown))
+    }
+
+    took(bo, window, march(2), 100)
+    took(ann, door, march(3), 100)
+    for (id, chair) in [(copy ann_id, "Door"), (copy bo_id, "Window")] {
+      expect owner.send(confirming(settling_with(owner, id))) fails e
+        and e.message.starts_with("{chair}, in the week of March 1, 2027: That would take")
+    }
+
+    owner.send(paying(ann, 30))
+    in_turn: List<(Text, Money)> = [(bo_id, 0), (ann_id, 30)]
+    for (id, sum) in in_turn {
+      shown = settling_with(owner, id)
+      expect shown.sum == sum
+      owner.send(confirming(shown))
+    }
+
+    expect owner.send(Server.books.list(:unsettled)).is_empty()
+    stations = owner.send(Server.floor.for_week(none)).stations
+    expect stations.map(it => it.bills.sum(bill => bill.paid)) == [200, 200]
   })
 }
 

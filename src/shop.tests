@@ -1,6 +1,7 @@
 import test_tabs { BrowserTab, css }
 import server/scenarios { TestClient, wait }
 import ./account { signed_in }
+import ./closing { closing_week }
 import ./main { play }
 import ./people { invited }
 import ./scenes { Cast, march }
@@ -116,6 +117,27 @@ test "a new time zone can't put a guest's day back in the future once it has com
       and e.message == "A guest's day that has come hasn't begun there yet. Try again later."
     wait(1h)
     _ = owner.send(Server.shop.set_details(hawaii))
+  })
+}
+
+test "a time zone that several rules forbid is refused for the first, and nothing is saved" {
+  play(() => {
+    Cast { owner, ann, cy, window, .. } = scenes.open_shop()
+    for day in [7, 8] { scenes.lend(ann, window, march(day), cy) }
+    wait(168h)
+    scenes.took(cy, window, march(7), 100)
+    owner.send(closing_week(owner))
+
+    details = owner.send(Server.shop.overview()).details
+    sharp = Details { ..details, name: "Sharp", time_zone: "Pacific/Honolulu" }
+    saving = Server.shop.set_details(Edit.of(details, sharp))
+    expect owner.send(saving) fails e
+      and e.message == "It's still last week there. Try again tomorrow."
+    expect owner.send(Server.shop.overview()).details == details
+    wait(1h)
+    _ = owner.send(saving)
+    shown = owner.send(Server.shop.overview())
+    expect shown.details == sharp and shown.today == march(8)
   })
 }
 
