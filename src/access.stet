@@ -4,12 +4,11 @@ import calls
 import error
 import time { Date }
 import server/backend { Tx, User }
-import server/private_rows { Private }
 import ../share/money { Amount }
 import ../share/weeks
 import ./billing { Charge, Sitting }
 import ./roles { Role }
-import ./state { Line, Loan, Payment, Receipts, State }
+import ./state { Line, Loan, Payment, Receipts, State, opened }
 
 // ## Invitations
 
@@ -232,8 +231,3 @@ pub fn lines(db: State, user: User, week: Date) -> List<Line> {
 }
 
 fn may_see(user: User, barber_id: Str) -> Bool { user.id == barber_id or roles.is_owner(user.role) }
-
-// main.stet lists the functions that may call this.
-fn opened<T: Copy + Owned>(row: Private<T>) -> T {
-  row.read(private_rows.read_as(row.owner)) else never
-}

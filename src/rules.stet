@@ -456,15 +456,3 @@ fn State.has_takings(self, key: ChairDay, barber_id: Str, amount: Amount?) -> Bo
   row = @takings.get(key) else return amount is none
   row.owner == barber_id and amount == opened(row)
 }
-
-fn opened<T: Copy + Owned>(row: Private<T>) -> T {
-  row.read(private_rows.read_as(row.owner)) else never
-}
-
-// A day that's still on offer has no takings, or they'd be the wrong barber's once it was taken.
-fn State.takings_fit(self, key: ChairDay) -> Bool {
-  (day, chair_id) = key
-  row = @takings.get(key) else return true
-  if @loans.get(key) is some(loan) { return loan.guest_id == row.owner }
-  @regular_of(chair_id, day.monday()) == row.owner
-}

@@ -188,7 +188,14 @@ pub fn State.chair_for(self, barber_id: Str, day: Date) -> Text? {
 }
 
 // ## What's in the private rows
-// Only claims can call these, so they show nobody anything.
+
+// This opens anyone's row. The compiler refuses any way to it but through the functions that
+// main.stet lists.
+pub fn opened<T: Copy + Owned>(row: Private<T>) -> T {
+  row.read(private_rows.read_as(row.owner)) else never
+}
+
+// Only claims can call the rest, so they show nobody anything.
 
 // All that one barber has entered for one chair in one week.
 pub spec fn State.taken_by(self, barber_id: Str, chair_id: Str, week: Date) -> Money {

@@ -25,8 +25,7 @@ fn State.is_within_ceiling(self, key: ChairDay) -> Bool {
 fn State.receipts_at(self, key: ChairDay) -> Receipts {
   claim identical(result.payments, @payments_in(key.1, key.0))
 
-  row = @receipts.get(key) else return Receipts {}
-  row.read(private_rows.read_as(row.owner)) else never
+  opened(@receipts.get(key) else return Receipts {})
 }
 
 // ## A barber is never refunded more than they paid
@@ -81,4 +80,15 @@ fn State.shares_a_regular(self, chair_id: Str) -> Bool {
   }
 
   false
+}
+
+// ## A day's takings belong to whoever had the chair
+// This one is only tested, so it's no part of `is_valid`.
+
+// A day that's still on offer has no takings, or they'd be the wrong barber's once it was taken.
+fn State.takings_fit(self, key: ChairDay) -> Bool {
+  (day, chair_id) = key
+  row = @takings.get(key) else return true
+  if @loans.get(key) is some(loan) { return loan.guest_id == row.owner }
+  @regular_of(chair_id, day.monday()) == row.owner
 }
