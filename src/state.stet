@@ -1,5 +1,11 @@
-// What the server saves. rules.stet has the rules that every change has to follow.
+// What the server saves. rules.stet lists the rules that every change has to follow.
 part rules
+part rules/closed_weeks
+part rules/history
+part rules/lent_days
+part rules/money
+part rules/people
+part rules/shop
 part validity
 
 import time { Date, TimeOfDay }
@@ -8,7 +14,7 @@ import unicode
 import zone
 import server/members
 import server/private_rows { Private }
-import server/saved_state
+import server/saved_state { Tx }
 import server/store
 import ../share/money { Amount, Currency, Money }
 import ../share/spelling
