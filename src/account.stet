@@ -1,8 +1,6 @@
 // Signing in, and a user's own account.
 import calls { Edit }
-import unicode
 import server/backend { Password, Session, Tx, User }
-import ../share/spelling
 import ./naming
 import ./roles
 import ./state { database, State }
@@ -47,30 +45,7 @@ pub fn set_name(edit db: State, id: Str, name: UserName) {
 }
 
 pub fn why_not_name(db: State, id: Str, name: Str) -> Text? {
-  claim if result is none {
-    db.names.row(id) == name or not (naming.looks_blank(name) or naming.turns_text(name))
-  }
-
-  claim if result is none
-      and not (db.names.row(id) is some(kept)
-        and unicode.name_key(kept) == unicode.name_key(name)) {
-    every other: Text {
-      if other != id and db.names.row(other) is some(theirs) {
-        spelling.key(theirs) != spelling.key(name)
-      }
-    }
-  }
-
-  own = db.names.get(id)
-  if naming.why_illegible(own, name) is some(why) { return why }
-  if naming.is_own(own, name) { return none }
-  for row in db.names.all() {
-    if row.key() != id and spelling.key(row.value()) == spelling.key(name) {
-      return "Someone else already has that name."
-    }
-  }
-
-  none
+  naming.why_not(db.names, it => it, id, name, "Someone else already has that name.")
 }
 
 export mutation sign_in(edit session: Session, email: Text, password: Password) by anyone {

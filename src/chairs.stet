@@ -1,9 +1,7 @@
 // The shop's chairs, and whose they are.
 import calls { Edit, Seen }
 import time { Date }
-import unicode
 import server/backend { Now, Staff, Tx }
-import ../share/spelling
 import ../share/weeks
 import ./account { Barber }
 import ./lending
@@ -51,7 +49,7 @@ fn find(db: State, id: Str) -> Chair {
 // Returns the new chair's id.
 export mutation add(_: Staff, edit db: State, edit tx: Tx, name: ChairName) -> Text {
   id = tx.new_id()
-  check_name(db, id, name)
+  if why_not_name(db, id, name) is some(why) { fail calls.invalid(why, field: "name") }
   db.chairs.insert(id, Chair { name })
   id
 }
@@ -59,33 +57,13 @@ export mutation add(_: Staff, edit db: State, edit tx: Tx, name: ChairName) -> T
 export mutation rename(_: Staff, edit db: State, id: Text, name: Edit<ChairName>) -> ChairName {
   var chair = find(db, id)
   chair.name = name.over(chair.name)
-  check_name(db, id, chair.name)
+  if why_not_name(db, id, chair.name) is some(why) { fail calls.invalid(why, field: "name") }
   db.chairs.put(id, chair)
   chair.name
 }
 
-fn check_name(db: State, id: Str, name: Str) {
-  claim fails
-    or db.chairs.row(id)?.name == name
-    or not (naming.looks_blank(name) or naming.turns_text(name))
-  claim if succeeds
-      and not (db.chairs.row(id) is some(kept)
-        and unicode.name_key(kept.name) == unicode.name_key(name)) {
-    every other: Text {
-      if other != id and db.chairs.row(other) is some(chair) {
-        spelling.key(chair.name) != spelling.key(name)
-      }
-    }
-  }
-
-  own = db.chairs.get(id)?.name
-  if naming.why_illegible(own, name) is some(why) { fail calls.invalid(why, field: "name") }
-  if naming.is_own(own, name) { return }
-  for row in db.chairs.all() {
-    if row.key() != id and spelling.key(row.value().name) == spelling.key(name) {
-      fail calls.invalid("There's already a chair with that name.", field: "name")
-    }
-  }
+fn why_not_name(db: State, id: Str, name: Str) -> Text? {
+  naming.why_not(db.chairs, it => it.name, id, name, "There's already a chair with that name.")
 }
 
 export mutation remove(_: Staff, edit db: State, id: Text) {
