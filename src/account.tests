@@ -45,32 +45,6 @@ test "signing in takes the right password, which its owner can change" with scen
   })
 }
 
-test "someone changes the name that the shop sees" with scenarios, test_tabs {
-  play(() => {
-    owner = signed_in("owner")
-    tab = owner.open_tab("/account")
-    tab.type("Your name", "Olga")
-    tab.click("Save name")
-    expect owner.send(Server.account.me()).name == "Olga"
-  })
-}
-
-test "someone who is refused a name is told why" with scenarios, test_tabs {
-  play(() => {
-    tab = invited("ann").0.open_tab("/account")
-    tab.type("Your name", " owner")
-    tab.click("Save name")
-    expect tab.texts(css(".form-error")) == ["Someone else already has that name."]
-  })
-}
-
-test "names that already clash can be saved again" {
-  var db = State {}
-  for id in ["one", "other"] { db.names.put(id, "Ann") }
-  expect set_name(edit db, "one", "Ann") succeeds
-  expect set_name(edit db, "new", "Ann") fails _
-}
-
 test "a server with no settings starts, and says how to add its owner" with scenarios, test_tabs {
   scenarios.run(main.main, () => { expect open_tab("/").has_text(css(".alert"), "no owner yet") })
 }

@@ -1,20 +1,10 @@
 import test_tabs { css }
 import server/scenarios { wait }
-import ./account { signed_in }
 import ./main { play }
 import ./scenes { Cast, id_of, march, open_shop }
 import ./people
 
 with scenarios
-
-test "two chairs can't have the same name" {
-  play(() => {
-    owner = signed_in("owner")
-    _ = owner.send(Server.chairs.add("Window"))
-    expect owner.send(Server.chairs.add(" window")) fails e
-      and e.message == "There's already a chair with that name."
-  })
-}
 
 test "the owner adds, renames, gives out, empties and removes chairs" with test_tabs {
   play(() => {

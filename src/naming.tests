@@ -1,13 +1,15 @@
 // The names of people and of chairs.
 import calls { Edit }
+import tasks
 import test_tabs { css }
 import unicode
-import server/scenarios { TestClient }
+import server/scenarios { TestClient, start }
 import ./account { signed_in }
 import ./chairs
 import ./main { play, play_on }
-import ./people
+import ./people { invited }
 import ./scenes { Cast, march, open_shop, took }
+import ./state { State }
 
 with scenarios
 
@@ -22,6 +24,8 @@ fn refusal_of<T: Owned>(caller: TestClient, call: calls.ExportCall<T>) -> Text {
   ""
 }
 
+fn names(owner: TestClient) -> List<Text> { owner.send(Server.people.list()).map(it => it.name) }
+
 fn renaming(person: TestClient, name: Str) -> Text {
   refusal_of(person, Server.account.rename(Edit.of(person.send(Server.account.me()).name, name)))
 }
@@ -30,6 +34,77 @@ fn renaming_chair(owner: TestClient, position: Int, name: Str) -> Text {
   chair = copy owner.send(Server.chairs.list())[position]
   refusal_of(owner, Server.chairs.rename(chair.id, Edit.of(chair.name, name)))
 }
+
+test "someone changes the name that the shop sees" with test_tabs {
+  play(() => {
+    owner = signed_in("owner")
+    tab = owner.open_tab("/account")
+    tab.type("Your name", "Olga")
+    tab.click("Save name")
+    expect owner.send(Server.account.me()).name == "Olga"
+  })
+}
+
+// ## A name that's in use
+
+test "nobody is renamed or invited to a name that someone else has" {
+  play(() => {
+    (owner, (ann, ann_id), (bo, _)) = (signed_in("owner"), invited("Ann"), invited("Bo"))
+    expect bo.send(Server.account.rename(Edit.of("Bo", "ann"))) fails e
+      and e.message == someone_has_it
+    inviting = Server.people.invite("Ann", "new@example.com", :barber)
+    expect owner.send(inviting) fails e and e.message == someone_has_it
+    expect ann.send(Server.account.rename(Edit.of("Ann", "ANN"))) == "ANN"
+    for _ in 0..2 {
+      owner.send(Server.people.invite("Di", "di@example.com", :barber))
+    }
+
+    owner.send(Server.people.set_disabled(ann_id, true))
+    expect owner.send(inviting) fails e and e.message == someone_has_it
+    expect names(owner).sorted() == ["ANN", "Bo", "Di", "Owner"]
+  })
+}
+
+test "two chairs can't have the same name" {
+  play(() => {
+    owner = signed_in("owner")
+    _ = owner.send(Server.chairs.add("Window"))
+    expect owner.send(Server.chairs.add(" window")) fails e and e.message == chair_has_it
+  })
+}
+
+test "someone who is refused a name is told why" with test_tabs {
+  play(() => {
+    tab = invited("ann").0.open_tab("/account")
+    tab.type("Your name", " owner")
+    tab.click("Save name")
+    expect tab.texts(css(".form-error")) == [someone_has_it]
+  })
+}
+
+test "of two barbers who ask for one name at once, just one gets it" {
+  play(() => {
+    (old_names, owner) = (["Ann", "Bo"], signed_in("owner"))
+    racers = old_names.map(name => invited(name).0)
+    simulate(only: [], () => {
+      replies = tasks.map_index(2, i => {
+        racers[i].post_call(Server.account.rename(Edit.of(old_names[i], "Sam")))
+      })
+
+      expect replies.count(reply => reply.status() == 200) == 1
+      expect names(owner).count(name => name == "Sam") == 1
+    })
+  })
+}
+
+test "each owner that the server's settings add gets a name of their own" {
+  play(() => {
+    for name in ["second", "third"] { start(["ADMIN_EMAIL={name}@example.com"]) }
+    expect names(signed_in("third")).sorted() == ["Owner", "Owner 2", "Owner 3"]
+  })
+}
+
+// ## How a name looks, and its length
 
 test "nobody gets a name that looks like another's, or blank, or that turns text around" {
   play(() => {
@@ -99,8 +174,16 @@ test "a chair's name can have 30 letters, and a person's 100" with test_tabs {
 
 // The people's, and then the chairs'.
 fn all_names(owner: TestClient) -> List<Text> {
-  owner.send(Server.people.list()).map(it => it.name)
-    + owner.send(Server.chairs.list()).map(it => Text(it.name))
+  names(owner) + owner.send(Server.chairs.list()).map(it => Text(it.name))
+}
+
+// ## Names from before these rules
+
+test "names that already clash can be saved again" {
+  var db = State {}
+  for id in ["one", "other"] { db.names.put(id, "Ann") }
+  expect account.set_name(edit db, "one", "Ann") succeeds
+  expect account.set_name(edit db, "new", "Ann") fails _
 }
 
 // The release before these rules saved this. In `open_shop`, Ann and Bo had each become Ann Lee, Cy
@@ -121,7 +204,7 @@ test "names that an older release saved stay, and may be kept" {
   play_on(files, () => {
     owner = signed_in("owner")
     saved: List<Text> = ["Ann Lee", "Ann  Lee", "Cy\u{202e}"]
-    expect owner.send(Server.people.list()).map(it => it.name)[1..] == saved
+    expect names(owner)[1..] == saved
     plans = owner.send(Server.chairs.list())
     expect plans.map(it => it.name) == ["Window", "Door", "Back wall", "Back  wall"]
     for i, address in ["Ann", "Bo", "Cy"] {

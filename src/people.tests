@@ -1,5 +1,4 @@
 import calls { Edit }
-import tasks
 import test_tabs { css, open_tab }
 import server/scenarios { TestClient, anonymous, checkpoint, kill, start, wait }
 import ./account { mailed_code, signed_in }
@@ -65,50 +64,6 @@ test "an owner can disable another, even the first, but not themselves" with sce
   })
 }
 
-const name_is_taken = "Someone else already has that name."
-
-fn names(owner: TestClient) -> List<Text> { owner.send(Server.people.list()).map(it => it.name) }
-
-test "nobody is renamed or invited to a name that someone else has" with scenarios {
-  play(() => {
-    (owner, (ann, ann_id), (bo, _)) = (signed_in("owner"), invited("Ann"), invited("Bo"))
-    expect bo.send(Server.account.rename(Edit.of("Bo", "ann"))) fails e
-      and e.message == name_is_taken
-    inviting = Server.people.invite("Ann", "new@example.com", :barber)
-    expect owner.send(inviting) fails e and e.message == name_is_taken
-    expect ann.send(Server.account.rename(Edit.of("Ann", "ANN"))) == "ANN"
-    for _ in 0..2 {
-      owner.send(Server.people.invite("Di", "di@example.com", :barber))
-    }
-
-    owner.send(Server.people.set_disabled(ann_id, true))
-    expect owner.send(inviting) fails e and e.message == name_is_taken
-    expect names(owner).sorted() == ["ANN", "Bo", "Di", "Owner"]
-  })
-}
-
-test "of two barbers who ask for one name at once, just one gets it" with scenarios {
-  play(() => {
-    (old_names, owner) = (["Ann", "Bo"], signed_in("owner"))
-    racers = old_names.map(name => invited(name).0)
-    simulate(only: [], () => {
-      replies = tasks.map_index(2, i => {
-        racers[i].post_call(Server.account.rename(Edit.of(old_names[i], "Sam")))
-      })
-
-      expect replies.count(reply => reply.status() == 200) == 1
-      expect names(owner).count(name => name == "Sam") == 1
-    })
-  })
-}
-
-test "each owner that the server's settings add gets a name of their own" with scenarios {
-  play(() => {
-    for name in ["second", "third"] { start(["ADMIN_EMAIL={name}@example.com"]) }
-    expect names(signed_in("third")).sorted() == ["Owner", "Owner 2", "Owner 3"]
-  })
-}
-
 // ## Withdrawing an invitation
 
 // On March 8, the first week is closed. Di, who never accepted, had Back, and Cy took $100 there as
@@ -153,7 +108,7 @@ test "a past week goes on naming someone whose invitation is withdrawn" with sce
     expect shown[3].contains("As Di's guest in Back")
 
     owner.send(Server.people.withdraw(di_id))
-    expect names(owner) == ["Owner", "Ann", "Bo", "Cy"]
+    expect owner.send(Server.people.list()).map(it => it.name) == ["Owner", "Ann", "Bo", "Cy"]
     expect scenes.assign(owner, back, di_id, march(8)) fails e
       and e.message == "That barber is no longer at the shop."
     expect first_week_as_shown(cast) == shown
