@@ -4,17 +4,16 @@ import server/request_search
 import server/scenarios { TestClient, anonymous, wait }
 import server/two_worlds
 import ../share/weeks
-import ./account { signed_in }
 import ./main { play }
-import ./payments { Settling, paying }
-import ./people { invited }
-import ./scenes { Cast, march }
-import ./settling_up { confirming, settling_with }
+import ./payments { Settling }
+import ./people
+import ./scenes {
+  Cast, closing_week, confirming, invited, march, own_lines, paying, settling_with, signed_in,
+}
 import ./bills
 import ./books
 import ./chairs
-import ./closing { closing_week }
-import ./history { own_lines }
+import ./closing
 import ./lending
 import ./takings
 import ./floor

@@ -4,9 +4,8 @@ import csv
 import random { Rng }
 import test_tabs { BrowserTab, css, role }
 import server/scenarios { wait }
-import ./closing { closing_week }
 import ./main { play }
-import ./scenes { Cast, march, took }
+import ./scenes { Cast, closing_week, march, took }
 import ./account
 
 with scenarios, test_tabs

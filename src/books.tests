@@ -2,11 +2,9 @@ import calls { Edit }
 import csv
 import test_tabs { css }
 import server/scenarios { TestClient, wait }
-import ./account { signed_in }
-import ./history { shown_lines }
+import ./account
 import ./main { play }
-import ./payments { paying }
-import ./scenes { Cast, busy_shop, march, open_shop, took }
+import ./scenes { Cast, busy_shop, march, open_shop, paying, shown_lines, signed_in, took }
 import ./shop
 
 with scenarios

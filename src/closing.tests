@@ -5,22 +5,15 @@ import test_tabs { css }
 import server/scenarios { TestClient, kill, start, wait }
 import ./bills
 import ./floor
-import ./history { all_lines, own_lines, shown_lines }
 import ./main { play }
-import ./payments { paying }
-import ./scenes { Cast, correcting, id_of, lend, march, open_shop, owed, recording, took }
+import ./payments
+import ./scenes {
+  Cast, all_lines, checklist_of, closing_week, correcting, id_of, lend, march, open_shop, owed,
+  own_lines, paying, recording, shown_lines, took,
+}
 import ./shop { Details }
 
 with scenarios
-
-fn checklist_of(owner: TestClient, day: Int = 1) -> Checklist {
-  owner.send(Server.floor.for_week(march(day))).checklist else panic("the week is over and open")
-}
-
-// The call that closes a week, from its floor as it is now.
-pub fn closing_week(owner: TestClient, day: Int = 1) -> calls.ExportCall<()> {
-  Server.closing.close(Seen.of(checklist_of(owner, day: day)))
-}
 
 // It's March 8. Ann took $500 on Monday and Bo $400 on Saturday, and Cy entered nothing for
 // Tuesday in Window.

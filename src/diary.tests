@@ -1,8 +1,7 @@
 import test_tabs { BrowserTab, css }
 import server/scenarios { kill, start, wait }
 import ./main { play }
-import ./payments { paying }
-import ./scenes { Cast, lend, march, open_shop, took }
+import ./scenes { Cast, lend, march, open_shop, paying, took }
 
 with scenarios
 

@@ -1,10 +1,9 @@
 import calls
 import test_tabs { css }
 import server/scenarios { wait }
-import ./account { signed_in }
-import ./history { shown_lines }
+import ./account
 import ./main { play }
-import ./scenes { Cast, busy_shop, march, took }
+import ./scenes { Cast, busy_shop, march, shown_lines, signed_in, took }
 import ./lending
 import ./people
 

@@ -1,38 +1,16 @@
 import calls { Edit, Seen }
 import test_tabs { BrowserTab, css }
 import server/scenarios { TestClient, wait }
-import ./account { signed_in }
 import ./diary
 import ./floor
 import ./main { play, play_on }
-import ./scenes { Cast, id_of, march, open_shop, took }
+import ./scenes {
+  Cast, all_lines, id_of, march, open_shop, own_lines, shown_lines, signed_in, took,
+}
 import ./shop { Details }
 import ./lending
 
 with scenarios
-
-// The lines in a barber's own week, and those on the owner's floor.
-pub fn own_lines(barber: TestClient, day: Int = 1) -> List<Text> {
-  barber.send(Server.diary.for_week(march(day))).lines.map(in_brief)
-}
-
-pub fn all_lines(owner: TestClient, day: Int = 1) -> List<Text> {
-  owner.send(Server.floor.for_week(march(day))).lines.map(in_brief)
-}
-
-fn in_brief(line: Line) -> Text {
-  deed: Text = match line.deed {
-    :takings(was, now) =>
-      "{was.map(it => "{it}") else "none"} to {now.map(it => "{it}") else "none"}"
-    :recorded => "recorded"
-    :freed => "freed"
-    :closed => "closed"
-    :reopened => "reopened"
-  }
-
-  about = line.about.map(it => " for {it.barber.name} in {it.chair} {it.day.day}") else ""
-  "{line.author}: {deed}{about}{line.reason.map(it => " ({it})") else ""}"
-}
 
 test "each change to takings leaves a line in its day's week, for its barber and the owner" {
   play(() => {
@@ -116,11 +94,6 @@ test "a week that an older release saved is open, and starts with no lines" {
 }
 
 // ## Through the page
-
-// Leaves out when each was done.
-pub fn shown_lines(tab: BrowserTab) -> List<Text> {
-  tab.texts(css("#history tbody td")).chunks(4).map(cells => cells[1..].join(" | "))
-}
 
 test "the floor and My week show a week's lines, oldest first" with test_tabs {
   play(() => {

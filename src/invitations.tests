@@ -5,12 +5,11 @@ import test_tabs { css, open_tab }
 import server/scenarios {
   Checkpoint, TestClient, anonymous, checkpoint, kill, set_peer, start, wait,
 }
-import ./account { mailed_code, signed_in }
 import ./main { play }
-import ./people { invited }
+import ./people
 import ./reset
 import ./roles { Role }
-import ./scenes { Cast, id_of, march, open_shop }
+import ./scenes { Cast, id_of, invited, listed, mailed_code, march, open_shop, signed_in }
 import ./chairs
 
 with scenarios
@@ -33,16 +32,12 @@ fn lets_in(code: Str) -> Bool {
 
 fn codes_mailed(name: Str, since: Checkpoint) -> List<Text> {
   wait(20s)
-  since.outgoing_calls("MAIL {name}@example.com").map(mail => account.code_in(mail))
+  since.outgoing_calls("MAIL {name}@example.com").map(mail => scenes.code_in(mail))
 }
 
 fn ask_for_a_link(name: Str) {
   wait(11m)  // A link is mailed at most once in ten minutes.
   anonymous().send(Server.reset.send_link("{name}@example.com"))
-}
-
-fn listed(owner: TestClient, name: Str) -> people.Person {
-  owner.send(Server.people.list()).first_where(it => it.name == name) else panic("not listed")
 }
 
 test "disabling an owner stops every invitation, whoever sent it, until it's sent again" {

@@ -3,11 +3,12 @@ import test_tabs { css }
 import server/scenarios { TestClient, becomes_true, wait }
 import ./bills
 import ./floor
-import ./history { all_lines, own_lines }
 import ./main { play }
-import ./payments { paying }
 import ./takings
-import ./scenes { Cast, correcting, id_of, lend, march, open_shop, owed, recording, slot_of, took }
+import ./scenes {
+  Cast, all_lines, correcting, id_of, lend, march, open_shop, owed, own_lines, paying, recording,
+  slot_of, took,
+}
 import ./people
 
 with scenarios

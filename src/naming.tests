@@ -4,11 +4,11 @@ import tasks
 import test_tabs { css }
 import unicode
 import server/scenarios { TestClient, start }
-import ./account { signed_in }
+import ./account
 import ./chairs
 import ./main { play, play_on }
-import ./people { invited }
-import ./scenes { Cast, march, open_shop, took }
+import ./people
+import ./scenes { Cast, invited, march, open_shop, signed_in, took }
 import ./state { State }
 
 with scenarios

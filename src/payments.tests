@@ -4,19 +4,10 @@ import test_tabs { css }
 import server/scenarios { TestClient, wait }
 import ./bills { Bill }
 import ./main { play }
-import ./scenes { Cast, id_of, lend, march, open_shop, took }
+import ./scenes { Cast, bill_of, id_of, lend, march, open_shop, paying, took }
 import ./lending
 
 with scenarios
-
-fn bill_of(barber: TestClient) -> Bill { copy barber.send(Server.bills.for_week(march(1)))[0] }
-
-// The call that records a payment or a refund on this barber's first bill of the first week.
-pub fn paying(barber: TestClient, amount: Amount) -> calls.ExportCall<()> {
-  bill = bill_of(barber)
-  seen = Seen.of(Balance { id: bill.id, due: bill.due, payments: bill.payments })
-  Server.payments.record(seen, amount)
-}
 
 fn striking(barber: TestClient, position: Int) -> calls.ExportCall<()> {
   bill = bill_of(barber)

@@ -1,28 +1,13 @@
 import calls { Edit }
 import test_tabs { css, open_tab }
 import server/scenarios { TestClient, anonymous, checkpoint, kill, start, wait }
-import ./account { mailed_code, signed_in }
+import ./account
 import ./books
 import ./chairs
-import ./closing { closing_week }
 import ./main { play }
 import ./people
 import ./reset
-import ./roles { Role }
-import ./scenes { Cast, march }
-
-// Returns someone whom the owner has invited, and their account's id.
-pub fn invited(name: Str, role: Role = :barber) -> (TestClient, Text) {
-  (owner, since) = (signed_in("owner"), checkpoint())
-  owner.send(Server.people.invite(name, "{name}@example.com", role))
-  anonymous().send(Server.reset.set_password(mailed_code(name, since), "a-password"))
-  (signed_in(name), id_of(owner, name))
-}
-
-fn id_of(staff: TestClient, name: Str) -> Text {
-  everyone = staff.send(Server.people.list())
-  copy (everyone.first_where(it => it.email == "{name}@example.com") else panic("not listed")).id
-}
+import ./scenes { Cast, closing_week, invited, mailed_code, march, signed_in }
 
 test "the owner invites a partner, makes them a barber, and disables them"
     with scenarios, test_tabs {
@@ -58,7 +43,7 @@ test "a barber can't invite, promote or disable anyone" with scenarios {
 test "an owner can disable another, even the first, but not themselves" with scenarios {
   play(() => {
     ((ann, ann_id), first) = (invited("ann", :owner), signed_in("owner"))
-    ann.send(Server.people.set_disabled(id_of(ann, "owner"), true))
+    ann.send(Server.people.set_disabled(scenes.id_of(first), true))
     expect first.send(Server.people.list()) fails e and e.kind is :signed_out
     expect ann.send(Server.people.set_disabled(ann_id, true)) fails e and e.kind is :forbidden
   })

@@ -20,8 +20,7 @@ import ./plain_shop {
   Account, Action, Chair, Person, PlainBill, PlainLine, PlainShop, Reason, Slot, days_of,
   week_count, week_of,
 }
-import ./scenes { Cast, id_of, march, open_shop, took }
-import ./settling_up { confirming, settling_with }
+import ./scenes { Cast, confirming, id_of, march, open_shop, settling_with, took }
 import ./takings
 
 const seed_count = 8

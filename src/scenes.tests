@@ -1,25 +1,32 @@
-// What the scenes share. Each starts on Monday, March 1, 2027, just after 09:00 UTC.
+// What the scenes share. Each starts on Monday, March 1, 2027, just after 09:00 UTC, inside `play`
+// from main.tests. A helper goes here once two files of tests need it.
 import calls { Edit, Seen }
+import test_tabs { BrowserTab, css }
 import time { Date }
-import server/scenarios { TestClient, wait }
+import server/scenarios {
+  Checkpoint, OutgoingCall, TestClient, anonymous, as_user, becomes_true, checkpoint, last_as_reply,
+  wait,
+}
 import ../share/money { Amount, Percent }
-import ./account { signed_in }
+import ./account
+import ./bills { Bill }
+import ./books
 import ./chairs
+import ./closing { Checklist }
+import ./diary
 import ./floor
+import ./history { Line }
 import ./lending
-import ./payments { paying }
-import ./people { invited }
+import ./payments { Balance, Settling }
+import ./people { Person }
+import ./reset
+import ./roles { Role }
 import ./shop
 import ./takings { Reason, Takings }
-import ./bills
 
 pub fn march(day: Int) -> Date { Date.of(2027, 3, day) else panic("that's a day in March") }
 
-pub fn set_terms(owner: TestClient, percent: Percent, ceiling: Amount, week: Date) {
-  shown = owner.send(Server.shop.overview())
-  (seen, begun_in) = (Seen.of(shown.plan), Seen.of(shown.today.monday()))
-  owner.send(Server.shop.set_terms(seen, begun_in, percent, ceiling, week))
-}
+// ## Shops to start from
 
 // The people in a scene, and the ids of the chairs.
 pub data Cast {
@@ -59,7 +66,60 @@ pub fn busy_shop() -> Cast {
   cast
 }
 
+// ## People
+
+// The settings in `play` add an owner, who is `signed_in("owner")`.
+pub fn signed_in(name: Str) -> TestClient {
+  signing_in = Server.account.sign_in("{name}@example.com", "a-password")
+  as_user(name).with_login(anonymous().post_call(signing_in))
+}
+
+pub fn sign_in_by_form(tab: BrowserTab, name: Str, password: Str) {
+  tab.type("Email", "{name}@example.com")
+  tab.type("Password", password)
+  tab.click("Sign in")
+}
+
 pub fn id_of(person: TestClient) -> Text { person.send(Server.account.me()).id }
+
+pub fn listed(owner: TestClient, name: Str) -> Person {
+  owner.send(Server.people.list()).first_where(it => it.name == name) else panic("not listed")
+}
+
+// Returns someone whom the owner has invited, and their account's id.
+pub fn invited(name: Str, role: Role = :barber) -> (TestClient, Text) {
+  (owner, since) = (signed_in("owner"), checkpoint())
+  owner.send(Server.people.invite(name, "{name}@example.com", role))
+  anonymous().send(Server.reset.set_password(mailed_code(name, since), "a-password"))
+  (signed_in(name), listed(owner, name).id)
+}
+
+// Returns the id of Di, who doesn't accept.
+pub fn invite_di(owner: TestClient) -> Text {
+  owner.send(Server.people.invite("Di", "di@example.com", :barber))
+  owner.send(Server.people.list()).first_where(it => it.name == "Di")?.id else panic("Di is listed")
+}
+
+// Returns the code in the newest mail to them.
+pub fn mailed_code(name: Str, since: Checkpoint) -> Text {
+  to_them: Text = "MAIL {name}@example.com"
+  expect becomes_true(20s, () => not since.outgoing_calls(to_them).is_empty())
+  code_in(since.outgoing_calls(to_them).last() else panic("one has come"))
+}
+
+// A mail starts with a link that ends in its code.
+pub fn code_in(mail: OutgoingCall) -> Text {
+  line = copy last_as_reply([copy mail]).body.lines()[0]
+  Text(line.cut('#').1 else line)
+}
+
+// ## Doing things
+
+pub fn set_terms(owner: TestClient, percent: Percent, ceiling: Amount, week: Date) {
+  shown = owner.send(Server.shop.overview())
+  (seen, begun_in) = (Seen.of(shown.plan), Seen.of(shown.today.monday()))
+  owner.send(Server.shop.set_terms(seen, begun_in, percent, ceiling, week))
+}
 
 pub fn assign(owner: TestClient, chair_id: Str, barber_id: Text?, week: Date) {
   plans = owner.send(Server.chairs.list())
@@ -76,6 +136,9 @@ pub fn took(barber: TestClient, chair_id: Str, day: Date, amount: Amount?, was: 
   _ = barber.send(Server.takings.enter(chair_id, day, Edit.of(was, amount)))
 }
 
+// ## Calls to send
+// Each is made from what the screen shows now, so a test can send it late, twice or as anyone.
+
 // The call that corrects this barber's takings, from a floor that shows `was`.
 pub fn correcting(
   barber_id: Str,
@@ -88,23 +151,80 @@ pub fn correcting(
   Server.takings.correct(Seen.of(Takings { chair_id, day, barber_id, amount: was }), amount, reason)
 }
 
-pub fn slot_of(owner: TestClient, chair_id: Str, day: Date) -> floor.Slot {
-  stations = owner.send(Server.floor.for_week(day)).stations
-  slots = stations.filter(it => it.id == chair_id).flat_map(it => copy it.slots)
-  slots.first_where(it => it.day == day) else panic("the floor has each chair's days")
+pub fn recording(guest_id: Str, chair_id: Str, day: Date) -> calls.ExportCall<()> {
+  Server.lending.record_guest(chair_id, day, guest_id, "Covered")
 }
+
+// The call that records a payment or a refund on `bill_of(barber)`.
+pub fn paying(barber: TestClient, amount: Amount) -> calls.ExportCall<()> {
+  bill = bill_of(barber)
+  seen = Seen.of(Balance { id: bill.id, due: bill.due, payments: bill.payments })
+  Server.payments.record(seen, amount)
+}
+
+pub fn confirming(shown: Settling) -> calls.ExportCall<()> {
+  Server.payments.settle_up(Seen.of(shown))
+}
+
+// The call that closes a week, from its floor as it is now.
+pub fn closing_week(owner: TestClient, day: Int = 1) -> calls.ExportCall<()> {
+  Server.closing.close(Seen.of(checklist_of(owner, day: day)))
+}
+
+// ## Reading
 
 // What's due on each bill of the first week that this person sees.
 pub fn owed(viewer: TestClient) -> List<Text> {
   viewer.send(Server.bills.for_week(march(1))).map(it => "{it.barber} in {it.chair}: {it.due}")
 }
 
-// Returns the id of Di, who doesn't accept.
-pub fn invite_di(owner: TestClient) -> Text {
-  owner.send(Server.people.invite("Di", "di@example.com", :barber))
-  owner.send(Server.people.list()).first_where(it => it.name == "Di")?.id else panic("Di is listed")
+// Their first bill of the first week.
+pub fn bill_of(barber: TestClient) -> Bill { copy barber.send(Server.bills.for_week(march(1)))[0] }
+
+// What the owner's list for this barber has now.
+pub fn settling_with(owner: TestClient, barber_id: Str) -> Settling {
+  theirs = owner.send(Server.books.list(:unsettled)).filter(it => it.id.barber_id == barber_id)
+  Settling {
+    barber_id,
+    balances: theirs.map(it => Balance { id: it.id, due: it.due, payments: it.payments }),
+    sum: theirs.sum(it => it.due),
+  }
 }
 
-pub fn recording(guest_id: Str, chair_id: Str, day: Date) -> calls.ExportCall<()> {
-  Server.lending.record_guest(chair_id, day, guest_id, "Covered")
+pub fn slot_of(owner: TestClient, chair_id: Str, day: Date) -> floor.Slot {
+  stations = owner.send(Server.floor.for_week(day)).stations
+  slots = stations.filter(it => it.id == chair_id).flat_map(it => copy it.slots)
+  slots.first_where(it => it.day == day) else panic("the floor has each chair's days")
+}
+
+pub fn checklist_of(owner: TestClient, day: Int = 1) -> Checklist {
+  owner.send(Server.floor.for_week(march(day))).checklist else panic("the week is over and open")
+}
+
+// The lines in a barber's own week, and those on the owner's floor.
+pub fn own_lines(barber: TestClient, day: Int = 1) -> List<Text> {
+  barber.send(Server.diary.for_week(march(day))).lines.map(in_brief)
+}
+
+pub fn all_lines(owner: TestClient, day: Int = 1) -> List<Text> {
+  owner.send(Server.floor.for_week(march(day))).lines.map(in_brief)
+}
+
+fn in_brief(line: Line) -> Text {
+  deed: Text = match line.deed {
+    :takings(was, now) =>
+      "{was.map(it => "{it}") else "none"} to {now.map(it => "{it}") else "none"}"
+    :recorded => "recorded"
+    :freed => "freed"
+    :closed => "closed"
+    :reopened => "reopened"
+  }
+
+  about = line.about.map(it => " for {it.barber.name} in {it.chair} {it.day.day}") else ""
+  "{line.author}: {deed}{about}{line.reason.map(it => " ({it})") else ""}"
+}
+
+// Leaves out when each was done.
+pub fn shown_lines(tab: BrowserTab) -> List<Text> {
+  tab.texts(css("#history tbody td")).chunks(4).map(cells => cells[1..].join(" | "))
 }

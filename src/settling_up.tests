@@ -5,31 +5,19 @@ import test_tabs { BrowserTab, css }
 import server/scenarios { TestClient, kill, start, wait }
 import ../share/money { Money }
 import ./books
-import ./account { signed_in }
+import ./account
 import ./chairs
-import ./closing { closing_week }
 import ./floor
 import ./main { play }
 import ./people
-import ./payments { Balance, Settling, paying }
-import ./scenes { Cast, id_of, lend, march, open_shop, took }
+import ./payments { Balance, Settling }
+import ./scenes {
+  Cast, closing_week, confirming, id_of, lend, march, open_shop, paying, settling_with, signed_in,
+  took,
+}
 import ./shop
 
 with scenarios
-
-// What the owner's list for this barber has now.
-pub fn settling_with(owner: TestClient, barber_id: Str) -> Settling {
-  theirs = owner.send(Server.books.list(:unsettled)).filter(it => it.id.barber_id == barber_id)
-  Settling {
-    barber_id,
-    balances: theirs.map(it => Balance { id: it.id, due: it.due, payments: it.payments }),
-    sum: theirs.sum(it => it.due),
-  }
-}
-
-pub fn confirming(shown: Settling) -> calls.ExportCall<()> {
-  Server.payments.settle_up(Seen.of(shown))
-}
 
 // Each bill that this person sees, newest week first, with what's due and its payments.
 fn books_of(viewer: TestClient) -> List<Text> {

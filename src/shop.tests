@@ -1,10 +1,7 @@
 import test_tabs { BrowserTab, css }
 import server/scenarios { TestClient, wait }
-import ./account { signed_in }
-import ./closing { closing_week }
 import ./main { play }
-import ./people { invited }
-import ./scenes { Cast, march }
+import ./scenes { Cast, closing_week, invited, march, signed_in }
 import ./bills
 import ./floor
 import ./lending

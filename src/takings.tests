@@ -1,14 +1,14 @@
 import calls { Seen }
 import tasks
 import server/scenarios { wait }
-import ./account { signed_in }
 import ./chairs
-import ./history { all_lines, own_lines }
 import ./lending
 import ./main { play }
-import ./payments { paying }
 import ./people
-import ./scenes { Cast, correcting, id_of, lend, march, open_shop, owed, slot_of, took }
+import ./scenes {
+  Cast, all_lines, correcting, id_of, lend, march, open_shop, owed, own_lines, paying, signed_in,
+  slot_of, took,
+}
 
 with scenarios
 
