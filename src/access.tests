@@ -8,7 +8,7 @@ import ./main { play }
 import ./payments { Settling }
 import ./people
 import ./scenes {
-  Cast, closing_week, confirming, invited, march, own_lines, paying, settling_with, signed_in,
+  Cast, closing_week, confirming, joined, march, own_lines, paying, settling_with, signed_in,
 }
 import ./bills
 import ./books
@@ -38,7 +38,7 @@ test "no request breaks a rule" (seed: request_search.Seed) with scenarios {
 test "only the owner can tell what a barber's email address is" with scenarios {
   set_time_limit(5m)
   two_worlds.run(play, worlds => {
-    (owner, (bo, _)) = (signed_in("owner"), invited("bo"))
+    (owner, (bo, _)) = (signed_in("owner"), joined("bo"))
     _ = worlds.secretly_either(
       owner: owner,
       outsiders: [bo, anonymous()],
@@ -207,11 +207,11 @@ fn leave_invitations(owner: TestClient, name: Str) {
 fn set_up_users(name: Str, is_for_search: Bool) -> Customer {
   owner = signed_in("owner")
   if is_for_search { leave_invitations(owner, name) }
-  (barber, barber_id) = invited(name)
-  (guest, guest_id) = invited("guest-{name}")
-  (signed_out, _) = invited("old-{name}")
+  (barber, barber_id) = joined(name)
+  (guest, guest_id) = joined("guest-{name}")
+  (signed_out, _) = joined("old-{name}")
   expect signed_out.post("/_calls/sign_out", "").status() == 204
-  (leaver, leaver_id) = invited("left-{name}", :owner)
+  (leaver, leaver_id) = joined("left-{name}", :owner)
   if is_for_search { do_and_undo(owner, name, guest, leaver_id) }
   chair_id = owner.send(Server.chairs.add(name))
   scenes.assign(owner, chair_id, barber_id, march(1))

@@ -130,8 +130,7 @@ test "a chair isn't given to someone who has left, or removed once it has had a 
 test "an invitation isn't withdrawn while its barber has a chair" {
   play(() => {
     Cast { owner, window, .. } = open_shop()
-    owner.send(Server.people.invite("Di", "di@example.com", :barber))
-    di = copy owner.send(Server.people.list()).filter(it => it.is_invited)[0]
+    di = scenes.invite(owner, "Di")
     scenes.assign(owner, window, di.id, march(8))
     expect owner.send(Server.people.withdraw(di.id)) fails e and e.message.contains("given a chair")
     scenes.assign(owner, window, none, march(8))

@@ -188,7 +188,7 @@ test "a correction isn't saved at the first press if the takings have changed me
 test "a tile is a button only where its barber has joined, and could enter takings" with test_tabs {
   play(() => {
     Cast { owner, bo, window, door, .. } = scenes.open_shop()
-    scenes.assign(owner, window, scenes.invite_di(owner), march(1))
+    scenes.assign(owner, window, scenes.invite(owner, "Di").id, march(1))
     wait(24h)
     owner.send(Server.people.set_disabled(scenes.id_of(bo), true))
     tab = owner.open_tab("/floor")
@@ -200,7 +200,7 @@ test "a tile is a button only where its barber has joined, and could enter takin
 test "the owner records a guest from a chair's card, and enters their takings" with test_tabs {
   play(() => {
     Cast { owner, ann, bo, cy, window, door } = scenes.open_shop()
-    _ = scenes.invite_di(owner)
+    _ = scenes.invite(owner, "Di")
     took(ann, window, march(1), 700)
     expect not owner.open_tab("/floor").is_visible("Record a guest in Door")
     wait(48h)

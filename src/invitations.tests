@@ -9,17 +9,10 @@ import ./main { play }
 import ./people
 import ./reset
 import ./roles { Role }
-import ./scenes { Cast, id_of, invited, listed, mailed_code, march, open_shop, signed_in }
+import ./scenes { Cast, id_of, invite, joined, listed, mailed_code, march, open_shop, signed_in }
 import ./chairs
 
 with scenarios
-
-// Returns the code in their link.
-fn invite(owner: TestClient, name: Str, role: Role = :barber) -> Text {
-  since = checkpoint()
-  owner.send(Server.people.invite(name, "{name}@example.com", role))
-  mailed_code(name, since)
-}
 
 fn lets_in(code: Str) -> Bool {
   anonymous().send(Server.reset.set_password(code, "a-password")) catch e {
@@ -43,10 +36,10 @@ fn ask_for_a_link(name: Str) {
 test "disabling an owner stops every invitation, whoever sent it, until it's sent again" {
   play(() => {
     (owner, since) = (open_shop().owner, checkpoint())
-    dis_code = invite(owner, "Di")
-    scenes.assign(owner, owner.send(Server.chairs.add("Back")), listed(owner, "Di").id, march(1))
-    (pat, pat_id) = invited("Pat", :owner)
-    codes = [dis_code, invite(pat, "Sam", :owner), invite(pat, "Flo")]
+    di = invite(owner, "Di")
+    scenes.assign(owner, owner.send(Server.chairs.add("Back")), di.id, march(1))
+    (pat, pat_id) = joined("Pat", :owner)
+    codes = [di.code, invite(pat, "Sam", :owner).code, invite(pat, "Flo").code]
 
     owner.send(Server.people.set_disabled(pat_id, true))
     expect not codes.any(lets_in)
@@ -60,7 +53,7 @@ test "disabling an owner stops every invitation, whoever sent it, until it's sen
 
     for name in ["Di", "Flo", "Sam"] { expect listed(owner, name).is_invited }
     expect owner.send(Server.chairs.list())[2].this_week?.name == "Di"
-    new_code = invite(owner, "Di")
+    new_code = invite(owner, "Di").code
     expect not codes.any(lets_in)
     expect lets_in(new_code) and id_of(signed_in("Di")) == listed(owner, "Di").id
   })
@@ -69,12 +62,12 @@ test "disabling an owner stops every invitation, whoever sent it, until it's sen
 test "making an owner a barber stops invitations, but only if they had joined" {
   play(() => {
     Cast { owner, bo, .. } = open_shop()
-    (pat, pat_id) = invited("Pat", :owner)
-    sams_code = invite(pat, "Sam", :owner)
+    (pat, pat_id) = joined("Pat", :owner)
+    sams_code = invite(pat, "Sam", :owner).code
     owner.send(Server.people.set_role(pat_id, :barber))
     expect not lets_in(sams_code)
 
-    codes = [invite(owner, "Di"), invite(owner, "Flo", :owner)]
+    codes = [invite(owner, "Di").code, invite(owner, "Flo", :owner).code]
     owner.send(Server.people.set_role(listed(owner, "Flo").id, :barber))
     owner.send(Server.people.set_disabled(id_of(bo), true))
     expect codes.all(lets_in)
@@ -85,7 +78,7 @@ test "making an owner a barber stops invitations, but only if they had joined" {
 
 test "an invitation is stopped even if its mail hasn't gone yet" {
   play(() => {
-    (owner, (pat, pat_id), since) = (signed_in("owner"), invited("Pat", :owner), checkpoint())
+    (owner, (pat, pat_id), since) = (signed_in("owner"), joined("Pat", :owner), checkpoint())
     set_peer("smtp", :down)
     pat.send(Server.people.invite("Sam", "Sam@example.com", :owner))
     wait(5s)
@@ -97,8 +90,8 @@ test "an invitation is stopped even if its mail hasn't gone yet" {
 
 test "someone who accepts just as an owner is disabled has either joined or been stopped" {
   play(() => {
-    (owner, (pat, pat_id)) = (signed_in("owner"), invited("Pat", :owner))
-    accepting = Server.reset.set_password(invite(pat, "Sam", :owner), "a-password")
+    (owner, (pat, pat_id)) = (signed_in("owner"), joined("Pat", :owner))
+    accepting = Server.reset.set_password(invite(pat, "Sam", :owner).code, "a-password")
     simulate(only: [], () => {
       replies = tasks.map_index(2, i => match i {
         0 => anonymous().post_call(accepting)
@@ -114,8 +107,8 @@ test "someone who accepts just as an owner is disabled has either joined or been
 
 test "People says whom to invite again, until each has been" with test_tabs {
   play(() => {
-    (owner, (pat, _)) = (signed_in("owner"), invited("Pat", :owner))
-    sams_code = invite(pat, "Sam", :owner)
+    (owner, (pat, _)) = (signed_in("owner"), joined("Pat", :owner))
+    sams_code = invite(pat, "Sam", :owner).code
     for name in ["Di", "Flo", "Gus"] { _ = invite(owner, name) }
     owner.send(Server.people.set_disabled(listed(owner, "Gus").id, true))
     office = owner.open_tab("/people")

@@ -284,7 +284,8 @@ test "the owner records who covered a day that has passed, and the bills follow"
 test "a guest is recorded only in a chair that was free, and only if they were free too" {
   play(() => {
     Cast { owner, ann, bo, cy, window, door } = open_shop()
-    (ann_id, bo_id, cy_id, di_id) = (id_of(ann), id_of(bo), id_of(cy), scenes.invite_di(owner))
+    (ann_id, bo_id, cy_id, di_id) =
+      (id_of(ann), id_of(bo), id_of(cy), scenes.invite(owner, "Di").id)
     took(ann, window, march(1), 0)
     lend(ann, window, march(3), cy)
     wait(72h)

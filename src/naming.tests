@@ -8,7 +8,7 @@ import ./account
 import ./chairs
 import ./main { play, play_on }
 import ./people
-import ./scenes { Cast, invited, march, open_shop, signed_in, took }
+import ./scenes { Cast, joined, march, open_shop, signed_in, took }
 import ./state { State }
 
 with scenarios
@@ -49,7 +49,7 @@ test "someone changes the name that the shop sees" with test_tabs {
 
 test "nobody is renamed or invited to a name that someone else has" {
   play(() => {
-    (owner, (ann, ann_id), (bo, _)) = (signed_in("owner"), invited("Ann"), invited("Bo"))
+    (owner, (ann, ann_id), (bo, _)) = (signed_in("owner"), joined("Ann"), joined("Bo"))
     expect bo.send(Server.account.rename(Edit.of("Bo", "ann"))) fails e
       and e.message == someone_has_it
     inviting = Server.people.invite("Ann", "new@example.com", :barber)
@@ -75,7 +75,7 @@ test "two chairs can't have the same name" {
 
 test "someone who is refused a name is told why" with test_tabs {
   play(() => {
-    tab = invited("ann").0.open_tab("/account")
+    tab = joined("ann").0.open_tab("/account")
     tab.type("Your name", " owner")
     tab.click("Save name")
     expect tab.texts(css(".form-error")) == [someone_has_it]
@@ -85,7 +85,7 @@ test "someone who is refused a name is told why" with test_tabs {
 test "of two barbers who ask for one name at once, just one gets it" {
   play(() => {
     (old_names, owner) = (["Ann", "Bo"], signed_in("owner"))
-    racers = old_names.map(name => invited(name).0)
+    racers = old_names.map(name => joined(name).0)
     simulate(only: [], () => {
       replies = tasks.map_index(2, i => {
         racers[i].post_call(Server.account.rename(Edit.of(old_names[i], "Sam")))

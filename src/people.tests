@@ -7,7 +7,7 @@ import ./chairs
 import ./main { play }
 import ./people
 import ./reset
-import ./scenes { Cast, closing_week, invited, mailed_code, march, signed_in }
+import ./scenes { Cast, closing_week, joined, mailed_code, march, signed_in }
 
 test "the owner invites a partner, makes them a barber, and disables them"
     with scenarios, test_tabs {
@@ -32,7 +32,7 @@ test "the owner invites a partner, makes them a barber, and disables them"
 
 test "a barber can't invite, promote or disable anyone" with scenarios {
   play(() => {
-    ((ann, ann_id), (_, bo_id)) = (invited("ann"), invited("bo"))
+    ((ann, ann_id), (_, bo_id)) = (joined("ann"), joined("bo"))
     inviting = Server.people.invite("cy", "cy@example.com", :barber)
     expect ann.send(inviting) fails e and e.kind is :forbidden
     expect ann.send(Server.people.set_role(ann_id, :owner)) fails e and e.kind is :forbidden
@@ -42,7 +42,7 @@ test "a barber can't invite, promote or disable anyone" with scenarios {
 
 test "an owner can disable another, even the first, but not themselves" with scenarios {
   play(() => {
-    ((ann, ann_id), first) = (invited("ann", :owner), signed_in("owner"))
+    ((ann, ann_id), first) = (joined("ann", :owner), signed_in("owner"))
     ann.send(Server.people.set_disabled(scenes.id_of(first), true))
     expect first.send(Server.people.list()) fails e and e.kind is :signed_out
     expect ann.send(Server.people.set_disabled(ann_id, true)) fails e and e.kind is :forbidden
@@ -56,7 +56,7 @@ test "an owner can disable another, even the first, but not themselves" with sce
 fn shop_that_di_never_joined() -> (Cast, Text, Text) {
   cast = scenes.open_shop()
   Cast { owner, cy, .. } = cast
-  (di_id, back) = (scenes.invite_di(owner), owner.send(Server.chairs.add("Back")))
+  (di_id, back) = (scenes.invite(owner, "Di").id, owner.send(Server.chairs.add("Back")))
   scenes.assign(owner, back, di_id, march(1))
   wait(168h)
   owner.send(scenes.recording(scenes.id_of(cy), back, march(2)))
@@ -107,7 +107,7 @@ test "a past week goes on naming someone whose invitation is withdrawn" with sce
     diane = signed_in("diane")
     expect diane.send(Server.books.list(:ever)).is_empty()
     _ = diane.send(Server.account.rename(Edit.of("Di", "Diane")))
-    owner.send(Server.people.invite("Dee", "di@example.com", :barber))
+    owner.send(Server.people.invite("Dee", "Di@example.com", :barber))
     expect first_week_as_shown(cast) == shown
   })
 }

@@ -41,7 +41,7 @@ pub data Cast {
 // The rent is 30%, up to $200. Ann has Window, Bo has Door, and Cy has no chair.
 pub fn open_shop() -> Cast {
   owner = signed_in("owner")
-  ((ann, ann_id), (bo, bo_id), (cy, _)) = (invited("Ann"), invited("Bo"), invited("Cy"))
+  ((ann, ann_id), (bo, bo_id), (cy, _)) = (joined("Ann"), joined("Bo"), joined("Cy"))
   (window, door) = (owner.send(Server.chairs.add("Window")), owner.send(Server.chairs.add("Door")))
   set_terms(owner, 30, 200, march(1))
   assign(owner, window, ann_id, march(1))
@@ -86,18 +86,20 @@ pub fn listed(owner: TestClient, name: Str) -> Person {
   owner.send(Server.people.list()).first_where(it => it.name == name) else panic("not listed")
 }
 
-// Returns someone whom the owner has invited, and their account's id.
-pub fn invited(name: Str, role: Role = :barber) -> (TestClient, Text) {
-  (owner, since) = (signed_in("owner"), checkpoint())
+// The id of the invited person's account, and the code in their link.
+pub data Invitation { id: Text, code: Text }
+
+pub fn invite(owner: TestClient, name: Str, role: Role = :barber) -> Invitation {
+  since = checkpoint()
   owner.send(Server.people.invite(name, "{name}@example.com", role))
-  anonymous().send(Server.reset.set_password(mailed_code(name, since), "a-password"))
-  (signed_in(name), listed(owner, name).id)
+  Invitation { code: mailed_code(name, since), id: listed(owner, name).id }
 }
 
-// Returns the id of Di, who doesn't accept.
-pub fn invite_di(owner: TestClient) -> Text {
-  owner.send(Server.people.invite("Di", "di@example.com", :barber))
-  owner.send(Server.people.list()).first_where(it => it.name == "Di")?.id else panic("Di is listed")
+// Returns someone who has accepted the owner's invitation, and their account's id.
+pub fn joined(name: Str, role: Role = :barber) -> (TestClient, Text) {
+  Invitation { id, code } = invite(signed_in("owner"), name, role)
+  anonymous().send(Server.reset.set_password(code, "a-password"))
+  (signed_in(name), id)
 }
 
 // Returns the code in the newest mail to them.

@@ -1,7 +1,7 @@
 import test_tabs { BrowserTab, css }
 import server/scenarios { TestClient, wait }
 import ./main { play }
-import ./scenes { Cast, closing_week, invited, march, signed_in }
+import ./scenes { Cast, closing_week, joined, march, signed_in }
 import ./bills
 import ./floor
 import ./lending
@@ -45,7 +45,7 @@ test "once a week has takings, its terms can come down but not go up" {
 
 test "terms can't be set by a barber, or from a screen that's out of date" {
   play(() => {
-    (owner, (ann, _)) = (signed_in("owner"), invited("ann"))
+    (owner, (ann, _)) = (signed_in("owner"), joined("ann"))
     expect scenes.set_terms(ann, 1, 0, march(1)) fails e and e.kind is :forbidden
     seen = Seen.of(owner.send(Server.shop.overview()).plan)
     scenes.set_terms(owner, 30, 200, march(8))

@@ -156,7 +156,7 @@ test "a correction is refused if the day's barber has changed since the owner sa
 test "the owner can enter takings for a barber who is disabled, but not one who is only invited" {
   play(() => {
     Cast { owner, ann, window, door, .. } = open_shop()
-    (ann_id, di_id) = (id_of(ann), scenes.invite_di(owner))
+    (ann_id, di_id) = (id_of(ann), scenes.invite(owner, "Di").id)
     scenes.assign(owner, door, di_id, march(1))
     owner.send(Server.people.set_disabled(ann_id, true))
     expect slot_of(owner, window, march(1)).correction?.barber.name == "Ann"
