@@ -1,16 +1,11 @@
-import server/scenarios { TestClient, wait }
+import server/scenarios { wait }
 import ../share/money { Amount }
 import ./books
 import ./diary
 import ./main { play }
-import ./scenes { Cast, id_of, lend, march, open_shop, took }
+import ./scenes { Cast, id_of, lend, march, open_shop, owed, took }
 
 with scenarios
-
-fn rents(viewer: TestClient, day: Int) -> List<Text> {
-  listed = viewer.send(Server.bills.for_week(march(day)))
-  listed.map(bill => "{bill.barber} in {bill.chair}: {bill.share.rent}")
-}
 
 test "a guest's rent counts toward the lender's ceiling, and not their own" {
   play(() => {
@@ -20,10 +15,10 @@ test "a guest's rent counts toward the lender's ceiling, and not their own" {
     took(ann, window, march(1), 900)
     took(bo, door, march(1), 700)
     took(bo, window, march(2), 150)
-    expect rents(owner, 1) == ["Ann in Window: 155.00", "Bo in Window: 45.00", "Bo in Door: 200.00"]
-    expect rents(ann, 1) == ["Ann in Window: 155.00"]
-    expect rents(bo, 7) == ["Bo in Window: 45.00", "Bo in Door: 200.00"]
-    expect rents(cy, 1).is_empty()
+    expect owed(owner) == ["Ann in Window: 155.00", "Bo in Window: 45.00", "Bo in Door: 200.00"]
+    expect owed(ann) == ["Ann in Window: 155.00"]
+    expect owed(bo, day: 7) == ["Bo in Window: 45.00", "Bo in Door: 200.00"]
+    expect owed(cy).is_empty()
   })
 }
 
@@ -36,7 +31,7 @@ test "guests pay in the order of their first day, whoever booked or entered taki
     took(ann, window, march(1), 900)
     took(bo, window, march(3), 400)
     for day in [2, 4] { took(cy, window, march(day), 300) }
-    expect rents(owner, 1)[..3]
+    expect owed(owner)[..3]
       == ["Ann in Window: 0.00", "Cy in Window: 180.00", "Bo in Window: 20.00"]
   })
 }
@@ -50,8 +45,8 @@ test "a week ends on Sunday, and keeps its bills when the terms and the chairs c
     scenes.set_terms(owner, 50, 80, march(8))
     took(ann, window, march(8), 100)
     scenes.assign(owner, door, id_of(cy), march(8))
-    expect rents(owner, 1) == ["Ann in Window: 150.00", "Bo in Door: 3.00"]
-    expect rents(owner, 8) == ["Ann in Window: 50.00", "Cy in Door: 0.00"]
+    expect owed(owner) == ["Ann in Window: 150.00", "Bo in Door: 3.00"]
+    expect owed(owner, day: 8) == ["Ann in Window: 50.00", "Cy in Door: 0.00"]
   })
 }
 
@@ -66,7 +61,7 @@ test "a guest has no bill to read until their day has come" {
 
     week = bo.send(Server.diary.for_week(none))
     expect week.entries[4].seat?.chair == "Window" and week.bills.map(it => it.chair) == ["Door"]
-    expect rents(bo, 1) == ["Bo in Door: 0.00"]
+    expect owed(bo) == ["Bo in Door: 0.00"]
     id = BillId { week: march(1), chair_id: window, barber_id: id_of(bo) }
     expect bo.send(Server.books.statement(id)) fails e and e.message == "There's no such bill."
     expect ann.send(Server.bills.for_week(march(1)))[0].share.ceiling == ceiling

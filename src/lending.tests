@@ -84,11 +84,6 @@ test "a guest can give back tomorrow, but only the owner can free today" {
   })
 }
 
-fn dues(viewer: TestClient) -> List<Text> {
-  listed = viewer.send(Server.bills.for_week(march(1))).filter(it => it.chair == "Window")
-  listed.map(it => "{it.barber}: {it.due}")
-}
-
 test "the owner frees an old day that has no takings, and its lender enters their own" {
   play(() => {
     Cast { owner, ann, bo, cy, window, .. } = open_shop()
@@ -108,7 +103,7 @@ test "the owner frees an old day that has no takings, and its lender enters thei
       and e.message == "That day has already passed."
     expect took(cy, window, march(2), 300) fails e and e.kind is :forbidden
     took(ann, window, march(2), 300)
-    expect dues(owner) == ["Ann: 90.00"] and dues(cy).is_empty()
+    expect owed(owner) == ["Ann in Window: 90.00", "Bo in Door: 0.00"] and owed(cy).is_empty()
   })
 }
 
@@ -125,14 +120,17 @@ test "a week's bills are worked out without a day that's freed, and its payments
     took(cy, window, march(3), 400)
     owner.send(paying(cy, 120))
     owner.send(paying(bo, 80))
-    expect dues(owner) == ["Ann: 0.00", "Cy: 0.00", "Bo: 0.00"]
+    expect owed(owner)
+      == ["Ann in Window: 0.00", "Cy in Window: 0.00", "Bo in Window: 0.00", "Bo in Door: 0.00"]
 
     owner.send(freeing)
-    expect dues(owner) == ["Ann: 0.00", "Bo: 40.00", "Cy: -40.00"]
+    expect owed(owner)
+      == ["Ann in Window: 0.00", "Bo in Window: 40.00", "Cy in Window: -40.00", "Bo in Door: 0.00"]
     expect owner.send(paying(bo, 40)) fails e and e.message.contains("First refund")
     owner.send(paying(cy, 40))
     owner.send(paying(bo, 40))
-    expect dues(owner) == ["Ann: 0.00", "Bo: 0.00", "Cy: 0.00"]
+    expect owed(owner)
+      == ["Ann in Window: 0.00", "Bo in Window: 0.00", "Cy in Window: 0.00", "Bo in Door: 0.00"]
   })
 }
 
@@ -148,8 +146,8 @@ test "if a guest enters takings as the owner frees their day, just one of them s
         (if i == 0 { owner.post_call(freeing) } else { cy.post_call(entering) }).status()
       })
 
-      expect (statuses == [200, 403] and dues(cy).is_empty())
-        or (statuses == [400, 200] and dues(cy) == ["Cy: 30.00"])
+      expect (statuses == [200, 403] and owed(cy).is_empty())
+        or (statuses == [400, 200] and owed(cy) == ["Cy in Window: 30.00"])
     })
   })
 }
@@ -273,7 +271,7 @@ test "the owner records who covered a day that has passed, and the bills follow"
     owner.send(covering)
 
     took(cy, window, march(2), 400)
-    expect dues(owner) == ["Ann: -120.00", "Cy: 120.00"]
+    expect owed(owner) == ["Ann in Window: -120.00", "Cy in Window: 120.00", "Bo in Door: 0.00"]
     expect took(ann, window, march(2), 50) fails e and e.kind is :forbidden
     expect owner.send(paying(cy, 120)) fails e and e.message.contains("First refund")
     owner.send(paying(ann, 120))
@@ -307,7 +305,7 @@ test "a guest is recorded only in a chair that was free, and only if they were f
     owner.send(Server.people.set_disabled(cy_id, true))
     owner.send(recording(cy_id, window, march(2)))
     owner.send(correcting(cy_id, window, march(2), 150))
-    expect dues(owner) == ["Ann: 0.00", "Cy: 45.00"]
+    expect owed(owner) == ["Ann in Window: 0.00", "Cy in Window: 45.00", "Bo in Door: 30.00"]
     expect ann.send(Server.bills.for_week(march(1)))[0].share.ceiling == 155
   })
 }
@@ -318,11 +316,12 @@ test "a recorded guest pays in the order of their day, and each reads only their
     lend(ann, window, march(3), bo)
     wait(48h)
     took(bo, window, march(3), 500)
-    expect dues(bo) == ["Bo: 150.00"]
+    expect owed(bo) == ["Bo in Window: 150.00", "Bo in Door: 0.00"]
     wait(24h)
     owner.send(recording(id_of(cy), window, march(2)))
     owner.send(correcting(id_of(cy), window, march(2), 400))
-    expect dues(owner) == ["Ann: 0.00", "Cy: 120.00", "Bo: 80.00"]
+    expect owed(owner)
+      == ["Ann in Window: 0.00", "Cy in Window: 120.00", "Bo in Window: 80.00", "Bo in Door: 0.00"]
     expect ann.send(Server.bills.for_week(march(1)))[0].share.ceiling == 0
 
     lines = all_lines(owner)
@@ -384,8 +383,9 @@ test "if a barber enters takings as the owner records a guest in their chair, ju
         (if i == 0 { owner.post_call(covering) } else { ann.post_call(entering) }).status()
       })
 
-      expect (statuses == [200, 403] and dues(owner) == ["Ann: 0.00", "Cy: 0.00"])
-        or (statuses == [400, 200] and dues(owner) == ["Ann: 30.00"])
+      expect (statuses == [200, 403]
+          and owed(owner) == ["Ann in Window: 0.00", "Cy in Window: 0.00", "Bo in Door: 0.00"])
+        or (statuses == [400, 200] and owed(owner) == ["Ann in Window: 30.00", "Bo in Door: 0.00"])
     })
   })
 }

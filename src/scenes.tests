@@ -175,9 +175,12 @@ pub fn closing_week(owner: TestClient, day: Int = 1) -> calls.ExportCall<()> {
 
 // ## Reading
 
-// What's due on each bill of the first week that this person sees.
-pub fn owed(viewer: TestClient) -> List<Text> {
-  viewer.send(Server.bills.for_week(march(1))).map(it => "{it.barber} in {it.chair}: {it.due}")
+// What's due on each bill that this person sees for the week of `day`. Until something has been
+// paid, that's the bill's rent.
+pub fn owed(viewer: TestClient, day: Int = 1) -> List<Text> {
+  shown = viewer.send(Server.bills.for_week(march(day)))
+  expect shown.all(it => it.due == it.share.rent or not it.payments.is_empty())
+  shown.map(it => "{it.barber} in {it.chair}: {it.due}")
 }
 
 // Their first bill of the first week.
