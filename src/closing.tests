@@ -8,10 +8,9 @@ import ./floor
 import ./main { play }
 import ./payments
 import ./scenes {
-  Cast, all_lines, checklist_of, closing_week, correcting, id_of, lend, march, open_shop, owed,
-  own_lines, paying, recording, shown_lines, took,
+  Cast, all_lines, checklist_of, closing_week, correcting, id_of, lend, march, moving_to, open_shop,
+  owed, own_lines, paying, recording, shown_lines, took,
 }
-import ./shop { Details }
 
 with scenarios
 
@@ -167,12 +166,11 @@ test "no time zone brings back a closed week, even in a shop with no takings" {
     owner = open_shop().owner
     wait(168h)
     owner.send(closing_week(owner))
-    details = owner.send(Server.shop.overview()).details
-    hawaii = Edit.of(details, Details { ..details, time_zone: "Pacific/Honolulu" })
-    expect owner.send(Server.shop.set_details(hawaii)) fails e
+    to_hawaii = moving_to(owner, "Pacific/Honolulu")
+    expect owner.send(to_hawaii) fails e
       and e.message == "A closed week isn't over there yet. Try again tomorrow."
     wait(1h)
-    _ = owner.send(Server.shop.set_details(hawaii))
+    _ = owner.send(to_hawaii)
   })
 }
 

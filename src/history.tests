@@ -3,11 +3,10 @@ import test_tabs { BrowserTab, css }
 import server/scenarios { TestClient, wait }
 import ./diary
 import ./floor
-import ./main { play, play_on }
+import ./main { keyed, play, play_in }
 import ./scenes {
-  Cast, all_lines, id_of, march, open_shop, own_lines, shown_lines, signed_in, took,
+  Cast, all_lines, id_of, march, moving_to, open_shop, own_lines, shown_lines, signed_in, took,
 }
-import ./shop { Details }
 import ./lending
 
 with scenarios
@@ -39,9 +38,7 @@ test "a line has the shop's date and time, and keeps them in a new time zone" {
     Cast { owner, ann, window, .. } = open_shop()
     wait(24h)
     took(ann, window, march(1), 50)
-    details = owner.send(Server.shop.overview()).details
-    hawaii = Details { ..details, time_zone: "Pacific/Honolulu" }
-    _ = owner.send(Server.shop.set_details(Edit.of(details, hawaii)))
+    _ = owner.send(moving_to(owner, "Pacific/Honolulu"))
     took(ann, window, march(1), 60, was: 50)
     lines = ann.send(Server.diary.for_week(none)).lines
     expect lines.map(it => "{it.date} {it.time_of_day.hour}") == ["2027-03-02 9", "2027-03-01 23"]
@@ -64,31 +61,22 @@ test "a line follows its chair's name, and outlasts the chair" {
   })
 }
 
-// The release before the history saved these. In `open_shop`, Ann had entered $500 for Monday, and
+// The release before the history saved this. In `open_shop`, Ann had entered $500 for Monday, and
 // lent Tuesday to Cy.
-const older_journal: [u8] = embed "../test/older_shop/state.1"
-const older_spare: [u8] = embed "../test/older_shop/state.0"
-const older_end: [u8] = embed "../test/older_shop/state.end"
+const older_shop = embed "../test/older_shop/"
 
 test "a week that an older release saved is open, and starts with no lines" {
-  files: [(Str, [u8])] = [
-    ("data/state.0", older_spare),
-    ("data/state.1", older_journal),
-    ("data/state.end", older_end),
-  ]
-  play_on(files, () => {
+  play_in(older_shop, () => {
     (owner, ann) = (signed_in("owner"), signed_in("Ann"))
     shown = owner.send(Server.floor.for_week(none))
     expect not shown.is_closed and shown.lines.is_empty()
     window = shown.stations[0].id
-
-    // A scene's own keys would be the ones that the older scene used up.
-    took(ann.with_header("idempotency-key", "later"), window, march(1), 450, was: 500)
+    took(keyed(ann, "later"), window, march(1), 450, was: 500)
     expect own_lines(ann) == ["Ann: 500.00 to 450.00 for Ann in Window 1"]
 
     // Its lent days were all offered.
     freeing = Server.lending.give_back(Seen.of(shown.freeable[0].lent))
-    owner.with_header("idempotency-key", "later").send(freeing)
+    keyed(owner, "later").send(freeing)
     expect scenes.slot_of(owner, window, march(2)).is_lent
   })
 }

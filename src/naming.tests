@@ -6,7 +6,7 @@ import unicode
 import server/scenarios { TestClient, start }
 import ./account
 import ./chairs
-import ./main { play, play_on }
+import ./main { keyed, play, play_in }
 import ./people
 import ./scenes { Cast, joined, march, open_shop, signed_in, took }
 import ./state { State }
@@ -188,20 +188,10 @@ test "names that already clash can be saved again" {
 
 // The release before these rules saved this. In `open_shop`, Ann and Bo had each become Ann Lee, Cy
 // had turned his name around, and there were two more chairs, the first of them Cy's.
-const older_journal: [u8] = embed "../test/lookalike_shop/state.1"
-const older_spare: [u8] = embed "../test/lookalike_shop/state.0"
-const older_end: [u8] = embed "../test/lookalike_shop/state.end"
-
-// A scene's own keys would be the ones that the older scene used up.
-fn keyed(client: TestClient, key: Str) -> TestClient { client.with_header("idempotency-key", key) }
+const lookalike_shop = embed "../test/lookalike_shop/"
 
 test "names that an older release saved stay, and may be kept" {
-  files: [(Str, [u8])] = [
-    ("data/state.0", older_spare),
-    ("data/state.1", older_journal),
-    ("data/state.end", older_end),
-  ]
-  play_on(files, () => {
+  play_in(lookalike_shop, () => {
     owner = signed_in("owner")
     saved: List<Text> = ["Ann Lee", "Ann  Lee", "Cy\u{202e}"]
     expect names(owner)[1..] == saved

@@ -21,7 +21,7 @@ import ./payments { Balance, Settling }
 import ./people { Person }
 import ./reset
 import ./roles { Role }
-import ./shop
+import ./shop { Details }
 import ./takings { Reason, Takings }
 
 pub fn march(day: Int) -> Date { Date.of(2027, 3, day) else panic("that's a day in March") }
@@ -140,6 +140,12 @@ pub fn took(barber: TestClient, chair_id: Str, day: Date, amount: Amount?, was: 
 
 // ## Calls to send
 // Each is made from what the screen shows now, so a test can send it late, twice or as anyone.
+
+// The call that moves the shop to this time zone.
+pub fn moving_to(owner: TestClient, time_zone: Str) -> calls.ExportCall<Details> {
+  details = owner.send(Server.shop.overview()).details
+  Server.shop.set_details(Edit.of(details, Details { ..details, time_zone }))
+}
 
 // The call that corrects this barber's takings, from a floor that shows `was`.
 pub fn correcting(

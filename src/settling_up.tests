@@ -12,10 +12,9 @@ import ./main { play }
 import ./people
 import ./payments { Balance, Settling }
 import ./scenes {
-  Cast, closing_week, confirming, id_of, lend, march, open_shop, paying, settling_with, signed_in,
-  took,
+  Cast, closing_week, confirming, id_of, lend, march, moving_to, open_shop, paying, settling_with,
+  signed_in, took,
 }
-import ./shop
 
 with scenarios
 
@@ -180,9 +179,7 @@ test "a settling is refused if its sum or its list isn't the true one" {
 test "a settling is dated by the shop's clock" {
   play(() => {
     Cast { owner, ann, .. } = shop_where_ann_owes_90()
-    details = owner.send(Server.shop.overview()).details
-    ahead = shop.Details { ..details, time_zone: "Pacific/Auckland" }
-    _ = owner.send(Server.shop.set_details(calls.Edit.of(details, ahead)))
+    _ = owner.send(moving_to(owner, "Pacific/Auckland"))
     wait(6h)
     owner.send(confirming(settling_with(owner, id_of(ann))))
     expect books_of(ann) == ann_settled.map(it => it.replace("day 8", "day 9"))

@@ -1,7 +1,7 @@
 import test_tabs { BrowserTab, css }
 import server/scenarios { TestClient, wait }
 import ./main { play }
-import ./scenes { Cast, closing_week, joined, march, signed_in }
+import ./scenes { Cast, closing_week, joined, march, moving_to, signed_in }
 import ./bills
 import ./floor
 import ./lending
@@ -57,12 +57,10 @@ test "terms can't be set by a barber, or from a screen that's out of date" {
 test "today is the date in the shop's time zone, which has to be a real one" {
   play(() => {
     owner = signed_in("owner")
-    details = owner.send(Server.shop.overview()).details
-    nowhere = Edit.of(details, Details { ..details, time_zone: "Mars/Olympus" })
-    expect owner.send(Server.shop.set_details(nowhere)) fails e
+    to_hawaii = moving_to(owner, "Pacific/Honolulu")
+    expect owner.send(moving_to(owner, "Mars/Olympus")) fails e
       and e.message == "Choose a time zone from the list."
-    hawaii = Edit.of(details, Details { ..details, time_zone: "Pacific/Honolulu" })
-    _ = owner.send(Server.shop.set_details(hawaii))
+    _ = owner.send(to_hawaii)
     expect "{owner.send(Server.shop.overview()).today}" == "2027-02-28"
   })
 }
@@ -70,12 +68,11 @@ test "today is the date in the shop's time zone, which has to be a real one" {
 test "a new time zone can't bring back a week that's over" {
   play(() => {
     owner = scenes.busy_shop().owner
-    details = owner.send(Server.shop.overview()).details
-    hawaii = Edit.of(details, Details { ..details, time_zone: "Pacific/Honolulu" })
-    expect owner.send(Server.shop.set_details(hawaii)) fails e
+    to_hawaii = moving_to(owner, "Pacific/Honolulu")
+    expect owner.send(to_hawaii) fails e
       and e.message == "It's still last week there. Try again tomorrow."
     wait(24h)
-    _ = owner.send(Server.shop.set_details(hawaii))
+    _ = owner.send(to_hawaii)
   })
 }
 
@@ -87,16 +84,15 @@ test "a new time zone can't bring back a guest's day that has passed" {
 
     // It's Wednesday morning, and still Tuesday in Hawaii.
     wait(48h)
-    details = owner.send(Server.shop.overview()).details
-    hawaii = Edit.of(details, Details { ..details, time_zone: "Pacific/Honolulu" })
-    expect owner.send(Server.shop.set_details(hawaii)) fails e
+    to_hawaii = moving_to(owner, "Pacific/Honolulu")
+    expect owner.send(to_hawaii) fails e
       and e.message == "A lent day that has passed isn't over there yet. Try again later."
     expect cy.send(giving_back) fails e
       and e.message == "That day has come, so ask the owner to free it."
 
     // The date can go back to a day that wasn't lent.
     wait(24h)
-    _ = owner.send(Server.shop.set_details(hawaii))
+    _ = owner.send(to_hawaii)
     expect owner.send(Server.shop.overview()).today == march(3)
   })
 }
@@ -108,12 +104,11 @@ test "a new time zone can't put a guest's day back in the future once it has com
 
     // It's Tuesday morning, and still Monday in Hawaii.
     wait(24h)
-    details = owner.send(Server.shop.overview()).details
-    hawaii = Edit.of(details, Details { ..details, time_zone: "Pacific/Honolulu" })
-    expect owner.send(Server.shop.set_details(hawaii)) fails e
+    to_hawaii = moving_to(owner, "Pacific/Honolulu")
+    expect owner.send(to_hawaii) fails e
       and e.message == "A guest's day that has come hasn't begun there yet. Try again later."
     wait(1h)
-    _ = owner.send(Server.shop.set_details(hawaii))
+    _ = owner.send(to_hawaii)
   })
 }
 
