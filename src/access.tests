@@ -22,7 +22,7 @@ import ./floor
 // what's only for the owner.
 test "each route keeps users apart" with scenarios {
   set_time_limit(5m)
-  access_test.run(play_with_terms, name => set_up_users(name, false), [
+  access_test.run(play_with_terms, set_up_for_access, [
     :shared("/_calls/account/has_owner"), :shared("/_calls/reset/*"),
     :shared("/_calls/lending/upcoming"), :shared("/_calls/lending/borrow"),
     :shared("/_calls/shop/name"), :shared("/_calls/shop/overview"),
@@ -32,7 +32,7 @@ test "each route keeps users apart" with scenarios {
 // This sends generated requests, and fails if one gets past a mutation's refusals to break a rule.
 test "no request breaks a rule" (seed: request_search.Seed) with scenarios {
   set_time_limit(5m)
-  request_search.run(play_with_terms, seed, name => set_up_users(name, true), requests: 200)
+  request_search.run(play_with_terms, seed, set_up_for_search, requests: 200)
 }
 
 test "only the owner can tell what a barber's email address is" with scenarios {
@@ -167,6 +167,9 @@ fn pry_into_anns_week(cast: Cast) {
   }
 }
 
+// ## Setting up the access test and the search
+// Each set-up is called for each of two barbers, on one server.
+
 fn play_with_terms(scene: fn()) {
   play(() => {
     scenes.set_terms(signed_in("owner"), 30, 200, march(1))
@@ -174,20 +177,113 @@ fn play_with_terms(scene: fn()) {
   })
 }
 
+fn set_up_for_access(name: Str) -> Customer {
+  crew = Crew(signed_in("owner"), name)
+  chair_id = crew.work_a_chair()
+  payment = paying(crew.barber, 50)
+  _ = crew.seat_guest()
+  settling = confirming(settling_with(crew.owner, crew.guest_id))
+  crew.wind_up(chair_id)
+
+  // A call that works only once isn't tried as a barber if they send a later request, or if their
+  // name is in a later request or reply. So these are made ready above, and sent last.
+  for call in [payment, settling] { crew.owner.send(call) }
+  crew.customer()
+}
+
+// The search goes without a settling, which it can't replay.
+fn set_up_for_search(name: Str) -> Customer {
+  owner = signed_in("owner")
+  leave_invitations(owner, name)
+  crew = Crew(owner, name)
+  crew.do_and_undo()
+  chair_id = crew.work_a_chair()
+  payment = paying(crew.barber, 50)
+  crew.wind_up(chair_id)
+  owner.send(payment)
+  crew.customer()
+}
+
+// The barber called `name`, and the people around them. The leaver is another owner.
+type Crew {
+  name: Text,
+  owner: TestClient,
+  barber: TestClient,
+  barber_id: Text,
+  guest: TestClient,
+  guest_id: Text,
+  signed_out: TestClient,
+  leaver: TestClient,
+  leaver_id: Text,
+}
+
+fn Crew.new(owner: TestClient, name: Str) -> Crew {
+  (barber, barber_id) = joined(name)
+  (guest, guest_id) = joined("guest-{name}")
+  (signed_out, _) = joined("old-{name}")
+  expect signed_out.post("/_calls/sign_out", "").status() == 204
+  (leaver, leaver_id) = joined("left-{name}", :owner)
+  Crew { name, owner, barber, barber_id, guest, guest_id, signed_out, leaver, leaver_id }
+}
+
+// The barber gets a chair, lends some days and has takings. Returns the chair's id.
+fn Crew.work_a_chair(self) -> Text {
+  chair_id = @owner.send(Server.chairs.add(@name))
+  scenes.assign(@owner, chair_id, @barber_id, march(1))
+  @barber.send(Server.lending.offer(chair_id, march(2), ""))
+  scenes.lend(@barber, chair_id, march(3), @guest)
+  scenes.lend(@barber, chair_id, march(4), @guest)
+  borrowed = @guest.send(Server.lending.upcoming()).filter(it => it.may_give_back)
+  @guest.send(Server.lending.give_back(Seen.of(borrowed[1].lent)))
+  scenes.took(@barber, chair_id, march(1), 500)
+  @owner.send(scenes.correcting(@barber_id, chair_id, march(1), 500, was: 500, reason: @name))
+  chair_id
+}
+
+// The guest gets a chair of their own, and takes $100 in it. Returns its id.
+fn Crew.seat_guest(self) -> Text {
+  chair_id = @owner.send(Server.chairs.add("guest-{@name}"))
+  scenes.assign(@owner, chair_id, scenes.id_of(@guest), march(1))
+  scenes.took(@guest, chair_id, march(1), 100)
+  chair_id
+}
+
+// The owner empties the chair from next week, and closes and reopens last week.
+fn Crew.wind_up(self, chair_id: Str) {
+  scenes.assign(@owner, chair_id, none, march(8))
+  last_week = weeks.previous(march(1))
+  checklist =
+    @owner.send(Server.floor.for_week(last_week)).checklist else panic("that week is over")
+  @owner.send(Server.closing.close(Seen.of(checklist)))
+  @owner.send(Server.closing.reopen(last_week, "To check it"))
+}
+
+fn Crew.customer(self) -> Customer {
+  Customer {
+    people: [@barber, @guest],
+    staff: [@owner],
+    staff_only: [
+      "/_calls/people/*", "/_calls/chairs/*", "/_calls/floor/*", "/_calls/payments/*",
+      "/_calls/shop/set_details", "/_calls/shop/set_terms", "/_calls/shop/time_zones",
+      "/_calls/takings/correct", "/_calls/lending/record_guest", "/_calls/closing/*",
+    ],
+    refused: [(@signed_out, "/_calls/account/me")],
+    leavers: [(@leaver, @owner.new_call(Server.people.set_disabled(@leaver_id, true)))],
+  }
+}
+
 // The search replays a route's first request, which is refused if what it saw has changed since. So
 // this sends the first of each such route, and undoes it.
-fn do_and_undo(owner: TestClient, name: Str, barber: TestClient, newcomer_id: Str) {
-  spare = owner.send(Server.chairs.add("spare-{name}"))
-  scenes.assign(owner, spare, newcomer_id, march(8))
-  scenes.assign(owner, spare, none, march(8))
-  chair_id = owner.send(Server.chairs.add("guest-{name}"))
-  scenes.assign(owner, chair_id, scenes.id_of(barber), march(1))
-  scenes.took(barber, chair_id, march(1), 100)
-  scenes.took(barber, chair_id, march(1), none, was: 100)
-  barber.send(Server.lending.offer(chair_id, march(5), ""))
-  barber.send(Server.lending.withdraw(chair_id, march(5)))
-  scenes.set_terms(owner, 35, 200, march(8))
-  scenes.set_terms(owner, 30, 200, march(8))
+fn Crew.do_and_undo(self) {
+  spare = @owner.send(Server.chairs.add("spare-{@name}"))
+  scenes.assign(@owner, spare, @leaver_id, march(8))
+  scenes.assign(@owner, spare, none, march(8))
+  chair_id = @seat_guest()
+  scenes.took(@guest, chair_id, march(1), none, was: 100)
+  @guest.send(Server.lending.offer(chair_id, march(5), ""))
+  @guest.send(Server.lending.withdraw(chair_id, march(5)))
+  scenes.set_terms(@owner, 35, 200, march(8))
+  scenes.set_terms(@owner, 30, 200, march(8))
 }
 
 // A withdrawal can't be undone, so this leaves the search other invitations to withdraw. It only
@@ -200,54 +296,4 @@ fn leave_invitations(owner: TestClient, name: Str) {
   ids = owner.send(Server.people.list()).map(it => copy it.id).reversed()
   owner.send(Server.people.withdraw(ids[0]))
   for is_disabled in [true, false] { owner.send(Server.people.set_disabled(ids[1], is_disabled)) }
-}
-
-// This is called for each of two barbers, on one server. The search goes without the settling,
-// which it can't replay.
-fn set_up_users(name: Str, is_for_search: Bool) -> Customer {
-  owner = signed_in("owner")
-  if is_for_search { leave_invitations(owner, name) }
-  (barber, barber_id) = joined(name)
-  (guest, guest_id) = joined("guest-{name}")
-  (signed_out, _) = joined("old-{name}")
-  expect signed_out.post("/_calls/sign_out", "").status() == 204
-  (leaver, leaver_id) = joined("left-{name}", :owner)
-  if is_for_search { do_and_undo(owner, name, guest, leaver_id) }
-  chair_id = owner.send(Server.chairs.add(name))
-  scenes.assign(owner, chair_id, barber_id, march(1))
-  barber.send(Server.lending.offer(chair_id, march(2), ""))
-  scenes.lend(barber, chair_id, march(3), guest)
-  scenes.lend(barber, chair_id, march(4), guest)
-  borrowed = guest.send(Server.lending.upcoming()).filter(it => it.may_give_back)
-  guest.send(Server.lending.give_back(Seen.of(borrowed[1].lent)))
-  scenes.took(barber, chair_id, march(1), 500)
-  owner.send(scenes.correcting(barber_id, chair_id, march(1), 500, was: 500, reason: name))
-  var last_calls: List<calls.ExportCall<()>> = [paying(barber, 50)]
-  if not is_for_search {
-    guests_chair = owner.send(Server.chairs.add("guest-{name}"))
-    scenes.assign(owner, guests_chair, guest_id, march(1))
-    scenes.took(guest, guests_chair, march(1), 100)
-    last_calls.push(confirming(settling_with(owner, guest_id)))
-  }
-
-  scenes.assign(owner, chair_id, none, march(8))
-  last_week = weeks.previous(march(1))
-  checklist = owner.send(Server.floor.for_week(last_week)).checklist else panic("that week is over")
-  owner.send(Server.closing.close(Seen.of(checklist)))
-  owner.send(Server.closing.reopen(last_week, "To check it"))
-
-  // A call that works only once isn't tried as a barber if they send a later request, or if their
-  // name is in a later request or reply. So these are made ready above, and sent last.
-  for call in last_calls { owner.send(call) }
-  Customer {
-    people: [barber, guest],
-    staff: [copy owner],
-    staff_only: [
-      "/_calls/people/*", "/_calls/chairs/*", "/_calls/floor/*", "/_calls/payments/*",
-      "/_calls/shop/set_details", "/_calls/shop/set_terms", "/_calls/shop/time_zones",
-      "/_calls/takings/correct", "/_calls/lending/record_guest", "/_calls/closing/*",
-    ],
-    refused: [(signed_out, "/_calls/account/me")],
-    leavers: [(leaver, owner.new_call(Server.people.set_disabled(leaver_id, true)))],
-  }
 }
