@@ -6,7 +6,7 @@ import server/backend { Staff, Tx, User }
 import server/private_rows { Private }
 import ../share/money { Amount, Money }
 import ./access
-import ./bills { BillId }
+import ./bills { Bill, BillId }
 import ./books
 import ./chairs
 import ./state { ChairDay, Payment, Receipts, State }
@@ -14,6 +14,11 @@ import ./state { ChairDay, Payment, Receipts, State }
 // A bill as the owner saw it. `due` is negative if the shop owes a refund. The same amount can fall
 // due again, so it takes the payments to tell whether this one has already been recorded.
 pub data Balance { id: BillId, due: Money, payments: List<bills.Payment> }
+
+// The page has its own, `bill_parts.balance_of`, since it gets the server's types and not its code.
+fn Balance.new(bill: Bill) -> Balance {
+  Balance { id: bill.id, due: bill.due, payments: bill.payments }
+}
 
 // Records a payment toward what's due, or a refund of what has been overpaid.
 export mutation record(
@@ -26,7 +31,7 @@ export mutation record(
   id = seen.value.id
   today = db.shop.today(tx.now)
   bill = bills.find(db, User.of_staff(staff), id, today)
-  seen.check_unchanged(Balance { id, due: bill.due, payments: bill.payments })
+  seen.check_unchanged(Balance(bill))
   if bill.due == 0 { fail calls.invalid("Nothing is due on this bill.") }
   if amount == 0 or amount > bill.due.abs() {
     most = db.shop.currency.show(bill.due.abs())
@@ -100,7 +105,7 @@ fn settling_for(db: State, user: User, barber_id: Str, today: Date) -> Settling 
   claim result.balances.all_distinct(it => it.id)
 
   theirs = books.for_period(db, user, :unsettled, today).filter(it => it.id.barber_id == barber_id)
-  balances = theirs.map(it => Balance { id: it.id, due: it.due, payments: it.payments })
+  balances = theirs.map(it => Balance(it))
   Settling { barber_id, sum: balances.sum(it => it.due), balances }
 }
 

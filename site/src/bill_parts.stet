@@ -3,6 +3,12 @@ import icons { Icon }
 import time { Date }
 import ../../share/money { Currency, Money }
 import ../../src/bills { Bill, BillId }
+import ../../src/payments { Balance }
+
+// What the owner has seen of a bill. The server refuses a payment if its own `Balance.new` differs.
+pub fn balance_of(bill: Bill) -> Balance {
+  Balance { id: bill.id, due: bill.due, payments: bill.payments }
+}
 
 // What's owed on one bill doesn't cancel a refund on another, so the two are added up apart.
 fn total_owed(listed: [Bill]) -> Money { listed.sum(bill => max(bill.due, 0)) }

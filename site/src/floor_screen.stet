@@ -9,11 +9,11 @@ import ../../src/bills { Bill }
 import ../../src/books
 import ../../src/floor { Slot, Station }
 import ../../src/lending { Listing }
-import ../../src/payments { Balance }
+import ../../src/payments
 import ../../src/people { Person }
 import ../../src/shop
 import ./bill_card { Meter }
-import ./bill_parts { BalanceBadge, BillLink, EarlierBills, Totals }
+import ./bill_parts { BalanceBadge, BillLink, EarlierBills, Totals, balance_of }
 import ./closing_parts { ClosedNotice, OpenNotice }
 import ./corrections { GuestButton, TakingsDialog }
 import ./dates
@@ -152,7 +152,7 @@ view SlotFigures(slot: Slot, currency: Currency) {
 }
 
 view BillRow(bill: Bill, currency: Currency) {
-  live decision = calls.deciding_on(Balance { id: bill.id, due: bill.due, payments: bill.payments })
+  live decision = calls.deciding_on(balance_of(bill))
   live verb = if bill.due < 0 { "refunded" } else { "paid" }
 
   <li tabindex="-1">

@@ -10,8 +10,8 @@ import ../../share/money { Currency, Money }
 import ../../src/account { Barber }
 import ../../src/bills { Bill }
 import ../../src/books
-import ../../src/payments { Balance, Settling }
-import ./bill_parts { BalanceBadge, ClosedBadge }
+import ../../src/payments { Settling }
+import ./bill_parts { BalanceBadge, ClosedBadge, balance_of }
 import ./layout { DialogButtons }
 
 pub view Sums(is_owner: Bool, currency: Currency) {
@@ -97,7 +97,7 @@ view SettleButtons(unsettled: List<Bill>, currency: Currency) {
 view SettleDialog(barber: Barber, theirs: List<Bill>, currency: Currency, on.close) {
   live settling = Settling {
     barber_id: barber.id,
-    balances: theirs.map(it => Balance { id: it.id, due: it.due, payments: it.payments }),
+    balances: theirs.map(balance_of),
     sum: theirs.sum(it => it.due),
   }
 

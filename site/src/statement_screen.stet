@@ -7,9 +7,9 @@ import ../../share/money { Currency }
 import ../../src/account
 import ../../src/bills { Bill, BillId, Payment }
 import ../../src/books { Statement }
-import ../../src/payments { Balance }
+import ../../src/payments
 import ../../src/shop
-import ./bill_parts { BalanceBadge }
+import ./bill_parts { BalanceBadge, balance_of }
 import ./closing_parts { ClosedNotice }
 import ./dates
 import ./layout { Field, Shell }
@@ -115,7 +115,7 @@ view PaymentRow(id: BillId, payment: Payment, currency: Currency, may_strike: Bo
 }
 
 view PaymentForm(bill: Bill, currency: Currency) {
-  live decision = calls.deciding_on(Balance { id: bill.id, due: bill.due, payments: bill.payments })
+  live decision = calls.deciding_on(balance_of(bill))
 
   <form
     class="card"
