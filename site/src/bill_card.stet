@@ -1,7 +1,7 @@
 // What a barber owes for a chair, and how near they are to its ceiling.
 import ../../share/money { Currency, Money }
 import ../../src/bills { Bill }
-import ./bill_parts { BillLink, ClosedBadge }
+import ./bill_parts { Badge, BillLink }
 
 pub view BillCard(bill: Bill, currency: Currency, is_over: Bool) {
   live share = bill.share
@@ -13,7 +13,7 @@ pub view BillCard(bill: Bill, currency: Currency, is_over: Bool) {
       } else {
         "Your chair, {bill.chair}"
       }
-      <ClosedBadge is_closed={bill.is_closed}/>
+      if bill.is_closed { <Badge mark={:closed}/> }
     </h2>
     <dl class="headline">
       <div>

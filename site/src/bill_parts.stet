@@ -49,13 +49,17 @@ pub view EarlierBills(unsettled: List<Bill>, week: Date, currency: Currency) {
   </div>
 }
 
-pub view BillLink(id: BillId, children: view()) {
-  <a href="/bills/{id.week}/{id.chair_id}/{id.barber_id}">children()</a>
+pub view BillLink(id: BillId, children: view(), ...a) {
+  <a href="/bills/{id.week}/{id.chair_id}/{id.barber_id}" ...>children()</a>
 }
 
-pub view ClosedBadge(is_closed: Bool) {
-  if is_closed { " " <span class="badge closed">"Closed"</span> }
+// What a badge can say of a bill. Each case's name is also a class in style.css.
+pub table Mark | label: Str {
+  closed       | "Closed"
+  guest        | "Guest"
 }
+
+pub view Badge(mark: Mark) { " " <span class="badge {mark.name}">{mark.label}</span> }
 
 pub view BalanceBadge(due: Money, currency: Currency) {
   <span

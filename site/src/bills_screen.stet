@@ -1,18 +1,17 @@
 // A barber's bills, or for the owner, everyone's.
 import browser
-import fields
 import icons { Icon }
 import locale
-import time { Date }
 import extra/data_table { Column, DataTable, FilterOption, Query, column }
 import widgets/tabs { Panel, Tabs }
-import ../../share/money { Currency, Money }
+import ../../share/money { Currency }
 import ../../share/spelling
 import ../../src/account
 import ../../src/bills { Bill }
 import ../../src/books { Period }
 import ../../src/shop
-import ./bill_parts { BalanceBadge, ClosedBadge, Totals, describe_balance }
+import ./bill_parts { Totals }
+import ./bill_rows { Cell, Row, rows_of }
 import ./layout { Shell }
 import ./phrase_search
 import ./settling_parts { Sums }
@@ -47,55 +46,8 @@ table period_label(period: Period) -> Str {
   :ever      => "All time"
 }
 
-// A bill, flattened for the table. `position` is its place in the list of bills.
-data Row {
-  position: Int,
-  week: Date,
-  chair_id: Text,
-  barber_id: Text,
-  barber: Text,
-  chair: Text,
-  is_guest: Bool,
-  takings: Money,
-  rent: Money,
-  due: Money,
-  is_closed: Bool,
-  found_by: Text = "",
-}
-
-Row is fields.Fields
-
-fn Row.new(position: Int, bill: Bill) -> Row {
-  Row {
-    position,
-    week: bill.id.week,
-    chair_id: bill.id.chair_id,
-    barber_id: bill.id.barber_id,
-    barber: bill.barber,
-    chair: bill.chair,
-    is_guest: bill.lender is not none,
-    takings: bill.share.takings,
-    rent: bill.share.rent,
-    due: bill.due,
-    is_closed: bill.is_closed,
-  }
-}
-
-// What a cell says, with its badge.
-fn Row.cell_text(self, field: Str, currency: Currency) -> Text {
-  match field {
-    "week" => if @is_closed { "{locale.date(@week)} Closed" } else { locale.date(@week) }
-    "barber" => @barber
-    "chair" => if @is_guest { "{@chair} Guest" } else { @chair }
-    "takings" => currency.show(@takings)
-    "rent" => currency.show(@rent)
-    "due" => describe_balance(@due, currency)
-    else => panic("the search has to know what each column shows")
-  }
-}
-
-fn Row.search_text(self, shown: [Column], currency: Currency) -> Text {
-  spelling.key(shown.map(it => @cell_text(it.field, currency)).join(" "))
+fn search_text(row: Row, shown: [Column], currency: Currency) -> Text {
+  spelling.key(shown.map(it => row.words_in(it.field, currency)).join(" "))
 }
 
 // The table's own search looks for each word apart. So it only gets the rows that have the phrase,
@@ -121,7 +73,7 @@ fn options_for(names: [Text]) -> List<FilterOption> {
 
 view BillTable(listed: List<Bill>, currency: Currency, shows_barbers: Bool) {
   var query = Query {}
-  live rows = List.filled_by(listed.size, i => Row(i, listed[i]))
+  live rows = rows_of(listed)
   live columns = [
     column("week", "Week of"),
     column(
@@ -141,7 +93,7 @@ view BillTable(listed: List<Bill>, currency: Currency, shows_barbers: Bool) {
   live typed = @query.search
   live is_searching = not @typed.is_empty()
   live texts: List<Text> = if @is_searching {
-    @rows.map(row => row.search_text(@shown, currency))
+    @rows.map(row => search_text(row, @shown, currency))
   } else {
     []
   }
@@ -149,7 +101,7 @@ view BillTable(listed: List<Bill>, currency: Currency, shows_barbers: Bool) {
   live found = rows_found(@rows, @texts, @typed)
   live table = data_table.table(
     @found,
-    row => "{row.week} {row.chair_id} {row.barber_id}",
+    row => row.key(),
     @columns,
     @query,
     choices: @choices,
@@ -168,20 +120,7 @@ view BillTable(listed: List<Bill>, currency: Currency, shows_barbers: Bool) {
       </button>
     }
     view cell(row, field) {
-      match field {
-        "week" => {
-          <a class="row-link" href="/bills/{row.week}/{row.chair_id}/{row.barber_id}">
-            {locale.date(row.week)}
-          </a>
-          <ClosedBadge is_closed={row.is_closed}/>
-        }
-        "chair" => {
-          {row.chair}
-          if row.is_guest { " " <span class="badge guest">"Guest"</span> }
-        }
-        "due" => <BalanceBadge due={row.due} currency={currency}/>
-        else => "{row.cell_text(field, currency)}"
-      }
+      <Cell row={row} field={field} currency={currency} is_link={field == "week"}/>
     }
   </DataTable>
 }

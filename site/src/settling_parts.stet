@@ -1,9 +1,7 @@
 // What's left to settle with each barber, as one sum.
 import calls
-import fields
 import icons { Icon }
 import locale
-import time { Date }
 import extra/data_table { Query, column }
 import widgets/dialog { Dialog }
 import ../../share/money { Currency, Money }
@@ -11,7 +9,8 @@ import ../../src/account { Barber }
 import ../../src/bills { Bill }
 import ../../src/books
 import ../../src/payments { Settling }
-import ./bill_parts { BalanceBadge, ClosedBadge, balance_of }
+import ./bill_parts { balance_of }
+import ./bill_rows { Cell, Row, rows_of }
 import ./layout { DialogButtons }
 
 pub view Sums(is_owner: Bool, currency: Currency) {
@@ -124,21 +123,9 @@ view SettleDialog(barber: Barber, theirs: List<Bill>, currency: Currency, on.clo
   </Dialog>
 }
 
-data Row { week: Date, chair_id: Text, chair: Text, is_guest: Bool, due: Money, is_closed: Bool }
-
-Row is fields.Fields
-
 // Oldest week first, and then by chair name.
 fn rows_in_order(listed: [Bill]) -> List<Row> {
-  var rows = listed.map(bill => Row {
-    week: bill.id.week,
-    chair_id: bill.id.chair_id,
-    chair: bill.chair,
-    is_guest: bill.lender is not none,
-    due: bill.due,
-    is_closed: bill.is_closed,
-  })
-
+  var rows = rows_of(listed)
   locale.sort_by(edit rows, row => row.chair)
   rows.sorted_by(row => row.week)
 }
@@ -151,21 +138,9 @@ view BalanceTable(listed: List<Bill>, currency: Currency) {
     column("due", "Balance", sortable: false),
   ]
   live one_page = Query { page_size: @rows.size }
-  live table =
-    data_table.table(@rows, row => "{row.week} {row.chair_id}", @columns, query: @one_page)
+  live table = data_table.table(@rows, row => row.key(), @columns, query: @one_page)
 
   <data_table.Table table={@table} label="Bills to settle">
-    view cell(row, field) {
-      match field {
-        "week" => {
-          {locale.date(row.week)} <ClosedBadge is_closed={row.is_closed}/>
-        }
-        "chair" => {
-          {row.chair}
-          if row.is_guest { " " <span class="badge guest">"Guest"</span> }
-        }
-        else => <BalanceBadge due={row.due} currency={currency}/>
-      }
-    }
+    view cell(row, field) { <Cell row={row} field={field} currency={currency}/> }
   </data_table.Table>
 }
