@@ -34,44 +34,40 @@ export query time_zones(_: Staff) -> List<Text> { tzdata.names() }
 
 export mutation set_details(_: Staff, edit db: State, now: Now, change: Edit<Details>) -> Details {
   details = change.over(Details(db.shop))
-  if tzdata.load(details.time_zone) is none {
-    fail calls.invalid("Choose a time zone from the list.", field: "time_zone")
-  }
-
   changed = Shop { name: details.name, currency: details.currency, time_zone: details.time_zone }
-
-  // Otherwise a week that's over, and has been billed, would be open to new terms again.
-  if changed.this_week(now) < db.shop.this_week(now)
-      and db.takings.size() + db.receipts.size() > 0 {
-    fail calls.invalid("It's still last week there. Try again tomorrow.", field: "time_zone")
-  }
-
-  if has_closed_from(db, changed.this_week(now)) {
-    fail calls.invalid(
-      "A closed week isn't over there yet. Try again tomorrow.",
-      field: "time_zone",
-    )
-  }
-
-  // And a guest's day could be given back after they had worked it.
-  (today, new_today) = (db.shop.today(now), changed.today(now))
-  if db.loans.all().keys().any(((day, _)) => new_today <= day < today) {
-    fail calls.invalid(
-      "A lent day that has passed isn't over there yet. Try again later.",
-      field: "time_zone",
-    )
-  }
-
-  taken = db.loans.all().keys().filter(key => db.loans.get(key)?.guest_id is not none)
-  if taken.any(((day, _)) => new_today < day <= today) {
-    fail calls.invalid(
-      "A guest's day that has come hasn't begun there yet. Try again later.",
-      field: "time_zone",
-    )
-  }
-
+  if why_not_zone(db, changed, now) is some(why) { fail calls.invalid(why, field: "time_zone") }
   db.shop = changed
   details
+}
+
+// Returns why the shop can't have the time zone that's in `changed`, or none if it can. It may be
+// an earlier date there, which mustn't bring back anything that's final.
+fn why_not_zone(db: State, changed: Shop, now: Moment) -> Text? {
+  if tzdata.load(changed.time_zone) is none { return "Choose a time zone from the list." }
+  (today, new_today) = (db.shop.today(now), changed.today(now))
+
+  // A week that has been billed would be open to new terms again.
+  if new_today.monday() < today.monday() and db.takings.size() + db.receipts.size() > 0 {
+    return "It's still last week there. Try again tomorrow."
+  }
+
+  // A closed week would be this week again, even in a shop with no takings.
+  if has_closed_from(db, new_today.monday()) {
+    return "A closed week isn't over there yet. Try again tomorrow."
+  }
+
+  // An offer for a day that has passed could be taken or withdrawn.
+  lent = db.loans.all().keys()
+  if lent.any(((day, _)) => new_today <= day < today) {
+    return "A lent day that has passed isn't over there yet. Try again later."
+  }
+
+  // A guest could give back a day that they had worked.
+  if lent.any(key => new_today < key.0 <= today and db.guest_in(key) is not none) {
+    return "A guest's day that has come hasn't begun there yet. Try again later."
+  }
+
+  none
 }
 
 const week_has_turned =
