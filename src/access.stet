@@ -10,6 +10,8 @@ import ./billing { Charge, Sitting }
 import ./roles { Role }
 import ./state { Line, Loan, Payment, Receipts, State, opened }
 
+pub fn is_by_owner(tx: Tx) -> Bool { roles.is_owner(tx.role) }
+
 // ## Invitations
 
 // It fails with the code that an expired link gets.
@@ -26,7 +28,7 @@ pub fn check_may_join(db: State, user_id: Str) {
 
 pub fn check_is_open(db: State, tx: Tx, day: Date) {
   if not db.is_closed(day) { return }
-  advice = if roles.is_owner(tx.role) { "Reopen it first." } else { "To change it, ask the owner." }
+  advice = if is_by_owner(tx) { "Reopen it first." } else { "To change it, ask the owner." }
   fail calls.invalid("That week is closed. {advice}")
 }
 
@@ -72,9 +74,6 @@ pub fn loan_for(db: State, tx: Tx, chair_id: Str, day: Date, action: LoanAction)
   saved
 }
 
-// When it's the owner who gives a day back, that goes in the week's history.
-pub fn is_freeing(tx: Tx) -> Bool { roles.is_owner(tx.role) }
-
 // ## Takings and bills
 
 const not_your_chair = "You don't have that chair on that day."
@@ -100,7 +99,7 @@ pub fn takings_to_change(db: State, tx: Tx, barber_id: Str, chair_id: Str, day: 
   }
 
   stored = try db.takings.get((day, chair_id))
-  if stored.owner != barber_id or not (barber_id == tx.user_id or roles.is_owner(tx.role)) {
+  if stored.owner != barber_id or not (barber_id == tx.user_id or is_by_owner(tx)) {
     fail calls.forbidden(not_your_chair)
   }
 
@@ -214,7 +213,7 @@ pub fn payments(db: State, user: User, chair_id: Str, week: Date) -> List<Paymen
 pub fn receipts(db: State, tx: Tx, chair_id: Str, week: Date) -> Receipts {
   claim succeeds == (tx.role >= Role.owner.rank())
 
-  if not roles.is_owner(tx.role) { fail calls.forbidden("Only the owner records payments.") }
+  if not is_by_owner(tx) { fail calls.forbidden("Only the owner records payments.") }
   opened(db.receipts.get((week, chair_id)) else return Receipts {})
 }
 

@@ -109,7 +109,8 @@ fn rows_shown(tab: BrowserTab) -> List<Text> {
   tab.texts(css("tbody td")).chunks(tab.count(css("thead th"))).map(cells => cells.join(" "))
 }
 
-// The ticket's rule, for text that's all ASCII.
+// A plain model of the search, for text that's all ASCII. The row has to have all that was typed as
+// one phrase, whatever its case and its spaces, and not starting or ending between two digits.
 fn should_find(row: Str, typed: Str) -> Bool {
   (text, phrase) = (" {row} ".lower_ascii(), typed.lower_ascii().words().list().join(" "))
   for start in 1..text.size - phrase.size {

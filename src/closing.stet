@@ -7,10 +7,8 @@ import ../share/weeks
 import ./account
 import ./chairs
 import ./history
-import ./state { ChairDay, State }
+import ./state { ChairDay, Reason, State }
 import ./takings
-
-pub type Reason = state.Reason
 
 // The days that a regular barber could enter, and hasn't.
 pub data DaysOff { key chair_id: Text, chair: Text, barber: Text, days: List<Date> }

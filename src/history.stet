@@ -74,5 +74,8 @@ pub fn add(
     reason,
   }
 
-  db.history.insert((week, db.history.count_under(week)), Private(about?.barber_id else "", line))
+  // A closing or a reopening is about nobody, so it's private to "", which is nobody's id. That
+  // doesn't hide it: `access.lines` goes by what a line is about, and shows these to everyone.
+  private_to = about?.barber_id else ""
+  db.history.insert((week, db.history.count_under(week)), Private(private_to, line))
 }

@@ -7,10 +7,9 @@ import ./access { LoanAction }
 import ./account { Barber }
 import ./chairs
 import ./history
-import ./state { ChairDay, Loan, State }
+import ./state { ChairDay, Loan, Reason, State }
 
 pub type Note = state.Note
-pub type Reason = state.Reason
 
 const max_days_ahead = 366
 const already_worked = "You've already entered takings for that day."
@@ -78,7 +77,7 @@ export query own_chairs(user: User, db: State, now: Now) -> OwnChairs {
 }
 
 export mutation offer(edit db: State, edit tx: Tx, chair_id: Text, day: Date, note: Note) {
-  check_is_to_come(db, tx.now, day)
+  check_has_not_passed(db, tx.now, day)
   if time.days_between(db.shop.today(tx.now), day) > max_days_ahead {
     fail calls.invalid("Choose a day within the next year.")
   }
@@ -90,7 +89,7 @@ export mutation offer(edit db: State, edit tx: Tx, chair_id: Text, day: Date, no
 }
 
 export mutation borrow(edit db: State, edit tx: Tx, chair_id: Text, day: Date) {
-  check_is_to_come(db, tx.now, day)
+  check_has_not_passed(db, tx.now, day)
   loan = access.loan_for(db, tx, chair_id, day, :borrow)
   if why_busy(db, tx.user_id, day) is some(reason) { fail calls.invalid(reason) }
   check_is_free(db, loan)
@@ -154,7 +153,7 @@ export mutation give_back(edit db: State, edit tx: Tx, seen: Seen<LentDay>) {
   LentDay { chair_id, day, .. } = seen.value
   loan = access.loan_for(db, tx, chair_id, day, :give_back)
   seen.check_unchanged(LentDay(db, chair_id, day, loan))
-  if loan.guest_id is none { check_is_to_come(db, tx.now, day) }
+  if loan.guest_id is none { check_has_not_passed(db, tx.now, day) }
   if db.takings.has((day, chair_id)) {
     fail calls.invalid("That day has takings, so it can't be given back.")
   }
@@ -165,18 +164,19 @@ export mutation give_back(edit db: State, edit tx: Tx, seen: Seen<LentDay>) {
     db.loans.remove((day, chair_id))
   }
 
-  if loan.guest_id is some(guest_id) and access.is_freeing(tx) {
+  // The history has the days that the owner frees, and not those that their guests give back.
+  if loan.guest_id is some(guest_id) and access.is_by_owner(tx) {
     history.add_for_day(edit db, tx, :freed, guest_id, chair_id, day)
   }
 }
 
 export mutation withdraw(edit db: State, edit tx: Tx, chair_id: Text, day: Date) {
-  check_is_to_come(db, tx.now, day)
+  check_has_not_passed(db, tx.now, day)
   check_is_free(db, access.loan_for(db, tx, chair_id, day, :withdraw))
   db.loans.remove((day, chair_id))
 }
 
-fn check_is_to_come(db: State, now: Moment, day: Date) {
+fn check_has_not_passed(db: State, now: Moment, day: Date) {
   if day < db.shop.today(now) { fail calls.invalid("That day has already passed.") }
 }
 

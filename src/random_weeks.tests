@@ -21,7 +21,7 @@ import ./plain_shop {
   week_count, week_of,
 }
 import ./scenes { Cast, confirming, id_of, march, open_shop, settling_with, took }
-import ./takings
+import ./state
 
 const seed_count = 8
 const last_day = 18
@@ -261,7 +261,7 @@ fn RealShop.send(self, model: PlainShop, who: Person, action: Action) {
     :correct(day, chair, cents, has_reason) => {
       barber_id = @barber(model.sitter(day, chair) else :owner).id
       was = model.slot(day, chair).takings.map(amount)
-      reason: takings.Reason? = if has_reason { "From the till" } else { none }
+      reason: state.Reason? = if has_reason { "From the till" } else { none }
       caller.send(
         scenes.correcting(
           barber_id,

@@ -22,7 +22,8 @@ import ./people { Person }
 import ./reset
 import ./roles { Role }
 import ./shop { Details }
-import ./takings { Reason, Takings }
+import ./state { Reason }
+import ./takings { Takings }
 
 pub fn march(day: Int) -> Date { Date.of(2027, 3, day) else panic("that's a day in March") }
 

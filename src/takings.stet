@@ -7,9 +7,7 @@ import ../share/money { Amount }
 import ./access
 import ./account
 import ./history
-import ./state { State }
-
-pub type Reason = state.Reason
+import ./state { Reason, State }
 
 // Enters, corrects or, given none, clears what the user took in this chair on this day.
 export mutation enter(
