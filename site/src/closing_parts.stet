@@ -5,9 +5,8 @@ import locale
 import time { Date }
 import widgets/dialog { Dialog }
 import ../../src/closing { Checklist }
-import ./corrections { ReasonField }
 import ./dates
-import ./layout { DialogButtons }
+import ./form_parts { DialogButtons, ReasonField }
 
 pub view OpenNotice(checklist: Checklist) {
   var is_open = false

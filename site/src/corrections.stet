@@ -8,7 +8,7 @@ import ../../src/lending
 import ../../src/people { Person }
 import ../../src/takings { Takings }
 import ./dates
-import ./layout { DialogButtons, Field }
+import ./form_parts { DialogButtons, Field, ReasonField }
 
 pub view TakingsDialog(
   station: Station,
@@ -101,14 +101,4 @@ pub view GuestButton(station: Station, choices: List<Person>) {
       </form>
     </Dialog>
   }
-}
-
-pub view ReasonField(readers: Str, is_needed: Bool = true) {
-  <Field
-    label={if is_needed { "Reason" } else { "Reason (optional)" }}
-    name="reason"
-    autocomplete="off"
-    required={is_needed}
-  />
-  <small class="muted">"{readers} can read this in the week's history."</small>
 }

@@ -19,7 +19,7 @@ import ./corrections { GuestButton, TakingsDialog }
 import ./dates
 import ./history_table { HistoryTable }
 import ./layout { Shell }
-import ./setup_forms { describe_terms }
+import ./terms { describe_terms }
 
 view FloorScreen(day: Date? = none) at "/floor" in Shell {
   live shown = await Server.floor.for_week(day)

@@ -7,7 +7,8 @@ import widgets/toasts
 import ../../src/lending { Listing, Note, OwnChairs }
 import ../../src/shop
 import ./dates
-import ./layout { Field, Shell }
+import ./form_parts { Field, NoteField }
+import ./layout { Shell }
 
 view LendingScreen() at "/lending" in Shell {
   live listings = await Server.lending.upcoming()
@@ -60,10 +61,6 @@ view OfferForm(own_chairs: OwnChairs, today: Date) {
     <NoteField/>
     <button class="primary">"Offer my chair"</button>
   </form>
-}
-
-pub view NoteField() {
-  <Field label="Note for your guest (optional)" name="note" placeholder="Bring your own clippers"/>
 }
 
 view ListingList(listings: List<Listing>, today: Date, ...ul) {

@@ -1,7 +1,8 @@
 // A form that asks for a link by email, and the form that a reset link or an invitation opens.
 import router
 import ../../src/reset
-import ./layout { Field, Layout, ShopFront }
+import ./form_parts { Field }
+import ./layout { Layout, ShopFront }
 
 view ResetLayout(children: view()) in Layout { <ShopFront>children()</ShopFront> }
 

@@ -11,7 +11,7 @@ import ../../src/books
 import ../../src/payments { Settling }
 import ./bill_parts { balance_of }
 import ./bill_rows { Cell, Row, rows_of }
-import ./layout { DialogButtons }
+import ./form_parts { DialogButtons }
 
 pub view Sums(is_owner: Bool, currency: Currency) {
   // The screen keeps the last tab's bills until these have come, and those could give a wrong sum.

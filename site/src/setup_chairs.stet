@@ -7,7 +7,7 @@ import widgets/dialog { Dialog }
 import widgets/menus { Menu, MenuItem }
 import ../../src/chairs { ChairPlan }
 import ../../src/people { Person }
-import ./layout { DialogButtons, Field }
+import ./form_parts { DialogButtons, Field }
 import ./setup_forms { StartField }
 
 pub view ChairList(plans: List<ChairPlan>, everyone: List<Person>, today: Date) {

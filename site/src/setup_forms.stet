@@ -7,10 +7,10 @@ import widgets/combobox { Combobox }
 import widgets/toasts
 import ../../share/money { Currency }
 import ../../share/weeks
-import ../../src/rent { Terms }
 import ../../src/shop { Details, Overview }
 import ./dates
-import ./layout { Field }
+import ./form_parts { Field }
+import ./terms { describe_terms }
 
 pub view TermsForm(overview: Overview) {
   live decision = calls.deciding_on(overview.plan)
@@ -73,11 +73,6 @@ pub view TermsForm(overview: Overview) {
     </small>
     <button class="primary">"Save terms"</button>
   </form>
-}
-
-pub fn describe_terms(terms: Terms?, currency: Currency) -> Text {
-  Terms { percent, ceiling } = terms else return "No terms set"
-  "{percent}% of takings, up to {currency.show(ceiling)} a chair"
 }
 
 // Asks which week a change starts in. It suggests next week, unless the change `is_urgent`.

@@ -12,7 +12,8 @@ import ../../src/shop
 import ./bill_parts { BalanceBadge, balance_of }
 import ./closing_parts { ClosedNotice }
 import ./dates
-import ./layout { Field, Shell }
+import ./form_parts { Field }
+import ./layout { Shell }
 
 view StatementScreen(
   week: Date,

@@ -9,8 +9,7 @@ import ../../src/diary { Entry }
 import ../../src/lending
 import ../../src/takings
 import ./dates
-import ./layout { DialogButtons, Field }
-import ./lending_screen { NoteField }
+import ./form_parts { DialogButtons, Field, NoteField }
 
 pub view DayRow(entry: Entry, today: Date, currency: Currency) {
   live weekday = locale.date(entry.day, :weekday)

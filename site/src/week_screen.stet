@@ -10,7 +10,7 @@ import ./closing_parts { ClosedNotice }
 import ./dates
 import ./history_table { HistoryTable }
 import ./layout { Shell }
-import ./setup_forms { describe_terms }
+import ./terms { describe_terms }
 import ./week_days { DayRow, TakingsForm }
 
 view WeekScreen(day: Date? = none) at "/week" in Shell {
