@@ -37,7 +37,7 @@ Where SPEC.md is silent and the owner has decided, a rule says "(owner)".
 Weeks and terms
 - A week runs from Monday to Sunday, in the shop's time zone. A shop with no takings or payments can correct its zone even if that brings back last week for some hours, whose terms and chairs can then be changed (owner).
 - The percentage is a whole number from 1 to 100. An amount is at most 1,000,000, but a settling's sum has no limit. A new currency changes the symbol, and converts nothing.
-- New terms, or a chair's new barber, start this week or next, cover all of that week, and replace any change that was planned. A rise that's refused, even one that comes with a fall in the other figure, is told to start next week.
+- New terms, or a chair's new barber, start this week or next, cover all of that week, and replace any change that was planned. In a week with takings, neither figure can go up even if the other comes down, and the refusal says to start next week.
 - If the week has turned since the owner first typed or chose anything in the terms, they're asked once to check them. Their figures stay, and the start goes back to the suggested week.
 
 Rent
@@ -70,7 +70,7 @@ Closing and the history
 Bills and payments
 - The app moves no money. The owner records each payment or refund, of up to what's due and dated today, unless the bill's balance or payments have changed since they saw it. They can strike out a mistake. If either would take a chair over its ceiling, whoever has overpaid has to be refunded first.
 - "Last 3 months" has the weeks that began less than 91 days ago. A bill with nothing on it is left out of Bills and the spreadsheet, but a closed week lists every bill of each chair that has takings or payments (owner).
-- The search on Bills finds a bill just when its row, as shown and read in order, contains what was typed as one phrase. That includes its badges, and not a hidden column. It ignores what the comparing of names does, and a match can't start or end between two digits. The totals and the download follow the search and the filters.
+- The search on Bills finds a bill just when its row, as shown and read in order, contains what was typed as one phrase. That includes its badges, and not a hidden column. Case, extra spaces and invisible characters are ignored, and accents aren't. A match can't start or end between two digits. The totals and the download follow the search and the filters.
 - Under "To settle", a barber reads their own sum, and the owner has "Settle up" for each person with a balance on any bill, in order of name, even one who is disabled or an owner, or whose balances cancel out. It lists all those bills, oldest week first and then by chair name, whatever the table's search and filters. Confirming records each balance as an ordinary payment or refund, which can be struck out by itself and adds no line.
 - A settling is refused, and the new list shown, if its bills, balances or payments have changed, but not for a new name, a closing or a reopening. One that would take a chair over its ceiling is refused whole, naming the chair and the week. If two barbers hold each other up, one refund has to be recorded on its own bill (owner).
 
